@@ -1,0 +1,14 @@
+# Notes
+
+## Open questions
+- **May two different borders cross after thinning?** SPEC.md asks that shared borders stay shared, and says nothing of borders that only pass near each other. So they may: if two are within twice the tolerance of each other, as in a narrow strait, they can end up touching or crossing.
+- **What about an outline that arrives with no three corners,** because it's empty or all on one line? It keeps every distinct point. Refusing it would let one speck cost the server a whole map.
+- **What about a corner that lies on a neighbor's edge, where the neighbor has no point?** Nothing can be inserted in place, so the corner and both ends of that edge count as junctions.
+
+## Rules that must always hold
+1. Neighbors keep exactly the same points along their common border.
+2. A junction is never removed.
+3. Every dropped point lies within the tolerance of the segment that replaces it.
+4. No outline shrinks below three distinct corners, or is flattened onto a line.
+5. Points are only removed. None is moved, reordered or handed to another outline.
+6. A call that's refused leaves the arrays as they were.

@@ -1,0 +1,1 @@
+// Thins neighboring polygons without opening gaps between them.
