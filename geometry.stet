@@ -1,0 +1,57 @@
+// Points and segments. Every yes-or-no answer here is exact, for any 32-bit coordinates.
+
+import big
+
+pub data Point { x: i32, y: i32 }
+
+// The two ends may be the same point.
+pub data Segment { from: Point, to: Point }
+
+type Difference = Int where -(1 << 32) < it < 1 << 32
+type Vector { x: Difference, y: Difference }
+
+fn vector(from: Point, to: Point) -> Vector {
+  Vector { x: Int(to.x) - from.x, y: Int(to.y) - from.y }
+}
+
+fn Vector.dot(self, other: Vector) -> i128 { i128(@x) * other.x + i128(@y) * other.y }
+
+fn Vector.cross(self, other: Vector) -> i128 { i128(@x) * other.y - i128(@y) * other.x }
+
+// Returns true if the point is at most `tolerance` from the nearest point of the segment.
+pub fn Segment.is_near(self, point: Point, tolerance: u32) -> Bool {
+  along = vector(@from, @to)
+  from_start = vector(@from, point)
+  from_end = vector(@to, point)
+  squared_tolerance = i128(tolerance) * tolerance
+  if along.dot(from_start) <= 0 { return from_start.dot(from_start) <= squared_tolerance }
+  if along.dot(from_end) >= 0 { return from_end.dot(from_end) <= squared_tolerance }
+
+  // Between the ends, the distance is the cross product over the segment's length.
+  is_square_at_most(along.cross(from_start), squared_tolerance, along.dot(along))
+}
+
+// Returns n * n <= a * b. For a segment that spans most of the plane, that takes over 128 bits.
+fn is_square_at_most(n: i128, a: i128, b: i128) -> Bool {
+  if Int.of(n) is some(small_n) and Int.of(a) is some(small_a) and Int.of(b) is some(small_b) {
+    return i128(small_n) * small_n <= i128(small_a) * small_b
+  }
+
+  big_n = big.Integer.from_i128(n)
+  big_n.mul(big_n).compare(big.Integer.from_i128(a).mul(big.Integer.from_i128(b))) <= 0
+}
+
+// Returns a number that grows with the point's distance from the segment. It's rounded, so it's
+// only for choosing among points, and never for deciding whether one may be dropped.
+pub fn Segment.remoteness(self, point: Point) -> F64 {
+  along = vector(@from, @to)
+  offset = vector(@from, point)
+  (dx, dy, x, y) = (F64(along.x), F64(along.y), F64(offset.x), F64(offset.y))
+  if @from == @to { return x * x + y * y }
+
+  squared_length = dx * dx + dy * dy
+  forward = dx * x + dy * y
+  sideways = dx * y - dy * x
+  overshoot = forward - forward.clamp(0.0, squared_length)
+  sideways * sideways + overshoot * overshoot
+}
