@@ -1,0 +1,43 @@
+// The caller's layout. Point i is (xs[i], ys[i]), and each outline runs from its entry in `starts`
+// to the next one's, or to the end of the arrays.
+
+import ./geometry { Point }
+
+// `bad_start` holds the first index in `starts` whose entry is wrong or missing.
+pub type Problem = sizes_differ | bad_start(Int)
+
+// Returns each outline's points.
+pub fn unpack(xs: [i32], ys: [i32], starts: [Int]) -> List<List<Point>> fails Problem {
+  if xs.size != ys.size { fail :sizes_differ }
+
+  // Packing would lose any points before the first outline, so that has to start at 0.
+  if starts.is_empty() and not xs.is_empty() { fail :bad_start(0) }
+  for k, start in starts {
+    is_valid = if k == 0 { start == 0 } else { starts[k - 1] <= start <= xs.size }
+    if not is_valid { fail :bad_start(k) }
+  }
+
+  List.filled_by(starts.size, k => {
+    start = starts[k]
+    end = starts.get(k + 1) else xs.size
+    List.filled_by(end - start, i => Point { x: xs[start + i], y: ys[start + i] })
+  })
+}
+
+// Writes the outlines at the front of the arrays, and returns how many points that took.
+pub fn pack(outlines: [List<Point>], edit xs: [i32], edit ys: [i32], edit starts: [Int]) -> Int {
+  require starts.size == outlines.size
+
+  var size = 0
+  for k, outline in outlines {
+    starts[k] = size
+    for i, point in outline {
+      xs[size + i] = point.x
+      ys[size + i] = point.y
+    }
+
+    size += outline.size
+  }
+
+  size
+}
