@@ -1,0 +1,46 @@
+// Numbers a map's distinct points. Each is a place, which any number of outlines may visit.
+
+import ./geometry { Point }
+
+pub type Place = Size
+
+// A place's number is the position of its Z-order code in this sorted list. Points that are close
+// on the map mostly get close numbers, so a walk along an outline stays in the cache.
+pub type Places { codes: List<u64> }
+
+// An outline, with the place of each point. The first point follows the last.
+pub data Ring { points: [Point], places: List<Place> } where places.size == points.size
+
+pub fn Places.new(outlines: [List<Point>]) -> Places {
+  var codes = List<u64>()
+  codes.reserve(outlines.sum(outline => outline.size))
+  for outline in outlines {
+    for point in outline { codes.push(z_order(point)) }
+  }
+
+  codes.sort()
+  codes.dedup()
+  Places { codes }
+}
+
+pub fn Places.count(self) -> Size { @codes.size }
+
+// The outline has to be one of those that the places were made from.
+pub fn Places.ring(self, outline: [Point]) -> Ring {
+  Ring { points: outline, places: outline.map(point => count_below(@codes, z_order(point))) }
+}
+
+fn count_below(codes: [u64], limit: u64) -> Size { codes.partition_point(code => code < limit) }
+
+// Interleaves the bits of x and y. The code grows whenever either of them does.
+fn z_order(point: Point) -> u64 { spread_bits(point.x) | (spread_bits(point.y) <<% 1) }
+
+// Makes the coordinate unsigned, and moves each bit to twice its position.
+fn spread_bits(coordinate: i32) -> u64 {
+  var bits = u64(Int(coordinate) + (1 << 31))
+  bits = (bits | (bits <<% 16)) & 0x0000_ffff_0000_ffff
+  bits = (bits | (bits <<% 8)) & 0x00ff_00ff_00ff_00ff
+  bits = (bits | (bits <<% 4)) & 0x0f0f_0f0f_0f0f_0f0f
+  bits = (bits | (bits <<% 2)) & 0x3333_3333_3333_3333
+  (bits | (bits <<% 1)) & 0x5555_5555_5555_5555
+}
