@@ -1,0 +1,40 @@
+import ./geometry { Point }
+import ./helpers { path }
+
+fn junctions_of(outlines: [List<Point>]) -> Set<Point> {
+  all_places = Places(outlines)
+  rings = outlines.map(outline => all_places.ring(outline))
+  is_junction = find(all_places, rings)
+  var found = Set<Point>()
+  for ring in rings {
+    for i, place in ring.places {
+      if is_junction[place] { found.add(ring.points[i]) }
+    }
+  }
+
+  found
+}
+
+const west = path([(0, 0), (10, 0), (11, 5), (10, 10), (0, 10)])
+
+test "a shared stretch has a junction at each end, whichever way its outlines run" {
+  east = path([(11, 5), (10, 0), (20, 0), (20, 10), (10, 10)])
+  expect junctions_of([west, each(east, east.reversed())]) == Set.of(path([(10, 0), (10, 10)]))
+}
+
+test "outlines that touch at one point have a junction there" {
+  expect junctions_of([west, path([(11, 5), (20, 0), (20, 10)])]) == Set.of(path([(11, 5)]))
+}
+
+test "an enclave and its hole have no junction" {
+  expect junctions_of([west, (west[2..] + west[..2]).reversed()]).is_empty()
+}
+
+test "repeated and closing points aren't junctions" {
+  expect junctions_of([west, west[..3] + west[2..] + west[..1]]).is_empty()
+}
+
+test "an outline has a junction where it touches itself or turns back" {
+  spiked = path([(0, 0), (10, 0), (15, 1), (20, 0), (15, 1), (10, 0), (0, 10)])
+  expect junctions_of([spiked]) == Set.of(path([(10, 0), (20, 0)]))
+}
