@@ -1,1 +1,44 @@
 // Thins neighboring polygons without opening gaps between them.
+
+import ./flat
+import ./geometry { Point }
+import ./junctions
+import ./places { Places, Ring }
+import ./selection
+
+pub type Problem = flat.Problem
+
+// Drops the points that change an outline by no more than `tolerance`. Point i is (xs[i], ys[i]),
+// and each outline runs from its entry in `starts` to the next one's, or to the end of the arrays.
+// Packs the survivors at the front, rewrites `starts`, and returns how many points are left.
+export fn thin(edit xs: [i32], edit ys: [i32], edit starts: [Int], tolerance: u32) -> Int
+    fails Problem {
+  outlines = flat.unpack(xs, ys, starts)
+  flat.pack(thin_outlines(outlines, tolerance), edit xs, edit ys, edit starts)
+}
+
+fn thin_outlines(outlines: [List<Point>], tolerance: u32) -> List<List<Point>> {
+  all_places = Places(outlines)
+  rings = outlines.map(outline => all_places.ring(outline))
+  var is_kept = junctions.find(all_places, rings)
+  selection.keep_shapes(rings, tolerance, edit is_kept)
+  rings.map(ring => survivors(ring, is_kept))
+}
+
+// Returns the kept points without repeats. The first is also the last only if it was so before.
+fn survivors(ring: Ring, is_kept: [Bool]) -> List<Point> {
+  var kept = List<Point>()
+  for i, point in ring.points {
+    if is_kept[ring.places[i]] and kept.last() != point { kept.push(point) }
+  }
+
+  if is_closed(ring.points) {
+    if not is_closed(kept) { kept.push(kept[0]) }
+  } else if kept.size > 1 and is_closed(kept) {
+    _ = kept.pop()
+  }
+
+  kept
+}
+
+fn is_closed(outline: [Point]) -> Bool { outline.first() == outline.last() }

@@ -1,6 +1,6 @@
 // Numbers a map's distinct points. Each is a place, which any number of outlines may visit.
 
-import ./geometry { Point }
+import ./geometry { Point, Segment }
 
 pub type Place = Size
 
@@ -10,6 +10,19 @@ pub type Places { codes: List<u64> }
 
 // An outline, with the place of each point. The first point follows the last.
 pub data Ring { points: [Point], places: List<Place> } where places.size == points.size
+
+// A position may go around the ring a second time, so that a stretch can pass the ring's start.
+fn Ring.index(self, position: Size) -> Size {
+  if position < @points.size { position } else { position - @points.size }
+}
+
+pub fn Ring.point(self, position: Size) -> Point { @points[@index(position)] }
+
+pub fn Ring.place(self, position: Size) -> Place { @places[@index(position)] }
+
+pub fn Ring.shortcut(self, from: Size, to: Size) -> Segment {
+  Segment { from: @point(from), to: @point(to) }
+}
 
 pub fn Places.new(outlines: [List<Point>]) -> Places {
   var codes = List<u64>()

@@ -1,0 +1,46 @@
+import ./helpers { path }
+
+const square = path([(0, 0), (100, 0), (100, 100), (0, 100)])
+
+test "two neighbors are thinned and packed in place" {
+  var xs: List<i32> = [0, 100, 111, 120, 100, 0, 120, 111, 100, 200, 200, 100]
+  var ys: List<i32> = [0, 0, 25, 50, 100, 100, 50, 25, 0, 0, 100, 100]
+  var starts: List<Int> = [0, 6]
+  expect thin(edit xs, edit ys, edit starts, 2) == 10
+  expect xs[..10] == [0, 100, 120, 100, 0, 120, 100, 200, 200, 100]
+  expect ys[..10] == [0, 0, 50, 100, 100, 50, 0, 0, 100, 100]
+  expect starts == [0, 5]
+}
+
+test "a junction stays even on a straight side" {
+  north = path([(0, 100), (100, 100), (200, 100), (100, 200)])
+  east = path([(100, 0), (200, 0), (200, 100), (100, 100)])
+  expect thin_outlines([north, square, east], 5) == [north, square, east]
+}
+
+test "a point at exactly the tolerance is dropped" {
+  dented = path([(0, 0), (50, 3), (100, 0), (100, 100), (0, 100)])
+  expect thin_outlines([dented], 3) == [square]
+  expect thin_outlines([dented], 2) == [dented]
+}
+
+test "a tolerance of zero drops repeats and points on a straight side" {
+  padded = path([(50, 0), (100, 0), (100, 0), (100, 100), (0, 100), (0, 30), (0, 0)])
+  expect thin_outlines([padded], 0) == [square[1..] + square[..1]]
+}
+
+test "an outline that repeats its first point still does, even if that point is dropped" {
+  closed = path([(1, 50)]) + square + path([(1, 50)])
+  expect thin_outlines([each(closed, square + square[..1])], 2) == [square + square[..1]]
+}
+
+test "an outline that didn't repeat its first point doesn't start to" {
+  pinched = path([(-1, -2)]) + square + path([(0, 0), (-2, -1)])
+  expect thin_outlines([pinched], 5) == [square]
+}
+
+test "an enclave and its hole keep the same points, wherever each starts" {
+  enclave = path([(50, 1), (100, 0), (99, 50), (100, 100), (0, 100), (0, 0)])
+  hole = path([(99, 50), (100, 0), (50, 1), (0, 0), (0, 100), (100, 100)])
+  expect thin_outlines([enclave, hole], 2).all(outline => Set.of(outline) == Set.of(square))
+}
