@@ -44,3 +44,34 @@ test "an enclave and its hole keep the same points, wherever each starts" {
   hole = path([(99, 50), (100, 0), (50, 1), (0, 0), (0, 100), (100, 100)])
   expect thin_outlines([enclave, hole], 2).all(outline => Set.of(outline) == Set.of(square))
 }
+
+test "an island that's smaller than the tolerance keeps three corners" {
+  expect thin_outlines([square], each(1000, u32.max_value())) == [square[..3]]
+}
+
+test "a corner that a narrow district needs is kept by its neighbor too" {
+  north = path([(0, 0), (50, 3), (100, 0), (50, 100)])
+  narrow = path([(0, 0), (50, -2), (100, 0), (50, 3)])
+  south = path([(0, 0), (50, -100), (100, 0), (50, -2)])
+  expected = [north, path([(0, 0), (100, 0), (50, 3)]), south[..3]]
+  expect thin_outlines([north, narrow, south], 10) == expected
+}
+
+test "three junctions in a line don't count as three corners" {
+  narrow = path([(0, 0), (50, 0), (100, 0), (50, 3)])
+  southwest = path([(0, 0), (0, -100), (50, 0)])
+  southeast = path([(50, 0), (100, -100), (100, 0)])
+  expect thin_outlines([narrow, southwest, southeast], 10)[0] == narrow
+}
+
+test "keeping a third corner doesn't leave a dropped point too far away" {
+  wavy = path([(0, 0), (100, 9), (110, -8), (200, 0), (110, -9)])
+  expect thin_outlines([wavy], 10) == [wavy[..4]]
+}
+
+test "an outline that has no area keeps every distinct point" {
+  line = path([(0, 0), (1, 0), (2, 0), (3, 0)])
+  outline = line[..each(0..=4)]
+  expect thin_outlines([outline, square], 10) == [outline, square]
+  expect thin_outlines([path([(1, 1), (1, 1), (1, 1)])], 10) == [path([(1, 1)])]
+}

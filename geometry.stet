@@ -18,6 +18,12 @@ fn Vector.dot(self, other: Vector) -> i128 { i128(@x) * other.x + i128(@y) * oth
 
 fn Vector.cross(self, other: Vector) -> i128 { i128(@x) * other.y - i128(@y) * other.x }
 
+// Returns true if the point is on the line through the segment, or if that has no length, at its
+// ends.
+pub fn Segment.is_in_line(self, point: Point) -> Bool {
+  if @from == @to { point == @from } else { vector(@from, @to).cross(vector(@from, point)) == 0 }
+}
+
 // Returns true if the point is at most `tolerance` from the nearest point of the segment.
 pub fn Segment.is_near(self, point: Point, tolerance: u32) -> Bool {
   along = vector(@from, @to)

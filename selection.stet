@@ -8,19 +8,39 @@ import ./places { Ring }
 
 // Starts from the junctions in `is_kept`, and adds the places that the rings' shapes need.
 pub fn keep_shapes(rings: [Ring], tolerance: u32, edit is_kept: [Bool]) {
-  for ring in rings { keep_within_tolerance(ring, tolerance, edit is_kept) }
-}
+  for ring in rings {
+    _ = keep_within_tolerance(ring, tolerance, edit is_kept)
+    keep_triangle(ring, edit is_kept)
+  }
 
-fn keep_within_tolerance(ring: Ring, tolerance: u32, edit is_kept: [Bool]) {
-  first = anchor(ring, is_kept) else return
-  is_kept[ring.place(first)] = true
-  var from = first
-  for to in first + 1..=first + ring.points.size {
-    if is_kept[ring.place(to)] {
-      simplify(ring, from, to, tolerance, edit is_kept)
-      from = to
+  // A corner that's kept for a triangle moves two segments, which can leave a dropped point too far
+  // away. So the choice is only final once every ring has accepted it as it stands.
+  var is_settled = false
+  while not is_settled {
+    is_settled = true
+    for ring in rings {
+      if keep_within_tolerance(ring, tolerance, edit is_kept) { is_settled = false }
     }
   }
+}
+
+// Simplifies each stretch that strays too far between kept points. Returns true if it kept more.
+fn keep_within_tolerance(ring: Ring, tolerance: u32, edit is_kept: [Bool]) -> Bool {
+  first = anchor(ring, is_kept) else return false
+  var has_kept_more = not is_kept[ring.place(first)]
+  is_kept[ring.place(first)] = true
+  var from = first
+  for to in first + 1..first + ring.points.size + 1 {
+    if not is_kept[ring.place(to)] { continue }
+    if not can_skip(ring, from, to, tolerance) {
+      split(ring, from, to, tolerance, edit is_kept)
+      has_kept_more = true
+    }
+
+    from = to
+  }
+
+  has_kept_more
 }
 
 // Returns where to start: at a kept point, or on an island at the leftmost, which is a real corner.
@@ -29,13 +49,12 @@ fn anchor(ring: Ring, is_kept: [Bool]) -> Int? {
   kept else ring.points.find_min_by(point => (point.x, point.y))
 }
 
-// Douglas-Peucker: if the shortcut strays too far, keeps the farthest point and does each side.
-fn simplify(ring: Ring, from: Size, to: Size, tolerance: u32, edit is_kept: [Bool]) {
-  if can_skip(ring, from, to, tolerance) { return }
-  split = farthest(ring, from + 1, to, ring.shortcut(from, to))
-  is_kept[ring.place(split)] = true
-  simplify(ring, from, split, tolerance, edit is_kept)
-  simplify(ring, split, to, tolerance, edit is_kept)
+// Douglas-Peucker: keeps the farthest point, and splits each side that still strays too far.
+fn split(ring: Ring, from: Size, to: Size, tolerance: u32, edit is_kept: [Bool]) {
+  at = farthest(ring, from + 1, to, ring.shortcut(from, to))
+  is_kept[ring.place(at)] = true
+  if not can_skip(ring, from, at, tolerance) { split(ring, from, at, tolerance, edit is_kept) }
+  if not can_skip(ring, at, to, tolerance) { split(ring, at, to, tolerance, edit is_kept) }
 }
 
 // Returns true if every point between the two positions is near the segment that joins them.
@@ -54,6 +73,37 @@ fn farthest(ring: Ring, start: Size, end: Size, segment: Segment) -> Size {
   for position in start..end {
     remoteness = segment.remoteness(ring.point(position))
     if remoteness > best_remoteness { (best, best_remoteness) = (position, remoteness) }
+  }
+
+  best
+}
+
+// Makes sure that three points that aren't on one line are kept, or all if the ring has no such
+// three.
+fn keep_triangle(ring: Ring, edit is_kept: [Bool]) {
+  if triangle(ring, is_kept) is some(corners) {
+    for corner in corners { is_kept[ring.places[corner]] = true }
+  } else {
+    for place in ring.places { is_kept[place] = true }
+  }
+}
+
+// Returns three positions whose points aren't on one line, with as many kept ones as it can.
+fn triangle(ring: Ring, is_kept: [Bool]) -> [Int; 3]? {
+  a = try anchor(ring, is_kept)
+  b = try corner_off(ring, ring.shortcut(a, a), is_kept)
+  c = try corner_off(ring, ring.shortcut(a, b), is_kept)
+  [a, b, c]
+}
+
+// Returns a position whose point isn't in line with the base: a kept one, or else the farthest.
+fn corner_off(ring: Ring, base: Segment, is_kept: [Bool]) -> Int? {
+  var best: Int? = none, best_remoteness = 0.0
+  for i, point in ring.points {
+    if base.is_in_line(point) { continue }
+    if is_kept[ring.places[i]] { return i }
+    remoteness = base.remoteness(point)
+    if best is none or remoteness > best_remoteness { (best, best_remoteness) = (i, remoteness) }
   }
 
   best
