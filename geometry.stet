@@ -61,3 +61,19 @@ pub fn Segment.remoteness(self, point: Point) -> F64 {
   overshoot = forward - forward.clamp(0.0, squared_length)
   sideways * sideways + overshoot * overshoot
 }
+
+// The evenly spaced points of a segment that have whole coordinates, numbered from 0 to `steps`.
+pub type Lattice { origin: Point, step: Vector, pub readonly steps: Int }
+
+pub fn Segment.lattice(self) -> Lattice {
+  along = vector(@from, @to)
+  steps = along.x.gcd(along.y)
+  step = if steps <= 1 { along } else { Vector { x: along.x / steps, y: along.y / steps } }
+  Lattice { origin: @from, step, steps }
+}
+
+pub fn Lattice.point(self, n: Int) -> Point {
+  require 0 <= n <= @steps
+
+  Point { x: i32(@origin.x + n * @step.x), y: i32(@origin.y + n * @step.y) }
+}

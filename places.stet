@@ -1,6 +1,6 @@
 // Numbers a map's distinct points. Each is a place, which any number of outlines may visit.
 
-import ./geometry { Point, Segment }
+import ./geometry { Lattice, Point, Segment }
 
 pub type Place = Size
 
@@ -41,6 +41,41 @@ pub fn Places.count(self) -> Size { @codes.size }
 // The outline has to be one of those that the places were made from.
 pub fn Places.ring(self, outline: [Point]) -> Ring {
   Ring { points: outline, places: outline.map(point => count_below(@codes, z_order(point))) }
+}
+
+// Returns the places that lie exactly on the segment, apart from its ends.
+pub fn Places.inside(self, segment: Segment) -> List<Place> {
+  var found = List<Place>()
+  lattice = segment.lattice()
+  if lattice.steps > 1 { search(@codes, 0, lattice, 1, lattice.steps - 1, edit found) }
+  found
+}
+
+// Looks for the lattice's points first..=last among the codes, which begin at place `offset`.
+//
+// An edge can have billions of such points, so they aren't tried one by one. Every point in a box
+// has a code between those of the box's corners, and halving stops once no place has such a code.
+fn search(
+  codes: [u64],
+  offset: Size,
+  lattice: Lattice,
+  first: Int,
+  last: Int,
+  edit found: List<Place>,
+) {
+  (a, b) = (lattice.point(first), lattice.point(last))
+  lowest = z_order(Point { x: min(a.x, b.x), y: min(a.y, b.y) })
+  highest = z_order(Point { x: max(a.x, b.x), y: max(a.y, b.y) })
+  start = count_below(codes, lowest)
+  if start == codes.size or codes[start] > highest { return }
+  if first < last {
+    candidates = codes[start..codes.partition_point(code => code <= highest)]
+    middle = (first + last) / 2
+    search(candidates, offset + start, lattice, first, middle, edit found)
+    search(candidates, offset + start, lattice, middle + 1, last, edit found)
+  } else {
+    found.push(offset + start)
+  }
 }
 
 fn count_below(codes: [u64], limit: u64) -> Size { codes.partition_point(code => code < limit) }
