@@ -75,3 +75,16 @@ test "an outline that has no area keeps every distinct point" {
   expect thin_outlines([outline, square], 10) == [outline, square]
   expect thin_outlines([path([(1, 1), (1, 1), (1, 1)])], 10) == [path([(1, 1)])]
 }
+
+test "no gap opens between bricks that share a stretch but no point" {
+  upper = path([(0, 2), (40, 0), (100, 0), (140, 2), (70, 100)])
+  lower = path([(30, -2), (100, -100), (170, -2), (130, 0), (70, 0)])
+  expect thin_outlines([upper], 5)[0].size == 3
+  expect thin_outlines([upper, lower], 5) == [upper, lower]
+}
+
+test "neighbors that had different points on a straight border end up with the same" {
+  north = path([(0, 0), (30, 0), (100, 0), (50, 100)])
+  south = path([(0, 0), (50, -100), (100, 0), (60, 0)])
+  expect thin_outlines([north, south], 0) == [north[..1] + north[2..], south[..3]]
+}

@@ -24,6 +24,11 @@ pub fn Segment.is_in_line(self, point: Point) -> Bool {
   if @from == @to { point == @from } else { vector(@from, @to).cross(vector(@from, point)) == 0 }
 }
 
+// Returns true if the point is on the segment, and isn't one of its ends.
+pub fn Segment.passes_through(self, point: Point) -> Bool {
+  @is_in_line(point) and vector(point, @from).dot(vector(point, @to)) < 0
+}
+
 // Returns true if the point is at most `tolerance` from the nearest point of the segment.
 pub fn Segment.is_near(self, point: Point, tolerance: u32) -> Bool {
   along = vector(@from, @to)

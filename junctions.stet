@@ -5,33 +5,63 @@
 
 import ./places { Place, Places, Ring }
 
+// What the outlines that visit a place do there.
+type Role = straight | bend | junction
+
 // The places on either side of a visit, in an order that doesn't depend on the ring's direction.
 type Sides { low: Place, high: Place }
 
 // Returns whether each place is a junction.
 pub fn find(all_places: Places, rings: [Ring]) -> List<Bool> {
-  var is_junction = List.filled(all_places.count(), false)
+  var roles = List.filled(all_places.count(), Role.straight)
   var last_sides: List<Sides?> = List.filled(all_places.count(), none)
-  for ring in rings {
-    visits = without_repeats(ring.places)
-    for i, place in visits {
-      before = visits[if i == 0 { visits.size - 1 } else { i - 1 }]
-      after = visits.get(i + 1) else visits[0]
-      sides = Sides { low: min(before, after), high: max(before, after) }
-      turns_back = before == after
-      forks = last_sides[place] is some(earlier) and earlier != sides
-      if turns_back or forks { is_junction[place] = true }
-      last_sides[place] = sides
-    }
-  }
-
-  is_junction
+  for ring in rings { classify(ring, edit last_sides, edit roles) }
+  for ring in rings { mark_t_junctions(ring, all_places, edit roles) }
+  roles.map(role => role == :junction)
 }
 
-// A point that's repeated, or that closes its ring, is still one visit.
-fn without_repeats(ring: [Place]) -> List<Place> {
-  var visits = copy ring
-  visits.dedup()
-  if visits.size > 1 and visits.first() == visits.last() { _ = visits.pop() }
-  visits
+// Compares each of the ring's visits with the one that was last made to the same place.
+fn classify(ring: Ring, edit last_sides: [Sides?], edit roles: [Role]) {
+  positions = visits(ring)
+  for i, position in positions {
+    previous = positions[if i == 0 { positions.size - 1 } else { i - 1 }]
+    next = positions.get(i + 1) else positions[0]
+    (before, place, after) = (ring.place(previous), ring.place(position), ring.place(next))
+    sides = Sides { low: min(before, after), high: max(before, after) }
+    turns_back = before == after
+    forks = last_sides[place] is some(earlier) and earlier != sides
+    if turns_back or forks {
+      roles[place] = :junction
+    } else if last_sides[place] is none {
+      is_straight = ring.shortcut(previous, next).passes_through(ring.point(position))
+      roles[place] = if is_straight { :straight } else { :bend }
+    }
+
+    last_sides[place] = sides
+  }
+}
+
+// Returns the position of each visit. A point that's repeated, or closes its ring, is still one.
+fn visits(ring: Ring) -> List<Size> {
+  var positions = List<Size>()
+  for position, place in ring.places {
+    if place != ring.place(position + 1) { positions.push(position) }
+  }
+
+  positions
+}
+
+// Where a corner lies partway along one of the ring's straight runs, the ring has no point there to
+// keep. The two only stay in touch if neither moves, so the corner and the run's ends are pinned.
+fn mark_t_junctions(ring: Ring, all_places: Places, edit roles: [Role]) {
+  var from = ring.places.find_last_where(place => roles[place] != :straight) else return
+  for to, place in ring.places {
+    if roles[place] == :straight { continue }
+    for touching in all_places.inside(ring.shortcut(from, to)) {
+      if roles[touching] == :straight { continue }
+      for pinned in [ring.place(from), touching, place] { roles[pinned] = :junction }
+    }
+
+    from = to
+  }
 }

@@ -38,3 +38,14 @@ test "an outline has a junction where it touches itself or turns back" {
   spiked = path([(0, 0), (10, 0), (15, 1), (20, 0), (15, 1), (10, 0), (0, 10)])
   expect junctions_of([spiked]) == Set.of(path([(10, 0), (20, 0)]))
 }
+
+test "a corner on a neighbor's edge is a junction, and so are that edge's ends" {
+  south = path([(4, 0), (0, -9), (9, -9)])
+  expect junctions_of([west, south]) == Set.of(path([(0, 0), (4, 0), (10, 0)]))
+}
+
+test "a straight run counts as one edge" {
+  north = path([(3, 0), (6, 0), (10, 0), (5, 9), (0, 0)])
+  south = path([(4, 0), (0, -9), (9, -9)])
+  expect junctions_of([north, south]) == Set.of(path([(0, 0), (4, 0), (10, 0)]))
+}
