@@ -1,0 +1,152 @@
+// Checks the rules in NOTES.md on generated maps, with slow code that shares nothing with the
+// library's.
+
+import random
+import ../borders
+
+data Point { x: Int, y: Int }
+
+fn thinned(outlines: [List<Point>], tolerance: u32) -> List<List<Point>> {
+  var xs = List<i32>(), ys = List<i32>(), starts = List<Int>()
+  for outline in outlines {
+    starts.push(xs.size)
+    xs.append(outline.map(point => i32(point.x)))
+    ys.append(outline.map(point => i32(point.y)))
+  }
+
+  size = borders.thin(edit xs, edit ys, edit starts, tolerance)
+  points = List.filled_by(size, i => Point { x: xs[i], y: ys[i] })
+  List.filled_by(starts.size, k => copy points[starts[k]..(starts.get(k + 1) else size)])
+}
+
+fn squared_length(a: Point, b: Point) -> Int { (a.x - b.x).pow(2) + (a.y - b.y).pow(2) }
+
+fn doubled_area(a: Point, b: Point, c: Point) -> Int {
+  a.x * (b.y - c.y) + b.x * (c.y - a.y) + c.x * (a.y - b.y)
+}
+
+// Returns the squared distance from p to the segment ab, as a numerator and a denominator.
+fn squared_distance(p: Point, a: Point, b: Point) -> (i128, i128) {
+  (pa, pb, ab) = (squared_length(p, a), squared_length(p, b), squared_length(a, b))
+  if ab == 0 { return (pa, 1) }
+  if (pa - pb).abs() >= ab { return (i128(min(pa, pb)) * ab, ab) }
+  (i128(doubled_area(p, a, b)) * doubled_area(p, a, b), ab)
+}
+
+fn is_within(p: Point, a: Point, b: Point, tolerance: u32) -> Bool {
+  (numerator, denominator) = squared_distance(p, a, b)
+  numerator <= denominator * tolerance * tolerance
+}
+
+fn has_area(outline: [Point]) -> Bool {
+  outline.any(b => outline.any(c => doubled_area(outline[0], b, c) != 0))
+}
+
+fn adjacent_points(outlines: [List<Point>], point: Point) -> Set<Point> {
+  var adjacent = Set<Point>()
+  for outline in outlines {
+    for i, from in outline {
+      to = outline[(i + 1) % outline.size]
+      if from == point and to != point { adjacent.add(to) }
+      if to == point and from != point { adjacent.add(from) }
+    }
+  }
+
+  adjacent
+}
+
+fn without_repeats(outline: [Point]) -> List<Point> {
+  var points = copy outline
+  points.dedup()
+  if points.size > 1 and points.first() == points.last() { _ = points.pop() }
+  points
+}
+
+fn expect_rules(before: [List<Point>], tolerance: u32) {
+  after = thinned(before, tolerance)
+  kept = Set.of(after.flat_map(outline => copy outline))
+  for k, outline in before {
+    // What any outline keeps, they all keep, and in their own order.
+    expect without_repeats(after[k]) == without_repeats(outline.filter(point => kept.has(point)))
+    expect (after[k].first() == after[k].last()) == (outline.first() == outline.last())
+    expect if has_area(outline) { has_area(after[k]) } else { outline.all(p => kept.has(p)) }
+    for i, point in outline {
+      if kept.has(point) { continue }
+      expect adjacent_points(before, point).size == 2
+      onward = (outline[i..] + outline[..i]).filter(other => kept.has(other))
+      expect is_within(point, onward[onward.size - 1], onward[0], tolerance)
+    }
+  }
+}
+
+// The grid is small, so these outlines often touch, cross, repeat points and double back.
+type Cell = Int where -4 <= it <= 4
+type Tolerance = u32 where it <= 60
+
+test "the rules hold for any scribbles" (
+  scribbles: List<List<(Cell, Cell)>>,
+  tolerance: Tolerance,
+) {
+  outlines = scribbles.map(cells => cells.map(((x, y)) => Point { x: 10 * x, y: 10 * y }))
+  expect_rules(outlines, tolerance)
+}
+
+// Returns a crooked path that includes both ends.
+fn crooked_border(from: Point, to: Point, sway: Int, edit rng: random.Rng) -> List<Point> {
+  steps = 2 + rng.below(12)
+  var border: List<Point> = [from]
+  for step in 1..steps {
+    x = from.x + (to.x - from.x) * step / steps + rng.below(2 * sway + 1) - sway
+    y = from.y + (to.y - from.y) * step / steps + rng.below(2 * sway + 1) - sway
+    border.push(Point { x, y })
+  }
+
+  border + [to]
+}
+
+// Returns the four borders of each district in a grid of 3 by 3.
+fn districts(width: Int, sway: Int, edit rng: random.Rng) -> List<List<List<Point>>> {
+  var drawn = Map<(Point, Point), List<Point>>()
+  List.filled_by(9, cell => {
+    corners = [(0, 0), (1, 0), (1, 1), (0, 1)].map(((right, up)) => {
+      Point { x: (cell % 3 + right) * width, y: (cell / 3 + up) * width }
+    })
+
+    List.filled_by(4, side => {
+      (from, to) = (corners[side], corners[(side + 1) % 4])
+      if drawn.get((to, from)) is some(shared_border) { return shared_border.reversed() }
+      drawn[(from, to)] = crooked_border(from, to, sway, edit rng)
+      copy drawn[(from, to)]
+    })
+  })
+}
+
+// Joins the borders into an outline that starts anywhere and runs either way.
+fn joined(sides: [List<Point>], edit rng: random.Rng) -> List<Point> {
+  points = sides.flat_map(side => copy side[1..])
+  start = rng.below(points.size)
+  outline = points[start..] + points[..start]
+  if rng.below(2) == 0 { outline } else { outline.reversed() }
+}
+
+test "the rules hold for a crowded grid of districts" (seed: u32, tolerance: Tolerance) {
+  var rng = random.new(seed)
+  grid = districts(30, 4, edit rng)
+  expect_rules(grid.map(sides => joined(sides, edit rng)), tolerance)
+}
+
+fn douglas_peucker(border: [Point], tolerance: u32) -> List<Point> {
+  (from, to) = (border[0], border[border.size - 1])
+  at = border.find_max_by(point => squared_distance(point, from, to).0) else panic("it has ends")
+  if is_within(border[at], from, to, tolerance) { return [from, to] }
+  douglas_peucker(border[..=at], tolerance) + douglas_peucker(border[at..], tolerance)[1..]
+}
+
+test "a district keeps just what simplifying each border once does" (seed: u32, tolerance: u16) {
+  var rng = random.new(seed)
+
+  // The grid is so large that no two points tie for farthest, and no district needs a third corner.
+  grid = districts(10_000_019, 100_000, edit rng)
+  middle = thinned(grid.map(sides => joined(sides, edit rng)), tolerance)[4]
+  expect Set.of(middle) == Set.of(grid[4].flat_map(side => douglas_peucker(side, tolerance)))
+}
