@@ -1,0 +1,3 @@
+module borders
+
+go 1.24

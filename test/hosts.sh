@@ -1,0 +1,8 @@
+#!/bin/sh
+set -e
+
+# Builds the library for Go, and runs the Go tests against it.
+stet build borders.stet --lib c -o go/lib
+cd go
+go vet ./...
+go test -count=1 ./...
