@@ -6,6 +6,10 @@
 import ./geometry { Segment }
 import ./places { Ring }
 
+// On a zigzag the farthest point is always next to an end, which would take quadratic time and
+// overflow the stack. From this depth on, a stretch is split somewhere in its middle half instead.
+const balancing_depth = 48
+
 // Starts from the junctions in `is_kept`, and adds the places that the rings' shapes need.
 pub fn keep_shapes(rings: [Ring], tolerance: u32, edit is_kept: [Bool]) {
   for ring in rings {
@@ -33,7 +37,7 @@ fn keep_within_tolerance(ring: Ring, tolerance: u32, edit is_kept: [Bool]) -> Bo
   for to in first + 1..first + ring.points.size + 1 {
     if not is_kept[ring.place(to)] { continue }
     if not can_skip(ring, from, to, tolerance) {
-      split(ring, from, to, tolerance, edit is_kept)
+      split(ring, from, to, tolerance, 0, edit is_kept)
       has_kept_more = true
     }
 
@@ -50,11 +54,15 @@ fn anchor(ring: Ring, is_kept: [Bool]) -> Int? {
 }
 
 // Douglas-Peucker: keeps the farthest point, and splits each side that still strays too far.
-fn split(ring: Ring, from: Size, to: Size, tolerance: u32, edit is_kept: [Bool]) {
-  at = farthest(ring, from + 1, to, ring.shortcut(from, to))
+fn split(ring: Ring, from: Size, to: Size, tolerance: u32, depth: Size, edit is_kept: [Bool]) {
+  margin = if depth < balancing_depth { 0 } else { (to - from) / 4 }
+  at = farthest(ring, from + 1 + margin, to - margin, ring.shortcut(from, to))
   is_kept[ring.place(at)] = true
-  if not can_skip(ring, from, at, tolerance) { split(ring, from, at, tolerance, edit is_kept) }
-  if not can_skip(ring, at, to, tolerance) { split(ring, at, to, tolerance, edit is_kept) }
+  for (start, end) in [(from, at), (at, to)] {
+    if not can_skip(ring, start, end, tolerance) {
+      split(ring, start, end, tolerance, depth + 1, edit is_kept)
+    }
+  }
 }
 
 // Returns true if every point between the two positions is near the segment that joins them.

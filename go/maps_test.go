@@ -80,6 +80,22 @@ func TestMillionsOfPoints(t *testing.T) {
 	}
 }
 
+// zigzag is plain Douglas-Peucker's worst case, where each split peels off a single tooth.
+func zigzag(size int32) sample.Map {
+	outline := []sample.Point{{X: 0, Y: -1_000_000}}
+	for i := range size {
+		outline = append(outline, sample.Point{X: 100 * i, Y: 100 * (i % 2)})
+	}
+	var m sample.Map
+	m.Add(outline)
+	return m
+}
+
+// If the time were quadratic, this would take most of an hour.
+func TestLongZigzag(t *testing.T) {
+	checkRules(t, zigzag(1_000_000), 10)
+}
+
 func TestConcurrentCalls(t *testing.T) {
 	districts := sample.Districts(6, 7)
 	var wants []sample.Map
@@ -112,3 +128,4 @@ func BenchmarkTenThousandPoints(b *testing.B) { benchmark(b, sample.Districts(6,
 func BenchmarkMillionPoints(b *testing.B)     { benchmark(b, sample.Districts(16, 10), 10_000) }
 func BenchmarkTenMillionPoints(b *testing.B)  { benchmark(b, sample.Districts(50, 10), 10_000) }
 func BenchmarkMillionOutlines(b *testing.B)   { benchmark(b, sample.Districts(1000, 0), 10_000) }
+func BenchmarkZigzag(b *testing.B)            { benchmark(b, zigzag(50_000), 10) }
