@@ -16,7 +16,11 @@ pub fn find(all_places: Places, rings: [Ring]) -> List<Bool> {
   var roles = List.filled(all_places.count(), Role.straight)
   var last_sides: List<Sides?> = List.filled(all_places.count(), none)
   for ring in rings { classify(ring, edit last_sides, edit roles) }
-  for ring in rings { mark_t_junctions(ring, all_places, edit roles) }
+  var is_searched = List.filled(all_places.count(), false)
+  for ring in rings {
+    mark_t_junctions(ring, all_places, edit is_searched, edit roles)
+  }
+
   roles.map(role => role == :junction)
 }
 
@@ -53,15 +57,21 @@ fn visits(ring: Ring) -> List<Size> {
 
 // Where a corner lies partway along one of the ring's straight runs, the ring has no point there to
 // keep. The two only stay in touch if neither moves, so the corner and the run's ends are pinned.
-fn mark_t_junctions(ring: Ring, all_places: Places, edit roles: [Role]) {
+fn mark_t_junctions(ring: Ring, all_places: Places, edit is_searched: [Bool], edit roles: [Role]) {
   var from = ring.places.find_last_where(place => roles[place] != :straight) else return
   for to, place in ring.places {
     if roles[place] == :straight { continue }
-    for touching in all_places.inside(ring.shortcut(from, to)) {
-      if roles[touching] == :straight { continue }
-      for pinned in [ring.place(from), touching, place] { roles[pinned] = :junction }
+
+    // Only two runs meet at a bend, so an earlier ring that passed it has searched both.
+    if roles[place] == :junction or not is_searched[place] {
+      for touching in all_places.inside(ring.shortcut(from, to)) {
+        if roles[touching] == :straight { continue }
+        for pinned in [ring.place(from), touching, place] { roles[pinned] = :junction }
+      }
     }
 
     from = to
   }
+
+  for place in ring.places { is_searched[place] = true }
 }

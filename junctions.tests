@@ -49,3 +49,10 @@ test "a straight run counts as one edge" {
   south = path([(4, 0), (0, -9), (9, -9)])
   expect junctions_of([north, south]) == Set.of(path([(0, 0), (4, 0), (10, 0)]))
 }
+
+test "a corner on a shared edge is found, whichever outline comes first" {
+  outlines = [west, west.reversed(), path([(4, 0), (0, -9), (9, -9)])]
+  first = each(0..3)
+  expect junctions_of(outlines[first..] + outlines[..first])
+    == Set.of(path([(0, 0), (4, 0), (10, 0)]))
+}
