@@ -6,3 +6,7 @@ stet build borders.stet --lib c -o go/lib
 cd go
 go vet ./...
 go test -count=1 ./...
+
+# The demo draws 16 districts four times.
+picture=$(go run ./cmd/demo)
+test "$(echo "$picture" | grep -c '<polygon')" = 64
