@@ -6,15 +6,38 @@ import ./geometry { Point }
 // `bad_start` holds the first index in `starts` whose entry is wrong or missing.
 pub type Problem = sizes_differ | bad_start(Int)
 
+pub spec fn is_valid(xs: [i32], ys: [i32], starts: [Int]) -> Bool {
+  xs.size == ys.size
+    and (starts.first() else xs.size) == 0
+    and every k in 1..starts.size { 0 <= starts[k - 1] <= starts[k] <= xs.size }
+}
+
+// The first `size` points of the arrays are exactly these outlines, one after another.
+pub spec fn holds(xs: [i32], ys: [i32], starts: [Int], size: Int, outlines: [List<Point>]) -> Bool {
+  starts.size == outlines.size and (starts.first() else size) == 0 and every k in 0..starts.size {
+    starts[k] + outlines[k].size == (starts.get(k + 1) else size)
+      and holds_at(xs, ys, starts[k], outlines[k])
+  }
+}
+
+spec fn holds_at(xs: [i32], ys: [i32], start: Int, outline: [Point]) -> Bool {
+  0 <= start and start + outline.size <= min(xs.size, ys.size) and every i in 0..outline.size {
+    xs[start + i] == outline[i].x and ys[start + i] == outline[i].y
+  }
+}
+
 // Returns each outline's points.
 pub fn unpack(xs: [i32], ys: [i32], starts: [Int]) -> List<List<Point>> fails Problem {
+  claim succeeds == is_valid(xs, ys, starts)
+  claim if succeeds { holds(xs, ys, starts, xs.size, result) }
+
   if xs.size != ys.size { fail :sizes_differ }
 
   // Packing would lose any points before the first outline, so that has to start at 0.
   if starts.is_empty() and not xs.is_empty() { fail :bad_start(0) }
   for k, start in starts {
-    is_valid = if k == 0 { start == 0 } else { starts[k - 1] <= start <= xs.size }
-    if not is_valid { fail :bad_start(k) }
+    is_in_order = if k == 0 { start == 0 } else { starts[k - 1] <= start <= xs.size }
+    if not is_in_order { fail :bad_start(k) }
   }
 
   List.filled_by(starts.size, k => {
@@ -27,6 +50,7 @@ pub fn unpack(xs: [i32], ys: [i32], starts: [Int]) -> List<List<Point>> fails Pr
 // Writes the outlines at the front of the arrays, and returns how many points that took.
 pub fn pack(outlines: [List<Point>], edit xs: [i32], edit ys: [i32], edit starts: [Int]) -> Int {
   require starts.size == outlines.size
+  claim holds(xs, ys, starts, result, outlines)
 
   var size = 0
   for k, outline in outlines {

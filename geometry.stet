@@ -7,6 +7,24 @@ pub data Point { x: i32, y: i32 }
 // The two ends may be the same point.
 pub data Segment { from: Point, to: Point }
 
+// Twice the area of the triangle abc, with a sign that says which way it turns.
+pub spec fn doubled_area(a: Point, b: Point, c: Point) -> Int {
+  (b.x - a.x) * (c.y - a.y) - (b.y - a.y) * (c.x - a.x)
+}
+
+// The dot product of the vectors ab and cd.
+spec fn dot_product(a: Point, b: Point, c: Point, d: Point) -> Int {
+  (b.x - a.x) * (d.x - c.x) + (b.y - a.y) * (d.y - c.y)
+}
+
+// The segment ab's nearest point to p, an end or the foot of a perpendicular, is within tolerance.
+pub spec fn is_within(p: Point, a: Point, b: Point, tolerance: Int) -> Bool {
+  opaque
+  if dot_product(a, b, a, p) <= 0 { return dot_product(a, p, a, p) <= tolerance * tolerance }
+  if dot_product(a, b, b, p) >= 0 { return dot_product(b, p, b, p) <= tolerance * tolerance }
+  doubled_area(a, b, p) * doubled_area(a, b, p) <= tolerance * tolerance * dot_product(a, b, a, b)
+}
+
 type Difference = Int where -(1 << 32) < it < 1 << 32
 type Vector { x: Difference, y: Difference }
 
@@ -21,6 +39,8 @@ fn Vector.cross(self, other: Vector) -> i128 { i128(@x) * other.y - i128(@y) * o
 // Returns true if the point is on the line through the segment, or if that has no length, at its
 // ends.
 pub fn Segment.is_in_line(self, point: Point) -> Bool {
+  claim result == if @from == @to { point == @from } else { doubled_area(@from, @to, point) == 0 }
+
   if @from == @to { point == @from } else { vector(@from, @to).cross(vector(@from, point)) == 0 }
 }
 
@@ -31,6 +51,8 @@ pub fn Segment.passes_through(self, point: Point) -> Bool {
 
 // Returns true if the point is at most `tolerance` from the nearest point of the segment.
 pub fn Segment.is_near(self, point: Point, tolerance: u32) -> Bool {
+  claim result == is_within(point, @from, @to, tolerance)
+
   along = vector(@from, @to)
   from_start = vector(@from, point)
   from_end = vector(@to, point)
@@ -42,8 +64,10 @@ pub fn Segment.is_near(self, point: Point, tolerance: u32) -> Bool {
   is_square_at_most(along.cross(from_start), squared_tolerance, along.dot(along))
 }
 
-// Returns n * n <= a * b. For a segment that spans most of the plane, that takes over 128 bits.
+// For a segment that spans most of the plane, these products take over 128 bits.
 fn is_square_at_most(n: i128, a: i128, b: i128) -> Bool {
+  claim result == (n * n <= a * b)
+
   if Int.of(n) is some(small_n) and Int.of(a) is some(small_a) and Int.of(b) is some(small_b) {
     return i128(small_n) * small_n <= i128(small_a) * small_b
   }
