@@ -13,11 +13,39 @@ pub type Problem = flat.Problem
 // Packs the survivors at the front, rewrites `starts`, and returns how many points are left.
 export fn thin(edit xs: [i32], edit ys: [i32], edit starts: [Int], tolerance: u32) -> Int
     fails Problem {
+  claim succeeds == flat.is_valid(old xs, old ys, old starts)
+  claim if fails { xs == old xs and ys == old ys and starts == old starts }
+  claim if succeeds {
+    flat.holds(
+      xs,
+      ys,
+      starts,
+      result,
+      thin_outlines(flat.unpack(old xs, old ys, old starts), tolerance),
+    )
+  }
+
   outlines = flat.unpack(xs, ys, starts)
   flat.pack(thin_outlines(outlines, tolerance), edit xs, edit ys, edit starts)
 }
 
 fn thin_outlines(outlines: [List<Point>], tolerance: u32) -> List<List<Point>> {
+  claim result.size == outlines.size
+
+  // An outline gains no point.
+  claim every k in 0..outlines.size {
+    every point in result[k] { outlines[k].has(point) }
+  }
+
+  // Two outlines that have the same point both keep it, or both drop it.
+  claim every j in 0..outlines.size {
+    every k in 0..outlines.size {
+      every point in result[j] {
+        if outlines[k].has(point) { result[k].has(point) }
+      }
+    }
+  }
+
   all_places = Places(outlines)
   rings = outlines.map(outline => all_places.ring(outline))
   var is_kept = junctions.find(all_places, rings)
@@ -27,8 +55,24 @@ fn thin_outlines(outlines: [List<Point>], tolerance: u32) -> List<List<Point>> {
 
 // Returns the kept points without repeats. The first is also the last only if it was so before.
 fn survivors(ring: Ring, is_kept: [Bool]) -> List<Point> {
+  claim every i in 0..ring.points.size {
+    if ring.keeps(i, is_kept) { result.has(ring.points[i]) }
+  }
+
+  claim every point in result {
+    any i in 0..ring.points.size { ring.keeps(i, is_kept) and ring.points[i] == point }
+  }
+
   var kept = List<Point>()
   for i, point in ring.points {
+    invariant every j in 0..i {
+      if ring.keeps(j, is_kept) { kept.has(ring.points[j]) }
+    }
+
+    invariant every other in kept {
+      any j in 0..i { ring.keeps(j, is_kept) and ring.points[j] == other }
+    }
+
     if is_kept[ring.places[i]] and kept.last() != point { kept.push(point) }
   }
 

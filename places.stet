@@ -24,6 +24,11 @@ pub fn Ring.shortcut(self, from: Size, to: Size) -> Segment {
   Segment { from: @point(from), to: @point(to) }
 }
 
+// The ring's point i is at one of the places that `is_kept` marks.
+pub spec fn Ring.keeps(self, i: Int, is_kept: [Bool]) -> Bool {
+  0 <= i < @places.size and @places[i] < is_kept.size and is_kept[@places[i]]
+}
+
 pub fn Places.new(outlines: [List<Point>]) -> Places {
   var codes = List<u64>()
   codes.reserve(outlines.sum(outline => outline.size))
@@ -40,8 +45,13 @@ pub fn Places.count(self) -> Size { @codes.size }
 
 // The outline has to be one of those that the places were made from.
 pub fn Places.ring(self, outline: [Point]) -> Ring {
-  Ring { points: outline, places: outline.map(point => count_below(@codes, z_order(point))) }
+  claim result.points == outline
+  claim every i in 0..outline.size { result.places[i] == @place_of(outline[i]) }
+
+  Ring { points: outline, places: outline.map(point => @place_of(point)) }
 }
+
+pub fn Places.place_of(self, point: Point) -> Place { count_below(@codes, z_order(point)) }
 
 // Returns the places that lie exactly on the segment, apart from its ends.
 pub fn Places.inside(self, segment: Segment) -> List<Place> {
