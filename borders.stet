@@ -5,6 +5,7 @@ import ./geometry { Point }
 import ./junctions
 import ./places { Places, Ring }
 import ./selection
+import ./shape_rules { has_three_corners, stays_within }
 
 pub type Problem = flat.Problem
 
@@ -46,11 +47,26 @@ fn thin_outlines(outlines: [List<Point>], tolerance: u32) -> List<List<Point>> {
     }
   }
 
+  // An outline keeps three corners, or loses nothing.
+  claim every k in 0..outlines.size {
+    has_three_corners(result[k]) or every point in outlines[k] { result[k].has(point) }
+  }
+
+  // Every dropped point is within the tolerance of the segment that replaces it.
+  claim every k in 0..outlines.size {
+    stays_within(outlines[k], outlines[k].map(point => result[k].has(point)), tolerance)
+  }
+
   all_places = Places(outlines)
   rings = outlines.map(outline => all_places.ring(outline))
   var is_kept = junctions.find(all_places, rings)
   selection.keep_shapes(rings, tolerance, edit is_kept)
-  rings.map(ring => survivors(ring, is_kept))
+  thinned = rings.map(ring => survivors(ring, is_kept))
+  prove every k in 0..outlines.size {
+    outlines[k].map(point => thinned[k].has(point)) == rings[k].kept(is_kept)
+  }
+
+  thinned
 }
 
 // Returns the kept points without repeats. The first is also the last only if it was so before.

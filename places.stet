@@ -29,6 +29,10 @@ pub spec fn Ring.keeps(self, i: Int, is_kept: [Bool]) -> Bool {
   0 <= i < @places.size and @places[i] < is_kept.size and is_kept[@places[i]]
 }
 
+pub spec fn Ring.kept(self, is_kept: [Bool]) -> [Bool] {
+  @places.map(place => is_kept.get(place) else false)
+}
+
 pub fn Places.new(outlines: [List<Point>]) -> Places {
   var codes = List<u64>()
   codes.reserve(outlines.sum(outline => outline.size))

@@ -3,16 +3,46 @@
 // The choice is made for a place and not for an outline, so neighbors can't disagree. The first
 // ring to reach a stretch simplifies it. The others find it within the tolerance, and add nothing.
 
-import ./geometry { Segment }
+import ./geometry { Segment, doubled_area }
 import ./places { Ring }
+import ./shape_rules { are_consecutive, is_skippable, stays_within, survives }
 
 // On a zigzag the farthest point is always next to an end, which would take quadratic time and
 // overflow the stack. From this depth on, a stretch is split somewhere in its middle half instead.
 const balancing_depth = 48
 
+spec fn only_adds(before: [Bool], after: [Bool]) -> Bool {
+  before.size == after.size and every place in 0..before.size {
+    if before[place] { after[place] }
+  }
+}
+
+// The ring keeps three points that aren't on one line, or else all of its points.
+pub spec fn keeps_corners(ring: Ring, is_kept: [Bool]) -> Bool {
+  n = ring.points.size
+  keeps_all = every i in 0..n { ring.keeps(i, is_kept) }
+  keeps_all or any a in 0..n {
+    any b in 0..n {
+      any c in 0..n {
+        ring.keeps(a, is_kept)
+          and ring.keeps(b, is_kept)
+          and ring.keeps(c, is_kept)
+          and doubled_area(ring.points[a], ring.points[b], ring.points[c]) != 0
+      }
+    }
+  }
+}
+
 // Starts from the junctions in `is_kept`, and adds the places that the rings' shapes need.
 pub fn keep_shapes(rings: [Ring], tolerance: u32, edit is_kept: [Bool]) {
-  for ring in rings {
+  claim only_adds(old is_kept, is_kept)
+  claim every ring in rings { keeps_corners(ring, is_kept) }
+  claim every ring in rings { stays_within(ring.points, ring.kept(is_kept), tolerance) }
+
+  for k, ring in rings {
+    invariant only_adds(old is_kept, is_kept)
+    invariant every done in rings[..k] { keeps_corners(done, is_kept) }
+
     _ = keep_within_tolerance(ring, tolerance, edit is_kept)
     keep_triangle(ring, edit is_kept)
   }
@@ -21,8 +51,20 @@ pub fn keep_shapes(rings: [Ring], tolerance: u32, edit is_kept: [Bool]) {
   // away. So the choice is only final once every ring has accepted it as it stands.
   var is_settled = false
   while not is_settled {
+    invariant only_adds(old is_kept, is_kept)
+    invariant every ring in rings { keeps_corners(ring, is_kept) }
+    invariant if is_settled {
+      every ring in rings { stays_within(ring.points, ring.kept(is_kept), tolerance) }
+    }
+
+    spec before = is_kept
     is_settled = true
-    for ring in rings {
+    for k, ring in rings {
+      invariant only_adds(before, is_kept)
+      invariant if is_settled {
+        every done in rings[..k] { stays_within(done.points, done.kept(is_kept), tolerance) }
+      }
+
       if keep_within_tolerance(ring, tolerance, edit is_kept) { is_settled = false }
     }
   }
@@ -30,11 +72,27 @@ pub fn keep_shapes(rings: [Ring], tolerance: u32, edit is_kept: [Bool]) {
 
 // Simplifies each stretch that strays too far between kept points. Returns true if it kept more.
 fn keep_within_tolerance(ring: Ring, tolerance: u32, edit is_kept: [Bool]) -> Bool {
+  claim only_adds(old is_kept, is_kept)
+  claim result or is_kept == old is_kept
+  claim result or stays_within(ring.points, ring.kept(is_kept), tolerance)
+
   first = anchor(ring, is_kept) else return false
   var has_kept_more = not is_kept[ring.place(first)]
   is_kept[ring.place(first)] = true
   var from = first
+  spec kept = ring.kept(old is_kept)
   for to in first + 1..first + ring.points.size + 1 {
+    invariant only_adds(old is_kept, is_kept)
+    invariant first <= from < to
+    invariant has_kept_more or is_kept == old is_kept
+    invariant has_kept_more or survives(kept, first) and survives(kept, from)
+    invariant has_kept_more or every i in from + 1..to { not survives(kept, i) }
+    invariant has_kept_more or every a in 0..from {
+      every b in a + 1..=a + kept.size {
+        if are_consecutive(kept, a, b) { is_skippable(ring.points, a, b, tolerance) }
+      }
+    }
+
     if not is_kept[ring.place(to)] { continue }
     if not can_skip(ring, from, to, tolerance) {
       split(ring, from, to, tolerance, 0, edit is_kept)
@@ -55,6 +113,8 @@ fn anchor(ring: Ring, is_kept: [Bool]) -> Int? {
 
 // Douglas-Peucker: keeps the farthest point, and splits each side that still strays too far.
 fn split(ring: Ring, from: Size, to: Size, tolerance: u32, depth: Size, edit is_kept: [Bool]) {
+  claim only_adds(old is_kept, is_kept)
+
   margin = if depth < balancing_depth { 0 } else { (to - from) / 4 }
   at = farthest(ring, from + 1 + margin, to - margin, ring.shortcut(from, to))
   is_kept[ring.place(at)] = true
@@ -67,6 +127,8 @@ fn split(ring: Ring, from: Size, to: Size, tolerance: u32, depth: Size, edit is_
 
 // Returns true if every point between the two positions is near the segment that joins them.
 fn can_skip(ring: Ring, from: Size, to: Size, tolerance: u32) -> Bool {
+  claim result == is_skippable(ring.points, from, to, tolerance)
+
   shortcut = ring.shortcut(from, to)
   for position in from + 1..to {
     if not shortcut.is_near(ring.point(position), tolerance) { return false }
@@ -89,6 +151,9 @@ fn farthest(ring: Ring, start: Size, end: Size, segment: Segment) -> Size {
 // Makes sure that three points that aren't on one line are kept, or all if the ring has no such
 // three.
 fn keep_triangle(ring: Ring, edit is_kept: [Bool]) {
+  claim only_adds(old is_kept, is_kept)
+  claim keeps_corners(ring, is_kept)
+
   if triangle(ring, is_kept) is some(corners) {
     for corner in corners { is_kept[ring.places[corner]] = true }
   } else {
@@ -106,6 +171,10 @@ fn triangle(ring: Ring, is_kept: [Bool]) -> [Int; 3]? {
 
 // Returns a position whose point isn't in line with the base: a kept one, or else the farthest.
 fn corner_off(ring: Ring, base: Segment, is_kept: [Bool]) -> Int? {
+  claim if result is some(i) {
+    0 <= i < ring.points.size and not base.is_in_line(ring.points[i])
+  }
+
   var best: Int? = none, best_remoteness = 0.0
   for i, point in ring.points {
     if base.is_in_line(point) { continue }
