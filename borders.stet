@@ -14,6 +14,7 @@ pub type Problem = flat.Problem
 // Packs the survivors at the front, rewrites `starts`, and returns how many points are left.
 export fn thin(edit xs: [i32], edit ys: [i32], edit starts: [Int], tolerance: u32) -> Int
     fails Problem {
+  claim terminates
   claim succeeds == flat.is_valid(old xs, old ys, old starts)
   claim if fails { xs == old xs and ys == old ys and starts == old starts }
   claim if succeeds {

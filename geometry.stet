@@ -13,7 +13,7 @@ pub spec fn doubled_area(a: Point, b: Point, c: Point) -> Int {
 }
 
 // The dot product of the vectors ab and cd.
-spec fn dot_product(a: Point, b: Point, c: Point, d: Point) -> Int {
+pub spec fn dot_product(a: Point, b: Point, c: Point, d: Point) -> Int {
   (b.x - a.x) * (d.x - c.x) + (b.y - a.y) * (d.y - c.y)
 }
 

@@ -77,6 +77,8 @@ fn search(
   last: Int,
   edit found: List<Place>,
 ) {
+  decreases last - first
+
   (a, b) = (lattice.point(first), lattice.point(last))
   lowest = z_order(Point { x: min(a.x, b.x), y: min(a.y, b.y) })
   highest = z_order(Point { x: max(a.x, b.x), y: max(a.y, b.y) })

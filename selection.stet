@@ -17,6 +17,15 @@ spec fn only_adds(before: [Bool], after: [Bool]) -> Bool {
   }
 }
 
+proof fn fewer_are_left(before: [Bool], after: [Bool]) {
+  require only_adds(before, after)
+  claim after == before or after.count_of(false) < before.count_of(false)
+
+  if before.size > 0 {
+    fewer_are_left(before[..before.size - 1], after[..after.size - 1])
+  }
+}
+
 // The ring keeps three points that aren't on one line, or else all of its points.
 pub spec fn keeps_corners(ring: Ring, is_kept: [Bool]) -> Bool {
   n = ring.points.size
@@ -51,6 +60,7 @@ pub fn keep_shapes(rings: [Ring], tolerance: u32, edit is_kept: [Bool]) {
   // away. So the choice is only final once every ring has accepted it as it stands.
   var is_settled = false
   while not is_settled {
+    decreases is_kept.count_of(false) + Int(not is_settled)
     invariant only_adds(old is_kept, is_kept)
     invariant every ring in rings { keeps_corners(ring, is_kept) }
     invariant if is_settled {
@@ -61,19 +71,22 @@ pub fn keep_shapes(rings: [Ring], tolerance: u32, edit is_kept: [Bool]) {
     is_settled = true
     for k, ring in rings {
       invariant only_adds(before, is_kept)
+      invariant is_settled == (is_kept == before)
       invariant if is_settled {
         every done in rings[..k] { stays_within(done.points, done.kept(is_kept), tolerance) }
       }
 
       if keep_within_tolerance(ring, tolerance, edit is_kept) { is_settled = false }
     }
+
+    proof fewer_are_left(before, is_kept)
   }
 }
 
 // Simplifies each stretch that strays too far between kept points. Returns true if it kept more.
 fn keep_within_tolerance(ring: Ring, tolerance: u32, edit is_kept: [Bool]) -> Bool {
   claim only_adds(old is_kept, is_kept)
-  claim result or is_kept == old is_kept
+  claim result == (is_kept != old is_kept)
   claim result or stays_within(ring.points, ring.kept(is_kept), tolerance)
 
   first = anchor(ring, is_kept) else return false
@@ -84,7 +97,7 @@ fn keep_within_tolerance(ring: Ring, tolerance: u32, edit is_kept: [Bool]) -> Bo
   for to in first + 1..first + ring.points.size + 1 {
     invariant only_adds(old is_kept, is_kept)
     invariant first <= from < to
-    invariant has_kept_more or is_kept == old is_kept
+    invariant has_kept_more == (is_kept != old is_kept)
     invariant has_kept_more or survives(kept, first) and survives(kept, from)
     invariant has_kept_more or every i in from + 1..to { not survives(kept, i) }
     invariant has_kept_more or every a in 0..from {
@@ -113,7 +126,10 @@ fn anchor(ring: Ring, is_kept: [Bool]) -> Int? {
 
 // Douglas-Peucker: keeps the farthest point, and splits each side that still strays too far.
 fn split(ring: Ring, from: Size, to: Size, tolerance: u32, depth: Size, edit is_kept: [Bool]) {
+  require from + 1 < to
   claim only_adds(old is_kept, is_kept)
+  claim any i in from + 1..to { survives(ring.kept(is_kept), i) }
+  decreases to - from
 
   margin = if depth < balancing_depth { 0 } else { (to - from) / 4 }
   at = farthest(ring, from + 1 + margin, to - margin, ring.shortcut(from, to))
@@ -139,6 +155,9 @@ fn can_skip(ring: Ring, from: Size, to: Size, tolerance: u32) -> Bool {
 
 // Returns the first position in start..end that's farthest from the segment.
 fn farthest(ring: Ring, start: Size, end: Size, segment: Segment) -> Size {
+  require start < end
+  claim start <= result < end
+
   var best = start, best_remoteness = 0.0
   for position in start..end {
     remoteness = segment.remoteness(ring.point(position))
