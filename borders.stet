@@ -5,7 +5,7 @@ import ./geometry { Point }
 import ./junctions
 import ./places { Places, Ring }
 import ./selection
-import ./shape_rules { has_three_corners, stays_within }
+import ./shape_rules { has_three_corners, is_in_order, stays_within, survivors_before }
 
 pub type Problem = flat.Problem
 
@@ -37,6 +37,11 @@ fn thin_outlines(outlines: [List<Point>], tolerance: u32) -> List<List<Point>> {
   // An outline gains no point.
   claim every k in 0..outlines.size {
     every point in result[k] { outlines[k].has(point) }
+  }
+
+  // Its survivors stay in order.
+  claim every k in 0..outlines.size {
+    is_in_order(result[k], outlines[k], outlines[k].map(point => result[k].has(point)))
   }
 
   // Two outlines that have the same point both keep it, or both drop it.
@@ -72,6 +77,7 @@ fn thin_outlines(outlines: [List<Point>], tolerance: u32) -> List<List<Point>> {
 
 // Returns the kept points without repeats. The first is also the last only if it was so before.
 fn survivors(ring: Ring, is_kept: [Bool]) -> List<Point> {
+  claim is_in_order(result, ring.points, ring.kept(is_kept))
   claim every i in 0..ring.points.size {
     if ring.keeps(i, is_kept) { result.has(ring.points[i]) }
   }
@@ -82,6 +88,7 @@ fn survivors(ring: Ring, is_kept: [Bool]) -> List<Point> {
 
   var kept = List<Point>()
   for i, point in ring.points {
+    invariant kept == survivors_before(i, ring.points, ring.kept(is_kept))
     invariant every j in 0..i {
       if ring.keeps(j, is_kept) { kept.has(ring.points[j]) }
     }

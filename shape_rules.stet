@@ -41,3 +41,18 @@ pub spec fn survives(kept: [Bool], position: Int) -> Bool {
 pub spec fn point_at(outline: [Point], position: Int) -> Point {
   outline.get(position) else outline.get(position - outline.size) else Point { x: 0, y: 0 }
 }
+
+// `thinned` is the outline's survivors in their order, give or take a closing point.
+pub spec fn is_in_order(thinned: [Point], outline: [Point], kept: [Bool]) -> Bool {
+  path = survivors_before(outline.size, outline, kept)
+  first = path.first() else return thinned == path
+  thinned == path or thinned == path + [first] or thinned + [first] == path
+}
+
+// The survivors among the outline's first `end` points, with no point twice in a row.
+pub spec fn survivors_before(end: Int, outline: [Point], kept: [Bool]) -> [Point] {
+  if end <= 0 { return [] }
+  earlier = survivors_before(end - 1, outline, kept)
+  point = point_at(outline, end - 1)
+  if survives(kept, end - 1) and earlier.last() != point { earlier + [point] } else { earlier }
+}
