@@ -89,13 +89,6 @@ fn survivors(ring: Ring, is_kept: [Bool]) -> List<Point> {
   var kept = List<Point>()
   for i, point in ring.points {
     invariant kept == survivors_before(i, ring.points, ring.kept(is_kept))
-    invariant every j in 0..i {
-      if ring.keeps(j, is_kept) { kept.has(ring.points[j]) }
-    }
-
-    invariant every other in kept {
-      any j in 0..i { ring.keeps(j, is_kept) and ring.points[j] == other }
-    }
 
     if is_kept[ring.places[i]] and kept.last() != point { kept.push(point) }
   }

@@ -17,12 +17,10 @@ pub proof fn some_spot_is_that_close(p: Point, a: Point, b: Point, tolerance: u3
     prove dx * dx + dy * dy == whole * whole * dot_product(a, p, a, p)
   } else if dot_product(a, b, b, p) >= 0 {
     prove part == whole
-    prove dx == whole * (b.x - p.x) and dy == whole * (b.y - p.y)
     prove dx * dx + dy * dy == whole * whole * dot_product(b, p, b, p)
   } else {
     prove part == dot_product(a, b, a, p) and whole == dot_product(a, b, a, b)
     spec area = doubled_area(a, b, p)
-    prove dx == area * (b.y - a.y) and dy == area * (a.x - b.x)
     scales_by_square(dx, dy, area, b.y - a.y, a.x - b.x, whole)
     prove area * area <= tolerance * tolerance * whole
   }

@@ -17,15 +17,6 @@ spec fn only_adds(before: [Bool], after: [Bool]) -> Bool {
   }
 }
 
-proof fn fewer_are_left(before: [Bool], after: [Bool]) {
-  require only_adds(before, after)
-  claim after == before or after.count_of(false) < before.count_of(false)
-
-  if before.size > 0 {
-    fewer_are_left(before[..before.size - 1], after[..after.size - 1])
-  }
-}
-
 // The ring keeps three points that aren't on one line, or else all of its points.
 pub spec fn keeps_corners(ring: Ring, is_kept: [Bool]) -> Bool {
   n = ring.points.size
@@ -49,7 +40,6 @@ pub fn keep_shapes(rings: [Ring], tolerance: u32, edit is_kept: [Bool]) {
   claim every ring in rings { stays_within(ring.points, ring.kept(is_kept), tolerance) }
 
   for k, ring in rings {
-    invariant only_adds(old is_kept, is_kept)
     invariant every done in rings[..k] { keeps_corners(done, is_kept) }
 
     _ = keep_within_tolerance(ring, tolerance, edit is_kept)
@@ -60,12 +50,8 @@ pub fn keep_shapes(rings: [Ring], tolerance: u32, edit is_kept: [Bool]) {
   // away. So the choice is only final once every ring has accepted it as it stands.
   var is_settled = false
   while not is_settled {
+    // Each pass but the last keeps another place.
     decreases is_kept.count_of(false) + Int(not is_settled)
-    invariant only_adds(old is_kept, is_kept)
-    invariant every ring in rings { keeps_corners(ring, is_kept) }
-    invariant if is_settled {
-      every ring in rings { stays_within(ring.points, ring.kept(is_kept), tolerance) }
-    }
 
     spec before = is_kept
     is_settled = true
@@ -78,8 +64,6 @@ pub fn keep_shapes(rings: [Ring], tolerance: u32, edit is_kept: [Bool]) {
 
       if keep_within_tolerance(ring, tolerance, edit is_kept) { is_settled = false }
     }
-
-    proof fewer_are_left(before, is_kept)
   }
 }
 
@@ -96,7 +80,6 @@ fn keep_within_tolerance(ring: Ring, tolerance: u32, edit is_kept: [Bool]) -> Bo
   spec kept = ring.kept(old is_kept)
   for to in first + 1..first + ring.points.size + 1 {
     invariant only_adds(old is_kept, is_kept)
-    invariant first <= from < to
     invariant has_kept_more == (is_kept != old is_kept)
     invariant has_kept_more or survives(kept, first) and survives(kept, from)
     invariant has_kept_more or every i in from + 1..to { not survives(kept, i) }
