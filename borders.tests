@@ -88,3 +88,8 @@ test "neighbors that had different points on a straight border end up with the s
   south = path([(0, 0), (50, -100), (100, 0), (60, 0)])
   expect thin_outlines([north, south], 0) == [north[..1] + north[2..], south[..3]]
 }
+
+test "an outline that's a single point stays on its neighbor's edge" {
+  outlines = [path([(0, 1), (0, 0), (1, 0), (3, 2)]), path([(2, 1)])]
+  expect thin_outlines(outlines, 1)[0] == path([(0, 1), (1, 0), (3, 2)])
+}

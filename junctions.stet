@@ -3,6 +3,7 @@
 // At any other place, every outline that visits it passes between the same two neighbors. So the
 // junctions cut the outlines into stretches, and a stretch is either shared whole or not at all.
 
+import ./geometry { Point, Segment }
 import ./places { Place, Places, Ring }
 
 // What the outlines that visit a place do there.
@@ -14,8 +15,8 @@ type Sides { low: Place, high: Place }
 // Returns whether each place is a junction.
 pub fn find(all_places: Places, rings: [Ring]) -> List<Bool> {
   var roles = List.filled(all_places.count(), Role.straight)
-  var last_sides: List<Sides?> = List.filled(all_places.count(), none)
-  for ring in rings { classify(ring, edit last_sides, edit roles) }
+  var first_sides: List<Sides?> = List.filled(all_places.count(), none)
+  for ring in rings { classify(ring, edit first_sides, edit roles) }
   var is_searched = List.filled(all_places.count(), false)
   for ring in rings {
     mark_t_junctions(ring, all_places, edit is_searched, edit roles)
@@ -24,25 +25,30 @@ pub fn find(all_places: Places, rings: [Ring]) -> List<Bool> {
   roles.map(role => role == :junction)
 }
 
-// Compares each of the ring's visits with the one that was last made to the same place.
-fn classify(ring: Ring, edit last_sides: [Sides?], edit roles: [Role]) {
+// Compares each of the ring's visits with the first that was made to the same place.
+fn classify(ring: Ring, edit first_sides: [Sides?], edit roles: [Role]) {
   positions = visits(ring)
   for i, position in positions {
     previous = positions[if i == 0 { positions.size - 1 } else { i - 1 }]
     next = positions.get(i + 1) else positions[0]
     (before, place, after) = (ring.place(previous), ring.place(position), ring.place(next))
     sides = Sides { low: min(before, after), high: max(before, after) }
-    turns_back = before == after
-    forks = last_sides[place] is some(earlier) and earlier != sides
-    if turns_back or forks {
+    if first_sides[place] is none {
+      first_sides[place] = sides
+      roles[place] = role_of_turn(ring.point(previous), ring.point(position), ring.point(next))
+    } else if first_sides[place] != sides {
       roles[place] = :junction
-    } else if last_sides[place] is none {
-      is_straight = ring.shortcut(previous, next).passes_through(ring.point(position))
-      roles[place] = if is_straight { :straight } else { :bend }
     }
-
-    last_sides[place] = sides
   }
+}
+
+fn role_of_turn(before: Point, point: Point, after: Point) -> Role {
+  arrival = Segment { from: before, to: point }
+  if not arrival.is_in_line(after) { return :bend }
+
+  // An outline that turns right back is its own neighbor, and their border ends here.
+  shortcut = Segment { from: before, to: after }
+  if shortcut.passes_through(point) { :straight } else { :junction }
 }
 
 // Returns the position of each visit. A point that's repeated, or closes its ring, is still one.
@@ -52,7 +58,8 @@ fn visits(ring: Ring) -> List<Size> {
     if place != ring.place(position + 1) { positions.push(position) }
   }
 
-  positions
+  never_moves = positions.is_empty() and not ring.places.is_empty()
+  if never_moves { [0] } else { positions }
 }
 
 // Where a corner lies partway along one of the ring's straight runs, the ring has no point there to

@@ -56,3 +56,8 @@ test "a corner on a shared edge is found, whichever outline comes first" {
   expect junctions_of(outlines[first..] + outlines[..first])
     == Set.of(path([(0, 0), (4, 0), (10, 0)]))
 }
+
+test "a spike's tip is a junction even if its two sides have different points" {
+  spiked = path([(1, 0), (1, 2), (0, 2), (0, 0), (0, 1), (0, 2)])
+  expect junctions_of([spiked]) == Set.of(path([(0, 2), (0, 0)]))
+}

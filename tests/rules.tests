@@ -91,6 +91,35 @@ test "the rules hold for any scribbles" (
   expect_rules(outlines, tolerance)
 }
 
+fn edges(outline: [Point]) -> List<(Point, Point)> {
+  List.filled_by(outline.size, i => (outline[i], outline[(i + 1) % outline.size]))
+}
+
+fn touches(outline: [Point], point: Point) -> Bool {
+  edges(outline).any(((a, b)) => is_within(point, a, b, 0))
+}
+
+test "outlines stay in touch where one has a point on the other's edge" (
+  scribbles: List<List<(Cell, Cell)>>,
+  tolerance: Tolerance,
+) {
+  before = scribbles.map(cells => cells.map(((x, y)) => Point { x, y }))
+  after = thinned(before, tolerance)
+  for j, outline in before {
+    for point in outline {
+      adjacent = adjacent_points(before, point).keys()
+      is_straight = adjacent is [a, b] and is_within(point, a, b, 0)
+      for k, neighbor in before {
+        for (a, b) in edges(neighbor) {
+          only_crosses = is_straight and doubled_area(a, b, adjacent[0]) != 0
+          if point == a or point == b or only_crosses or not is_within(point, a, b, 0) { continue }
+          expect touches(after[j], point) and touches(after[k], point)
+        }
+      }
+    }
+  }
+}
+
 // Returns a crooked path that includes both ends.
 fn crooked_border(from: Point, to: Point, sway: Int, edit rng: random.Rng) -> List<Point> {
   steps = 2 + rng.below(12)
