@@ -12,3 +12,12 @@
 4. No outline shrinks below three distinct corners, or is flattened onto a line.
 5. Points are only removed. None is moved, reordered or handed to another outline.
 6. A call that's refused leaves the arrays as they were.
+
+## Other rules
+- A junction is a point where borders meet or part, including one where an outline touches itself or turns right back.
+- A point at exactly the tolerance may be dropped, so a tolerance of 0 drops points on straight sides.
+- A point that's repeated in a row is kept at most once.
+- An outline that ends by repeating its first point, as in GeoJSON, still does afterward. One that didn't, doesn't.
+- An outline's first point can be dropped like any other. It then starts at its first survivor.
+- An outline with no junction keeps its leftmost point.
+- The same input always gives the same output, but not always the fewest points possible. Where points tie, or a small outline needs a third corner, the choice can depend on the outlines' order.
