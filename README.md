@@ -53,7 +53,7 @@ func main() {
 - Borders are shared only where they coincide exactly. Different borders that run within twice the tolerance of each other can end up touching or crossing, even in one outline.
 - Goroutines may call it at once, each with its own slices.
 
-On one core of a Xeon server, a million points take about 0.16 s, and ten million take 1.8 s and 330 MB of scratch memory. Zigzags and very long edges cost more per point. `go test -bench .` times it on your machine.
+On one core of a Xeon server, a million points take about 0.16 s, and ten million take about 2 s and 330 MB of scratch memory. Zigzags and very long edges cost more per point. `go test -bench .` times it on your machine.
 
 ## What's proved
 
