@@ -5,7 +5,9 @@ import ./geometry { Point }
 import ./junctions
 import ./places { Places, Ring }
 import ./selection
-import ./shape_rules { has_three_corners, is_in_order, stays_within, survivors_before }
+import ./shape_rules {
+  ends_at_start, has_three_corners, is_in_order, stays_within, survivors_before,
+}
 
 pub type Problem = flat.Problem
 
@@ -44,6 +46,12 @@ fn thin_outlines(outlines: [List<Point>], tolerance: u32) -> List<List<Point>> {
     is_in_order(result[k], outlines[k], outlines[k].map(point => result[k].has(point)))
   }
 
+  // It ends with its first point exactly if it did before, and has no point twice in a row.
+  claim every k in 0..outlines.size { ends_at_start(result[k]) == ends_at_start(outlines[k]) }
+  claim every outline in result {
+    every i in 1..outline.size { outline[i - 1] != outline[i] }
+  }
+
   // Two outlines that have the same point both keep it, or both drop it.
   claim every j in 0..outlines.size {
     every k in 0..outlines.size {
@@ -78,6 +86,11 @@ fn thin_outlines(outlines: [List<Point>], tolerance: u32) -> List<List<Point>> {
 // Returns the kept points without repeats. The first is also the last only if it was so before.
 fn survivors(ring: Ring, is_kept: [Bool]) -> List<Point> {
   claim is_in_order(result, ring.points, ring.kept(is_kept))
+  claim every i in 1..result.size { result[i - 1] != result[i] }
+  claim if selection.keeps_corners(ring, is_kept) {
+    ends_at_start(result) == ends_at_start(ring.points)
+  }
+
   claim every i in 0..ring.points.size {
     if ring.keeps(i, is_kept) { result.has(ring.points[i]) }
   }

@@ -42,15 +42,20 @@ pub spec fn point_at(outline: [Point], position: Int) -> Point {
   outline.get(position) else outline.get(position - outline.size) else Point { x: 0, y: 0 }
 }
 
-// `thinned` is the outline's survivors in their order, give or take a closing point.
+// The outline ends where it starts, as in GeoJSON.
+pub spec fn ends_at_start(outline: [Point]) -> Bool { outline.first() == outline.last() }
+
+// `thinned` is the outline's survivors in their order, with a closing point only if it had one.
 pub spec fn is_in_order(thinned: [Point], outline: [Point], kept: [Bool]) -> Bool {
   path = survivors_before(outline.size, outline, kept)
-  first = path.first() else return thinned == path
-  thinned == path or thinned == path + [first] or thinned + [first] == path
+  if path.size <= 1 or ends_at_start(path) == ends_at_start(outline) { return thinned == path }
+  if ends_at_start(outline) { thinned == path + [path[0]] } else { thinned + [path[0]] == path }
 }
 
 // The survivors among the outline's first `end` points, with no point twice in a row.
 pub spec fn survivors_before(end: Int, outline: [Point], kept: [Bool]) -> [Point] {
+  claim every i in 1..result.size { result[i - 1] != result[i] }
+
   if end <= 0 { return [] }
   earlier = survivors_before(end - 1, outline, kept)
   point = point_at(outline, end - 1)
