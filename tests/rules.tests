@@ -1,6 +1,7 @@
 // Checks the rules in NOTES.md on generated maps, with slow code that shares nothing with the
 // library's.
 
+import big
 import random
 import ../borders
 
@@ -19,23 +20,36 @@ fn thinned(outlines: [List<Point>], tolerance: u32) -> List<List<Point>> {
   List.filled_by(starts.size, k => copy points[starts[k]..(starts.get(k + 1) else size)])
 }
 
-fn squared_length(a: Point, b: Point) -> Int { (a.x - b.x).pow(2) + (a.y - b.y).pow(2) }
+fn squared_length(a: Point, b: Point) -> i128 {
+  (dx, dy) = (i128(a.x - b.x), i128(a.y - b.y))
+  dx * dx + dy * dy
+}
 
-fn doubled_area(a: Point, b: Point, c: Point) -> Int {
-  a.x * (b.y - c.y) + b.x * (c.y - a.y) + c.x * (a.y - b.y)
+fn doubled_area(a: Point, b: Point, c: Point) -> i128 {
+  i128(a.x) * (b.y - c.y) + i128(b.x) * (c.y - a.y) + i128(c.x) * (a.y - b.y)
+}
+
+fn product(a: i128, b: i128) -> big.Integer {
+  big.Integer.from_i128(a).mul(big.Integer.from_i128(b))
 }
 
 // Returns the squared distance from p to the segment ab, as a numerator and a denominator.
-fn squared_distance(p: Point, a: Point, b: Point) -> (i128, i128) {
+fn squared_distance(p: Point, a: Point, b: Point) -> (big.Integer, i128) {
   (pa, pb, ab) = (squared_length(p, a), squared_length(p, b), squared_length(a, b))
-  if ab == 0 { return (pa, 1) }
-  if (pa - pb).abs() >= ab { return (i128(min(pa, pb)) * ab, ab) }
-  (i128(doubled_area(p, a, b)) * doubled_area(p, a, b), ab)
+  if ab == 0 { return (product(pa, 1), 1) }
+  if max(pa - pb, pb - pa) >= ab { return (product(min(pa, pb), ab), ab) }
+  (product(doubled_area(p, a, b), doubled_area(p, a, b)), ab)
 }
 
 fn is_within(p: Point, a: Point, b: Point, tolerance: u32) -> Bool {
   (numerator, denominator) = squared_distance(p, a, b)
-  numerator <= denominator * tolerance * tolerance
+  numerator.compare(product(denominator, i128(tolerance) * tolerance)) <= 0
+}
+
+fn lies_on(p: Point, a: Point, b: Point) -> Bool {
+  min(a.x, b.x) <= p.x <= max(a.x, b.x)
+    and min(a.y, b.y) <= p.y <= max(a.y, b.y)
+    and doubled_area(p, a, b) == 0
 }
 
 fn has_area(outline: [Point]) -> Bool {
@@ -96,28 +110,67 @@ fn edges(outline: [Point]) -> List<(Point, Point)> {
 }
 
 fn touches(outline: [Point], point: Point) -> Bool {
-  edges(outline).any(((a, b)) => is_within(point, a, b, 0))
+  edges(outline).any(((a, b)) => lies_on(point, a, b))
+}
+
+fn expect_contacts(before: [List<Point>], tolerance: u32) {
+  after = thinned(before, tolerance)
+  for j, outline in before {
+    for point in outline {
+      adjacent = adjacent_points(before, point).keys()
+      is_straight = adjacent is [a, b] and lies_on(point, a, b)
+      for k, neighbor in before {
+        for (a, b) in edges(neighbor) {
+          only_crosses = is_straight and doubled_area(a, b, adjacent[0]) != 0
+          if point == a or point == b or only_crosses or not lies_on(point, a, b) { continue }
+          expect touches(after[j], point) and touches(after[k], point)
+        }
+      }
+    }
+  }
 }
 
 test "outlines stay in touch where one has a point on the other's edge" (
   scribbles: List<List<(Cell, Cell)>>,
   tolerance: Tolerance,
 ) {
-  before = scribbles.map(cells => cells.map(((x, y)) => Point { x, y }))
-  after = thinned(before, tolerance)
-  for j, outline in before {
-    for point in outline {
-      adjacent = adjacent_points(before, point).keys()
-      is_straight = adjacent is [a, b] and is_within(point, a, b, 0)
-      for k, neighbor in before {
-        for (a, b) in edges(neighbor) {
-          only_crosses = is_straight and doubled_area(a, b, adjacent[0]) != 0
-          if point == a or point == b or only_crosses or not is_within(point, a, b, 0) { continue }
-          expect touches(after[j], point) and touches(after[k], point)
-        }
-      }
-    }
-  }
+  expect_contacts(scribbles.map(cells => cells.map(((x, y)) => Point { x, y })), tolerance)
+}
+
+const low = -(1 << 31)
+const high = (1 << 31) - 1
+
+// Ways to lay the grid's nine rows or columns along an axis, so that they reach the range's ends.
+type Axis = at_bottom | at_top | evenly_spread | in_three_clumps
+
+table coordinate(axis: Axis, cell: Cell) -> Int {
+  :at_bottom       | _ => low + 4 + cell
+  :at_top          | _ => high - 4 + cell
+  :evenly_spread   | _ => low + (high - low) / 5 * ((cell + 4) % 6)
+  :in_three_clumps | _ => [low, -1, high - 2][(cell + 4) / 3] + (cell + 4) % 3
+}
+
+test "the rules hold for scribbles at the ends of the range" (
+  scribbles: List<List<(Cell, Cell)>>,
+  across: Axis,
+  up: Axis,
+  tolerance: u32,
+) {
+  outlines = scribbles.map(cells => {
+    cells.map(((x, y)) => Point { x: coordinate(across, x), y: coordinate(up, y) })
+  })
+
+  expect_rules(outlines, tolerance)
+  expect_contacts(outlines, tolerance)
+}
+
+// Generated numbers lean toward the small ones, so these come from a seed.
+test "the rules hold for points anywhere, at a tolerance of any size" (seed: u32) {
+  var rng = random.new(seed)
+  points =
+    List.filled_by(12, _ => Point { x: low + rng.below(1 << 32), y: low + rng.below(1 << 32) })
+  outlines = [copy points[..8], copy points[4..]]
+  expect_rules(outlines, u32(rng.below(1 << 32) >> rng.below(6)))
 }
 
 // Returns a crooked path that includes both ends.
@@ -164,9 +217,19 @@ test "the rules hold for a crowded grid of districts" (seed: u32, tolerance: Tol
   expect_rules(grid.map(sides => joined(sides, edit rng)), tolerance)
 }
 
+fn farthest(points: [Point], from: Point, to: Point) -> Int {
+  distances = points.map(point => squared_distance(point, from, to).0)
+  var best = 0
+  for i, distance in distances {
+    if distance.compare(distances[best]) > 0 { best = i }
+  }
+
+  best
+}
+
 fn douglas_peucker(border: [Point], tolerance: u32) -> List<Point> {
   (from, to) = (border[0], border[border.size - 1])
-  at = border.find_max_by(point => squared_distance(point, from, to).0) else panic("it has ends")
+  at = farthest(border, from, to)
   if is_within(border[at], from, to, tolerance) { return [from, to] }
   douglas_peucker(border[..=at], tolerance) + douglas_peucker(border[at..], tolerance)[1..]
 }
