@@ -242,3 +242,106 @@ test "a district keeps just what simplifying each border once does" (seed: u32, 
   middle = thinned(grid.map(sides => joined(sides, edit rng)), tolerance)[4]
   expect Set.of(middle) == Set.of(grid[4].flat_map(side => douglas_peucker(side, tolerance)))
 }
+
+const unit = 1_000_003
+
+fn in_units(pairs: [(Int, Int)]) -> List<Point> {
+  pairs.map(((x, y)) => Point { x: x * unit, y: y * unit })
+}
+
+fn crooked_outline(corners: [(Int, Int)], edit rng: random.Rng) -> List<Point> {
+  sides = edges(in_units(corners)).map(((from, to)) => crooked_border(from, to, 100_000, edit rng))
+  joined(sides, edit rng)
+}
+
+fn redrawn(outline: [Point], edit rng: random.Rng) -> List<Point> {
+  joined([outline + outline[..1]], edit rng)
+}
+
+// Returns a roomy grid of districts, and one of each other way in which outlines can meet or not.
+fn country(edit rng: random.Rng) -> List<List<Point>> {
+  var outlines = districts(10 * unit, 100_000, edit rng).map(sides => joined(sides, edit rng))
+
+  // An enclave is also a hole in what's around it, and a lake is only a hole.
+  enclave = crooked_outline([(12, 12), (18, 13), (17, 18), (13, 17)], edit rng)
+  inner_enclave = crooked_outline([(14, 14), (16, 14), (15, 16)], edit rng)
+  lake = crooked_outline([(3, 3), (7, 4), (5, 7)], edit rng)
+  holes = [redrawn(enclave, edit rng), redrawn(inner_enclave, edit rng), lake]
+
+  // These two islands touch at one point.
+  island = crooked_outline([(-20, 0), (-12, 1), (-11, 9), (-17, 12)], edit rng)
+  islet = crooked_outline([(-17, 12), (-13, 20), (-22, 19)], edit rng)
+
+  // The cape's tip is partway along the pier's second edge, whose ends are hardly corners.
+  cape = crooked_outline([(44, 2), (49, -6), (41, -7)], edit rng)
+  var pier = in_units([(40, 0), (42, 1), (48, 4), (52, 6), (43, 15)])
+  for end in [0, 3] { pier[end].y += 999 }
+
+  outlines.append([enclave, inner_enclave, island, islet, cape, redrawn(pier, edit rng)])
+  outlines.extend(holes)
+  rng.shuffle(edit outlines)
+  outlines
+}
+
+// This is only right for a map with no repeated points, spikes or straight runs of several edges.
+fn junctions_by_scan(outlines: [List<Point>]) -> Set<Point> {
+  all_edges = outlines.flat_map(outline => edges(outline))
+  var junctions = Set<Point>()
+  for (point, _) in all_edges {
+    if adjacent_points(outlines, point).size > 2 { junctions.add(point) }
+    for (a, b) in all_edges {
+      if point != a and point != b and lies_on(point, a, b) { junctions.extend([a, point, b]) }
+    }
+  }
+
+  junctions
+}
+
+// Cuts the outline at its junctions, or else at its leftmost point, and simplifies each border.
+fn simplified_alone(outline: [Point], junctions: Set<Point>, tolerance: u32) -> Set<Point> {
+  leftmost = outline.find_min_by(point => (point.x, point.y)) else panic("it has points")
+  start = outline.find_where(point => junctions.has(point)) else leftmost
+  walk = outline[start..] + outline[..=start]
+  var kept = Set<Point>(), from = 0
+  for to in 1..walk.size {
+    if to < walk.size - 1 and not junctions.has(walk[to]) { continue }
+    kept.extend(douglas_peucker(walk[from..=to], tolerance))
+    from = to
+  }
+
+  kept
+}
+
+test "every outline of a country keeps just what simplifying each border does" (seed: u32) {
+  var rng = random.new(seed)
+  before = country(edit rng)
+  junctions = junctions_by_scan(before)
+
+  // The grid has 12, the islands touch at one, and the cape makes 3.
+  expect junctions.size == 16
+  tolerance = u32(rng.below(400_000))
+  for k, outline in thinned(before, tolerance) {
+    expect Set.of(outline) == simplified_alone(before[k], junctions, tolerance)
+  }
+}
+
+test "at a huge tolerance, only the junctions and three corners of each outline are left" (
+  seed: u32,
+) {
+  var rng = random.new(seed)
+  before = country(edit rng)
+  junctions = junctions_by_scan(before)
+  for k, outline in thinned(before, u32.max_value()) {
+    expect outline.size == max(3, before[k].count(point => junctions.has(point)))
+  }
+}
+
+test "a tolerance of zero drops the points that were added along straight sides" (seed: u32) {
+  var rng = random.new(seed)
+  plain = country(edit rng).map(outline => outline.map(p => Point { x: 2 * p.x, y: 2 * p.y }))
+  padded = plain.map(outline => {
+    edges(outline).flat_map(((a, b)) => [a, a, Point { x: (a.x + b.x) / 2, y: (a.y + b.y) / 2 }])
+  })
+
+  expect thinned(padded, 0) == plain
+}
