@@ -1,5 +1,7 @@
 // Numbers a map's distinct points. Each is a place, which any number of outlines may visit.
 
+part proofs/places
+
 import ./geometry { Lattice, Point, Segment }
 
 pub type Place = Size
@@ -7,6 +9,36 @@ pub type Place = Size
 // A place's number is the position of its Z-order code in this sorted list. Points that are close
 // on the map mostly get close numbers, so a walk along an outline stays in the cache.
 pub type Places { codes: List<u64> }
+  claim is_rising(@codes)
+
+spec fn is_rising(codes: [u64]) -> Bool {
+  every i in 0..codes.size {
+    every j in i + 1..codes.size { codes[i] < codes[j] }
+  }
+}
+
+// Where a place is.
+pub spec fn Places.point(self, place: Int) -> Point { decoded(@codes.get(place) else 0) }
+
+pub spec fn Places.has(self, point: Point) -> Bool { @codes.has(z_order(point)) }
+
+// Each of the ring's points is at the place that the ring gives it.
+pub spec fn Places.matches(self, ring: Ring) -> Bool {
+  every i in 0..ring.places.size {
+    ring.places[i] < @count() and @point(ring.places[i]) == ring.points[i]
+  }
+}
+
+// No two places are at the same point.
+pub proof fn Places.are_distinct(self) {
+  claim every a in 0..@count() {
+    every b in 0..@count() {
+      if @point(a) == @point(b) { a == b }
+    }
+  }
+
+  prove every code in @codes { z_order(decoded(code)) == code } by { encodes_back(code) }
+}
 
 // An outline, with the place of each point. The first point follows the last.
 pub data Ring { points: [Point], places: List<Place> } where places.size == points.size
@@ -34,9 +66,17 @@ pub spec fn Ring.kept(self, is_kept: [Bool]) -> [Bool] {
 }
 
 pub fn Places.new(outlines: [List<Point>]) -> Places {
+  claim every outline in outlines {
+    every point in outline { result.has(point) }
+  }
+
   var codes = List<u64>()
   codes.reserve(outlines.sum(outline => outline.size))
-  for outline in outlines {
+  for k, outline in outlines {
+    invariant every done in outlines[..k] {
+      every point in done { codes.has(z_order(point)) }
+    }
+
     for point in outline { codes.push(z_order(point)) }
   }
 
@@ -50,12 +90,18 @@ pub fn Places.count(self) -> Size { @codes.size }
 // The outline has to be one of those that the places were made from.
 pub fn Places.ring(self, outline: [Point]) -> Ring {
   claim result.points == outline
+  claim if every point in outline { @has(point) } { @matches(result) }
   claim every i in 0..outline.size { result.places[i] == @place_of(outline[i]) }
 
   Ring { points: outline, places: outline.map(point => @place_of(point)) }
 }
 
-pub fn Places.place_of(self, point: Point) -> Place { count_below(@codes, z_order(point)) }
+pub fn Places.place_of(self, point: Point) -> Place {
+  claim if @has(point) { result < @count() and @point(result) == point }
+
+  proof decodes_back(point)
+  count_below(@codes, z_order(point))
+}
 
 // Returns the places that lie exactly on the segment, apart from its ends.
 pub fn Places.inside(self, segment: Segment) -> List<Place> {
@@ -94,7 +140,14 @@ fn search(
   }
 }
 
-fn count_below(codes: [u64], limit: u64) -> Size { codes.partition_point(code => code < limit) }
+fn count_below(codes: [u64], limit: u64) -> Size {
+  claim result <= codes.size
+  claim if is_rising(codes) {
+    every i in 0..codes.size { (codes[i] < limit) == (i < result) }
+  }
+
+  codes.partition_point(code => code < limit)
+}
 
 // Interleaves the bits of x and y. The code grows whenever either of them does.
 fn z_order(point: Point) -> u64 { spread_bits(point.x) | (spread_bits(point.y) <<% 1) }
