@@ -1,5 +1,7 @@
 // Points and segments. Every yes-or-no answer here is exact, for any 32-bit coordinates.
 
+part proofs/geometry
+
 import big
 
 pub data Point { x: i32, y: i32 }
@@ -25,6 +27,12 @@ pub spec fn is_within(p: Point, a: Point, b: Point, tolerance: Int) -> Bool {
   doubled_area(a, b, p) * doubled_area(a, b, p) <= tolerance * tolerance * dot_product(a, b, a, b)
 }
 
+// p is on the segment ab, and isn't one of its ends.
+pub spec fn lies_inside(p: Point, a: Point, b: Point) -> Bool {
+  opaque
+  doubled_area(a, b, p) == 0 and dot_product(p, a, p, b) < 0
+}
+
 type Difference = Int where -(1 << 32) < it < 1 << 32
 type Vector { x: Difference, y: Difference }
 
@@ -46,6 +54,8 @@ pub fn Segment.is_in_line(self, point: Point) -> Bool {
 
 // Returns true if the point is on the segment, and isn't one of its ends.
 pub fn Segment.passes_through(self, point: Point) -> Bool {
+  claim result == lies_inside(point, @from, @to)
+
   @is_in_line(point) and vector(point, @from).dot(vector(point, @to)) < 0
 }
 
@@ -93,16 +103,44 @@ pub fn Segment.remoteness(self, point: Point) -> F64 {
 
 // The evenly spaced points of a segment that have whole coordinates, numbered from 0 to `steps`.
 pub type Lattice { origin: Point, step: Vector, pub readonly steps: Int }
+  claim i32.min_value() <= @origin.x + @steps * @step.x <= i32.max_value()
+  claim i32.min_value() <= @origin.y + @steps * @step.y <= i32.max_value()
+  claim 0 <= @steps < 1 << 32
+
+// p is the lattice's point number n.
+pub spec fn Lattice.is_at(self, n: Int, p: Point) -> Bool {
+  opaque
+  p.x == @origin.x + n * @step.x and p.y == @origin.y + n * @step.y
+}
+
+// p is one of the lattice's points first..=last.
+pub spec fn Lattice.covers(self, first: Int, last: Int, p: Point) -> Bool {
+  any n in first..=last { @is_at(n, p) }
+}
 
 pub fn Segment.lattice(self) -> Lattice {
+  claim every p: Point {
+    result.covers(1, result.steps - 1, p) == lies_inside(p, @from, @to)
+  }
+
   along = vector(@from, @to)
   steps = along.x.gcd(along.y)
   step = if steps <= 1 { along } else { Vector { x: along.x / steps, y: along.y / steps } }
-  Lattice { origin: @from, step, steps }
+  prove along.x == steps * step.x and along.y == steps * step.y
+  lattice = Lattice { origin: @from, step, steps }
+  prove every p: Point {
+    lattice.covers(1, steps - 1, p) == lies_inside(p, @from, @to)
+  } by {
+    covers_the_inside(lattice, @to, p)
+  }
+
+  lattice
 }
 
 pub fn Lattice.point(self, n: Int) -> Point {
   require 0 <= n <= @steps
+  claim never panics
+  claim @is_at(n, result)
 
   Point { x: i32(@origin.x + n * @step.x), y: i32(@origin.y + n * @step.y) }
 }

@@ -2,7 +2,7 @@
 
 part proofs/places
 
-import ./geometry { Lattice, Point, Segment }
+import ./geometry { Lattice, Point, Segment, lies_inside }
 
 pub type Place = Size
 
@@ -105,6 +105,11 @@ pub fn Places.place_of(self, point: Point) -> Place {
 
 // Returns the places that lie exactly on the segment, apart from its ends.
 pub fn Places.inside(self, segment: Segment) -> List<Place> {
+  claim every place in result { place < @count() }
+  claim every place in 0..@count() {
+    result.has(place) == lies_inside(@point(place), segment.from, segment.to)
+  }
+
   var found = List<Place>()
   lattice = segment.lattice()
   if lattice.steps > 1 { search(@codes, 0, lattice, 1, lattice.steps - 1, edit found) }
@@ -123,11 +128,27 @@ fn search(
   last: Int,
   edit found: List<Place>,
 ) {
+  proved require is_rising(codes) and 0 <= first <= last <= lattice.steps
+  claim every place: Place {
+    found.has(place)
+      == ((old found).has(place)
+        or codes.get(place - offset) is some(code) and lattice.covers(first, last, decoded(code)))
+  }
+
   decreases last - first
 
   (a, b) = (lattice.point(first), lattice.point(last))
   lowest = z_order(Point { x: min(a.x, b.x), y: min(a.y, b.y) })
   highest = z_order(Point { x: max(a.x, b.x), y: max(a.y, b.y) })
+  prove every code in codes {
+    if lattice.covers(first, last, decoded(code)) { lowest <= code <= highest }
+  } by {
+    lattice.stays_in_box(first, a, last, b, decoded(code))
+    encodes_back(code)
+    codes_grow(Point { x: min(a.x, b.x), y: min(a.y, b.y) }, decoded(code))
+    codes_grow(decoded(code), Point { x: max(a.x, b.x), y: max(a.y, b.y) })
+  }
+
   start = count_below(codes, lowest)
   if start == codes.size or codes[start] > highest { return }
   if first < last {
@@ -136,6 +157,8 @@ fn search(
     search(candidates, offset + start, lattice, first, middle, edit found)
     search(candidates, offset + start, lattice, middle + 1, last, edit found)
   } else {
+    proof decodes_back(a)
+    prove a == b and decoded(codes[start]) == a
     found.push(offset + start)
   }
 }

@@ -32,3 +32,8 @@ proof fn encodes_back(code: u64) {
   prove (spread_bits(gather_bits(code)) | (spread_bits(gather_bits(code >> 1)) <<% 1))
     == code by bits
 }
+
+proof fn codes_grow(a: Point, b: Point) {
+  require a.x <= b.x, a.y <= b.y
+  claim z_order(a) <= z_order(b) by bits
+}
