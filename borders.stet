@@ -2,6 +2,7 @@
 
 import ./flat
 import ./geometry { Point }
+import ./junction_rules { fork_is_a_meeting, is_fork, is_meeting }
 import ./junctions
 import ./places { Places, Ring }
 import ./selection
@@ -59,6 +60,22 @@ fn thin_outlines(outlines: [List<Point>], tolerance: u32) -> List<List<Point>> {
         if outlines[k].has(point) { result[k].has(point) }
       }
     }
+  }
+
+  // A point where borders meet or part is never dropped.
+  claim every k in 0..outlines.size {
+    every point in outlines[k] {
+      if is_meeting(outlines, point) { result[k].has(point) }
+    }
+  }
+
+  // That includes any point that has edges to three different others.
+  claim every k in 0..outlines.size {
+    every point in outlines[k] {
+      if is_fork(outlines, point) { result[k].has(point) }
+    }
+  } by {
+    fork_is_a_meeting(outlines, point)
   }
 
   // An outline keeps three corners, or loses nothing.

@@ -3,7 +3,13 @@
 // At any other place, every outline that visits it passes between the same two neighbors. So the
 // junctions cut the outlines into stretches, and a stretch is either shared whole or not at all.
 
-import ./geometry { Point, Segment }
+part proofs/junctions
+
+import ./geometry { Point, Segment, doubled_area, lies_inside }
+import ./junction_rules {
+  following, is_corner, is_meeting, is_same_pair, is_same_turn, passes, point_after, point_before,
+  stays_put, takes_a_step, turns_back,
+}
 import ./places { Place, Places, Ring }
 
 // What the outlines that visit a place do there.
@@ -14,9 +20,13 @@ type Sides { low: Place, high: Place }
 
 // Returns whether each place is a junction.
 pub fn find(all_places: Places, rings: [Ring]) -> List<Bool> {
-  var roles = List.filled(all_places.count(), Role.straight)
-  var first_sides: List<Sides?> = List.filled(all_places.count(), none)
-  for ring in rings { classify(ring, edit first_sides, edit roles) }
+  proved require all_places.has_rings(rings)
+  claim result.size == all_places.count()
+  claim every place in 0..result.size {
+    if is_meeting(all_places.outlines, all_places.point(place)) { result[place] }
+  }
+
+  var roles = roles_by_turns(all_places, rings)
   var is_searched = List.filled(all_places.count(), false)
   for ring in rings {
     mark_t_junctions(ring, all_places, edit is_searched, edit roles)
@@ -25,24 +35,82 @@ pub fn find(all_places: Places, rings: [Ring]) -> List<Bool> {
   roles.map(role => role == :junction)
 }
 
+// Returns each place's role, going only by the outlines that have a point there.
+fn roles_by_turns(all_places: Places, rings: [Ring]) -> List<Role> {
+  proved require all_places.has_rings(rings)
+  claim result.size == all_places.count()
+  claim every place in 0..result.size {
+    result[place] == role_at(all_places.outlines, all_places.point(place))
+  }
+
+  var roles = List.filled(all_places.count(), Role.straight)
+  var first_sides: List<Sides?> = List.filled(all_places.count(), none)
+  for k, ring in rings {
+    invariant is_sound(all_places, first_sides, roles)
+    invariant every done in rings[..k] { has_noted(all_places, done, first_sides, roles) }
+
+    classify(ring, all_places, edit first_sides, edit roles)
+  }
+
+  prove every place in 0..roles.size {
+    roles[place] == role_at(all_places.outlines, all_places.point(place))
+  } by {
+    role_is_final(all_places, rings, first_sides, roles, place)
+  }
+
+  roles
+}
+
 // Compares each of the ring's visits with the first that was made to the same place.
-fn classify(ring: Ring, edit first_sides: [Sides?], edit roles: [Role]) {
+fn classify(ring: Ring, all_places: Places, edit first_sides: [Sides?], edit roles: [Role]) {
+  proved require all_places.matches(ring)
+    and any outline in all_places.outlines { outline == ring.points }
+  proved require is_sound(all_places, first_sides, roles)
+  claim is_sound(all_places, first_sides, roles)
+  claim has_noted(all_places, ring, first_sides, roles)
+  claim forgets_nothing(old first_sides, old roles, first_sides, roles)
+
+  proof all_places.are_distinct()
   positions = visits(ring)
   for i, position in positions {
+    invariant is_sound(all_places, first_sides, roles)
+    invariant forgets_nothing(old first_sides, old roles, first_sides, roles)
+    invariant every done in positions[..i] {
+      has_noted_visit(all_places, ring, done, first_sides, roles)
+    }
+
     previous = positions[if i == 0 { positions.size - 1 } else { i - 1 }]
     next = positions.get(i + 1) else positions[0]
     (before, place, after) = (ring.place(previous), ring.place(position), ring.place(next))
     sides = Sides { low: min(before, after), high: max(before, after) }
+    proof sides_of_visit(ring.points, positions, i)
+    prove all_places.point(before) == point_before(ring.points, position)
+    prove all_places.point(after) == point_after(ring.points, position)
+    prove passes(
+      all_places.outlines,
+      all_places.point(sides.low),
+      all_places.point(place),
+      all_places.point(sides.high),
+    )
     if first_sides[place] is none {
       first_sides[place] = sides
       roles[place] = role_of_turn(ring.point(previous), ring.point(position), ring.point(next))
     } else if first_sides[place] != sides {
+      prove is_meeting(all_places.outlines, all_places.point(place))
       roles[place] = :junction
     }
+  }
+
+  prove every i in 0..ring.points.size {
+    has_noted_visit(all_places, ring, i, first_sides, roles)
+  } by {
+    belongs_to_a_visit(ring.points, positions, i)
   }
 }
 
 fn role_of_turn(before: Point, point: Point, after: Point) -> Role {
+  claim if before != point or after == point { result == turn_role(before, point, after) }
+
   arrival = Segment { from: before, to: point }
   if not arrival.is_in_line(after) { return :bend }
 
@@ -53,8 +121,12 @@ fn role_of_turn(before: Point, point: Point, after: Point) -> Role {
 
 // Returns the position of each visit. A point that's repeated, or closes its ring, is still one.
 fn visits(ring: Ring) -> List<Size> {
+  claim are_visits(ring.places, result)
+
   var positions = List<Size>()
   for position, place in ring.places {
+    invariant are_moves(ring.places, position, positions)
+
     if place != ring.place(position + 1) { positions.push(position) }
   }
 
@@ -65,6 +137,11 @@ fn visits(ring: Ring) -> List<Size> {
 // Where a corner lies partway along one of the ring's straight runs, the ring has no point there to
 // keep. The two only stay in touch if neither moves, so the corner and the run's ends are pinned.
 fn mark_t_junctions(ring: Ring, all_places: Places, edit is_searched: [Bool], edit roles: [Role]) {
+  claim roles.size == old roles.size
+  claim every place in 0..roles.size {
+    roles[place] == (old roles)[place] or roles[place] == :junction
+  }
+
   var from = ring.places.find_last_where(place => roles[place] != :straight) else return
   for to, place in ring.places {
     if roles[place] == :straight { continue }

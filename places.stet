@@ -8,7 +8,7 @@ pub type Place = Size
 
 // A place's number is the position of its Z-order code in this sorted list. Points that are close
 // on the map mostly get close numbers, so a walk along an outline stays in the cache.
-pub type Places { codes: List<u64> }
+pub type Places { codes: List<u64>, pub readonly outlines: ProofOnly<List<List<Point>>> }
   claim is_rising(@codes)
 
 spec fn is_rising(codes: [u64]) -> Bool {
@@ -27,6 +27,12 @@ pub spec fn Places.matches(self, ring: Ring) -> Bool {
   every i in 0..ring.places.size {
     ring.places[i] < @count() and @point(ring.places[i]) == ring.points[i]
   }
+}
+
+// These are the rings of the outlines that the places were made from.
+pub spec fn Places.has_rings(self, rings: [Ring]) -> Bool {
+  rings.size == @outlines.size
+    and every k in 0..rings.size { rings[k].points == @outlines[k] and @matches(rings[k]) }
 }
 
 // No two places are at the same point.
@@ -66,6 +72,7 @@ pub spec fn Ring.kept(self, is_kept: [Bool]) -> [Bool] {
 }
 
 pub fn Places.new(outlines: [List<Point>]) -> Places {
+  claim result.outlines == outlines
   claim every outline in outlines {
     every point in outline { result.has(point) }
   }
@@ -82,7 +89,7 @@ pub fn Places.new(outlines: [List<Point>]) -> Places {
 
   codes.sort()
   codes.dedup()
-  Places { codes }
+  Places { codes, outlines: proof_only(outlines) }
 }
 
 pub fn Places.count(self) -> Size { @codes.size }

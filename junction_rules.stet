@@ -1,0 +1,93 @@
+// What a junction is, in terms of the caller's outlines alone. Only claims use these.
+
+part proofs/junction_rules
+
+import ./geometry { Point, doubled_area, lies_inside }
+
+// Where the outline was before it came to its point i. If it never moves, that's the same point.
+pub spec fn point_before(outline: [Point], i: Int) -> Point {
+  opaque
+  point = outline.get(i) else return Point { x: 0, y: 0 }
+  earlier = outline[..i].last_where(other => other != point)
+  earlier else outline.last_where(other => other != point) else point
+}
+
+// Where the outline goes when it leaves its point i.
+pub spec fn point_after(outline: [Point], i: Int) -> Point {
+  opaque
+  point = outline.get(i) else return Point { x: 0, y: 0 }
+  later = outline[i..].first_where(other => other != point)
+  later else outline.first_where(other => other != point) else point
+}
+
+pub spec fn is_same_pair(a: Point, b: Point, c: Point, d: Point) -> Bool {
+  a == c and b == d or a == d and b == c
+}
+
+// Some outline passes through p between a and b, in either direction.
+pub spec fn passes(outlines: [List<Point>], a: Point, p: Point, b: Point) -> Bool {
+  opaque
+  any outline in outlines {
+    any i in 0..outline.size {
+      outline[i] == p and is_same_pair(point_before(outline, i), point_after(outline, i), a, b)
+    }
+  }
+}
+
+pub spec fn turns_back(before: Point, p: Point, after: Point) -> Bool {
+  opaque
+  doubled_area(before, after, p) == 0 and not lies_inside(p, before, after)
+}
+
+// Borders meet or part at p: it's passed in two different ways, or an outline turns back there.
+pub spec fn is_meeting(outlines: [List<Point>], p: Point) -> Bool {
+  opaque
+  any a: Point {
+    any b: Point {
+      passes(outlines, a, p, b)
+        and (turns_back(a, p, b) or any c: Point {
+          any d: Point { passes(outlines, c, p, d) and not is_same_pair(a, b, c, d) }
+        })
+    }
+  }
+}
+
+// Borders meet at p, or else they change direction there.
+pub spec fn is_corner(outlines: [List<Point>], p: Point) -> Bool {
+  opaque
+  is_meeting(outlines, p) or any a: Point {
+    any b: Point { passes(outlines, a, p, b) and not lies_inside(p, a, b) }
+  }
+}
+
+// The position after i, in an outline of this size.
+pub spec fn following(size: Int, i: Int) -> Int {
+  if i + 1 < size { i + 1 } else { 0 }
+}
+
+// Some outline has an edge between these two different points.
+pub spec fn are_joined(outlines: [List<Point>], a: Point, b: Point) -> Bool {
+  opaque
+  a != b and any outline in outlines {
+    any i in 0..outline.size {
+      is_same_pair(outline[i], outline[following(outline.size, i)], a, b)
+    }
+  }
+}
+
+// Edges lead from p to three different points. This is a junction as a map's reader sees one.
+pub spec fn is_fork(outlines: [List<Point>], p: Point) -> Bool {
+  opaque
+  any a: Point {
+    any b: Point {
+      any c: Point {
+        a != b
+          and b != c
+          and c != a
+          and are_joined(outlines, p, a)
+          and are_joined(outlines, p, b)
+          and are_joined(outlines, p, c)
+      }
+    }
+  }
+}

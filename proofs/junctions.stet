@@ -1,0 +1,199 @@
+// Why the roles that `classify` gives are the right ones.
+
+part of junctions
+
+spec fn role_at(outlines: [List<Point>], p: Point) -> Role {
+  if is_meeting(outlines, p) {
+    :junction
+  } else if is_corner(outlines, p) {
+    :bend
+  } else {
+    :straight
+  }
+}
+
+spec fn turn_role(before: Point, p: Point, after: Point) -> Role {
+  claim result
+    == if turns_back(after, p, before) {
+      Role.junction
+    } else if lies_inside(p, after, before) {
+      Role.straight
+    } else {
+      Role.bend
+    }
+
+  if turns_back(before, p, after) {
+    :junction
+  } else if lies_inside(p, before, after) {
+    :straight
+  } else {
+    :bend
+  }
+}
+
+// All that has been noted so far is true of the outlines.
+spec fn is_sound(all_places: Places, first_sides: [Sides?], roles: [Role]) -> Bool {
+  first_sides.size == all_places.count()
+    and roles.size == all_places.count()
+    and every place in 0..roles.size {
+      is_sound_at(all_places, place, first_sides[place], roles[place])
+    }
+}
+
+spec fn is_sound_at(all_places: Places, place: Int, first: Sides?, role: Role) -> Bool {
+  sides = first else return role == :straight
+  (low, p, high) =
+    (all_places.point(sides.low), all_places.point(place), all_places.point(sides.high))
+  sides.low <= sides.high < all_places.count()
+    and passes(all_places.outlines, low, p, high)
+    and if role == :junction {
+      is_meeting(all_places.outlines, p)
+    } else {
+      role == turn_role(low, p, high)
+    }
+}
+
+spec fn has_noted(all_places: Places, ring: Ring, first_sides: [Sides?], roles: [Role]) -> Bool {
+  every i in 0..ring.points.size { has_noted_visit(all_places, ring, i, first_sides, roles) }
+}
+
+// Either the ring's point i is marked as a junction, or it's passed just as it first was.
+spec fn has_noted_visit(
+  all_places: Places,
+  ring: Ring,
+  i: Int,
+  first_sides: [Sides?],
+  roles: [Role],
+) -> Bool {
+  place = ring.places.get(i) else return false
+  place < first_sides.size
+    and place < roles.size
+    and first_sides[place] is some(sides)
+    and (roles[place] == :junction
+      or is_same_pair(
+        all_places.point(sides.low),
+        all_places.point(sides.high),
+        point_before(ring.points, i),
+        point_after(ring.points, i),
+      ))
+}
+
+spec fn forgets_nothing(
+  old_sides: [Sides?],
+  old_roles: [Role],
+  first_sides: [Sides?],
+  roles: [Role],
+) -> Bool {
+  old_sides.size == first_sides.size == old_roles.size == roles.size
+    and every place in 0..roles.size {
+      if old_sides[place] is not none {
+        first_sides[place] == old_sides[place]
+          and (roles[place] == old_roles[place] or roles[place] == :junction)
+      }
+    }
+}
+
+proof fn role_is_final(
+  all_places: Places,
+  rings: [Ring],
+  first_sides: [Sides?],
+  roles: [Role],
+  place: Int,
+) {
+  require all_places.has_rings(rings),
+    is_sound(all_places, first_sides, roles),
+    0 <= place < roles.size
+  require every ring in rings { has_noted(all_places, ring, first_sides, roles) }
+  claim roles[place] == role_at(all_places.outlines, all_places.point(place))
+
+  all_places.are_distinct()
+  spec p = all_places.point(place)
+  prove every k in 0..rings.size {
+    every i in 0..rings[k].points.size {
+      if rings[k].points[i] == p {
+        rings[k].places[i] == place and has_noted_visit(all_places, rings[k], i, first_sides, roles)
+      }
+    }
+  }
+
+  prove every a: Point {
+    every b: Point {
+      if passes(all_places.outlines, a, p, b) {
+        first_sides[place] is some(sides)
+          and (roles[place] == :junction
+            or is_same_pair(all_places.point(sides.low), all_places.point(sides.high), a, b))
+      }
+    }
+  }
+}
+
+// `positions` are those before `end` whose item differs from the next, in order.
+spec fn are_moves<T: Exact>(items: [T], end: Int, positions: [Size]) -> Bool {
+  end <= items.size
+    and (every i in 0..positions.size {
+      positions[i] < end and every j in i + 1..positions.size { positions[i] < positions[j] }
+    })
+    and every at in 0..end {
+      positions.has(at) == not identical(items[at], items[following(items.size, at)])
+    }
+}
+
+spec fn are_visits<T: Exact>(items: [T], positions: [Size]) -> Bool {
+  never_moves = items.size > 0 and every at in 0..items.size { identical(items[at], items[0]) }
+  if never_moves { positions == [0] } else { are_moves(items, items.size, positions) }
+}
+
+// Every position after the previous visit, up to visit i, is part of visit i.
+proof fn is_part_of_visit(outline: [Point], positions: [Size], at: Int, i: Int) {
+  require are_moves(outline, outline.size, positions),
+    0 <= i < positions.size,
+    0 <= at < outline.size
+  require if i > 0 {
+    positions[i - 1] < at <= positions[i]
+  } else {
+    at <= positions[0] or at > positions[positions.size - 1]
+  }
+
+  claim is_same_turn(outline, at, positions[i])
+
+  if at <= positions[i] {
+    prove every t in at..positions[i] { not positions.has(t) }
+    stays_put(outline, at, positions[i])
+  } else {
+    prove every t in at..outline.size { not positions.has(t) }
+    prove every t in 0..positions[0] { not positions.has(t) }
+    stays_put(outline, at, outline.size - 1)
+    takes_a_step(outline, outline.size - 1)
+    stays_put(outline, 0, positions[0])
+  }
+}
+
+proof fn sides_of_visit(outline: [Point], positions: [Size], i: Int) {
+  require are_visits(outline, positions), 0 <= i < positions.size
+
+  spec at = positions[i]
+  spec previous = positions[if i == 0 { positions.size - 1 } else { i - 1 }]
+  spec next = positions[following(positions.size, i)]
+  claim point_before(outline, at) == outline[previous] and point_after(outline, at) == outline[next]
+  claim (outline[previous] == outline[at]) == (outline[next] == outline[at])
+
+  if every point in outline { point == outline[0] } { return }
+  prove positions.has(at) and positions.has(previous)
+  takes_a_step(outline, at)
+  is_part_of_visit(outline, positions, following(outline.size, at), following(positions.size, i))
+  takes_a_step(outline, previous)
+  is_part_of_visit(outline, positions, following(outline.size, previous), i)
+}
+
+proof fn belongs_to_a_visit(outline: [Point], positions: [Size], i: Int) {
+  require are_visits(outline, positions), 0 <= i < outline.size
+  claim any at in positions { is_same_turn(outline, i, at) }
+
+  if every point in outline { point == outline[0] } {
+    stays_put(outline, 0, i)
+  } else if positions.is_empty() {
+    prove every t in 0..outline.size { outline[t] == outline[0] } by { stays_put(outline, 0, t) }
+  } else {
+    is_part_of_visit(outline, positions, i, positions.find_where(at => at >= i) else 0)
+  }
+}
