@@ -27,9 +27,9 @@ pub fn find(all_places: Places, rings: [Ring]) -> List<Bool> {
   }
 
   var roles = roles_by_turns(all_places, rings)
-  var is_searched = List.filled(all_places.count(), false)
+  var searched_to = List.filled_by(all_places.count(), place => Place(place))
   for ring in rings {
-    mark_t_junctions(ring, all_places, edit is_searched, edit roles)
+    mark_t_junctions(ring, all_places, edit searched_to, edit roles)
   }
 
   roles.map(role => role == :junction)
@@ -136,26 +136,28 @@ fn visits(ring: Ring) -> List<Size> {
 
 // Where a corner lies partway along one of the ring's straight runs, the ring has no point there to
 // keep. The two only stay in touch if neither moves, so the corner and the run's ends are pinned.
-fn mark_t_junctions(ring: Ring, all_places: Places, edit is_searched: [Bool], edit roles: [Role]) {
+//
+// A shared run is only searched once: `searched_to` has the end of the last that began at each
+// place.
+fn mark_t_junctions(ring: Ring, all_places: Places, edit searched_to: [Place], edit roles: [Role]) {
   claim roles.size == old roles.size
   claim every place in 0..roles.size {
     roles[place] == (old roles)[place] or roles[place] == :junction
   }
 
   var from = ring.places.find_last_where(place => roles[place] != :straight) else return
-  for to, place in ring.places {
-    if roles[place] == :straight { continue }
-
-    // Only two runs meet at a bend, so an earlier ring that passed it has searched both.
-    if roles[place] == :junction or not is_searched[place] {
+  for to, end in ring.places {
+    if roles[end] == :straight { continue }
+    start = ring.places[from]
+    if searched_to[start] != end and searched_to[end] != start {
       for touching in all_places.inside(ring.shortcut(from, to)) {
         if roles[touching] == :straight { continue }
-        for pinned in [ring.place(from), touching, place] { roles[pinned] = :junction }
+        for pinned in [start, touching, end] { roles[pinned] = :junction }
       }
+
+      searched_to[start] = end
     }
 
     from = to
   }
-
-  for place in ring.places { is_searched[place] = true }
 }
