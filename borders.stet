@@ -2,7 +2,9 @@
 
 import ./flat
 import ./geometry { Point }
-import ./junction_rules { fork_is_a_meeting, is_fork, is_meeting }
+import ./junction_rules {
+  fork_is_a_meeting, is_fork, is_junction, junctions_keep_contact, keeps_contact,
+}
 import ./junctions
 import ./places { Places, Ring }
 import ./selection
@@ -62,10 +64,10 @@ fn thin_outlines(outlines: [List<Point>], tolerance: u32) -> List<List<Point>> {
     }
   }
 
-  // A point where borders meet or part is never dropped.
+  // A junction is never dropped.
   claim every k in 0..outlines.size {
     every point in outlines[k] {
-      if is_meeting(outlines, point) { result[k].has(point) }
+      if is_junction(outlines, point) { result[k].has(point) }
     }
   }
 
@@ -76,6 +78,13 @@ fn thin_outlines(outlines: [List<Point>], tolerance: u32) -> List<List<Point>> {
     }
   } by {
     fork_is_a_meeting(outlines, point)
+  }
+
+  // No gap opens where a corner lies partway along a neighbor's edge.
+  claim every k in 0..outlines.size {
+    keeps_contact(outlines, outlines[k], outlines[k].map(point => result[k].has(point)))
+  } by {
+    junctions_keep_contact(outlines, outlines[k], outlines[k].map(point => result[k].has(point)))
   }
 
   // An outline keeps three corners, or loses nothing.

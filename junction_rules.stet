@@ -2,7 +2,8 @@
 
 part proofs/junction_rules
 
-import ./geometry { Point, doubled_area, lies_inside }
+import ./geometry { Point, Segment, doubled_area, lies_inside }
+import ./shape_rules { are_consecutive, point_at, survives }
 
 // Where the outline was before it came to its point i. If it never moves, that's the same point.
 pub spec fn point_before(outline: [Point], i: Int) -> Point {
@@ -60,6 +61,42 @@ pub spec fn is_corner(outlines: [List<Point>], p: Point) -> Bool {
   }
 }
 
+pub spec fn corners_of(outlines: [List<Point>], outline: [Point]) -> [Bool] {
+  outline.map(point => is_corner(outlines, point))
+}
+
+// Some outline runs straight from the corner a to the corner b, and has no other between them.
+pub spec fn is_run(outlines: [List<Point>], a: Point, b: Point) -> Bool {
+  opaque
+  any outline in outlines {
+    any from in 0..outline.size {
+      any to in from + 1..=from + outline.size {
+        are_consecutive(corners_of(outlines, outline), from, to)
+          and point_at(outline, from) == a
+          and point_at(outline, to) == b
+      }
+    }
+  }
+}
+
+// A corner lies partway along a straight run, and p is that corner or one of the run's ends.
+pub spec fn is_t_junction(outlines: [List<Point>], p: Point) -> Bool {
+  opaque
+  any a: Point {
+    any b: Point {
+      is_run(outlines, a, b) and any corner: Point {
+        is_corner(outlines, corner)
+          and lies_inside(corner, a, b)
+          and (p == a or p == corner or p == b)
+      }
+    }
+  }
+}
+
+pub spec fn is_junction(outlines: [List<Point>], p: Point) -> Bool {
+  is_meeting(outlines, p) or is_t_junction(outlines, p)
+}
+
 // The position after i, in an outline of this size.
 pub spec fn following(size: Int, i: Int) -> Int {
   if i + 1 < size { i + 1 } else { 0 }
@@ -87,6 +124,25 @@ pub spec fn is_fork(outlines: [List<Point>], p: Point) -> Bool {
           and are_joined(outlines, p, a)
           and are_joined(outlines, p, b)
           and are_joined(outlines, p, c)
+      }
+    }
+  }
+}
+
+// Each corner that lay partway along one of the outline's edges is on the segment that replaces it.
+pub spec fn keeps_contact(outlines: [List<Point>], outline: [Point], kept: [Bool]) -> Bool {
+  opaque
+  every from in 0..outline.size {
+    every to in from + 1..=from + outline.size {
+      every i in from..to {
+        every p: Point {
+          if are_consecutive(kept, from, to)
+              and is_corner(outlines, p)
+              and lies_inside(p, point_at(outline, i), point_at(outline, i + 1)) {
+            is_junction(outlines, p)
+              and lies_inside(p, point_at(outline, from), point_at(outline, to))
+          }
+        }
       }
     }
   }

@@ -7,10 +7,11 @@ part proofs/junctions
 
 import ./geometry { Point, Segment, doubled_area, lies_inside }
 import ./junction_rules {
-  following, is_corner, is_meeting, is_same_pair, is_same_turn, passes, point_after, point_before,
-  stays_put, takes_a_step, turns_back,
+  corners_of, following, is_corner, is_junction, is_run, is_t_junction, is_meeting, is_same_pair,
+  is_same_turn, passes, point_after, point_before, stays_put, takes_a_step, turns_back, wrapped,
 }
 import ./places { Place, Places, Ring }
+import ./shape_rules { are_consecutive, point_at, survives }
 
 // What the outlines that visit a place do there.
 type Role = straight | bend | junction
@@ -23,13 +24,22 @@ pub fn find(all_places: Places, rings: [Ring]) -> List<Bool> {
   proved require all_places.has_rings(rings)
   claim result.size == all_places.count()
   claim every place in 0..result.size {
-    if is_meeting(all_places.outlines, all_places.point(place)) { result[place] }
+    result[place] == is_junction(all_places.outlines, all_places.point(place))
   }
 
   var roles = roles_by_turns(all_places, rings)
   var searched_to = List.filled_by(all_places.count(), place => Place(place))
-  for ring in rings {
+  for k, ring in rings {
+    invariant are_justified(all_places, roles) and are_searched(all_places, searched_to, roles)
+    invariant every done in rings[..k] { pins_runs(all_places, done, roles) }
+
     mark_t_junctions(ring, all_places, edit searched_to, edit roles)
+  }
+
+  prove every place in 0..roles.size {
+    if is_t_junction(all_places.outlines, all_places.point(place)) { roles[place] == :junction }
+  } by {
+    t_junction_is_pinned(all_places, rings, roles, place)
   }
 
   roles.map(role => role == :junction)
@@ -63,8 +73,7 @@ fn roles_by_turns(all_places: Places, rings: [Ring]) -> List<Role> {
 
 // Compares each of the ring's visits with the first that was made to the same place.
 fn classify(ring: Ring, all_places: Places, edit first_sides: [Sides?], edit roles: [Role]) {
-  proved require all_places.matches(ring)
-    and any outline in all_places.outlines { outline == ring.points }
+  proved require all_places.has_ring(ring)
   proved require is_sound(all_places, first_sides, roles)
   claim is_sound(all_places, first_sides, roles)
   claim has_noted(all_places, ring, first_sides, roles)
@@ -140,24 +149,67 @@ fn visits(ring: Ring) -> List<Size> {
 // A shared run is only searched once: `searched_to` has the end of the last that began at each
 // place.
 fn mark_t_junctions(ring: Ring, all_places: Places, edit searched_to: [Place], edit roles: [Role]) {
-  claim roles.size == old roles.size
-  claim every place in 0..roles.size {
-    roles[place] == (old roles)[place] or roles[place] == :junction
-  }
+  proved require all_places.has_ring(ring)
+  proved require are_justified(all_places, roles) and are_searched(all_places, searched_to, roles)
+  claim are_justified(all_places, roles) and are_searched(all_places, searched_to, roles)
+  claim only_pins(old roles, roles) and pins_runs(all_places, ring, roles)
 
+  spec corners = corners_of(all_places.outlines, ring.points)
+  prove every i in 0..corners.size { corners[i] == (roles[ring.places[i]] != :straight) }
   var from = ring.places.find_last_where(place => roles[place] != :straight) else return
   for to, end in ring.places {
+    invariant are_justified(all_places, roles) and are_searched(all_places, searched_to, roles)
+    invariant only_pins(old roles, roles)
+    invariant is_last_before(corners, from, to)
+    invariant every b in 0..to {
+      every a in 0..corners.size {
+        if corners[b] and is_last_before(corners, a, b) {
+          pins_run(all_places, ring.places[a], ring.places[b], roles)
+        }
+      }
+    }
+
     if roles[end] == :straight { continue }
     start = ring.places[from]
     if searched_to[start] != end and searched_to[end] != start {
-      for touching in all_places.inside(ring.shortcut(from, to)) {
-        if roles[touching] == :straight { continue }
-        for pinned in [start, touching, end] { roles[pinned] = :junction }
-      }
-
+      prove are_consecutive(corners, from, if from < to { to } else { to + corners.size })
+      pin_corners_on(ring.shortcut(from, to), start, end, all_places, edit roles)
       searched_to[start] = end
     }
 
+    prove pins_run(all_places, start, end, roles)
     from = to
+  }
+
+  prove every a in 0..corners.size {
+    every b in a + 1..=a + corners.size {
+      if are_consecutive(corners, a, b) { is_last_before(corners, a, wrapped(corners.size, b)) }
+    }
+  }
+}
+
+// Pins each corner that lies partway along the run, and then also the places at the run's ends.
+fn pin_corners_on(run: Segment, start: Place, end: Place, all_places: Places, edit roles: [Role]) {
+  proved require start < roles.size and end < roles.size and are_justified(all_places, roles)
+  proved require run.from == all_places.point(start) and run.to == all_places.point(end)
+  proved require is_run(all_places.outlines, run.from, run.to)
+    and roles[start] != :straight
+    and roles[end] != :straight
+  claim are_justified(all_places, roles)
+  claim only_pins(old roles, roles) and pins_run(all_places, start, end, roles)
+
+  inside = all_places.inside(run)
+  for i, touching in inside {
+    invariant are_justified(all_places, roles) and only_pins(old roles, roles)
+    invariant every done in inside[..i] {
+      roles[done] == :straight
+        or roles[start] == :junction and roles[done] == :junction and roles[end] == :junction
+    }
+
+    if roles[touching] == :straight { continue }
+    prove is_t_junction(all_places.outlines, run.from)
+      and is_t_junction(all_places.outlines, run.to)
+    prove is_t_junction(all_places.outlines, all_places.point(touching))
+    for pinned in [start, touching, end] { roles[pinned] = :junction }
   }
 }

@@ -29,6 +29,11 @@ pub spec fn Places.matches(self, ring: Ring) -> Bool {
   }
 }
 
+// This is the ring of one of the outlines that the places were made from.
+pub spec fn Places.has_ring(self, ring: Ring) -> Bool {
+  @matches(ring) and any outline in @outlines { outline == ring.points }
+}
+
 // These are the rings of the outlines that the places were made from.
 pub spec fn Places.has_rings(self, rings: [Ring]) -> Bool {
   rings.size == @outlines.size

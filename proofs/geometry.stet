@@ -100,3 +100,62 @@ pub proof fn Lattice.stays_in_box(self, first: Int, a: Point, last: Int, b: Poin
   require @is_at(first, a), @is_at(last, b), @covers(first, last, p)
   claim min(a.x, b.x) <= p.x <= max(a.x, b.x) and min(a.y, b.y) <= p.y <= max(a.y, b.y)
 }
+
+// a and b are on the line through the segment, and b is farther in the segment's direction.
+pub spec fn Segment.orders(self, a: Point, b: Point) -> Bool {
+  opaque
+  doubled_area(@from, @to, a) == 0
+    and doubled_area(@from, @to, b) == 0
+    and dot_product(@from, @to, @from, a) < dot_product(@from, @to, @from, b)
+}
+
+// On a line, to lie inside a segment is to come between its ends.
+pub proof fn Segment.orders_inside(self, a: Point, p: Point, b: Point) {
+  claim if @orders(a, p) or @orders(p, b) {
+    lies_inside(p, a, b) == (@orders(a, p) and @orders(p, b))
+  }
+
+  spec squared_length = dot_product(@from, @to, @from, @to)
+  spec (off_a, off_p, off_b) =
+    (doubled_area(@from, @to, a), doubled_area(@from, @to, p), doubled_area(@from, @to, b))
+  spec back = dot_product(@from, @to, @from, a) - dot_product(@from, @to, @from, p)
+  spec on = dot_product(@from, @to, @from, b) - dot_product(@from, @to, @from, p)
+  if not @orders(a, p) and not @orders(p, b) { return }
+  prove @from != @to
+  prove squared_length > 0
+  prove squared_length * dot_product(p, a, p, b) == back * on + (off_a - off_p) * (off_b - off_p)
+  prove squared_length * doubled_area(a, b, p) == back * (off_b - off_p) - on * (off_a - off_p)
+  signs_agree(
+    squared_length,
+    dot_product(p, a, p, b),
+    doubled_area(a, b, p),
+    back,
+    on,
+    off_a - off_p,
+    off_b - off_p,
+  )
+}
+
+proof fn signs_agree(scale: Int, dot: Int, area: Int, back: Int, on: Int, off_a: Int, off_b: Int) {
+  require scale > 0,
+    scale * dot == back * on + off_a * off_b,
+    scale * area == back * off_b - on * off_a
+  require off_a == 0 and back < 0 or off_b == 0 and on > 0
+  claim (area == 0 and dot < 0) == (off_a == 0 and off_b == 0 and back < 0 < on)
+}
+
+pub proof fn Segment.orders_its_inside(self, p: Point) {
+  require lies_inside(p, @from, @to)
+  claim @orders(@from, p) and @orders(p, @to)
+
+  prove @from != @to
+
+  spec forward = dot_product(@from, @to, @from, p)
+  spec squared_length = dot_product(@from, @to, @from, @to)
+  prove squared_length > 0
+  prove squared_length * dot_product(p, @from, p, @to)
+    == forward * (forward - squared_length)
+      + doubled_area(@from, @to, p) * doubled_area(@from, @to, p)
+  prove forward * (forward - squared_length) < 0
+  prove 0 < forward < squared_length
+}

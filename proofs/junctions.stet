@@ -1,4 +1,4 @@
-// Why the roles that `classify` gives are the right ones.
+// Why the junctions that are found are exactly the map's.
 
 part of junctions
 
@@ -195,5 +195,86 @@ proof fn belongs_to_a_visit(outline: [Point], positions: [Size], i: Int) {
     prove every t in 0..outline.size { outline[t] == outline[0] } by { stays_put(outline, 0, t) }
   } else {
     is_part_of_visit(outline, positions, i, positions.find_where(at => at >= i) else 0)
+  }
+}
+
+// The roles tell corners from straight points, include each meeting, and invent no junction.
+spec fn are_justified(all_places: Places, roles: [Role]) -> Bool {
+  roles.size == all_places.count() and every place in 0..roles.size {
+    is_justified(all_places.outlines, all_places.point(place), roles[place])
+  }
+}
+
+spec fn is_justified(outlines: [List<Point>], p: Point, role: Role) -> Bool {
+  (role != :straight) == is_corner(outlines, p)
+    and if role == :junction { is_junction(outlines, p) } else { not is_meeting(outlines, p) }
+}
+
+spec fn only_pins(before: [Role], after: [Role]) -> Bool {
+  before.size == after.size and every place in 0..after.size {
+    after[place] == before[place] or before[place] == :bend and after[place] == :junction
+  }
+}
+
+// If a corner lies between these two places, all three are junctions.
+spec fn pins_run(all_places: Places, start: Int, end: Int, roles: [Role]) -> Bool {
+  0 <= start < roles.size and 0 <= end < roles.size and every place in 0..roles.size {
+    if roles[place] != :straight
+        and lies_inside(all_places.point(place), all_places.point(start), all_places.point(end)) {
+      roles[start] == :junction and roles[place] == :junction and roles[end] == :junction
+    }
+  }
+}
+
+spec fn pins_runs(all_places: Places, ring: Ring, roles: [Role]) -> Bool {
+  size = ring.places.size
+  every from in 0..size {
+    every to in from + 1..=from + size {
+      if are_consecutive(corners_of(all_places.outlines, ring.points), from, to) {
+        pins_run(all_places, ring.places[from], ring.places[wrapped(size, to)], roles)
+      }
+    }
+  }
+}
+
+spec fn are_searched(all_places: Places, searched_to: [Place], roles: [Role]) -> Bool {
+  searched_to.size == roles.size
+    and every start in 0..roles.size { pins_run(all_places, start, searched_to[start], roles) }
+}
+
+// Going backward around the ring from `to`, the first position that's marked is `from`.
+spec fn is_last_before(marks: [Bool], from: Int, to: Int) -> Bool {
+  0 <= from < marks.size and marks[from] and every i in 0..marks.size {
+    if marks[i] {
+      if from < to { i <= from or i >= to } else { to <= i <= from }
+    }
+  }
+}
+
+proof fn t_junction_is_pinned(all_places: Places, rings: [Ring], roles: [Role], place: Int) {
+  require all_places.has_rings(rings), are_justified(all_places, roles), 0 <= place < roles.size
+  require every ring in rings { pins_runs(all_places, ring, roles) }
+  require is_t_junction(all_places.outlines, all_places.point(place))
+  claim roles[place] == :junction
+
+  all_places.are_distinct()
+  prove every corner: Point {
+    if is_corner(all_places.outlines, corner) {
+      any at in 0..roles.size { all_places.point(at) == corner }
+    }
+  }
+
+  prove every a: Point {
+    every b: Point {
+      if is_run(all_places.outlines, a, b) {
+        any start in 0..roles.size {
+          any end in 0..roles.size {
+            all_places.point(start) == a
+              and all_places.point(end) == b
+              and pins_run(all_places, start, end, roles)
+          }
+        }
+      }
+    }
   }
 }
