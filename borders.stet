@@ -1,7 +1,7 @@
 // Thins neighboring polygons without opening gaps between them.
 
 import ./flat
-import ./geometry { Point }
+import ./geometry { Point, point_count }
 import ./junction_rules {
   fork_is_a_meeting, is_fork, is_junction, junctions_keep_contact, keeps_contact,
 }
@@ -20,6 +20,7 @@ pub type Problem = flat.Problem
 export fn thin(edit xs: [i32], edit ys: [i32], edit starts: [Int], tolerance: u32) -> Int
     fails Problem {
   claim terminates
+  claim never panics except ["deep recursion"]
   claim succeeds == flat.is_valid(old xs, old ys, old starts)
   claim if fails { xs == old xs and ys == old ys and starts == old starts }
   claim if succeeds {
@@ -33,13 +34,17 @@ export fn thin(edit xs: [i32], edit ys: [i32], edit starts: [Int], tolerance: u3
   }
 
   outlines = flat.unpack(xs, ys, starts)
-  flat.pack(thin_outlines(outlines, tolerance), edit xs, edit ys, edit starts)
+  thinned = thin_outlines(outlines, tolerance)
+  prove point_count(thinned) <= point_count(outlines)
+  flat.pack(thinned, edit xs, edit ys, edit starts)
 }
 
 fn thin_outlines(outlines: [List<Point>], tolerance: u32) -> List<List<Point>> {
+  proved require point_count(outlines) <= 1 << 56
   claim result.size == outlines.size
 
   // An outline gains no point.
+  claim every k in 0..outlines.size { result[k].size <= outlines[k].size }
   claim every k in 0..outlines.size {
     every point in result[k] { outlines[k].has(point) }
   }
@@ -111,6 +116,8 @@ fn thin_outlines(outlines: [List<Point>], tolerance: u32) -> List<List<Point>> {
 
 // Returns the kept points without repeats. The first is also the last only if it was so before.
 fn survivors(ring: Ring, is_kept: [Bool]) -> List<Point> {
+  proved require ring.fits(is_kept)
+  claim result.size <= ring.points.size
   claim is_in_order(result, ring.points, ring.kept(is_kept))
   claim every i in 1..result.size { result[i - 1] != result[i] }
   claim if selection.keeps_corners(ring, is_kept) {

@@ -1,7 +1,7 @@
 // The caller's layout. Point i is (xs[i], ys[i]), and each outline runs from its entry in `starts`
 // to the next one's, or to the end of the arrays.
 
-import ./geometry { Point }
+import ./geometry { Point, point_count }
 
 // `bad_start` holds the first index in `starts` whose entry is wrong or missing.
 pub type Problem = sizes_differ | bad_start(Int)
@@ -26,10 +26,18 @@ spec fn holds_at(xs: [i32], ys: [i32], start: Int, outline: [Point]) -> Bool {
   }
 }
 
+proof fn holds_them_all(xs: [i32], ys: [i32], starts: [Int], outlines: [List<Point>]) {
+  require holds(xs, ys, starts, xs.size, outlines)
+  claim point_count(outlines) == xs.size
+
+  prove every k in 0..=starts.size { point_count(outlines[..k]) == (starts.get(k) else xs.size) }
+}
+
 // Returns each outline's points.
 pub fn unpack(xs: [i32], ys: [i32], starts: [Int]) -> List<List<Point>> fails Problem {
   claim succeeds == is_valid(xs, ys, starts)
   claim if succeeds { holds(xs, ys, starts, xs.size, result) }
+  claim if succeeds { point_count(result) == xs.size } by { holds_them_all(xs, ys, starts, result) }
 
   if xs.size != ys.size { fail :sizes_differ }
 
@@ -50,10 +58,14 @@ pub fn unpack(xs: [i32], ys: [i32], starts: [Int]) -> List<List<Point>> fails Pr
 // Writes the outlines at the front of the arrays, and returns how many points that took.
 pub fn pack(outlines: [List<Point>], edit xs: [i32], edit ys: [i32], edit starts: [Int]) -> Int {
   require starts.size == outlines.size
+  proved require point_count(outlines) <= xs.size and xs.size == ys.size
   claim holds(xs, ys, starts, result, outlines)
 
   var size = 0
   for k, outline in outlines {
+    invariant size == point_count(outlines[..k])
+
+    prove size + outline.size <= xs.size
     starts[k] = size
     for i, point in outline {
       xs[size + i] = point.x

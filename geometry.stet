@@ -9,6 +9,8 @@ pub data Point { x: i32, y: i32 }
 // The two ends may be the same point.
 pub data Segment { from: Point, to: Point }
 
+pub spec fn point_count(outlines: [List<Point>]) -> Int { outlines.sum(outline => outline.size) }
+
 // Twice the area of the triangle abc, with a sign that says which way it turns.
 pub spec fn doubled_area(a: Point, b: Point, c: Point) -> Int {
   (b.x - a.x) * (c.y - a.y) - (b.y - a.y) * (c.x - a.x)

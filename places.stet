@@ -2,7 +2,7 @@
 
 part proofs/places
 
-import ./geometry { Lattice, Point, Segment, lies_inside }
+import ./geometry { Lattice, Point, Segment, lies_inside, point_count }
 
 pub type Place = Size
 
@@ -67,6 +67,11 @@ pub fn Ring.shortcut(self, from: Size, to: Size) -> Segment {
   Segment { from: @point(from), to: @point(to) }
 }
 
+// `is_kept` has an entry for each of the ring's places.
+pub spec fn Ring.fits(self, is_kept: [Bool]) -> Bool {
+  every place in @places { place < is_kept.size }
+}
+
 // The ring's point i is at one of the places that `is_kept` marks.
 pub spec fn Ring.keeps(self, i: Int, is_kept: [Bool]) -> Bool {
   0 <= i < @places.size and @places[i] < is_kept.size and is_kept[@places[i]]
@@ -77,6 +82,7 @@ pub spec fn Ring.kept(self, is_kept: [Bool]) -> [Bool] {
 }
 
 pub fn Places.new(outlines: [List<Point>]) -> Places {
+  proved require point_count(outlines) <= 1 << 56
   claim result.outlines == outlines
   claim every outline in outlines {
     every point in outline { result.has(point) }
@@ -140,7 +146,8 @@ fn search(
   last: Int,
   edit found: List<Place>,
 ) {
-  proved require is_rising(codes) and 0 <= first <= last <= lattice.steps
+  proved require is_rising(codes) and offset + codes.size <= 1 << 56
+  proved require 0 <= first <= last <= lattice.steps
   claim every place: Place {
     found.has(place)
       == ((old found).has(place)

@@ -11,6 +11,12 @@ import ./shape_rules { are_consecutive, is_skippable, stays_within, survives }
 // overflow the stack. From this depth on, a stretch is split somewhere in its middle half instead.
 const balancing_depth = 48
 
+// Each balanced split leaves at most three quarters of a stretch, so three of them halve it.
+spec fn longest_stretch(depth: Int) -> Int {
+  balanced = max(depth - balancing_depth, 0)
+  ([16, 12, 9][balanced % 3] << 52) >> (balanced / 3)
+}
+
 spec fn only_adds(before: [Bool], after: [Bool]) -> Bool {
   before.size == after.size and every place in 0..before.size {
     if before[place] { after[place] }
@@ -35,6 +41,7 @@ pub spec fn keeps_corners(ring: Ring, is_kept: [Bool]) -> Bool {
 
 // Starts from the junctions in `is_kept`, and adds the places that the rings' shapes need.
 pub fn keep_shapes(rings: [Ring], tolerance: u32, edit is_kept: [Bool]) {
+  proved require every ring in rings { ring.fits(is_kept) }
   claim only_adds(old is_kept, is_kept)
   claim every ring in rings { keeps_corners(ring, is_kept) }
   claim every ring in rings { stays_within(ring.points, ring.kept(is_kept), tolerance) }
@@ -69,6 +76,7 @@ pub fn keep_shapes(rings: [Ring], tolerance: u32, edit is_kept: [Bool]) {
 
 // Simplifies each stretch that strays too far between kept points. Returns true if it kept more.
 fn keep_within_tolerance(ring: Ring, tolerance: u32, edit is_kept: [Bool]) -> Bool {
+  proved require ring.fits(is_kept)
   claim only_adds(old is_kept, is_kept)
   claim result == (is_kept != old is_kept)
   claim result or stays_within(ring.points, ring.kept(is_kept), tolerance)
@@ -103,6 +111,8 @@ fn keep_within_tolerance(ring: Ring, tolerance: u32, edit is_kept: [Bool]) -> Bo
 
 // Returns where to start: at a kept point, or on an island at the leftmost, which is a real corner.
 fn anchor(ring: Ring, is_kept: [Bool]) -> Int? {
+  proved require ring.fits(is_kept)
+
   kept = ring.places.find_where(place => is_kept[place])
   kept else ring.points.find_min_by(point => (point.x, point.y))
 }
@@ -110,10 +120,14 @@ fn anchor(ring: Ring, is_kept: [Bool]) -> Int? {
 // Douglas-Peucker: keeps the farthest point, and splits each side that still strays too far.
 fn split(ring: Ring, from: Size, to: Size, tolerance: u32, depth: Size, edit is_kept: [Bool]) {
   require from + 1 < to
+  proved require ring.fits(is_kept) and to < 2 * ring.points.size
+  proved require to - from <= longest_stretch(depth)
   claim only_adds(old is_kept, is_kept)
   claim any i in from + 1..to { survives(ring.kept(is_kept), i) }
   decreases to - from
 
+  // So the recursion never takes much stack.
+  prove depth < 220
   margin = if depth < balancing_depth { 0 } else { (to - from) / 4 }
   at = farthest(ring, from + 1 + margin, to - margin, ring.shortcut(from, to))
   is_kept[ring.place(at)] = true
@@ -126,6 +140,7 @@ fn split(ring: Ring, from: Size, to: Size, tolerance: u32, depth: Size, edit is_
 
 // Returns true if every point between the two positions is near the segment that joins them.
 fn can_skip(ring: Ring, from: Size, to: Size, tolerance: u32) -> Bool {
+  proved require from <= to < 2 * ring.points.size
   claim result == is_skippable(ring.points, from, to, tolerance)
 
   shortcut = ring.shortcut(from, to)
@@ -139,6 +154,7 @@ fn can_skip(ring: Ring, from: Size, to: Size, tolerance: u32) -> Bool {
 // Returns the first position in start..end that's farthest from the segment.
 fn farthest(ring: Ring, start: Size, end: Size, segment: Segment) -> Size {
   require start < end
+  proved require end <= 2 * ring.points.size
   claim start <= result < end
 
   var best = start, best_remoteness = 0.0
@@ -153,6 +169,7 @@ fn farthest(ring: Ring, start: Size, end: Size, segment: Segment) -> Size {
 // Makes sure that three points that aren't on one line are kept, or all if the ring has no such
 // three.
 fn keep_triangle(ring: Ring, edit is_kept: [Bool]) {
+  proved require ring.fits(is_kept)
   claim only_adds(old is_kept, is_kept)
   claim keeps_corners(ring, is_kept)
 
@@ -165,6 +182,8 @@ fn keep_triangle(ring: Ring, edit is_kept: [Bool]) {
 
 // Returns three positions whose points aren't on one line, with as many kept ones as it can.
 fn triangle(ring: Ring, is_kept: [Bool]) -> [Int; 3]? {
+  proved require ring.fits(is_kept)
+
   a = try anchor(ring, is_kept)
   b = try corner_off(ring, ring.shortcut(a, a), is_kept)
   c = try corner_off(ring, ring.shortcut(a, b), is_kept)
@@ -173,6 +192,7 @@ fn triangle(ring: Ring, is_kept: [Bool]) -> [Int; 3]? {
 
 // Returns a position whose point isn't in line with the base: a kept one, or else the farthest.
 fn corner_off(ring: Ring, base: Segment, is_kept: [Bool]) -> Int? {
+  proved require ring.fits(is_kept)
   claim if result is some(i) {
     0 <= i < ring.points.size and not base.is_in_line(ring.points[i])
   }

@@ -55,6 +55,7 @@ pub spec fn is_in_order(thinned: [Point], outline: [Point], kept: [Bool]) -> Boo
 // The survivors among the outline's first `end` points, with no point twice in a row.
 pub spec fn survivors_before(end: Int, outline: [Point], kept: [Bool]) -> [Point] {
   claim every i in 1..result.size { result[i - 1] != result[i] }
+  claim if 0 <= end <= outline.size { result.size < end or result == outline[..end] }
 
   if end <= 0 { return [] }
   earlier = survivors_before(end - 1, outline, kept)
