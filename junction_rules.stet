@@ -1,6 +1,6 @@
 // What a junction is, in terms of the caller's outlines alone. Only claims use these.
 
-part proofs/junction_rules
+part proofs/junction_rules, proofs/shared_borders
 
 import ./geometry { Point, Segment, doubled_area, lies_inside }
 import ./shape_rules { are_consecutive, point_at, survives }
@@ -95,6 +95,18 @@ pub spec fn is_t_junction(outlines: [List<Point>], p: Point) -> Bool {
 
 pub spec fn is_junction(outlines: [List<Point>], p: Point) -> Bool {
   is_meeting(outlines, p) or is_t_junction(outlines, p)
+}
+
+pub spec fn junctions_in(outlines: [List<Point>], outline: [Point]) -> [Bool] {
+  outline.map(point => is_junction(outlines, point))
+}
+
+// One of the map's outlines has junctions at these two positions, and none between them.
+pub spec fn is_border(outlines: [List<Point>], outline: [Point], from: Int, to: Int) -> Bool {
+  (any listed in outlines { listed == outline })
+    and 0 <= from < outline.size
+    and from < to <= from + outline.size
+    and are_consecutive(junctions_in(outlines, outline), from, to)
 }
 
 // The position after i, in an outline of this size.
