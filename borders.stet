@@ -3,7 +3,8 @@
 import ./flat
 import ./geometry { Point, point_count }
 import ./junction_rules {
-  fork_is_a_meeting, is_fork, is_junction, junctions_keep_contact, keeps_contact,
+  fork_is_a_meeting, is_fork, is_junction, is_unneeded, junctions_in, junctions_keep_contact,
+  keeps_contact, spares_the_unneeded,
 }
 import ./junctions
 import ./places { Places, Ring }
@@ -102,16 +103,53 @@ fn thin_outlines(outlines: [List<Point>], tolerance: u32) -> List<List<Point>> {
     stays_within(outlines[k], outlines[k].map(point => result[k].has(point)), tolerance)
   }
 
+  // A border that one segment can replace loses every point between its junctions.
+  claim every outline in result {
+    every point in outline { not is_unneeded(outlines, point, tolerance) }
+  }
+
   all_places = Places(outlines)
   rings = outlines.map(outline => all_places.ring(outline))
-  var is_kept = junctions.find(all_places, rings)
-  selection.keep_shapes(rings, tolerance, edit is_kept)
+  is_kept = places_to_keep(all_places, rings, tolerance)
   thinned = rings.map(ring => survivors(ring, is_kept))
   prove every k in 0..outlines.size {
     outlines[k].map(point => thinned[k].has(point)) == rings[k].kept(is_kept)
   }
 
   thinned
+}
+
+// Returns whether each place is kept, which it is if it's a junction or some ring's shape needs it.
+fn places_to_keep(all_places: Places, rings: [Ring], tolerance: u32) -> List<Bool> {
+  proved require all_places.has_rings(rings)
+
+  spec outlines = all_places.outlines
+  claim result.size == all_places.count()
+  claim every ring in rings { selection.keeps_corners(ring, result) }
+  claim every ring in rings { stays_within(ring.points, ring.kept(result), tolerance) }
+  claim every place in 0..result.size {
+    point = all_places.point(place)
+    if result[place] {
+      not is_unneeded(outlines, point, tolerance)
+    } else {
+      not is_junction(outlines, point)
+    }
+  }
+
+  var is_kept = junctions.find(all_places, rings)
+  spec spare = range_list(0, is_kept.size)
+    .map(place => is_unneeded(outlines, all_places.point(place), tolerance))
+  spec slack = selection.Slack { pinned: is_kept, spare }
+  prove slack.is_left_by(is_kept)
+  prove every k in 0..rings.size { slack.suits(rings[k], tolerance) } by {
+    spares_the_unneeded(outlines, outlines[k], tolerance)
+    prove rings[k].kept(is_kept) == junctions_in(outlines, outlines[k])
+    prove rings[k].kept(spare) == outlines[k].map(point => is_unneeded(outlines, point, tolerance))
+  }
+
+  selection.keep_shapes(rings, tolerance, edit is_kept)
+  prove slack.is_left_by(is_kept)
+  is_kept
 }
 
 // Returns the kept points without repeats. The first is also the last only if it was so before.

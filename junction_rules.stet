@@ -2,8 +2,10 @@
 
 part proofs/junction_rules, proofs/shared_borders
 
-import ./geometry { Point, Segment, doubled_area, lies_inside }
-import ./shape_rules { are_consecutive, point_at, survives }
+import ./geometry { Point, Segment, dot_product, doubled_area, is_within, lies_inside }
+import ./shape_rules {
+  are_consecutive, can_spare, is_skippable, keeps_triangle, point_at, survives,
+}
 
 // Where the outline was before it came to its point i. If it never moves, that's the same point.
 pub spec fn point_before(outline: [Point], i: Int) -> Point {
@@ -107,6 +109,39 @@ pub spec fn is_border(outlines: [List<Point>], outline: [Point], from: Int, to: 
     and 0 <= from < outline.size
     and from < to <= from + outline.size
     and are_consecutive(junctions_in(outlines, outline), from, to)
+}
+
+// The segment between a border's junctions can replace it: it's within tolerance of that segment,
+// and each outline that shares it already has three corners among its junctions.
+pub spec fn is_plain_border(
+  outlines: [List<Point>],
+  outline: [Point],
+  from: Int,
+  to: Int,
+  tolerance: Int,
+) -> Bool {
+  is_border(outlines, outline, from, to)
+    and is_skippable(outline, from, to, tolerance)
+    and every i in from + 1..to {
+      every sharer in outlines {
+        if sharer.has(point_at(outline, i)) {
+          keeps_triangle(sharer, junctions_in(outlines, sharer))
+        }
+      }
+    }
+}
+
+// p is between the ends of such a border.
+pub spec fn is_unneeded(outlines: [List<Point>], p: Point, tolerance: Int) -> Bool {
+  opaque
+  any outline in outlines {
+    any from in 0..outline.size {
+      any to in from + 1..=from + outline.size {
+        is_plain_border(outlines, outline, from, to, tolerance)
+          and any i in from + 1..to { point_at(outline, i) == p }
+      }
+    }
+  }
 }
 
 // The position after i, in an outline of this size.

@@ -3,9 +3,13 @@
 // The choice is made for a place and not for an outline, so neighbors can't disagree. The first
 // ring to reach a stretch simplifies it. The others find it within the tolerance, and add nothing.
 
-import ./geometry { Segment, doubled_area }
+part proofs/selection
+
+import ./geometry { Point, Segment, doubled_area }
 import ./places { Ring }
-import ./shape_rules { are_consecutive, is_skippable, stays_within, survives }
+import ./shape_rules {
+  are_consecutive, can_spare, is_skippable, keeps_triangle, point_at, stays_within, survives,
+}
 
 // On a zigzag the farthest point is always next to an end, which would take quadratic time and
 // overflow the stack. From this depth on, a stretch is split somewhere in its middle half instead.
@@ -39,17 +43,57 @@ pub spec fn keeps_corners(ring: Ring, is_kept: [Bool]) -> Bool {
   }
 }
 
+// Some places that are known to be kept, and others that those make unnecessary.
+pub spec data Slack { pinned: [Bool], spare: [Bool] }
+
+pub spec fn Slack.suits(self, ring: Ring, tolerance: Int) -> Bool {
+  can_spare(ring.points, ring.kept(@pinned), ring.kept(@spare), tolerance)
+}
+
+// The pinned places are kept, and the spare ones aren't.
+pub spec fn Slack.is_left_by(self, is_kept: [Bool]) -> Bool {
+  only_adds(@pinned, is_kept)
+    and @spare.size == is_kept.size
+    and every place in 0..is_kept.size { not (@spare[place] and is_kept[place]) }
+}
+
+// Going from `before` to `after` keeps no place that the ring can do without.
+spec fn wastes_none(ring: Ring, tolerance: Int, before: [Bool], after: [Bool]) -> Bool {
+  every slack: Slack {
+    if slack.suits(ring, tolerance) and slack.is_left_by(before) { slack.is_left_by(after) }
+  }
+}
+
+pub spec fn all_waste_none(rings: [Ring], tolerance: Int, before: [Bool], after: [Bool]) -> Bool {
+  every slack: Slack {
+    if slack.is_left_by(before) and every ring in rings { slack.suits(ring, tolerance) } {
+      slack.is_left_by(after)
+    }
+  }
+}
+
 // Starts from the junctions in `is_kept`, and adds the places that the rings' shapes need.
 pub fn keep_shapes(rings: [Ring], tolerance: u32, edit is_kept: [Bool]) {
   proved require every ring in rings { ring.fits(is_kept) }
   claim only_adds(old is_kept, is_kept)
   claim every ring in rings { keeps_corners(ring, is_kept) }
   claim every ring in rings { stays_within(ring.points, ring.kept(is_kept), tolerance) }
+  claim all_waste_none(rings, tolerance, old is_kept, is_kept)
 
   for k, ring in rings {
+    invariant all_waste_none(rings, tolerance, old is_kept, is_kept)
     invariant every done in rings[..k] { keeps_corners(done, is_kept) }
 
     _ = keep_within_tolerance(ring, tolerance, edit is_kept)
+    prove every slack: Slack {
+      if slack.suits(ring, tolerance) and slack.is_left_by(is_kept) {
+        keeps_triangle(ring.points, ring.kept(is_kept))
+          or every place in ring.places { not slack.spare[place] }
+      }
+    } by {
+      needs_no_corner(slack, ring, tolerance, is_kept)
+    }
+
     keep_triangle(ring, edit is_kept)
   }
 
@@ -59,11 +103,13 @@ pub fn keep_shapes(rings: [Ring], tolerance: u32, edit is_kept: [Bool]) {
   while not is_settled {
     // Each pass but the last keeps another place.
     decreases is_kept.count_of(false) + Int(not is_settled)
+    invariant all_waste_none(rings, tolerance, old is_kept, is_kept)
 
     spec before = is_kept
     is_settled = true
     for k, ring in rings {
       invariant only_adds(before, is_kept)
+      invariant all_waste_none(rings, tolerance, old is_kept, is_kept)
       invariant is_settled == (is_kept == before)
       invariant if is_settled {
         every done in rings[..k] { stays_within(done.points, done.kept(is_kept), tolerance) }
@@ -79,9 +125,18 @@ fn keep_within_tolerance(ring: Ring, tolerance: u32, edit is_kept: [Bool]) -> Bo
   proved require ring.fits(is_kept)
   claim only_adds(old is_kept, is_kept)
   claim result == (is_kept != old is_kept)
+  claim wastes_none(ring, tolerance, old is_kept, is_kept)
   claim result or stays_within(ring.points, ring.kept(is_kept), tolerance)
 
   first = anchor(ring, is_kept) else return false
+  prove every slack: Slack {
+    if slack.suits(ring, tolerance) and slack.is_left_by(is_kept) {
+      not slack.spare[ring.places[first]]
+    }
+  } by {
+    needs_no_corner(slack, ring, tolerance, is_kept)
+  }
+
   var has_kept_more = not is_kept[ring.place(first)]
   is_kept[ring.place(first)] = true
   var from = first
@@ -89,6 +144,8 @@ fn keep_within_tolerance(ring: Ring, tolerance: u32, edit is_kept: [Bool]) -> Bo
   for to in first + 1..first + ring.points.size + 1 {
     invariant only_adds(old is_kept, is_kept)
     invariant has_kept_more == (is_kept != old is_kept)
+    invariant wastes_none(ring, tolerance, old is_kept, is_kept)
+    invariant is_kept[ring.place(from)] and every i in from + 1..to { not is_kept[ring.place(i)] }
     invariant has_kept_more or survives(kept, first) and survives(kept, from)
     invariant has_kept_more or every i in from + 1..to { not survives(kept, i) }
     invariant has_kept_more or every a in 0..from {
@@ -99,6 +156,14 @@ fn keep_within_tolerance(ring: Ring, tolerance: u32, edit is_kept: [Bool]) -> Bo
 
     if not is_kept[ring.place(to)] { continue }
     if not can_skip(ring, from, to, tolerance) {
+      prove every slack: Slack {
+        if slack.suits(ring, tolerance) and slack.is_left_by(is_kept) {
+          every i in from + 1..to { not slack.spare[ring.place(i)] }
+        }
+      } by {
+        has_no_spare(slack, ring, from, to, tolerance, is_kept)
+      }
+
       split(ring, from, to, tolerance, 0, edit is_kept)
       has_kept_more = true
     }
@@ -121,9 +186,16 @@ fn anchor(ring: Ring, is_kept: [Bool]) -> Int? {
 fn split(ring: Ring, from: Size, to: Size, tolerance: u32, depth: Size, edit is_kept: [Bool]) {
   require from + 1 < to
   proved require ring.fits(is_kept) and to < 2 * ring.points.size
+  proved require not is_skippable(ring.points, from, to, tolerance)
   proved require to - from <= longest_stretch(depth)
   claim only_adds(old is_kept, is_kept)
   claim any i in from + 1..to { survives(ring.kept(is_kept), i) }
+  claim every place in 0..is_kept.size {
+    if is_kept[place] {
+      (old is_kept)[place] or any i in from + 1..to { ring.place(i) == place }
+    }
+  }
+
   decreases to - from
 
   // So the recursion never takes much stack.
@@ -172,6 +244,11 @@ fn keep_triangle(ring: Ring, edit is_kept: [Bool]) {
   proved require ring.fits(is_kept)
   claim only_adds(old is_kept, is_kept)
   claim keeps_corners(ring, is_kept)
+  claim every place in 0..is_kept.size {
+    if is_kept[place] { (old is_kept)[place] or ring.places.has(place) }
+  }
+
+  claim if keeps_triangle(ring.points, ring.kept(old is_kept)) { is_kept == old is_kept }
 
   if triangle(ring, is_kept) is some(corners) {
     for corner in corners { is_kept[ring.places[corner]] = true }
@@ -183,6 +260,9 @@ fn keep_triangle(ring: Ring, edit is_kept: [Bool]) {
 // Returns three positions whose points aren't on one line, with as many kept ones as it can.
 fn triangle(ring: Ring, is_kept: [Bool]) -> [Int; 3]? {
   proved require ring.fits(is_kept)
+  claim if keeps_triangle(ring.points, ring.kept(is_kept)) {
+    result is some(corners) and every corner in corners { ring.keeps(corner, is_kept) }
+  }
 
   a = try anchor(ring, is_kept)
   b = try corner_off(ring, ring.shortcut(a, a), is_kept)
@@ -197,8 +277,18 @@ fn corner_off(ring: Ring, base: Segment, is_kept: [Bool]) -> Int? {
     0 <= i < ring.points.size and not base.is_in_line(ring.points[i])
   }
 
+  claim if keeps_triangle(ring.points, ring.kept(is_kept)) {
+    result is some(i) and ring.keeps(i, is_kept)
+  }
+
+  proof has_corner_off(ring, base, is_kept)
+
   var best: Int? = none, best_remoteness = 0.0
   for i, point in ring.points {
+    invariant every done in 0..i {
+      base.is_in_line(ring.points[done]) or not ring.keeps(done, is_kept)
+    }
+
     if base.is_in_line(point) { continue }
     if is_kept[ring.places[i]] { return i }
     remoteness = base.remoteness(point)

@@ -62,3 +62,36 @@ pub spec fn survivors_before(end: Int, outline: [Point], kept: [Bool]) -> [Point
   point = point_at(outline, end - 1)
   if survives(kept, end - 1) and earlier.last() != point { earlier + [point] } else { earlier }
 }
+
+// Three of the kept points aren't on one line.
+pub spec fn keeps_triangle(outline: [Point], kept: [Bool]) -> Bool {
+  opaque
+  any a in 0..outline.size {
+    any b in 0..outline.size {
+      any c in 0..outline.size {
+        survives(kept, a)
+          and survives(kept, b)
+          and survives(kept, c)
+          and doubled_area(outline[a], outline[b], outline[c]) != 0
+      }
+    }
+  }
+}
+
+// If the `pinned` points are kept, no rule asks for any of the `spare` ones.
+pub spec fn can_spare(outline: [Point], pinned: [Bool], spare: [Bool], tolerance: Int) -> Bool {
+  opaque
+  every i in 0..outline.size {
+    if survives(spare, i) {
+      keeps_triangle(outline, pinned) and any from in 0..outline.size {
+        any to in from + 1..=from + outline.size {
+          (from < i < to or from < i + outline.size < to)
+            and survives(pinned, from)
+            and survives(pinned, to)
+            and is_skippable(outline, from, to, tolerance)
+            and every at in from + 1..to { survives(spare, at) }
+        }
+      }
+    }
+  }
+}

@@ -159,3 +159,15 @@ pub proof fn Segment.orders_its_inside(self, p: Point) {
   prove forward * (forward - squared_length) < 0
   prove 0 < forward < squared_length
 }
+
+// Three points that are in line with a segment are in line with each other.
+pub proof fn Segment.has_no_triangle(self, a: Point, b: Point, c: Point) {
+  require @is_in_line(a), @is_in_line(b), @is_in_line(c)
+  claim doubled_area(a, b, c) == 0
+
+  if @from == @to { return }
+  prove dot_product(@from, @to, @from, @to) > 0
+  prove dot_product(@from, @to, @from, @to) * doubled_area(a, b, c)
+    == dot_product(@from, @to, a, b) * (doubled_area(@from, @to, c) - doubled_area(@from, @to, a))
+      - dot_product(@from, @to, a, c) * (doubled_area(@from, @to, b) - doubled_area(@from, @to, a))
+}

@@ -139,3 +139,86 @@ pub proof fn is_shared_whole(
     stay_together(outlines, back, other_onward)
   }
 }
+
+// What one outline doesn't need, no other does.
+pub proof fn spares_the_unneeded(outlines: [List<Point>], outline: [Point], tolerance: Int) {
+  require any listed in outlines { listed == outline }
+
+  spec pinned = junctions_in(outlines, outline)
+  spec spare = outline.map(point => is_unneeded(outlines, point, tolerance))
+  claim can_spare(outline, pinned, spare, tolerance)
+
+  prove every i in 0..outline.size {
+    if is_unneeded(outlines, outline[i], tolerance) {
+      (from, to) = marks_around(pinned, i)
+      keeps_triangle(outline, pinned)
+        and 0 <= from < outline.size
+        and from < to <= from + outline.size
+        and (from < i < to or from < i + outline.size < to)
+        and survives(pinned, from)
+        and survives(pinned, to)
+        and is_skippable(outline, from, to, tolerance)
+        and every at in from + 1..to { survives(spare, at) }
+    }
+  } by {
+    prove not pinned[i] and keeps_triangle(outline, pinned)
+    prove pinned.has(true)
+    spec (from, to) = marks_around(pinned, i)
+    is_unneeded_throughout(
+      outlines,
+      outline,
+      from,
+      if from < i { i } else { i + outline.size },
+      to,
+      tolerance,
+    )
+  }
+}
+
+proof fn is_unneeded_throughout(
+  outlines: [List<Point>],
+  outline: [Point],
+  from: Int,
+  i: Int,
+  to: Int,
+  tolerance: Int,
+) {
+  require is_border(outlines, outline, from, to), from < i < to
+  require is_unneeded(outlines, point_at(outline, i), tolerance)
+  claim is_skippable(outline, from, to, tolerance)
+  claim every at in from + 1..to { is_unneeded(outlines, point_at(outline, at), tolerance) }
+
+  prove every other in outlines {
+    every start in 0..other.size {
+      every end in start + 1..=start + other.size {
+        every j in start + 1..end {
+          if is_plain_border(outlines, other, start, end, tolerance)
+              and point_at(other, j) == point_at(outline, i) {
+            is_skippable(outline, from, to, tolerance) and every at in from + 1..to {
+              is_unneeded(outlines, point_at(outline, at), tolerance)
+            }
+          }
+        }
+      }
+    }
+  } by {
+    is_shared_whole(outlines, other, start, j, end, outline, from, i, to)
+    prove every at in from + 1..to {
+      is_within(point_at(outline, at), point_at(outline, from), point_at(outline, to), tolerance)
+    } by {
+      is_within_either_way(
+        point_at(outline, at),
+        point_at(outline, from),
+        point_at(outline, to),
+        tolerance,
+      )
+    }
+  }
+}
+
+proof fn is_within_either_way(p: Point, a: Point, b: Point, tolerance: Int) {
+  claim is_within(p, a, b, tolerance) == is_within(p, b, a, tolerance)
+
+  prove dot_product(a, b, a, p) - dot_product(a, b, b, p) == dot_product(a, b, a, b)
+  prove a == b or dot_product(a, b, a, b) > 0
+}
