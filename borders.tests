@@ -1,4 +1,5 @@
-import ./helpers { path }
+import random
+import ./helpers { path, point }
 
 const square = path([(0, 0), (100, 0), (100, 100), (0, 100)])
 
@@ -92,4 +93,22 @@ test "neighbors that had different points on a straight border end up with the s
 test "an outline that's a single point stays on its neighbor's edge" {
   outlines = [path([(0, 1), (0, 0), (1, 0), (3, 2)]), path([(2, 1)])]
   expect thin_outlines(outlines, 1)[0] == path([(0, 1), (1, 0), (3, 2)])
+}
+
+test "a tolerance of zero drops the points on a straight side, however long it is" (seed: u32) {
+  var rng = random.new(seed)
+  (dx, dy) = (1 + rng.below(20_000_000), 1 + rng.below(20_000_000))
+  side = List.filled_by(51, i => point((20 + i) * dx, (20 + i) * dy + 999))
+  ends = path([(100 * dx, 100 * dy), (0, 0)])
+  expect thin_outlines([side + ends], 0) == [[side[0], side[50]] + ends]
+}
+
+test "a tolerance of zero drops the points on a straight side that's next to a long zigzag" {
+  teeth = List.filled_by(200, i => point(10 * i, 10 * (i % 2)))
+  repeats = each(1, 2)
+  side = List.filled_by(2000 * repeats, i => point(2000 + i / repeats, 0))
+  rest = path([(4000, 0), (4000, -900), (0, -900)])
+  outline = teeth + side + rest
+  expect Set.of(thin_outlines([each(outline, outline.reversed())], 0)[0])
+    == Set.of(teeth + side[..1] + rest)
 }

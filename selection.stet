@@ -27,6 +27,17 @@ spec fn only_adds(before: [Bool], after: [Bool]) -> Bool {
   }
 }
 
+// Each place that's newly kept is one that the ring visits between the two positions.
+spec fn adds_between(ring: Ring, from: Int, to: Int, before: [Bool], after: [Bool]) -> Bool {
+  before.size == after.size and every place in 0..after.size {
+    if after[place] and not before[place] {
+      any i in from + 1..to {
+        (ring.places.get(i) else ring.places.get(i - ring.places.size)) == place
+      }
+    }
+  }
+}
+
 // The ring keeps three points that aren't on one line, or else all of its points.
 pub spec fn keeps_corners(ring: Ring, is_kept: [Bool]) -> Bool {
   n = ring.points.size
@@ -190,24 +201,45 @@ fn split(ring: Ring, from: Size, to: Size, tolerance: u32, depth: Size, edit is_
   proved require to - from <= longest_stretch(depth)
   claim only_adds(old is_kept, is_kept)
   claim any i in from + 1..to { survives(ring.kept(is_kept), i) }
-  claim every place in 0..is_kept.size {
-    if is_kept[place] {
-      (old is_kept)[place] or any i in from + 1..to { ring.place(i) == place }
-    }
-  }
-
+  claim adds_between(ring, from, to, old is_kept, is_kept)
   decreases to - from
 
   // So the recursion never takes much stack.
   prove depth < 220
   margin = if depth < balancing_depth { 0 } else { (to - from) / 4 }
   at = farthest(ring, from + 1 + margin, to - margin, ring.shortcut(from, to))
-  is_kept[ring.place(at)] = true
-  for (start, end) in [(from, at), (at, to)] {
+  (left, right) = corners_at(ring, from, at, to)
+  if left > from { is_kept[ring.place(left)] = true }
+  if right < to { is_kept[ring.place(right)] = true }
+  spec inner = if left > from { left } else { right }
+  for (start, end) in [(from, left), (right, to)] {
+    invariant only_adds(old is_kept, is_kept) and survives(ring.kept(is_kept), inner)
+    invariant adds_between(ring, from, to, old is_kept, is_kept)
+
     if not can_skip(ring, start, end, tolerance) {
       split(ring, start, end, tolerance, depth + 1, edit is_kept)
     }
   }
+}
+
+// Balancing or rounding can choose a point partway along a straight side, where none is needed. In
+// that case this returns the side's ends, as far as they're in the stretch, and otherwise `at`
+// twice.
+fn corners_at(ring: Ring, from: Size, at: Size, to: Size) -> (Size, Size) {
+  proved require from < at < to < 2 * ring.points.size
+  claim from <= result.0 <= at <= result.1 <= to and result != (from, to)
+
+  point = ring.point(at)
+  var left = at, right = at
+  while left > from and ring.point(left) == point { left -= 1 }
+  while right < to and ring.point(right) == point { right += 1 }
+  side = ring.shortcut(left, right)
+  if not side.passes_through(point) { return (at, at) }
+  while left > from and side.is_in_line(ring.point(left - 1)) { left -= 1 }
+  while right < to and side.is_in_line(ring.point(right + 1)) { right += 1 }
+
+  // A split has to keep something, even if its caller gave it one straight line.
+  if (left, right) == (from, to) { (at, at) } else { (left, right) }
 }
 
 // Returns true if every point between the two positions is near the segment that joins them.
