@@ -80,6 +80,34 @@ func TestMillionsOfPoints(t *testing.T) {
 	}
 }
 
+// moved returns the map with dx and dy added to every point.
+func moved(original sample.Map, dx, dy int32) sample.Map {
+	m := original.Clone()
+	for i := range m.Xs {
+		m.Xs[i] += dx
+		m.Ys[i] += dy
+	}
+	return m
+}
+
+// shiftsToEnds returns what to add to the values so that they touch each end of the int32 range.
+func shiftsToEnds(values []int32) []int32 {
+	return []int32{math.MinInt32 - slices.Min(values), math.MaxInt32 - slices.Max(values)}
+}
+
+func TestMapInEachCornerOfTheRange(t *testing.T) {
+	districts := sample.Districts(6, 7)
+	want := checkRules(t, districts, 1000)
+	for _, dx := range shiftsToEnds(districts.Xs) {
+		for _, dy := range shiftsToEnds(districts.Ys) {
+			got := checkRules(t, moved(districts, dx, dy), 1000)
+			if !reflect.DeepEqual(got, moved(want, dx, dy)) {
+				t.Errorf("moving the map by (%d, %d) changed which points are kept", dx, dy)
+			}
+		}
+	}
+}
+
 // zigzag is plain Douglas-Peucker's worst case, where each split peels off a single tooth.
 func zigzag(size int32) sample.Map {
 	outline := []sample.Point{{X: 0, Y: -1_000_000}}
