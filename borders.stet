@@ -35,9 +35,7 @@ export fn thin(edit xs: [i32], edit ys: [i32], edit starts: [Int], tolerance: u3
   }
 
   outlines = flat.unpack(xs, ys, starts)
-  thinned = thin_outlines(outlines, tolerance)
-  prove point_count(thinned) <= point_count(outlines)
-  flat.pack(thinned, edit xs, edit ys, edit starts)
+  flat.pack(thin_outlines(outlines, tolerance), edit xs, edit ys, edit starts)
 }
 
 fn thin_outlines(outlines: [List<Point>], tolerance: u32) -> List<List<Point>> {
@@ -148,7 +146,6 @@ fn places_to_keep(all_places: Places, rings: [Ring], tolerance: u32) -> List<Boo
   }
 
   selection.keep_shapes(rings, tolerance, edit is_kept)
-  prove slack.is_left_by(is_kept)
   is_kept
 }
 

@@ -128,7 +128,6 @@ pub fn Segment.lattice(self) -> Lattice {
   along = vector(@from, @to)
   steps = along.x.gcd(along.y)
   step = if steps <= 1 { along } else { Vector { x: along.x / steps, y: along.y / steps } }
-  prove along.x == steps * step.x and along.y == steps * step.y
   lattice = Lattice { origin: @from, step, steps }
   prove every p: Point {
     lattice.covers(1, steps - 1, p) == lies_inside(p, @from, @to)

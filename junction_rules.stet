@@ -2,7 +2,7 @@
 
 part proofs/junction_rules, proofs/shared_borders
 
-import ./geometry { Point, Segment, dot_product, doubled_area, is_within, lies_inside }
+import ./geometry { Point, Segment, doubled_area, is_within, lies_inside }
 import ./shape_rules {
   are_consecutive, can_spare, is_skippable, keeps_triangle, point_at, survives,
 }

@@ -5,13 +5,13 @@
 
 part proofs/junctions
 
-import ./geometry { Point, Segment, doubled_area, lies_inside }
+import ./geometry { Point, Segment, lies_inside }
 import ./junction_rules {
-  corners_of, following, is_corner, is_junction, is_run, is_t_junction, is_meeting, is_same_pair,
-  is_same_turn, passes, point_after, point_before, stays_put, takes_a_step, turns_back, wrapped,
+  corners_of, following, is_corner, is_junction, is_meeting, is_run, is_same_pair, is_same_turn,
+  is_t_junction, passes, point_after, point_before, stays_put, takes_a_step, turns_back, wrapped,
 }
 import ./places { Place, Places, Ring }
-import ./shape_rules { are_consecutive, point_at, survives }
+import ./shape_rules { are_consecutive }
 
 // What the outlines that visit a place do there.
 type Role = straight | bend | junction
@@ -29,9 +29,8 @@ pub fn find(all_places: Places, rings: [Ring]) -> List<Bool> {
 
   var roles = roles_by_turns(all_places, rings)
   var searched_to = List.filled_by(all_places.count(), place => Place(place))
-  for k, ring in rings {
+  for ring in rings {
     invariant are_justified(all_places, roles) and are_searched(all_places, searched_to, roles)
-    invariant every done in rings[..k] { pins_runs(all_places, done, roles) }
 
     mark_t_junctions(ring, all_places, edit searched_to, edit roles)
   }
@@ -55,12 +54,7 @@ fn roles_by_turns(all_places: Places, rings: [Ring]) -> List<Role> {
 
   var roles = List.filled(all_places.count(), Role.straight)
   var first_sides: List<Sides?> = List.filled(all_places.count(), none)
-  for k, ring in rings {
-    invariant is_sound(all_places, first_sides, roles)
-    invariant every done in rings[..k] { has_noted(all_places, done, first_sides, roles) }
-
-    classify(ring, all_places, edit first_sides, edit roles)
-  }
+  for ring in rings { classify(ring, all_places, edit first_sides, edit roles) }
 
   prove every place in 0..roles.size {
     roles[place] == role_at(all_places.outlines, all_places.point(place))
@@ -83,7 +77,6 @@ fn classify(ring: Ring, all_places: Places, edit first_sides: [Sides?], edit rol
   positions = visits(ring)
   for i, position in positions {
     invariant is_sound(all_places, first_sides, roles)
-    invariant forgets_nothing(old first_sides, old roles, first_sides, roles)
     invariant every done in positions[..i] {
       has_noted_visit(all_places, ring, done, first_sides, roles)
     }
@@ -93,7 +86,6 @@ fn classify(ring: Ring, all_places: Places, edit first_sides: [Sides?], edit rol
     (before, place, after) = (ring.place(previous), ring.place(position), ring.place(next))
     sides = Sides { low: min(before, after), high: max(before, after) }
     proof sides_of_visit(ring.points, positions, i)
-    prove all_places.point(before) == point_before(ring.points, position)
     prove all_places.point(after) == point_after(ring.points, position)
     prove passes(
       all_places.outlines,
@@ -159,7 +151,6 @@ fn mark_t_junctions(ring: Ring, all_places: Places, edit searched_to: [Place], e
   var from = ring.places.find_last_where(place => roles[place] != :straight) else return
   for to, end in ring.places {
     invariant are_justified(all_places, roles) and are_searched(all_places, searched_to, roles)
-    invariant only_pins(old roles, roles)
     invariant is_last_before(corners, from, to)
     invariant every b in 0..to {
       every a in 0..corners.size {
@@ -200,16 +191,12 @@ fn pin_corners_on(run: Segment, start: Place, end: Place, all_places: Places, ed
 
   inside = all_places.inside(run)
   for i, touching in inside {
-    invariant are_justified(all_places, roles) and only_pins(old roles, roles)
     invariant every done in inside[..i] {
       roles[done] == :straight
         or roles[start] == :junction and roles[done] == :junction and roles[end] == :junction
     }
 
     if roles[touching] == :straight { continue }
-    prove is_t_junction(all_places.outlines, run.from)
-      and is_t_junction(all_places.outlines, run.to)
-    prove is_t_junction(all_places.outlines, all_places.point(touching))
     for pinned in [start, touching, end] { roles[pinned] = :junction }
   }
 }

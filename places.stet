@@ -177,7 +177,6 @@ fn search(
     search(candidates, offset + start, lattice, middle + 1, last, edit found)
   } else {
     proof decodes_back(a)
-    prove a == b and decoded(codes[start]) == a
     found.push(offset + start)
   }
 }

@@ -3,10 +3,10 @@
 
 import ./geometry { Point, dot_product, doubled_area, is_within, lies_inside }
 import ./junction_rules {
-  is_border, is_corner, is_meeting, is_plain_border, is_run, is_same_pair, is_t_junction,
-  is_unneeded, junctions_in, passes, point_after, point_before, turns_back,
+  is_corner, is_meeting, is_plain_border, is_t_junction, is_unneeded, junctions_in, passes,
+  point_after, point_before,
 }
-import ./shape_rules { keeps_triangle, point_at, survives }
+import ./shape_rules { point_at, survives }
 
 // Some spot on the segment, `part / whole` of the way from a to b, is within tolerance of p.
 pub proof fn some_spot_is_that_close(p: Point, a: Point, b: Point, tolerance: u32) {
@@ -22,7 +22,6 @@ pub proof fn some_spot_is_that_close(p: Point, a: Point, b: Point, tolerance: u3
     prove part == 0
     prove dx * dx + dy * dy == whole * whole * dot_product(a, p, a, p)
   } else if dot_product(a, b, b, p) >= 0 {
-    prove part == whole
     prove dx * dx + dy * dy == whole * whole * dot_product(b, p, b, p)
   } else {
     prove part == dot_product(a, b, a, p) and whole == dot_product(a, b, a, b)
@@ -54,29 +53,14 @@ pub proof fn a_small_bump_is_unneeded(
   spec outline = outlines[0]
   prove every k in 1..4 {
     passes(outlines, outlines[k][0], outlines[k][0], outlines[k][0])
-  } by {
-    prove point_before(outlines[k], 0) == outlines[k][0]
-      and point_after(outlines[k], 0) == outlines[k][0]
   }
 
   prove is_meeting(outlines, a) and is_meeting(outlines, b) and is_meeting(outlines, c)
   prove point_before(outline, 1) == a and point_after(outline, 1) == b
-  prove every x: Point {
-    every y: Point {
-      if passes(outlines, x, bump, y) { is_same_pair(x, y, a, b) }
-    }
-  }
 
-  prove not turns_back(a, bump, b) and not turns_back(b, bump, a)
   prove not is_meeting(outlines, bump)
   prove every p: Point {
     if is_corner(outlines, p) { outline.has(p) }
-  }
-
-  prove every x: Point {
-    every y: Point {
-      if is_run(outlines, x, y) { is_corner(outlines, x) and is_corner(outlines, y) }
-    }
   }
 
   prove every p in outline {
@@ -86,13 +70,9 @@ pub proof fn a_small_bump_is_unneeded(
   }
 
   prove not is_t_junction(outlines, bump)
-  prove junctions_in(outlines, outline) == [true, false, true, true]
-  prove is_border(outlines, outline, 0, 2)
-  prove is_within(bump, a, b, 1)
   prove survives(junctions_in(outlines, outline), 0)
     and survives(junctions_in(outlines, outline), 2)
     and survives(junctions_in(outlines, outline), 3)
     and doubled_area(outline[0], outline[2], outline[3]) != 0
-  prove keeps_triangle(outline, junctions_in(outlines, outline))
   prove is_plain_border(outlines, outline, 0, 2, 1) and point_at(outline, 1) == bump
 }

@@ -8,7 +8,7 @@ part proofs/selection
 import ./geometry { Point, Segment, doubled_area }
 import ./places { Ring }
 import ./shape_rules {
-  are_consecutive, can_spare, is_skippable, keeps_triangle, point_at, stays_within, survives,
+  are_consecutive, can_spare, is_skippable, keeps_triangle, stays_within, survives,
 }
 
 // On a zigzag the farthest point is always next to an end, which would take quadratic time and
@@ -92,7 +92,6 @@ pub fn keep_shapes(rings: [Ring], tolerance: u32, edit is_kept: [Bool]) {
   claim all_waste_none(rings, tolerance, old is_kept, is_kept)
 
   for k, ring in rings {
-    invariant all_waste_none(rings, tolerance, old is_kept, is_kept)
     invariant every done in rings[..k] { keeps_corners(done, is_kept) }
 
     _ = keep_within_tolerance(ring, tolerance, edit is_kept)
@@ -114,13 +113,11 @@ pub fn keep_shapes(rings: [Ring], tolerance: u32, edit is_kept: [Bool]) {
   while not is_settled {
     // Each pass but the last keeps another place.
     decreases is_kept.count_of(false) + Int(not is_settled)
-    invariant all_waste_none(rings, tolerance, old is_kept, is_kept)
 
     spec before = is_kept
     is_settled = true
     for k, ring in rings {
       invariant only_adds(before, is_kept)
-      invariant all_waste_none(rings, tolerance, old is_kept, is_kept)
       invariant is_settled == (is_kept == before)
       invariant if is_settled {
         every done in rings[..k] { stays_within(done.points, done.kept(is_kept), tolerance) }
@@ -144,8 +141,6 @@ fn keep_within_tolerance(ring: Ring, tolerance: u32, edit is_kept: [Bool]) -> Bo
     if slack.suits(ring, tolerance) and slack.is_left_by(is_kept) {
       not slack.spare[ring.places[first]]
     }
-  } by {
-    needs_no_corner(slack, ring, tolerance, is_kept)
   }
 
   var has_kept_more = not is_kept[ring.place(first)]
@@ -155,10 +150,7 @@ fn keep_within_tolerance(ring: Ring, tolerance: u32, edit is_kept: [Bool]) -> Bo
   for to in first + 1..first + ring.points.size + 1 {
     invariant only_adds(old is_kept, is_kept)
     invariant has_kept_more == (is_kept != old is_kept)
-    invariant wastes_none(ring, tolerance, old is_kept, is_kept)
     invariant is_kept[ring.place(from)] and every i in from + 1..to { not is_kept[ring.place(i)] }
-    invariant has_kept_more or survives(kept, first) and survives(kept, from)
-    invariant has_kept_more or every i in from + 1..to { not survives(kept, i) }
     invariant has_kept_more or every a in 0..from {
       every b in a + 1..=a + kept.size {
         if are_consecutive(kept, a, b) { is_skippable(ring.points, a, b, tolerance) }

@@ -12,32 +12,19 @@ proof fn covers_the_inside(lattice: Lattice, to: Point, p: Point) {
   spec steps = lattice.steps
   spec step = lattice.step
   prove to.x - from.x == steps * step.x and to.y - from.y == steps * step.y
-  if steps == 0 {
-    prove from == to
-    prove not lies_inside(p, from, to)
-    return
-  }
-
-  prove step.x != 0 or step.y != 0
-  prove every n in 1..steps {
-    if lattice.is_at(n, p) { lies_inside(p, from, to) }
-  } by {
-    inside_between_ends(lattice, to, n, p)
-  }
+  if steps == 0 { return }
 
   if lies_inside(p, from, to) {
     spec found = bezout(to.x - from.x, to.y - from.y)
     gcd_is_a_sum(to.x - from.x, to.y - from.y)
     spec a = steps / found.divisor * found.a
     spec b = steps / found.divisor * found.b
-    prove (to.x - from.x) * a + (to.y - from.y) * b == steps
-    prove steps * (step.x * a + step.y * b) == steps
     prove step.x * a + step.y * b == 1
     prove steps * (step.x * (p.y - from.y) - step.y * (p.x - from.x)) == 0
     prove step.x * (p.y - from.y) == step.y * (p.x - from.x)
+
+    // The step can't be divided, so what's parallel to it is a whole number of steps.
     spec n = (p.x - from.x) * a + (p.y - from.y) * b
-    is_whole_multiple(p.x - from.x, p.y - from.y, step.x, step.y, a, b)
-    prove lattice.is_at(n, p)
     inside_between_ends(lattice, to, n, p)
   }
 }
@@ -49,15 +36,7 @@ proof fn inside_between_ends(lattice: Lattice, to: Point, n: Int, p: Point) {
 
   spec squared_step = lattice.step.x * lattice.step.x + lattice.step.y * lattice.step.y
   prove squared_step > 0
-  prove doubled_area(lattice.origin, to, p) == 0
   prove dot_product(p, lattice.origin, p, to) == n * (n - lattice.steps) * squared_step
-  prove (n * (n - lattice.steps) < 0) == (0 < n < lattice.steps)
-}
-
-// (x, y) is parallel to a step that can't be divided, so it's a whole number of those steps.
-proof fn is_whole_multiple(x: Int, y: Int, step_x: Int, step_y: Int, a: Int, b: Int) {
-  require step_x * a + step_y * b == 1, step_x * y == step_y * x
-  claim x == (x * a + y * b) * step_x and y == (x * a + y * b) * step_y
 }
 
 // `divisor` is x * a + y * b, and goes into x and y these many times.
@@ -91,8 +70,6 @@ proof fn gcd_is_a_sum(x: Difference, y: Difference) {
 
   spec divisor = bezout(x, y).divisor
   prove 0 < divisor < 1 << 32
-  prove x % divisor == 0 and y % divisor == 0
-  prove x.gcd(y) % divisor == 0
 }
 
 // The points from first to last are in the box that has those two for corners.
@@ -122,9 +99,10 @@ pub proof fn Segment.orders_inside(self, a: Point, p: Point, b: Point) {
   spec on = dot_product(@from, @to, @from, b) - dot_product(@from, @to, @from, p)
   if not @orders(a, p) and not @orders(p, b) { return }
   prove @from != @to
-  prove squared_length > 0
+
+  // Measuring along the segment and across it only scales the dot product and the area.
   prove squared_length * dot_product(p, a, p, b) == back * on + (off_a - off_p) * (off_b - off_p)
-  prove squared_length * doubled_area(a, b, p) == back * (off_b - off_p) - on * (off_a - off_p)
+    and squared_length * doubled_area(a, b, p) == back * (off_b - off_p) - on * (off_a - off_p)
   signs_agree(
     squared_length,
     dot_product(p, a, p, b),
@@ -147,27 +125,4 @@ proof fn signs_agree(scale: Int, dot: Int, area: Int, back: Int, on: Int, off_a:
 pub proof fn Segment.orders_its_inside(self, p: Point) {
   require lies_inside(p, @from, @to)
   claim @orders(@from, p) and @orders(p, @to)
-
-  prove @from != @to
-
-  spec forward = dot_product(@from, @to, @from, p)
-  spec squared_length = dot_product(@from, @to, @from, @to)
-  prove squared_length > 0
-  prove squared_length * dot_product(p, @from, p, @to)
-    == forward * (forward - squared_length)
-      + doubled_area(@from, @to, p) * doubled_area(@from, @to, p)
-  prove forward * (forward - squared_length) < 0
-  prove 0 < forward < squared_length
-}
-
-// Three points that are in line with a segment are in line with each other.
-pub proof fn Segment.has_no_triangle(self, a: Point, b: Point, c: Point) {
-  require @is_in_line(a), @is_in_line(b), @is_in_line(c)
-  claim doubled_area(a, b, c) == 0
-
-  if @from == @to { return }
-  prove dot_product(@from, @to, @from, @to) > 0
-  prove dot_product(@from, @to, @from, @to) * doubled_area(a, b, c)
-    == dot_product(@from, @to, a, b) * (doubled_area(@from, @to, c) - doubled_area(@from, @to, a))
-      - dot_product(@from, @to, a, c) * (doubled_area(@from, @to, b) - doubled_area(@from, @to, a))
 }

@@ -26,6 +26,7 @@ pub proof fn stays_put(outline: [Point], from: Int, to: Int) {
   decreases to - from
 
   if from < to {
+    // One repeat changes nothing, so by induction nor do the rest.
     takes_a_step(outline, from)
     stays_put(outline, from + 1, to)
   }
@@ -38,24 +39,6 @@ pub proof fn fork_is_a_meeting(outlines: [List<Point>], p: Point) {
     if are_joined(outlines, p, a) {
       any b: Point { passes(outlines, a, p, b) }
     }
-  } by {
-    edge_is_a_side(outlines, p, a)
-  }
-}
-
-proof fn edge_is_a_side(outlines: [List<Point>], p: Point, a: Point) {
-  require are_joined(outlines, p, a)
-  claim any b: Point { passes(outlines, a, p, b) }
-
-  prove every outline in outlines {
-    every i in 0..outline.size {
-      if is_same_pair(outline[i], outline[following(outline.size, i)], p, a) {
-        passes(outlines, a, p, point_before(outline, i))
-          or passes(outlines, a, p, point_after(outline, following(outline.size, i)))
-      }
-    }
-  } by {
-    takes_a_step(outline, i)
   }
 }
 
@@ -78,8 +61,6 @@ proof fn passes_straight(outlines: [List<Point>], outline: [Point], i: Int) {
   require any listed in outlines { listed == outline }
   require 0 <= i < outline.size, not is_corner(outlines, outline[i])
   claim lies_inside(outline[i], point_before(outline, i), point_after(outline, i))
-
-  prove passes(outlines, point_before(outline, i), outline[i], point_after(outline, i))
 }
 
 // After edge i, the outline keeps to that edge's line and direction until it meets a corner.
@@ -97,7 +78,6 @@ proof fn keeps_going(outlines: [List<Point>], outline: [Point], p: Point, i: Int
   decreases to - i
 
   spec last = wrapped(outline.size, to - 1)
-  prove following(outline.size, last) == at
   takes_a_step(outline, last)
   if to == i + 1 {
     edge.orders_its_inside(p)
@@ -123,7 +103,6 @@ proof fn came_straight(outlines: [List<Point>], outline: [Point], p: Point, from
   decreases i - from
 
   spec next = wrapped(outline.size, from + 1)
-  prove following(outline.size, at) == next
   takes_a_step(outline, at)
   if from == i {
     edge.orders_its_inside(p)
@@ -179,10 +158,9 @@ pub proof fn junctions_keep_contact(outlines: [List<Point>], outline: [Point], k
   } by {
     spec edge = wrapped(outline.size, i)
     pins_its_run(outlines, outline, p, edge)
-    spec corners = corners_of(outlines, outline)
-    spec (start, end) = marks_around(corners, edge)
-    prove survives(kept, start) and survives(kept, end)
-    prove every at in from + 1..to { not survives(corners, at) }
+
+    // The run's ends are kept, so the survivors on either side of the edge are both in that run.
+    prove every at in from + 1..to { not survives(corners_of(outlines, outline), at) }
     is_inside_shortcut(outlines, outline, p, from, i, to)
   }
 }

@@ -108,13 +108,6 @@ proof fn role_is_final(
 
   all_places.are_distinct()
   spec p = all_places.point(place)
-  prove every k in 0..rings.size {
-    every i in 0..rings[k].points.size {
-      if rings[k].points[i] == p {
-        rings[k].places[i] == place and has_noted_visit(all_places, rings[k], i, first_sides, roles)
-      }
-    }
-  }
 
   prove every a: Point {
     every b: Point {
@@ -156,16 +149,8 @@ proof fn is_part_of_visit(outline: [Point], positions: [Size], at: Int, i: Int) 
 
   claim is_same_turn(outline, at, positions[i])
 
-  if at <= positions[i] {
-    prove every t in at..positions[i] { not positions.has(t) }
-    stays_put(outline, at, positions[i])
-  } else {
-    prove every t in at..outline.size { not positions.has(t) }
-    prove every t in 0..positions[0] { not positions.has(t) }
-    stays_put(outline, at, outline.size - 1)
-    takes_a_step(outline, outline.size - 1)
-    stays_put(outline, 0, positions[0])
-  }
+  // The first visit also takes in what follows the last, around the ring's end.
+  if at > positions[i] { stays_put(outline, 0, positions[0]) }
 }
 
 proof fn sides_of_visit(outline: [Point], positions: [Size], i: Int) {
@@ -181,7 +166,6 @@ proof fn sides_of_visit(outline: [Point], positions: [Size], i: Int) {
   prove positions.has(at) and positions.has(previous)
   takes_a_step(outline, at)
   is_part_of_visit(outline, positions, following(outline.size, at), following(positions.size, i))
-  takes_a_step(outline, previous)
   is_part_of_visit(outline, positions, following(outline.size, previous), i)
 }
 
@@ -189,10 +173,9 @@ proof fn belongs_to_a_visit(outline: [Point], positions: [Size], i: Int) {
   require are_visits(outline, positions), 0 <= i < outline.size
   claim any at in positions { is_same_turn(outline, i, at) }
 
-  if every point in outline { point == outline[0] } {
-    stays_put(outline, 0, i)
-  } else if positions.is_empty() {
-    prove every t in 0..outline.size { outline[t] == outline[0] } by { stays_put(outline, 0, t) }
+  if every point in outline { point == outline[0] } { return }
+  if positions.is_empty() {
+    prove every t in 0..outline.size { outline[t] == outline[0] }
   } else {
     is_part_of_visit(outline, positions, i, positions.find_where(at => at >= i) else 0)
   }

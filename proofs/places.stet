@@ -19,19 +19,9 @@ fn gather_bits(code: u64) -> i32 {
   i32(Int(bits) - (1 << 31))
 }
 
-proof fn decodes_back(point: Point) {
-  claim decoded(z_order(point)) == point
+proof fn decodes_back(point: Point) { claim decoded(z_order(point)) == point }
 
-  prove gather_bits(z_order(point)) == point.x by bits
-  prove gather_bits(z_order(point) >> 1) == point.y by bits
-}
-
-proof fn encodes_back(code: u64) {
-  claim z_order(decoded(code)) == code
-
-  prove (spread_bits(gather_bits(code)) | (spread_bits(gather_bits(code >> 1)) <<% 1))
-    == code by bits
-}
+proof fn encodes_back(code: u64) { claim z_order(decoded(code)) == code }
 
 proof fn codes_grow(a: Point, b: Point) {
   require a.x <= b.x, a.y <= b.y

@@ -9,7 +9,6 @@ proof fn needs_no_corner(slack: Slack, ring: Ring, tolerance: Int, is_kept: [Boo
     or every place in ring.places { not slack.spare[place] }
 
   if ring.places.find_where(place => slack.spare[place]) is some(i) {
-    prove survives(ring.kept(slack.spare), i)
     prove keeps_triangle(ring.points, ring.kept(slack.pinned))
     prove every at in 0..ring.points.size {
       if survives(ring.kept(slack.pinned), at) { survives(ring.kept(is_kept), at) }
@@ -71,16 +70,6 @@ proof fn are_one_stretch(
   require start < i < end or start < i - size < end or start < i + size < end
 
   claim is_skippable(outline, from, to, tolerance) == is_skippable(outline, start, end, tolerance)
-
-  prove every at in 0..size { survives(kept, at + size) == survives(kept, at) }
-  prove every at in 0..size { point_at(outline, at + size) == point_at(outline, at) }
-  if start < i < end {
-    prove from == start and to == end
-  } else if start < i - size < end {
-    prove from == start + size and to == end + size
-  } else {
-    prove false
-  }
 }
 
 proof fn has_corner_off(ring: Ring, base: Segment, is_kept: [Bool]) {
@@ -98,7 +87,5 @@ proof fn has_corner_off(ring: Ring, base: Segment, is_kept: [Bool]) {
         }
       }
     }
-  } by {
-    base.has_no_triangle(a, b, c)
   }
 }

@@ -57,8 +57,6 @@ proof fn Walk.takes_a_step(self, outlines: [List<Point>]) {
   }
 
   spec earlier = min(@at, next.at)
-  prove following(@outline.size, wrapped(@outline.size, earlier))
-    == wrapped(@outline.size, earlier + 1)
   takes_a_step(@outline, wrapped(@outline.size, earlier))
 }
 
@@ -68,9 +66,6 @@ proof fn pass_alike(outlines: [List<Point>], a: Walk, b: Walk) {
   require a.point() == b.point(), not is_junction(outlines, a.point())
   claim is_same_pair(a.behind(), a.ahead(), b.behind(), b.ahead())
 
-  prove a.outline[wrapped(a.outline.size, a.at)] == a.point()
-  prove b.outline[wrapped(b.outline.size, b.at)] == a.point()
-  prove passes(outlines, a.behind(), a.point(), a.ahead())
   prove passes(outlines, b.behind(), a.point(), b.ahead())
 }
 
@@ -87,7 +82,6 @@ proof fn stay_together(outlines: [List<Point>], a: Walk, b: Walk) {
 
   a.takes_a_step(outlines)
   b.takes_a_step(outlines)
-  prove a.has_point(a.point())
   if a.advanced().point() == a.point() {
     stay_together(outlines, a.advanced(), b)
   } else if b.advanced().point() == b.point() {
@@ -95,8 +89,6 @@ proof fn stay_together(outlines: [List<Point>], a: Walk, b: Walk) {
   } else if not is_junction(outlines, a.ahead()) {
     pass_alike(outlines, a.advanced(), b.advanced())
     stay_together(outlines, a.advanced(), b.advanced())
-  } else {
-    prove a.advanced().at == a.end and b.advanced().at == b.end
   }
 }
 
@@ -128,8 +120,6 @@ pub proof fn is_shared_whole(
   spec back = Walk { outline, at: i, end: from, is_forward: false }
   spec other_onward = Walk { outline: other, at: j, end: other_to, is_forward: true }
   spec other_back = Walk { outline: other, at: j, end: other_from, is_forward: false }
-  prove onward.is_valid(outlines) and back.is_valid(outlines)
-  prove other_onward.is_valid(outlines) and other_back.is_valid(outlines)
   pass_alike(outlines, onward, other_onward)
   if onward.ahead() == other_onward.ahead() {
     stay_together(outlines, onward, other_onward)
@@ -218,7 +208,4 @@ proof fn is_unneeded_throughout(
 
 proof fn is_within_either_way(p: Point, a: Point, b: Point, tolerance: Int) {
   claim is_within(p, a, b, tolerance) == is_within(p, b, a, tolerance)
-
-  prove dot_product(a, b, a, p) - dot_product(a, b, b, p) == dot_product(a, b, a, b)
-  prove a == b or dot_product(a, b, a, b) > 0
 }
