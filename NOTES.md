@@ -3,7 +3,7 @@
 ## Open questions
 - **May two different borders cross after thinning?** SPEC.md asks that shared borders stay shared, and says nothing of borders that only pass near each other. So they may: if two are within twice the tolerance of each other, as in a narrow strait, they can end up touching or crossing.
 - **What about an outline that arrives with no three corners,** because it's empty or all on one line? It keeps every distinct point. Refusing it would let one speck cost the server a whole map.
-- **What about a corner that lies on a neighbor's edge, where the neighbor has no point?** Nothing can be inserted in place, so the corner and both ends of that edge count as junctions.
+- **What about a corner that lies on a neighbor's edge, where the neighbor has no point?** Nothing can be inserted in place, so the corner and both ends of that edge count as junctions. Several edges in a straight line, with no junction between them, count as one.
 
 ## Rules that must always hold
 1. Neighbors keep exactly the same points along their common border.
@@ -17,7 +17,7 @@
 - A junction is a point where borders meet or part, including one where an outline touches itself or turns right back.
 - A point at exactly the tolerance may be dropped, so a tolerance of 0 drops points on straight sides.
 - A point that's repeated in a row is kept at most once.
-- An outline that ends by repeating its first point, as in GeoJSON, still does afterward. One that didn't, doesn't.
+- An outline that ends by repeating its first point, as in GeoJSON, still does afterward. One that didn't, doesn't. An outline that's only one point, repeated, comes back as that point once.
 - An outline's first point can be dropped like any other. It then starts at its first survivor.
 - An outline with no junction keeps its leftmost point.
 - The same input always gives the same output, but not always the fewest points possible. Where points tie, or a small outline needs a third corner, the choice can depend on the outlines' order.

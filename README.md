@@ -57,20 +57,32 @@ On one core of a Xeon server, a million points take about 0.16 s, and ten millio
 
 ## What's proved
 
-For any input, the Stet code can't loop forever, and if it returns:
+For any input, the Stet code can't loop forever, and no index, sum or conversion in it can fail. So only running out of memory or stack can stop a call. If it returns:
 
-- Two outlines that have the same point both keep it or both drop it.
-- Every dropped point lies within the tolerance of the segment that replaces it, with no rounding.
-- Each outline keeps three corners that aren't on one line, or else every distinct point that it had.
-- The front of the arrays holds each outline's survivors, unmoved and in order, and `starts` says where each begins.
 - Arrays are refused exactly when `xs` and `ys` differ in length or `starts` is wrong, and then nothing is changed.
-- The steps that follow the search for junctions never remove one that it found.
+- Two outlines that have the same point both keep it or both drop it.
+- No junction is removed. That includes every point that has edges to three different others, and the search for junctions is proved to find exactly those that [junction_rules.stet](junction_rules.stet) defines.
+- A corner that lies partway along a neighbor's edge is kept, and lies exactly on the segment that replaces that edge.
+- Every dropped point lies within the tolerance of the segment that replaces it, with no rounding.
+- A border that's within the tolerance of the segment between its two junctions loses every point between them, provided that each outline that shares it has three junctions that aren't on one line.
+- Each outline keeps three corners that aren't on one line, or else every distinct point that it had.
+- An outline ends with its first point exactly if it did before, and never has a point twice in a row.
+- The front of the arrays holds each outline's survivors, unmoved and in order, and `starts` says where each begins.
+
+The claims are on `thin` and `thin_outlines` in [borders.stet](borders.stet). Their terms are defined in [shape_rules.stet](shape_rules.stet), junction_rules.stet, flat.stet and geometry.stet, and the lemmas are in proofs/.
 
 ## What's only tested
 
-- Finding the junctions, and keeping neighbors in touch where only one of them has a point.
-- That unneeded points do get dropped, compared with plain Douglas-Peucker on each border.
-- That an outline repeats its first point at the end only if it did before.
-- The Go wrapper, concurrent calls, and maps of millions of points.
+- Which points are dropped from any other border, such as one that strays beyond the tolerance, or an island's. Whole maps with islands, holes, enclaves and a corner on an edge are compared with plain Douglas-Peucker on each border.
+- That a tolerance of 0 drops the points on straight sides, and that a huge one leaves only junctions and three corners.
+- That neighbors stay in touch at a point that isn't a corner, where one has it on a straight side that they share and the other doesn't.
+- The Go wrapper, concurrent calls, speed, and maps of millions of points.
 
-Indexes and arithmetic that the compiler can't prove safe are checked at run time, and so is that the slices don't overlap. If such a check fails, or memory runs out, `Thin` returns an error, and you shouldn't rely on what the slices hold.
+Generated maps also try the proved rules against separate, slow code, including at the ends of the int32 range.
+
+## What's checked at run time
+
+- That the slices don't overlap. If they do, `Thin` returns an error.
+- That there's memory and stack. If either runs out, the call stops, and you shouldn't rely on what the slices hold. Splitting a border is proved to recurse fewer than 220 levels deep, and the search along an edge halves it at each level, but nothing proves that those levels fit on your thread's stack. `stet release` asks for about 1 MB.
+
+The build also keeps about 40 checks of indexes and arithmetic, which are proved never to fail.
