@@ -57,7 +57,7 @@ On one core of a Xeon server, a million points take about 0.16 s, and ten millio
 
 ## What's proved
 
-For any input, the Stet code can't loop forever, and no index, sum or conversion in it can fail. So only running out of memory or stack can stop a call. If it returns:
+For any input, the Stet code can't loop forever, and no index, sum or conversion in it can fail. So only running out of memory or stack can stop it partway. If it returns:
 
 - Arrays are refused exactly when `xs` and `ys` differ in length or `starts` is wrong, and then nothing is changed.
 - Two outlines that have the same point both keep it or both drop it.
