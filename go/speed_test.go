@@ -1,7 +1,9 @@
 package borders_test
 
 import (
+	"fmt"
 	"math/rand/v2"
+	"reflect"
 	"slices"
 	"testing"
 	"time"
@@ -29,23 +31,41 @@ func checkSpeed(t *testing.T, m sample.Map) {
 	t.Errorf("each point took %d times as long as in an ordinary map", ratio)
 }
 
-// strips tiles a rectangle with long, narrow districts. Every other border is one straight edge.
-func strips(random *rand.Rand) [][]sample.Point {
+// strips tiles a field with long, narrow districts. Every other border is one straight edge. Each
+// strip is wider at its far end by the flare, so with a flare no two of those edges are parallel.
+func strips(random *rand.Rand, flare int32) [][]sample.Point {
 	const count, length, width, bends = 4000, 300_000_000, 300, 10
+	at := func(x, row int32) sample.Point {
+		return sample.Point{X: x, Y: row*width + int32(int64(row*flare)*int64(x)/length)}
+	}
 	var outlines [][]sample.Point
 	for row := int32(1); row < count; row += 2 {
-		crooked := []sample.Point{{X: 0, Y: row * width}}
+		crooked := []sample.Point{at(0, row)}
 		for bend := range int32(bends) {
-			x := bend*(length/bends) + 1 + random.Int32N(length/bends-1)
-			crooked = append(crooked, sample.Point{X: x, Y: row*width + random.Int32N(width/2)})
+			p := at(bend*(length/bends)+1+random.Int32N(length/bends-1), row)
+			p.Y += random.Int32N(width / 2)
+			crooked = append(crooked, p)
 		}
-		crooked = append(crooked, sample.Point{X: length, Y: row * width})
+		crooked = append(crooked, at(length, row))
 		for _, side := range []int32{row - 1, row + 1} {
-			straight := []sample.Point{{X: length, Y: side * width}, {X: 0, Y: side * width}}
+			straight := []sample.Point{at(length, side), at(0, side)}
 			outlines = append(outlines, slices.Concat(crooked, straight))
 		}
 	}
 	return outlines
+}
+
+// turned rotates and enlarges the outlines so that (1, 0) goes to (dx, dy).
+func turned(outlines [][]sample.Point, dx, dy int32) [][]sample.Point {
+	var result [][]sample.Point
+	for _, outline := range outlines {
+		points := make([]sample.Point, len(outline))
+		for i, p := range outline {
+			points[i] = sample.Point{X: dx*p.X - dy*p.Y, Y: dy*p.X + dx*p.Y}
+		}
+		result = append(result, points)
+	}
+	return result
 }
 
 func mapOf(outlines [][]sample.Point) sample.Map {
@@ -57,5 +77,27 @@ func mapOf(outlines [][]sample.Point) sample.Map {
 }
 
 func TestNarrowStripsAreNotSlow(t *testing.T) {
-	checkSpeed(t, mapOf(strips(rand.New(rand.NewPCG(1, 1)))))
+	checkSpeed(t, mapOf(strips(rand.New(rand.NewPCG(1, 1)), 0)))
+}
+
+// Each map has up to three fields, which may run any way and fan out, and may be in any order.
+func TestLongEdgesAreNotSlowInAnyDirection(t *testing.T) {
+	for seed := range uint64(12) {
+		t.Run(fmt.Sprint("seed ", seed), func(t *testing.T) {
+			random := rand.New(rand.NewPCG(seed, 2))
+			var outlines [][]sample.Point
+			for range 1 + random.IntN(3) {
+				dx, dy := 1+random.Int32N(5), random.Int32N(6)
+				for range random.IntN(4) {
+					dx, dy = -dy, dx
+				}
+				flare := []int32{0, 1000, 20_000}[random.IntN(3)]
+				outlines = append(outlines, turned(strips(random, flare), dx, dy)...)
+			}
+			if random.IntN(2) == 0 {
+				random.Shuffle(len(outlines), reflect.Swapper(outlines))
+			}
+			checkSpeed(t, mapOf(outlines))
+		})
+	}
 }
