@@ -145,3 +145,20 @@ pub fn Lattice.point(self, n: Int) -> Point {
 
   Point { x: i32(@origin.x + n * @step.x), y: i32(@origin.y + n * @step.y) }
 }
+
+// The direction of a family of parallel lines.
+pub type Direction { along: Vector }
+
+// Says which of those lines a point is on.
+pub type Level = i128 where -(1 << 64) < it < 1 << 64
+
+pub fn Segment.direction(self) -> Direction { Direction { along: vector(@from, @to) } }
+
+// Returns the direction at right angles to this one.
+pub fn Direction.turned(self) -> Direction {
+  Direction { along: Vector { x: -@along.y, y: @along.x } }
+}
+
+pub fn Direction.level(self, point: Point) -> Level {
+  @along.cross(Vector { x: point.x, y: point.y })
+}

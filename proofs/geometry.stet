@@ -126,3 +126,26 @@ pub proof fn Segment.orders_its_inside(self, p: Point) {
   require lies_inside(p, @from, @to)
   claim @orders(@from, p) and @orders(p, @to)
 }
+
+// A point that's inside a segment is level with some of it, whichever way the lines run.
+pub proof fn Direction.stays_between(self, segment: Segment, p: Point) {
+  require lies_inside(p, segment.from, segment.to)
+
+  spec (from, to) = (@level(segment.from), @level(segment.to))
+  claim min(from, to) <= @level(p) <= max(from, to)
+
+  // p's level is an average of the ends' levels, with these two weights.
+  spec done = dot_product(segment.from, segment.to, segment.from, p)
+  spec left = dot_product(segment.from, segment.to, p, segment.to)
+  segment.orders_its_inside(p)
+  prove done > 0 and left > 0
+  prove left * (@level(p) - from) - done * (to - @level(p))
+    == doubled_area(segment.from, segment.to, p)
+      * (@along.x * (segment.to.x - segment.from.x) + @along.y * (segment.to.y - segment.from.y))
+  is_between(left, @level(p) - from, done, to - @level(p))
+}
+
+proof fn is_between(a: Int, x: Int, b: Int, y: Int) {
+  require a > 0, b > 0, a * x == b * y
+  claim x >= 0 and y >= 0 or x <= 0 and y <= 0
+}
