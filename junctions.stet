@@ -12,12 +12,22 @@ import ./junction_rules {
 }
 import ./places { Place, Places, Ring }
 import ./shape_rules { are_consecutive }
+import ./sieve { Corner, Run }
 
 // What the outlines that visit a place do there.
 type Role = straight | bend | junction
 
 // The places on either side of a visit, in an order that doesn't depend on the ring's direction.
 type Sides { low: Place, high: Place }
+
+// Searching along a run is quickest unless many places lie near it, as they do among narrow strips.
+// So searches that take more than the usual probes draw on a budget for the whole map, and once
+// that's spent, the other long runs are left for the sieve.
+const usual_probes = 128
+const budget_per_place = 4
+
+// A shared run is only taken up once: `ends` has the end of the last that began at each place.
+type Searches { ends: List<Place>, budget: Int, for_sieve: List<Run> } where budget >= 0
 
 // Returns whether each place is a junction.
 pub fn find(all_places: Places, rings: [Ring]) -> List<Bool> {
@@ -28,13 +38,23 @@ pub fn find(all_places: Places, rings: [Ring]) -> List<Bool> {
   }
 
   var roles = roles_by_turns(all_places, rings)
-  var searched_to = List.filled_by(all_places.count(), place => Place(place))
-  for ring in rings {
-    invariant are_justified(all_places, roles) and are_searched(all_places, searched_to, roles)
-
-    mark_t_junctions(ring, all_places, edit searched_to, edit roles)
+  var searches = Searches {
+    ends: List.filled_by(all_places.count(), place => Place(place)),
+    budget: budget_per_place * all_places.count(),
+    for_sieve: [],
   }
 
+  for k, ring in rings {
+    invariant are_justified(all_places, roles) and searches.are_sound(all_places, roles)
+    invariant every done in rings[..k] { covers_runs(all_places, done, searches.for_sieve, roles) }
+
+    mark_t_junctions(ring, all_places, edit searches, edit roles)
+  }
+
+  spec (waiting, searched_roles) = (searches.for_sieve, roles)
+  pin_by_sieve(take searches.for_sieve, all_places, edit roles)
+  proof none_is_waiting(all_places, waiting, searched_roles, roles)
+  prove every ring in rings { pins_runs(all_places, ring, roles) }
   prove every place in 0..roles.size {
     if is_t_junction(all_places.outlines, all_places.point(place)) { roles[place] == :junction }
   } by {
@@ -137,38 +157,43 @@ fn visits(ring: Ring) -> List<Size> {
 
 // Where a corner lies partway along one of the ring's straight runs, the ring has no point there to
 // keep. The two only stay in touch if neither moves, so the corner and the run's ends are pinned.
-//
-// A shared run is only searched once: `searched_to` has the end of the last that began at each
-// place.
-fn mark_t_junctions(ring: Ring, all_places: Places, edit searched_to: [Place], edit roles: [Role]) {
+fn mark_t_junctions(ring: Ring, all_places: Places, edit searches: Searches, edit roles: [Role]) {
   proved require all_places.has_ring(ring)
-  proved require are_justified(all_places, roles) and are_searched(all_places, searched_to, roles)
-  claim are_justified(all_places, roles) and are_searched(all_places, searched_to, roles)
-  claim only_pins(old roles, roles) and pins_runs(all_places, ring, roles)
+  proved require are_justified(all_places, roles) and searches.are_sound(all_places, roles)
+  claim are_justified(all_places, roles) and searches.are_sound(all_places, roles)
+  claim only_pins(old roles, roles) and covers_runs(all_places, ring, searches.for_sieve, roles)
+  claim covers_no_less(all_places, old searches.for_sieve, old roles, searches.for_sieve, roles)
 
   spec corners = corners_of(all_places.outlines, ring.points)
   prove every i in 0..corners.size { corners[i] == (roles[ring.places[i]] != :straight) }
   var from = ring.places.find_last_where(place => roles[place] != :straight) else return
   for to, end in ring.places {
-    invariant are_justified(all_places, roles) and are_searched(all_places, searched_to, roles)
+    invariant are_justified(all_places, roles) and searches.are_sound(all_places, roles)
+    invariant covers_no_less(
+      all_places,
+      old searches.for_sieve,
+      old roles,
+      searches.for_sieve,
+      roles,
+    )
     invariant is_last_before(corners, from, to)
     invariant every b in 0..to {
       every a in 0..corners.size {
         if corners[b] and is_last_before(corners, a, b) {
-          pins_run(all_places, ring.places[a], ring.places[b], roles)
+          covers_run(all_places, ring.places[a], ring.places[b], searches.for_sieve, roles)
         }
       }
     }
 
     if roles[end] == :straight { continue }
     start = ring.places[from]
-    if searched_to[start] != end and searched_to[end] != start {
+    if searches.ends[start] != end and searches.ends[end] != start {
       prove are_consecutive(corners, from, if from < to { to } else { to + corners.size })
-      pin_corners_on(ring.shortcut(from, to), start, end, all_places, edit roles)
-      searched_to[start] = end
+      searches.take_up(Run { segment: ring.shortcut(from, to), start, end }, all_places, edit roles)
     }
 
-    prove pins_run(all_places, start, end, roles)
+    proof covers_either_way(all_places, start, end, searches.for_sieve, roles)
+    prove covers_run(all_places, start, end, searches.for_sieve, roles)
     from = to
   }
 
@@ -179,24 +204,103 @@ fn mark_t_junctions(ring: Ring, all_places: Places, edit searched_to: [Place], e
   }
 }
 
-// Pins each corner that lies partway along the run, and then also the places at the run's ends.
-fn pin_corners_on(run: Segment, start: Place, end: Place, all_places: Places, edit roles: [Role]) {
-  proved require start < roles.size and end < roles.size and are_justified(all_places, roles)
-  proved require run.from == all_places.point(start) and run.to == all_places.point(end)
-  proved require is_run(all_places.outlines, run.from, run.to)
-    and roles[start] != :straight
-    and roles[end] != :straight
-  claim are_justified(all_places, roles)
-  claim only_pins(old roles, roles) and pins_run(all_places, start, end, roles)
+// Searches along the run now, or leaves it for the sieve.
+fn Searches.take_up(edit self, run: Run, all_places: Places, edit roles: [Role]) {
+  proved require are_justified(all_places, roles) and @are_sound(all_places, roles)
+  proved require is_real_run(all_places, run)
+  claim are_justified(all_places, roles) and @are_sound(all_places, roles)
+  claim only_pins(old roles, roles)
+    and covers_run(all_places, run.start, run.end, @for_sieve, roles)
+  claim covers_no_less(all_places, old @for_sieve, old roles, @for_sieve, roles)
 
-  inside = all_places.inside(run)
+  // A search takes at most two probes for each step.
+  if @budget == 0 and 2 * run.segment.lattice().steps > usual_probes {
+    @for_sieve.push(run)
+  } else {
+    found = all_places.inside(run.segment)
+    pin_corners_on(run, found.places, all_places, edit roles)
+    if found.probes > usual_probes { @budget = max(@budget - found.probes, 0) }
+  }
+
+  @ends[run.start] = run.end
+}
+
+// Pins each corner that's inside the run, and then also the places at the run's ends.
+fn pin_corners_on(run: Run, inside: [Place], all_places: Places, edit roles: [Role]) {
+  proved require are_justified(all_places, roles) and is_real_run(all_places, run)
+  proved require every place in inside { place < roles.size }
+  proved require every place in 0..roles.size {
+    inside.has(place) == lies_inside(all_places.point(place), run.segment.from, run.segment.to)
+  }
+
+  claim are_justified(all_places, roles)
+  claim only_pins(old roles, roles) and pins_run(all_places, run.start, run.end, roles)
+
   for i, touching in inside {
     invariant every done in inside[..i] {
       roles[done] == :straight
-        or roles[start] == :junction and roles[done] == :junction and roles[end] == :junction
+        or roles[run.start] == :junction
+          and roles[done] == :junction
+          and roles[run.end] == :junction
     }
 
     if roles[touching] == :straight { continue }
-    for pinned in [start, touching, end] { roles[pinned] = :junction }
+    for pinned in [run.start, touching, run.end] { roles[pinned] = :junction }
   }
+}
+
+// Does the same for all of these runs at once.
+fn pin_by_sieve(take runs: List<Run>, all_places: Places, edit roles: [Role]) {
+  proved require are_justified(all_places, roles)
+  proved require every run in runs { is_real_run(all_places, run) }
+  claim are_justified(all_places, roles) and only_pins(old roles, roles)
+  claim every run in old runs { pins_run(all_places, run.start, run.end, roles) }
+
+  if runs.is_empty() { return }
+  corners = corners_among(all_places, roles)
+  spec (all_corners, all_runs, before) = (corners, runs, roles)
+  var is_contact = List.filled(roles.size, false)
+  sieve.mark_contacts(corners, runs, edit is_contact)
+  for place in 0..roles.size {
+    invariant roles.size == before.size and every at in 0..roles.size {
+      roles[at] == if at < place and is_contact[at] { Role.junction } else { before[at] }
+    }
+
+    if is_contact[place] { roles[place] = :junction }
+  }
+
+  prove every place in 0..roles.size {
+    if is_contact[place] {
+      is_corner(all_places.outlines, all_places.point(place))
+        and is_t_junction(all_places.outlines, all_places.point(place))
+    }
+  } by {
+    contact_is_a_junction(all_places, all_corners, all_runs, place)
+  }
+
+  prove are_justified(all_places, roles) and only_pins(before, roles)
+}
+
+fn corners_among(all_places: Places, roles: [Role]) -> List<Corner> {
+  proved require roles.size == all_places.count()
+  claim every corner in result {
+    corner.place < roles.size
+      and roles[corner.place] != :straight
+      and corner.point == all_places.point(corner.place)
+  }
+
+  claim every place in 0..roles.size {
+    if roles[place] != :straight {
+      any corner in result { corner.place == place }
+    }
+  }
+
+  var corners = List<Corner>()
+  for place, role in roles {
+    if role != :straight {
+      corners.push(Corner { point: all_places.point_of(place), place })
+    }
+  }
+
+  corners
 }

@@ -61,3 +61,17 @@ test "a spike's tip is a junction even if its two sides have different points" {
   spiked = path([(1, 0), (1, 2), (0, 2), (0, 0), (0, 1), (0, 2)])
   expect junctions_of([spiked]) == Set.of(path([(0, 2), (0, 0)]))
 }
+
+test "corners on edges are found among strips that are too crowded to search one by one" {
+  // Each strip's roof has a peak, which stops one short of the next strip's floor or else touches
+  // it.
+  strips = List.filled_by(400, row => {
+    peak = (1 + row * 7919 % 99_991, 2 * row + if row % 3 == 0 { 2 } else { 1 })
+    path([(0, 2 * row), (100_003, 2 * row), peak])
+  })
+
+  expected =
+    List.filled_by(133, k => [strips[3 * k][2], strips[3 * k + 1][0], strips[3 * k + 1][1]])
+  expect junctions_of(each(strips, strips.reversed()))
+    == Set.of(expected.flat_map(three => copy three[..]))
+}

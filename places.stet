@@ -121,20 +121,37 @@ pub fn Places.place_of(self, point: Point) -> Place {
   count_below(@codes, z_order(point))
 }
 
+pub fn Places.point_of(self, place: Place) -> Point {
+  proved require place < @count()
+  claim result == @point(place)
+
+  code = @codes[place]
+  Point { x: gather_bits(code), y: gather_bits(code >> 1) }
+}
+
+// `probes` is how many boxes the search had to look in. It grows with the places near the segment.
+pub data Found { places: List<Place>, probes: Size }
+
 // Returns the places that lie exactly on the segment, apart from its ends.
-pub fn Places.inside(self, segment: Segment) -> List<Place> {
-  claim every place in result { place < @count() }
+pub fn Places.inside(self, segment: Segment) -> Found {
+  claim every place in result.places { place < @count() }
   claim every place in 0..@count() {
-    result.has(place) == lies_inside(@point(place), segment.from, segment.to)
+    result.places.has(place) == lies_inside(@point(place), segment.from, segment.to)
   }
 
   var found = List<Place>()
   lattice = segment.lattice()
-  if lattice.steps > 1 { search(@codes, 0, lattice, 1, lattice.steps - 1, edit found) }
-  found
+  probes = if lattice.steps > 1 {
+    search(@codes, 0, lattice, 1, lattice.steps - 1, edit found)
+  } else {
+    0
+  }
+
+  Found { places: found, probes }
 }
 
 // Looks for the lattice's points first..=last among the codes, which begin at place `offset`.
+// Returns how many boxes it looked in.
 //
 // An edge can have billions of such points, so they aren't tried one by one. Every point in a box
 // has a code between those of the box's corners, and halving stops once no place has such a code.
@@ -145,9 +162,10 @@ fn search(
   first: Int,
   last: Int,
   edit found: List<Place>,
-) {
+) -> Int {
   proved require is_rising(codes) and offset + codes.size <= 1 << 56
   proved require 0 <= first <= last <= lattice.steps
+  claim 1 <= result <= 2 * (last - first) + 1
   claim every place: Place {
     found.has(place)
       == ((old found).has(place)
@@ -169,15 +187,17 @@ fn search(
   }
 
   start = count_below(codes, lowest)
-  if start == codes.size or codes[start] > highest { return }
+  if start == codes.size or codes[start] > highest { return 1 }
   if first < last {
     candidates = codes[start..codes.partition_point(code => code <= highest)]
     middle = (first + last) / 2
-    search(candidates, offset + start, lattice, first, middle, edit found)
-    search(candidates, offset + start, lattice, middle + 1, last, edit found)
+    earlier = search(candidates, offset + start, lattice, first, middle, edit found)
+    later = search(candidates, offset + start, lattice, middle + 1, last, edit found)
+    1 + earlier + later
   } else {
     proof decodes_back(a)
     found.push(offset + start)
+    1
   }
 }
 
@@ -201,4 +221,15 @@ fn spread_bits(coordinate: i32) -> u64 {
   bits = (bits | (bits <<% 4)) & 0x0f0f_0f0f_0f0f_0f0f
   bits = (bits | (bits <<% 2)) & 0x3333_3333_3333_3333
   (bits | (bits <<% 1)) & 0x5555_5555_5555_5555
+}
+
+// Undoes `spread_bits`.
+fn gather_bits(code: u64) -> i32 {
+  var bits = code & 0x5555_5555_5555_5555
+  bits = (bits | (bits >> 1)) & 0x3333_3333_3333_3333
+  bits = (bits | (bits >> 2)) & 0x0f0f_0f0f_0f0f_0f0f
+  bits = (bits | (bits >> 4)) & 0x00ff_00ff_00ff_00ff
+  bits = (bits | (bits >> 8)) & 0x0000_ffff_0000_ffff
+  bits = (bits | (bits >> 16)) & 0xffff_ffff
+  i32(Int(bits) - (1 << 31))
 }

@@ -6,7 +6,7 @@ test "two points have the same place only if they're equal" (a: List<Point>, b: 
   second = places.ring(b + a)
   expect places.count() == Set.of(a + b).size
   for i, place in first.places {
-    expect place < places.count()
+    expect place < places.count() and places.point_of(place) == a[i]
     for j, other in second.places { expect (place == other) == (a[i] == second.points[j]) }
   }
 }
@@ -30,7 +30,7 @@ test "the places inside a segment are those that a scan finds" (pairs: List<(Sma
         if ax * by == ay * bx and ax * bx + ay * by < 0 { expected.add(ring.places[i]) }
       }
 
-      expect Set.of(places.inside(Segment { from, to })) == expected
+      expect Set.of(places.inside(Segment { from, to }).places) == expected
     }
   }
 }
@@ -39,5 +39,5 @@ test "an edge across the whole plane is searched quickly" {
   (from, to) = (point(i32.min_value(), i32.max_value()), point(i32.max_value(), i32.min_value()))
   points = path([(70, -71), (70, -70)]) + [from, to]
   places = Places([points])
-  expect places.inside(Segment { from, to }) == [places.ring(points).places[0]]
+  expect places.inside(Segment { from, to }).places == [places.ring(points).places[0]]
 }

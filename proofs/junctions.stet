@@ -220,9 +220,103 @@ spec fn pins_runs(all_places: Places, ring: Ring, roles: [Role]) -> Bool {
   }
 }
 
-spec fn are_searched(all_places: Places, searched_to: [Place], roles: [Role]) -> Bool {
-  searched_to.size == roles.size
-    and every start in 0..roles.size { pins_run(all_places, start, searched_to[start], roles) }
+// The run is one of the map's, and joins the two corners that it names.
+spec fn is_real_run(all_places: Places, run: Run) -> Bool {
+  run.start < all_places.count()
+    and run.end < all_places.count()
+    and run.segment.from == all_places.point(run.start)
+    and run.segment.to == all_places.point(run.end)
+    and is_corner(all_places.outlines, run.segment.from)
+    and is_corner(all_places.outlines, run.segment.to)
+    and is_run(all_places.outlines, run.segment.from, run.segment.to)
+}
+
+// The run between these two places is pinned already, or is waiting for the sieve.
+spec fn covers_run(
+  all_places: Places,
+  start: Int,
+  end: Int,
+  waiting: [Run],
+  roles: [Role],
+) -> Bool {
+  opaque
+  pins_run(all_places, start, end, roles) or any run in waiting {
+    run.start == start and run.end == end or run.start == end and run.end == start
+  }
+}
+
+spec fn covers_runs(all_places: Places, ring: Ring, waiting: [Run], roles: [Role]) -> Bool {
+  size = ring.places.size
+  every from in 0..size {
+    every to in from + 1..=from + size {
+      if are_consecutive(corners_of(all_places.outlines, ring.points), from, to) {
+        covers_run(all_places, ring.places[from], ring.places[wrapped(size, to)], waiting, roles)
+      }
+    }
+  }
+}
+
+spec fn covers_no_less(
+  all_places: Places,
+  old_waiting: [Run],
+  old_roles: [Role],
+  waiting: [Run],
+  roles: [Role],
+) -> Bool {
+  every start: Int {
+    every end: Int {
+      if covers_run(all_places, start, end, old_waiting, old_roles) {
+        covers_run(all_places, start, end, waiting, roles)
+      }
+    }
+  }
+}
+
+spec fn Searches.are_sound(self, all_places: Places, roles: [Role]) -> Bool {
+  @ends.size == roles.size
+    and (every run in @for_sieve { is_real_run(all_places, run) })
+    and every start in 0..roles.size {
+      covers_run(all_places, start, @ends[start], @for_sieve, roles)
+    }
+}
+
+proof fn covers_either_way(all_places: Places, a: Int, b: Int, waiting: [Run], roles: [Role]) {
+  claim covers_run(all_places, a, b, waiting, roles) == covers_run(all_places, b, a, waiting, roles)
+
+  pins_either_way(all_places, a, b, roles)
+}
+
+proof fn pins_either_way(all_places: Places, a: Int, b: Int, roles: [Role]) {
+  claim pins_run(all_places, a, b, roles) == pins_run(all_places, b, a, roles)
+
+  spec (from, to) = (all_places.point(a), all_places.point(b))
+  prove every p: Point { lies_inside(p, from, to) == lies_inside(p, to, from) }
+}
+
+// Once the waiting runs are pinned, so is every run that was covered.
+proof fn none_is_waiting(all_places: Places, waiting: [Run], before: [Role], after: [Role]) {
+  require only_pins(before, after)
+  require every run in waiting { pins_run(all_places, run.start, run.end, after) }
+  claim every start: Int {
+    every end: Int {
+      if covers_run(all_places, start, end, waiting, before) {
+        pins_run(all_places, start, end, after)
+      }
+    }
+  } by {
+    pins_either_way(all_places, start, end, after)
+  }
+}
+
+proof fn contact_is_a_junction(all_places: Places, corners: [Corner], runs: [Run], place: Int) {
+  require every run in runs { is_real_run(all_places, run) }
+  require every corner in corners {
+    corner.point == all_places.point(corner.place) and is_corner(all_places.outlines, corner.point)
+  }
+
+  require sieve.is_contact(corners, runs, place)
+  claim is_corner(all_places.outlines, all_places.point(place))
+  claim is_t_junction(all_places.outlines, all_places.point(place))
 }
 
 // Going backward around the ring from `to`, the first position that's marked is `from`.
