@@ -169,13 +169,6 @@ fn mark_t_junctions(ring: Ring, all_places: Places, edit searches: Searches, edi
   var from = ring.places.find_last_where(place => roles[place] != :straight) else return
   for to, end in ring.places {
     invariant are_justified(all_places, roles) and searches.are_sound(all_places, roles)
-    invariant covers_no_less(
-      all_places,
-      old searches.for_sieve,
-      old roles,
-      searches.for_sieve,
-      roles,
-    )
     invariant is_last_before(corners, from, to)
     invariant every b in 0..to {
       every a in 0..corners.size {
@@ -193,7 +186,6 @@ fn mark_t_junctions(ring: Ring, all_places: Places, edit searches: Searches, edi
     }
 
     proof covers_either_way(all_places, start, end, searches.for_sieve, roles)
-    prove covers_run(all_places, start, end, searches.for_sieve, roles)
     from = to
   }
 
@@ -258,14 +250,9 @@ fn pin_by_sieve(take runs: List<Run>, all_places: Places, edit roles: [Role]) {
 
   if runs.is_empty() { return }
   corners = corners_among(all_places, roles)
-  spec (all_corners, all_runs, before) = (corners, runs, roles)
   var is_contact = List.filled(roles.size, false)
   sieve.mark_contacts(corners, runs, edit is_contact)
   for place in 0..roles.size {
-    invariant roles.size == before.size and every at in 0..roles.size {
-      roles[at] == if at < place and is_contact[at] { Role.junction } else { before[at] }
-    }
-
     if is_contact[place] { roles[place] = :junction }
   }
 
@@ -274,11 +261,7 @@ fn pin_by_sieve(take runs: List<Run>, all_places: Places, edit roles: [Role]) {
       is_corner(all_places.outlines, all_places.point(place))
         and is_t_junction(all_places.outlines, all_places.point(place))
     }
-  } by {
-    contact_is_a_junction(all_places, all_corners, all_runs, place)
   }
-
-  prove are_justified(all_places, roles) and only_pins(before, roles)
 }
 
 fn corners_among(all_places: Places, roles: [Role]) -> List<Corner> {

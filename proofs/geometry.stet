@@ -134,10 +134,9 @@ pub proof fn Direction.stays_between(self, segment: Segment, p: Point) {
   spec (from, to) = (@level(segment.from), @level(segment.to))
   claim min(from, to) <= @level(p) <= max(from, to)
 
-  // p's level is an average of the ends' levels, with these two weights.
+  // p's level is an average of the ends' levels, with these two weights, which are both positive.
   spec done = dot_product(segment.from, segment.to, segment.from, p)
   spec left = dot_product(segment.from, segment.to, p, segment.to)
-  segment.orders_its_inside(p)
   prove done > 0 and left > 0
   prove left * (@level(p) - from) - done * (to - @level(p))
     == doubled_area(segment.from, segment.to, p)

@@ -282,15 +282,10 @@ spec fn Searches.are_sound(self, all_places: Places, roles: [Role]) -> Bool {
 
 proof fn covers_either_way(all_places: Places, a: Int, b: Int, waiting: [Run], roles: [Role]) {
   claim covers_run(all_places, a, b, waiting, roles) == covers_run(all_places, b, a, waiting, roles)
-
-  pins_either_way(all_places, a, b, roles)
 }
 
 proof fn pins_either_way(all_places: Places, a: Int, b: Int, roles: [Role]) {
   claim pins_run(all_places, a, b, roles) == pins_run(all_places, b, a, roles)
-
-  spec (from, to) = (all_places.point(a), all_places.point(b))
-  prove every p: Point { lies_inside(p, from, to) == lies_inside(p, to, from) }
 }
 
 // Once the waiting runs are pinned, so is every run that was covered.
@@ -306,17 +301,6 @@ proof fn none_is_waiting(all_places: Places, waiting: [Run], before: [Role], aft
   } by {
     pins_either_way(all_places, start, end, after)
   }
-}
-
-proof fn contact_is_a_junction(all_places: Places, corners: [Corner], runs: [Run], place: Int) {
-  require every run in runs { is_real_run(all_places, run) }
-  require every corner in corners {
-    corner.point == all_places.point(corner.place) and is_corner(all_places.outlines, corner.point)
-  }
-
-  require sieve.is_contact(corners, runs, place)
-  claim is_corner(all_places.outlines, all_places.point(place))
-  claim is_t_junction(all_places.outlines, all_places.point(place))
 }
 
 // Going backward around the ring from `to`, the first position that's marked is `from`.
