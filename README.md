@@ -53,7 +53,7 @@ func main() {
 - Borders are shared only where they coincide exactly. Different borders that run within twice the tolerance of each other can end up touching or crossing, even in one outline.
 - Goroutines may call it at once, each with its own slices.
 
-On one core of a Xeon server, a million points take about 0.16 s, and ten million take about 2 s and 330 MB of scratch memory. Zigzags and very long edges cost more per point. `go test -bench .` times it on your machine.
+On one core of a Xeon server, a million points take about 0.16 s, and ten million take about 2 s and 330 MB of scratch memory. Zigzags, and maps of long, narrow strips, can cost about ten times as much per point. Outlines that overlap, with edges stacked on one line, cost the square of their number: 16,000 of them take about 8 s. `go test -bench .` times it on your machine.
 
 ## What's proved
 
@@ -76,13 +76,13 @@ The claims are on `thin` and `thin_outlines` in [borders.stet](borders.stet). Th
 - Which points are dropped from any other border, such as one that strays beyond the tolerance, or an island's. Whole maps with islands, holes, enclaves and a corner on an edge are compared with plain Douglas-Peucker on each border.
 - That a tolerance of 0 drops the points on straight sides, and that a huge one leaves only junctions and three corners.
 - That neighbors stay in touch at a point that isn't a corner, where one has it on a straight side that they share and the other doesn't.
-- The Go wrapper, concurrent calls, speed, and maps of millions of points.
+- The Go wrapper, concurrent calls, speed, and maps of millions of points. Maps of narrow strips, at any angle, are timed against an ordinary map.
 
 Generated maps also try the proved rules against separate, slow code, including at the ends of the int32 range.
 
 ## What's checked at run time
 
 - That the slices don't overlap. If they do, `Thin` returns an error.
-- That there's memory and stack. If either runs out, the call stops, and you shouldn't rely on what the slices hold. Splitting a border is proved to recurse fewer than 220 levels deep, and the search along an edge halves it at each level, but nothing proves that those levels fit on your thread's stack. `stet release` asks for about 1 MB.
+- That there's memory and stack. If either runs out, the call stops, and you shouldn't rely on what the slices hold. Splitting a border is proved to recurse fewer than 220 levels deep, and the search for corners on edges halves an edge or the map at each level, but nothing proves that those levels fit on your thread's stack. `stet release` asks for about 1 MB.
 
-The build also keeps about 40 checks of indexes and arithmetic, which are proved never to fail.
+The build also keeps about 50 checks of indexes and arithmetic, which are proved never to fail.
