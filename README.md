@@ -50,7 +50,8 @@ func main() {
 - Each outline runs from its entry in `starts` to the next one's, or to the end of the slices. `starts` begins with 0, and never goes down or past the end. If you end it with `len(xs)`, that entry becomes `n`.
 - An outline is a closed ring, in either direction. Pass each hole and island as its own outline, and pass neighbors in the same call.
 - The tolerance is a distance in the coordinates' units. Coordinates can be any int32.
-- Borders are shared only where they coincide exactly. Different borders that run within twice the tolerance of each other can end up touching or crossing, even in one outline.
+- Borders are shared only where they coincide exactly. Give both neighbors the same points along one. If one has an extra point on a straight side, no gap opens, but the shared points on either side of it become junctions, and are never dropped.
+- Different borders that run within twice the tolerance of each other can end up touching, crossing or changing sides, even in one outline. So a hole can end up outside its district, and a narrow district can overlap its neighbors and run the other way round. Don't tell holes from districts by their direction afterward.
 - Goroutines may call it at once, each with its own slices.
 
 On one core of a Xeon server, a million points take about 0.16 s, and ten million take about 2 s and 330 MB of scratch memory. Zigzags, and maps of long, narrow strips, can cost about ten times as much per point. Outlines that overlap, with edges stacked on one line, cost the square of their number: 16,000 of them take about 8 s. `go test -bench .` times it on your machine.
@@ -61,7 +62,7 @@ For any input, the Stet code can't loop forever, and no index, sum or conversion
 
 - Arrays are refused exactly when `xs` and `ys` differ in length or `starts` is wrong, and then nothing is changed.
 - Two outlines that have the same point both keep it or both drop it.
-- No junction is removed. That includes every point that has edges to three different others, and the search for junctions is proved to find exactly those that [junction_rules.stet](junction_rules.stet) defines.
+- No junction is removed. That includes every point that has edges to three different others, even if two of those edges overlap. [junction_rules.stet](junction_rules.stet) has the whole definition.
 - A corner that lies partway along a neighbor's edge is kept, and lies exactly on the segment that replaces that edge.
 - Every dropped point lies within the tolerance of the segment that replaces it, with no rounding.
 - A border that's within the tolerance of the segment between its two junctions loses every point between them, provided that each outline that shares it has three junctions that aren't on one line.
@@ -69,12 +70,14 @@ For any input, the Stet code can't loop forever, and no index, sum or conversion
 - An outline ends with its first point exactly if it did before, and never has a point twice in a row.
 - The front of the arrays holds each outline's survivors, unmoved and in order, and `starts` says where each begins.
 
+Nothing here says that a valid polygon stays valid, since different borders can cross.
+
 The claims are on `thin` and `thin_outlines` in [borders.stet](borders.stet). Their terms are defined in [shape_rules.stet](shape_rules.stet), junction_rules.stet, flat.stet and geometry.stet, and the lemmas are in proofs/.
 
 ## What's only tested
 
 - Which points are dropped from any other border, such as one that strays beyond the tolerance, or an island's. Whole maps with islands, holes, enclaves and a corner on an edge are compared with plain Douglas-Peucker on each border.
-- That a tolerance of 0 drops the points on straight sides, and that a huge one leaves only junctions and three corners.
+- That a tolerance of 0 drops the points on straight sides, apart from junctions, and that a huge one leaves only junctions and the corners that give each outline three.
 - That neighbors stay in touch at a point that isn't a corner, where one has it on a straight side that they share and the other doesn't.
 - The Go wrapper, concurrent calls, speed, and maps of millions of points. Maps of narrow strips, at any angle, are timed against an ordinary map.
 
