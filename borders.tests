@@ -112,3 +112,82 @@ test "a tolerance of zero drops the points on a straight side that's next to a l
   expect Set.of(thin_outlines([each(outline, outline.reversed())], 0)[0])
     == Set.of(teeth + side[..1] + rest)
 }
+
+const dipped = path([(0, 0), (50, -9), (100, 0), (100, 100), (0, 100)])
+const notched = path([(0, 0), (50, 9), (100, 0), (100, 100), (0, 100)])
+const hole_in_dip = path([(48, -6), (50, -2), (52, -6)])
+
+// Thins the outlines at a tolerance of 10, with each of them first and each running either way.
+fn dropped_from(outlines: [List<Point>]) -> Set<Point> {
+  first = each(0..outlines.size)
+  var arranged = outlines[first..] + outlines[..first]
+  for edit outline in arranged {
+    if each(false, true) { outline.reverse() }
+  }
+
+  kept = Set.of(thin_outlines(arranged, 10).flat_map(outline => copy outline))
+  Set.of(outlines.flat_map(outline => outline.filter(point => not kept.has(point))))
+}
+
+test "a hole stays in its district" { expect dropped_from([dipped, hole_in_dip]).is_empty() }
+
+test "a narrow district doesn't turn inside out" {
+  narrow = path([(0, 0), (50, 5), (100, 0), (50, 9)])
+  southwest = path([(0, 0), (0, -100), (50, -100), (50, 5)])
+  southeast = path([(50, 5), (50, -100), (100, -100), (100, 0)])
+  expect dropped_from([notched, narrow, southwest, southeast]).is_empty()
+}
+
+test "an outline doesn't come to cross itself" {
+  cleft = path([(0, 0), (50, -9), (100, 0), (100, 100), (70, 100), (50, -4), (30, 100), (0, 100)])
+  expect dropped_from([cleft]).is_empty()
+}
+
+test "a segment may pass close to a hole, but may not touch it" {
+  expect dropped_from([dipped, path([(48, 6), (50, 0), (52, 6)])]).is_empty()
+  expect dropped_from([dipped, path([(48, 6), (50, 1), (52, 6)])]) == Set.of([point(50, -9)])
+}
+
+const across_strait = path([(0, -5), (0, -100), (100, -100), (100, -5), (50, 3)])
+
+test "a point that's dropped is in nobody's way" {
+  expect dropped_from([notched, across_strait]) == Set.of(path([(50, 9), (50, 3)]))
+}
+
+test "a point that's kept for a hole can be in the way in its turn" {
+  expect dropped_from([notched, across_strait, path([(48, -3), (50, -1), (52, -3)])]).is_empty()
+}
+
+test "a stretch with something in its way isn't kept whole" {
+  district = path([(0, 0), (25, -5), (50, -9), (75, -5), (100, 0), (103, 50), (100, 100), (0, 100)])
+  expect dropped_from([district, hole_in_dip]) == Set.of(path([(25, -5), (75, -5), (103, 50)]))
+}
+
+test "the two shores of a lake don't fall onto one segment" {
+  north = path([(0, 0), (50, 4), (100, 0), (100, 100), (0, 100)])
+  south = path([(0, 0), (0, -100), (100, -100), (100, 0), (50, -4)])
+  dropped = dropped_from([north, south])
+  expect dropped == Set.of([point(50, 4)]) or dropped == Set.of([point(50, -4)])
+}
+
+test "outlines that overlap cost the rest of the map neither protection nor thinning" {
+  flawed = dipped.map(corner => point(corner.x + 1000, corner.y))
+  overlapping = path([(1050, 50), (1200, 50), (1200, 200), (1050, 200)])
+  expect dropped_from([dipped, hole_in_dip, flawed, overlapping]) == Set.of([point(1050, -9)])
+}
+
+test "a shore doesn't fall onto part of a neighbor's long edge" {
+  start = each(0, 20)
+  south = path([(start, 0), (start, -100), (70, -100), (70, 0), (45, -4)])
+  expect dropped_from([square, south]).is_empty()
+}
+
+test "a loop doesn't fold onto one segment" {
+  pinched = square + path([(0, 0), (-20, -23), (-50, -50), (-24, -20)])
+  expect dropped_from([pinched]) == Set.of([point(-20, -23)])
+}
+
+test "a loop doesn't vanish if it's all that gives its outline a direction" {
+  whiskered = path([(0, 0), (-90, 0), (0, 0), (0, -90), (0, 0), (5, 1), (6, 6), (3, 4)])
+  expect dropped_from([whiskered]) == Set.of([point(3, 4)])
+}
