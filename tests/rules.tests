@@ -5,9 +5,9 @@ import big
 import random
 import ../borders
 
-data Point { x: Int, y: Int }
+pub data Point { x: Int, y: Int }
 
-fn thinned(outlines: [List<Point>], tolerance: u32) -> List<List<Point>> {
+pub fn thinned(outlines: [List<Point>], tolerance: u32) -> List<List<Point>> {
   var xs = List<i32>(), ys = List<i32>(), starts = List<Int>()
   for outline in outlines {
     starts.push(xs.size)
@@ -25,7 +25,7 @@ fn squared_length(a: Point, b: Point) -> i128 {
   dx * dx + dy * dy
 }
 
-fn doubled_area(a: Point, b: Point, c: Point) -> i128 {
+pub fn doubled_area(a: Point, b: Point, c: Point) -> i128 {
   i128(a.x) * (b.y - c.y) + i128(b.x) * (c.y - a.y) + i128(c.x) * (a.y - b.y)
 }
 
@@ -46,7 +46,7 @@ fn is_within(p: Point, a: Point, b: Point, tolerance: u32) -> Bool {
   numerator.compare(product(denominator, i128(tolerance) * tolerance)) <= 0
 }
 
-fn lies_on(p: Point, a: Point, b: Point) -> Bool {
+pub fn lies_on(p: Point, a: Point, b: Point) -> Bool {
   min(a.x, b.x) <= p.x <= max(a.x, b.x)
     and min(a.y, b.y) <= p.y <= max(a.y, b.y)
     and doubled_area(p, a, b) == 0
@@ -69,7 +69,7 @@ fn adjacent_points(outlines: [List<Point>], point: Point) -> Set<Point> {
   adjacent
 }
 
-fn without_repeats(outline: [Point]) -> List<Point> {
+pub fn without_repeats(outline: [Point]) -> List<Point> {
   var points = copy outline
   points.dedup()
   if points.size > 1 and points.first() == points.last() { _ = points.pop() }
@@ -94,8 +94,8 @@ fn expect_rules(before: [List<Point>], tolerance: u32) {
 }
 
 // The grid is small, so these outlines often touch, cross, repeat points and double back.
-type Cell = Int where -4 <= it <= 4
-type Tolerance = u32 where it <= 60
+pub type Cell = Int where -4 <= it <= 4
+pub type Tolerance = u32 where it <= 60
 
 test "the rules hold for any scribbles" (
   scribbles: List<List<(Cell, Cell)>>,
@@ -105,7 +105,7 @@ test "the rules hold for any scribbles" (
   expect_rules(outlines, tolerance)
 }
 
-fn edges(outline: [Point]) -> List<(Point, Point)> {
+pub fn edges(outline: [Point]) -> List<(Point, Point)> {
   List.filled_by(outline.size, i => (outline[i], outline[(i + 1) % outline.size]))
 }
 
@@ -137,8 +137,8 @@ test "outlines stay in touch where one has a point on the other's edge" (
   expect_contacts(scribbles.map(cells => cells.map(((x, y)) => Point { x, y })), tolerance)
 }
 
-const low = -(1 << 31)
-const high = (1 << 31) - 1
+pub const low = -(1 << 31)
+pub const high = (1 << 31) - 1
 
 // Ways to lay the grid's nine rows or columns along an axis, so that they reach the range's ends.
 type Axis = at_bottom | at_top | evenly_spread | in_three_clumps
@@ -187,7 +187,7 @@ fn crooked_border(from: Point, to: Point, sway: Int, edit rng: random.Rng) -> Li
 }
 
 // Returns the four borders of each district in a grid of 3 by 3.
-fn districts(width: Int, sway: Int, edit rng: random.Rng) -> List<List<List<Point>>> {
+pub fn districts(width: Int, sway: Int, edit rng: random.Rng) -> List<List<List<Point>>> {
   var drawn = Map<(Point, Point), List<Point>>()
   List.filled_by(9, cell => {
     corners = [(0, 0), (1, 0), (1, 1), (0, 1)].map(((right, up)) => {
@@ -204,7 +204,7 @@ fn districts(width: Int, sway: Int, edit rng: random.Rng) -> List<List<List<Poin
 }
 
 // Joins the borders into an outline that starts anywhere and runs either way.
-fn joined(sides: [List<Point>], edit rng: random.Rng) -> List<Point> {
+pub fn joined(sides: [List<Point>], edit rng: random.Rng) -> List<Point> {
   points = sides.flat_map(side => copy side[1..])
   start = rng.below(points.size)
   outline = points[start..] + points[..start]

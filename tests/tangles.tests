@@ -1,0 +1,232 @@
+// Checks on generated maps that thinning tangles nothing, and keeps no more than that takes. It
+// compares the map before and after, with slow code that shares nothing with the library's.
+
+import random
+import ../geometry
+import ../junctions
+import ../places { Places }
+import ../selection
+import ./rules {
+  Cell, Point, Tolerance, districts, doubled_area, edges, high, joined, lies_on, low, thinned,
+  without_repeats,
+}
+
+type Edge = (Point, Point)
+
+fn separates(line: Edge, ends: Edge) -> Bool {
+  (first, second) = (doubled_area(line.0, line.1, ends.0), doubled_area(line.0, line.1, ends.1))
+  min(first, second) < 0 < max(first, second)
+}
+
+// Returns the one point where the edges meet, or no point, or none if they cross or overlap.
+fn contact(one: Edge, other: Edge) -> Set<Point>? {
+  if separates(one, other) and separates(other, one) { return none }
+  ends = [one.0, one.1, other.0, other.1]
+  common = Set.of(ends.filter(p => lies_on(p, one.0, one.1) and lies_on(p, other.0, other.1)))
+  if common.size > 1 { none } else { common }
+}
+
+fn steps(path: [Point]) -> List<Edge> { List.filled_by(path.size - 1, i => (path[i], path[i + 1])) }
+
+fn shortcut(path: [Point]) -> Edge { (path[0], path[path.size - 1]) }
+
+// Returns the points where two paths meet, or none if two of their edges cross or overlap.
+fn contacts(one: [Point], other: [Point]) -> Set<Point>? {
+  var found = Set<Point>()
+  for a in steps(one) {
+    for b in steps(other) { found.add_all(try contact(a, b)) }
+  }
+
+  found
+}
+
+// Returns how many times the outline goes around the point, or none if the point is on it.
+fn winding(outline: [Point], p: Point) -> Int? {
+  var turns = 0
+  for (a, b) in edges(outline) {
+    if lies_on(p, a, b) { return none }
+    if a.x <= p.x < b.x and doubled_area(a, b, p) > 0 { turns += 1 }
+    if b.x <= p.x < a.x and doubled_area(a, b, p) < 0 { turns -= 1 }
+  }
+
+  turns
+}
+
+fn direction(outline: [Point]) -> Int {
+  area = edges(outline).sum(((a, b)) => doubled_area(outline[0], a, b))
+  Int(area > 0) - Int(area < 0)
+}
+
+fn is_simple(outline: [Point]) -> Bool {
+  sides = edges(without_repeats(outline))
+  for i, side in sides {
+    for j in 0..i {
+      are_adjacent = j == i - 1 or j == 0 and i == sides.size - 1
+      if contact(side, sides[j])?.size != Int(are_adjacent) { return false }
+    }
+  }
+
+  true
+}
+
+// Returns the paths from each survivor to the next. One that outlines share is listed once.
+fn stretches(outlines: [List<Point>], kept: Set<Point>) -> List<List<Point>> {
+  var found = Set<List<Point>>()
+  for outline in outlines.map(outline => without_repeats(outline)) {
+    first = outline.find_where(point => kept.has(point)) else continue
+    var path: List<Point> = [outline[first]]
+    for point in outline[first + 1..] + outline[..=first] {
+      path.push(point)
+      if not kept.has(point) { continue }
+      if not found.has(path.reversed()) { found.add(path) }
+      path = [point]
+    }
+  }
+
+  found.keys()
+}
+
+fn expect_no_tangle(before: [List<Point>], after: [List<Point>]) {
+  kept = Set.of(after.flatten())
+  for k, outline in before {
+    for point in kept { expect winding(after[k], point) == winding(outline, point) }
+    if is_simple(outline) { expect direction(after[k]) == direction(outline) }
+  }
+
+  paths = stretches(before, kept)
+  for i, one in paths {
+    for other in paths[..i] {
+      met = contacts(one, other) else continue
+      if met.all(point => kept.has(point)) { expect contact(shortcut(one), shortcut(other)) == met }
+    }
+  }
+}
+
+// Returns the points that the outlines need for their own shapes. This part is the library's.
+fn needed_for_shapes(outlines: [List<Point>], tolerance: u32) -> Set<Point> {
+  narrowed = outlines.map(outline => outline.map(p => geometry.Point { x: i32(p.x), y: i32(p.y) }))
+  all_places = Places(narrowed)
+  rings = narrowed.map(outline => all_places.ring(outline))
+  var is_kept = junctions.find(all_places, rings)
+  selection.keep_shapes(rings, tolerance, edit is_kept)
+  needed = narrowed.flatten().filter(point => is_kept[all_places.place_of(point)])
+  Set.of(needed.map(p => Point { x: p.x, y: p.y }))
+}
+
+// Returns true if the outline wouldn't run the same way round without its loops that lose all their
+// inner points.
+fn turns_on_loops(outline: [Point], needed: Set<Point>) -> Bool {
+  loops = stretches([copy outline], needed).filter(path => path.first() == path.last())
+  rest = outline.filter(point => needed.has(point) or not loops.any(path => path.has(point)))
+  direction(rest) != direction(outline)
+}
+
+fn expect_no_waste(before: [List<Point>], after: [List<Point>], tolerance: u32) {
+  kept = Set.of(after.flatten())
+  needed = needed_for_shapes(before, tolerance)
+  expect kept.has_all(needed)
+  paths = stretches(before, needed)
+  for path in paths {
+    inner = path[1..path.size - 1]
+    if not inner.any(point => kept.has(point)) { continue }
+    (from, to) = shortcut(path)
+    passes_over = kept.any(point => not path.has(point) and winding(path, point) != 0)
+    falls_onto = from != to and paths.any(other => {
+      (a, b) = shortcut(other)
+      other != path and lies_on(from, a, b) and lies_on(to, a, b)
+    })
+
+    turns_round = from == to
+      and before.any(outline => outline.has(inner[0]) and turns_on_loops(outline, needed))
+    expect passes_over or falls_onto or turns_round
+  }
+}
+
+fn expect_untangled(before: [List<Point>], tolerance: u32) {
+  after = thinned(before, tolerance)
+  expect_no_tangle(before, after)
+  expect_no_waste(before, after, tolerance)
+}
+
+const width = 30
+
+// Returns four districts, and triangles that may touch them and each other but cross nothing. Then
+// their edges grow bays and capes, which soon wind around each other.
+fn crowded_map(edit rng: random.Rng) -> List<List<Point>> {
+  var outlines = [(0, 0), (1, 0), (0, 1), (1, 1)].filter(_ => rng.below(4) > 0).map(((x, y)) => {
+    [(x, y), (x + 1, y), (x + 1, y + 1), (x, y + 1)].map(((right, up)) => {
+      Point { x: right * width / 2, y: up * width / 2 }
+    })
+  })
+
+  for _ in 0..8 {
+    center = Point { x: rng.below(width), y: rng.below(width) }
+    triangle = List.filled_by(3, _ => near(center, 4, edit rng))
+    if is_simple(triangle) and crosses_nothing(edges(triangle), outlines) {
+      outlines.push(triangle)
+    }
+  }
+
+  if outlines.is_empty() { return outlines }
+  for _ in 0..rng.below(120) {
+    sides = outlines.flat_map(outline => edges(outline))
+    (a, b) = sides[rng.below(sides.size)]
+    tip = near(Point { x: (a.x + b.x) / 2, y: (a.y + b.y) / 2 }, 6, edit rng)
+    if not crosses_nothing([(a, tip), (tip, b)], outlines) { continue }
+    for edit outline in outlines {
+      i = edges(outline).find_where(edge => edge == (a, b) or edge == (b, a)) else continue
+      outline.insert(i + 1, tip)
+    }
+  }
+
+  rng.shuffle(edit outlines)
+  outlines.map(outline => joined([outline + outline[..1]], edit rng))
+}
+
+fn near(center: Point, reach: Int, edit rng: random.Rng) -> Point {
+  (dx, dy) = (rng.below(2 * reach + 1) - reach, rng.below(2 * reach + 1) - reach)
+  Point { x: center.x + dx, y: center.y + dy }
+}
+
+fn crosses_nothing(added: [Edge], outlines: [List<Point>]) -> Bool {
+  outlines.all(outline => {
+    edges(outline).all(edge => added.all(other => contact(edge, other) is not none))
+  })
+}
+
+test "a crowded map isn't tangled" (seed: u32) {
+  var rng = random.new(seed)
+  expect_untangled(crowded_map(edit rng), u32(rng.below(width)))
+}
+
+// Points that were on one line are off it by one unit or not at all, which floats can't tell.
+test "a crowded map that spans the whole range isn't tangled" (seed: u32) {
+  var rng = random.new(seed)
+  small = crowded_map(edit rng)
+  points = small.flatten()
+  least = points.map(p => min(p.x, p.y)).min() else return
+  most = points.map(p => max(p.x, p.y)).max() else return
+  scale = (high - low - 1) / (most - least)
+  large = Map.of(points, p => {
+    (x, y) = (low + (p.x - least) * scale, low + (p.y - least) * scale)
+    (p, Point { x: x + rng.below(2), y: y + rng.below(2) })
+  })
+
+  before = small.map(outline => outline.map(p => large.get(p) else panic("it's in the map")))
+  expect_untangled(before, u32(rng.below(1 << 32) >> rng.below(4)))
+}
+
+test "a grid of districts whose borders may cross isn't tangled further" (
+  seed: u32,
+  tolerance: Tolerance,
+) {
+  var rng = random.new(seed)
+  expect_untangled(districts(30, 9, edit rng).map(sides => joined(sides, edit rng)), tolerance)
+}
+
+test "scribbles aren't tangled further" (
+  scribbles: List<List<(Cell, Cell)>>,
+  tolerance: Tolerance,
+) {
+  expect_untangled(scribbles.map(cells => cells.map(((x, y)) => Point { x, y })), tolerance / 6)
+}
