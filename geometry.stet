@@ -46,6 +46,13 @@ fn Vector.dot(self, other: Vector) -> i128 { i128(@x) * other.x + i128(@y) * oth
 
 fn Vector.cross(self, other: Vector) -> i128 { i128(@x) * other.y - i128(@y) * other.x }
 
+// Returns twice the area of the triangle with the point, which is positive if that's on the left.
+pub fn Segment.area_with(self, point: Point) -> i128 {
+  claim result == doubled_area(@from, @to, point)
+
+  vector(@from, @to).cross(vector(@from, point))
+}
+
 // Returns true if the point is on the line through the segment, or if that has no length, at its
 // ends.
 pub fn Segment.is_in_line(self, point: Point) -> Bool {
@@ -59,6 +66,13 @@ pub fn Segment.passes_through(self, point: Point) -> Bool {
   claim result == lies_inside(point, @from, @to)
 
   @is_in_line(point) and vector(point, @from).dot(vector(point, @to)) < 0
+}
+
+// Returns 1 if the segment crosses the ray going up, -1 if going down, and otherwise 0. The ray
+// runs rightward from just above the point. Over a closed path, these add up to its winding number.
+pub fn Segment.crossings(self, point: Point) -> Int {
+  if @from.y <= point.y < @to.y { return Int(@area_with(point) > 0) }
+  if @to.y <= point.y < @from.y { -Int(@area_with(point) < 0) } else { 0 }
 }
 
 // Returns true if the point is at most `tolerance` from the nearest point of the segment.
@@ -101,6 +115,15 @@ pub fn Segment.remoteness(self, point: Point) -> F64 {
   sideways = dx * y - dy * x
   overshoot = forward - forward.clamp(0.0, squared_length)
   sideways * sideways + overshoot * overshoot
+}
+
+// Returns at least the point's distance from the segment, and not much more.
+pub fn Segment.distance_at_most(self, point: Point) -> F64 {
+  along = vector(@from, @to)
+  (dx, dy) = (F64(along.x), F64(along.y))
+
+  // Rounding is worth less than a thousandth of a unit here, at any coordinates.
+  (@remoteness(point) / max(dx * dx + dy * dy, 1.0)).sqrt() + 0.01
 }
 
 // The evenly spaced points of a segment that have whole coordinates, numbered from 0 to `steps`.
@@ -161,4 +184,17 @@ pub fn Direction.turned(self) -> Direction {
 
 pub fn Direction.level(self, point: Point) -> Level {
   @along.cross(Vector { x: point.x, y: point.y })
+}
+
+// Returns how much a level can change in a move of up to `margin` along each axis.
+pub fn Direction.leeway(self, margin: u32) -> i128 {
+  i128(@along.x.abs() + @along.y.abs()) * margin
+}
+
+// Returns the least and greatest levels in the box that has these lower left and upper right
+// corners.
+pub fn Direction.levels_between(self, low: Point, high: Point) -> (Level, Level) {
+  (least_x, most_x) = if @along.y > 0 { (high.x, low.x) } else { (low.x, high.x) }
+  (least_y, most_y) = if @along.x > 0 { (low.y, high.y) } else { (high.y, low.y) }
+  (@level(Point { x: least_x, y: least_y }), @level(Point { x: most_x, y: most_y }))
 }

@@ -3,8 +3,9 @@
 // It halves the map again and again, and cuts parallel to the runs where that crosses fewer of
 // them. So long runs that lie side by side are soon apart, each with only the corners beside it.
 
-import ./geometry { Direction, Level, Point, Segment, lies_inside }
+import ./geometry { Direction, Point, Segment, lies_inside }
 import ./places { Place }
+import ./regions { Band }
 
 pub data Corner { point: Point, place: Place }
 
@@ -73,12 +74,14 @@ pub fn mark_contacts(take corners: List<Corner>, take runs: List<Run>, edit is_m
   if min(corners.size, runs.size) <= few { return try_every_pair(corners, runs, edit is_marked) }
 
   guide = runs[runs.size / 2].segment
-  along = Band.around(corners, guide.direction())
-  across = Band.around(corners, guide.direction().turned())
+  along = band_around(corners, guide.direction())
+  across = band_around(corners, guide.direction().turned())
   runs.retain(run => along.meets(run.segment) and across.meets(run.segment))
 
   // Neither band has any width if the guide has no length, or if the corners are all one point.
-  band = [along, across].filter(band => band.low < band.high).min_by(band => band.cut_count(runs))
+  band = [along, across]
+      .filter(band => band.low < band.high)
+      .min_by(band => runs.count(run => band.cuts(run.segment)))
     else return try_every_pair(corners, runs, edit is_marked)
   (lower, upper) = band.halves()
   upper_corners = corners.filter(corner => upper.has(corner.point))
@@ -105,11 +108,8 @@ fn try_every_pair(corners: [Corner], runs: [Run], edit is_marked: [Bool]) {
   }
 }
 
-// What lies between two lines that run in this direction, at these two levels.
-type Band { direction: Direction, low: Level, high: Level }
-
 // Returns the narrowest band that has all the corners.
-fn Band.around(corners: [Corner], direction: Direction) -> Band {
+fn band_around(corners: [Corner], direction: Direction) -> Band {
   proved require not corners.is_empty()
   claim every corner in corners { result.has(corner.point) }
   claim any corner in corners { result.direction.level(corner.point) == result.low }
@@ -122,32 +122,4 @@ fn Band.around(corners: [Corner], direction: Direction) -> Band {
   }
 
   Band { direction, low, high }
-}
-
-fn Band.has(self, point: Point) -> Bool { @low <= @direction.level(point) <= @high }
-
-fn Band.meets(self, segment: Segment) -> Bool {
-  claim every p: Point {
-    if @has(p) and lies_inside(p, segment.from, segment.to) { result }
-  } by {
-    @direction.stays_between(segment, p)
-  }
-
-  (from, to) = (@direction.level(segment.from), @direction.level(segment.to))
-  min(from, to) <= @high and max(from, to) >= @low
-}
-
-fn Band.halves(self) -> (Band, Band) {
-  proved require @low < @high
-
-  middle = @low + (@high - @low) / 2
-  (Band { ..self, high: middle }, Band { ..self, low: middle + 1 })
-}
-
-// Returns how many of the runs would be in both halves.
-fn Band.cut_count(self, runs: [Run]) -> Int {
-  proved require @low < @high
-
-  (lower, upper) = @halves()
-  runs.count(run => lower.meets(run.segment) and upper.meets(run.segment))
 }
