@@ -95,3 +95,10 @@ pub fn Frame.is_near(self, triangle: Triangle, margin: u32) -> Bool {
     @band(Segment { from, to }.direction()).is_near(triangle, margin)
   })
 }
+
+// Returns the band that lies between the frame's two shorter sides.
+pub fn Frame.across(self) -> Band {
+  is_wide = Int(@high.x) - @low.x > Int(@high.y) - @low.y
+  step = if is_wide { Point { x: 0, y: 1 } } else { Point { x: 1, y: 0 } }
+  @band(Segment { from: Point { x: 0, y: 0 }, to: step }.direction())
+}

@@ -1,0 +1,151 @@
+// Finds the shortcuts that survivors block, while more of both keep arriving.
+//
+// It halves the map as the sieve does, but remembers its cuts. One point that's kept can force the
+// next, all the way across a map, so each has to cost only as much as what's near it.
+
+import ./geometry { Direction, Point, Segment }
+import ./regions { Band, Frame }
+import ./shortcuts { Shortcut }
+
+// Shortcuts are numbered from 0, in the order that they were added.
+pub data Blockage { number: Size, blocker: Point }
+
+// `pending` has the points that are dropped so far, and is only cut up where some come to be kept.
+// A shortcut is forgotten once it's blocked, and is then none.
+pub type Index { shortcuts: List<Shortcut?>, settled: Cell, pending: Cell }
+  claim @settled.limit <= @shortcuts.size and @pending.limit <= @shortcuts.size
+
+pub fn Index.new(take survivors: List<Point>, take dropped: List<Point>) -> Index {
+  level = Segment { from: Point { x: 0, y: 0 }, to: Point { x: 1, y: 0 } }.direction()
+  Index { shortcuts: [], settled: Cell(survivors, [], level), pending: Cell([], dropped, level) }
+}
+
+// Adds shortcuts, and points that were dropped and now survive. Returns each shortcut, new or old,
+// that this leaves blocked.
+pub fn Index.add(edit self, take shortcuts: List<Shortcut>, survivors: [Point]) -> List<Blockage> {
+  var found = List<Blockage>()
+  for point in survivors { @pending.add_survivor(point, 0, edit @shortcuts, edit found) }
+
+  first = @shortcuts.size
+  numbers = List.filled_by(shortcuts.size, i => Size(first + i))
+  for shortcut in take shortcuts { @shortcuts.push(shortcut) }
+
+  @settled.add_shortcuts(numbers, 0, edit @shortcuts, edit found)
+  @pending.add_shortcuts(numbers, 0, edit @shortcuts, edit found)
+  found
+}
+
+// With no more than this many points, trying every pair is quicker than cutting.
+const few = 16
+
+// This bounds the stack. Cuts go nowhere near so deep, and a cell that did would try every pair.
+const deepest = 200
+
+// How many shortcuts are asked which way to cut.
+const sample_size = 16
+
+// The points are in both the frame and the band. A cell that's cut hands them on to its halves.
+// Until then, `waiting` has the shortcuts that may pass over one of the dropped ones.
+type Cell {
+  frame: Frame,
+  band: Band,
+  survivors: List<Point>,
+  dropped: List<Point>,
+  waiting: List<Size> = [],
+  halves: List<Cell> = [],
+  limit: ProofOnly<Size> = proof_only(0),
+}
+  claim every number in @waiting { number < @limit }
+  claim every half in @halves { half.limit <= @limit }
+
+fn Cell.new(take survivors: List<Point>, take dropped: List<Point>, direction: Direction) -> Cell {
+  var frame = Frame.around(survivors)
+  for point in dropped { frame.widen_to(point) }
+
+  Cell { frame, band: band_around(survivors, dropped, direction), survivors, dropped }
+}
+
+fn band_around(survivors: [Point], dropped: [Point], direction: Direction) -> Band {
+  var band = Band.empty(direction)
+  for point in survivors { band.widen_to(point) }
+  for point in dropped { band.widen_to(point) }
+
+  band
+}
+
+fn Cell.add_shortcuts(
+  edit self,
+  numbers: [Size],
+  depth: Size,
+  edit shortcuts: [Shortcut?],
+  edit found: List<Blockage>,
+) {
+  proved require @limit <= shortcuts.size and every number in numbers { number < shortcuts.size }
+  claim @limit <= shortcuts.size
+  decreases max(deepest - depth, 0)
+
+  near = numbers.filter(number => {
+    shortcuts[number] is some(shortcut) and shortcut.may_meet(@frame, @band)
+  })
+
+  if near.is_empty() { return }
+  @limit = proof_only(shortcuts.size)
+  if depth < deepest {
+    if not @survivors.is_empty() and @survivors.size + @dropped.size > few { @cut(near, shortcuts) }
+    for edit half in @halves {
+      half.add_shortcuts(near, depth + 1, edit shortcuts, edit found)
+    }
+  }
+
+  if not @dropped.is_empty() { @waiting.extend(near) }
+  for number in near {
+    shortcut = shortcuts[number] else continue
+    blocker = @survivors.first_where(point => shortcut.is_blocked_by(point)) else continue
+    found.push(Blockage { number, blocker })
+    shortcuts[number] = none
+  }
+}
+
+fn Cell.add_survivor(
+  edit self,
+  point: Point,
+  depth: Size,
+  edit shortcuts: [Shortcut?],
+  edit found: List<Blockage>,
+) {
+  proved require @limit <= shortcuts.size
+  claim @limit <= shortcuts.size
+
+  if not @frame.has(point) or not @band.has(point) { return }
+  @limit = proof_only(shortcuts.size)
+  if @halves.is_empty() {
+    @survivors.push(point)
+    @add_shortcuts(replace(edit @waiting, []), depth, edit shortcuts, edit found)
+  } else if depth < deepest {
+    for edit half in @halves {
+      half.add_survivor(point, depth + 1, edit shortcuts, edit found)
+    }
+  }
+}
+
+// Cuts across the frame's longer side, or parallel to a shortcut if that crosses fewer of them.
+fn Cell.cut(edit self, near: [Size], shortcuts: [Shortcut?]) {
+  proved require every number in near { number < shortcuts.size }
+
+  var sample = List<Segment>()
+  for i in 0..near.size by near.size / sample_size + 1 {
+    if shortcuts[near[i]] is some(shortcut) { sample.push(shortcut.segment()) }
+  }
+
+  guide = sample.get(sample.size / 2) else return
+  along = band_around(@survivors, @dropped, guide.direction())
+  band = [@frame.across(), along]
+      .filter(band => band.low < band.high)
+      .min_by(band => sample.count(segment => band.cuts(segment)))
+    else return
+  (lower, upper) = band.halves()
+  (survivors, dropped) = (replace(edit @survivors, []), replace(edit @dropped, []))
+  @halves = [lower, upper].map(half => {
+    Cell(survivors.filter(p => half.has(p)), dropped.filter(p => half.has(p)), along.direction)
+  })
+}
