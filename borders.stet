@@ -12,6 +12,7 @@ import ./selection
 import ./shape_rules {
   ends_at_start, has_three_corners, is_in_order, stays_within, survivors_before,
 }
+import ./tangles
 
 pub type Problem = flat.Problem
 
@@ -146,6 +147,10 @@ fn places_to_keep(all_places: Places, rings: [Ring], tolerance: u32) -> List<Boo
   }
 
   selection.keep_shapes(rings, tolerance, edit is_kept)
+  while tangles.keep_apart(all_places, rings, tolerance, edit is_kept) {
+    if not selection.settle(rings, tolerance, edit is_kept) { break }
+  }
+
   is_kept
 }
 

@@ -67,7 +67,9 @@ test "three junctions in a line don't count as three corners" {
 
 test "keeping a third corner doesn't leave a dropped point too far away" {
   wavy = path([(0, 0), (100, 9), (110, -8), (200, 0), (110, -9)])
-  expect thin_outlines([wavy], 10) == [wavy[..4]]
+
+  // The third corner is (100, 9), which needs (110, -8). That's then in the last segment's way.
+  expect thin_outlines([wavy], 10) == [wavy]
 }
 
 test "an outline that has no area keeps every distinct point" {

@@ -21,14 +21,14 @@ spec fn longest_stretch(depth: Int) -> Int {
   ([16, 12, 9][balanced % 3] << 52) >> (balanced / 3)
 }
 
-spec fn only_adds(before: [Bool], after: [Bool]) -> Bool {
+pub spec fn only_adds(before: [Bool], after: [Bool]) -> Bool {
   before.size == after.size and every place in 0..before.size {
     if before[place] { after[place] }
   }
 }
 
 // Each place that's newly kept is one that the ring visits between the two positions.
-spec fn adds_between(ring: Ring, from: Int, to: Int, before: [Bool], after: [Bool]) -> Bool {
+pub spec fn adds_between(ring: Ring, from: Int, to: Int, before: [Bool], after: [Bool]) -> Bool {
   before.size == after.size and every place in 0..after.size {
     if after[place] and not before[place] {
       any i in from + 1..to {
@@ -107,9 +107,20 @@ pub fn keep_shapes(rings: [Ring], tolerance: u32, edit is_kept: [Bool]) {
     keep_triangle(ring, edit is_kept)
   }
 
-  // A corner that's kept for a triangle moves two segments, which can leave a dropped point too far
-  // away. So the choice is only final once every ring has accepted it as it stands.
-  var is_settled = false
+  _ = settle(rings, tolerance, edit is_kept)
+}
+
+// A point that's kept for any other reason moves two segments, which can leave a dropped point too
+// far away. So the choice is only final once every ring has accepted it as it stands. Returns true
+// if that kept more.
+pub fn settle(rings: [Ring], tolerance: u32, edit is_kept: [Bool]) -> Bool {
+  proved require every ring in rings { ring.fits(is_kept) }
+  claim only_adds(old is_kept, is_kept)
+  claim result == (is_kept != old is_kept)
+  claim every ring in rings { stays_within(ring.points, ring.kept(is_kept), tolerance) }
+  claim all_waste_none(rings, tolerance, old is_kept, is_kept)
+
+  var is_settled = false, has_kept_more = false
   while not is_settled {
     // Each pass but the last keeps another place.
     decreases is_kept.count_of(false) + Int(not is_settled)
@@ -125,7 +136,11 @@ pub fn keep_shapes(rings: [Ring], tolerance: u32, edit is_kept: [Bool]) {
 
       if keep_within_tolerance(ring, tolerance, edit is_kept) { is_settled = false }
     }
+
+    if not is_settled { has_kept_more = true }
   }
+
+  has_kept_more
 }
 
 // Simplifies each stretch that strays too far between kept points. Returns true if it kept more.
@@ -185,11 +200,28 @@ fn anchor(ring: Ring, is_kept: [Bool]) -> Int? {
   kept else ring.points.find_min_by(point => (point.x, point.y))
 }
 
+// Splits a stretch, even one that's within the tolerance. If `is_balanced`, it's near the middle.
+pub fn divide(
+  ring: Ring,
+  from: Size,
+  to: Size,
+  tolerance: u32,
+  is_balanced: Bool,
+  edit is_kept: [Bool],
+) {
+  proved require ring.fits(is_kept) and from + 1 < to < 2 * ring.points.size
+  proved require to - from <= ring.points.size
+  claim only_adds(old is_kept, is_kept)
+  claim any i in from + 1..to { survives(ring.kept(is_kept), i) }
+  claim adds_between(ring, from, to, old is_kept, is_kept)
+
+  split(ring, from, to, tolerance, if is_balanced { balancing_depth } else { 0 }, edit is_kept)
+}
+
 // Douglas-Peucker: keeps the farthest point, and splits each side that still strays too far.
 fn split(ring: Ring, from: Size, to: Size, tolerance: u32, depth: Size, edit is_kept: [Bool]) {
   require from + 1 < to
   proved require ring.fits(is_kept) and to < 2 * ring.points.size
-  proved require not is_skippable(ring.points, from, to, tolerance)
   proved require to - from <= longest_stretch(depth)
   claim only_adds(old is_kept, is_kept)
   claim any i in from + 1..to { survives(ring.kept(is_kept), i) }

@@ -7,8 +7,8 @@ import ../junctions
 import ../places { Places }
 import ../selection
 import ./rules {
-  Cell, Point, Tolerance, districts, doubled_area, edges, high, joined, lies_on, low, thinned,
-  without_repeats,
+  Cell, Point, Tolerance, country, districts, doubled_area, edges, high, joined, lies_on, low,
+  thinned, without_repeats,
 }
 
 type Edge = (Point, Point)
@@ -214,6 +214,11 @@ test "a crowded map that spans the whole range isn't tangled" (seed: u32) {
 
   before = small.map(outline => outline.map(p => large.get(p) else panic("it's in the map")))
   expect_untangled(before, u32(rng.below(1 << 32) >> rng.below(4)))
+}
+
+test "a country isn't tangled at a huge tolerance" (seed: u32) {
+  var rng = random.new(seed)
+  expect_untangled(country(edit rng), u32.max_value())
 }
 
 test "a grid of districts whose borders may cross isn't tangled further" (

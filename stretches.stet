@@ -1,0 +1,86 @@
+// The parts of the rings that run from one kept point to the next.
+
+import ./geometry { Point, Segment }
+import ./places { Ring }
+
+// These are positions in the ring with this number. `to` may be on a second lap, but `from` isn't.
+pub data Stretch { ring: Size, from: Size, to: Size }
+
+pub spec fn Stretch.fits(self, rings: [Ring]) -> Bool {
+  @ring < rings.size
+    and @from < rings[@ring].points.size
+    and @from < @to <= @from + rings[@ring].points.size
+}
+
+pub spec fn all_fit(rings: [Ring], is_kept: [Bool]) -> Bool {
+  every ring in rings { ring.fits(is_kept) }
+}
+
+// Returns the stretches that go once around the ring.
+pub fn around(rings: [Ring], k: Size, is_kept: [Bool]) -> List<Stretch> {
+  proved require k < rings.size and all_fit(rings, is_kept)
+  claim every stretch in result { stretch.fits(rings) }
+
+  from = rings[k].places.find_where(place => is_kept[place]) else return []
+  Stretch { ring: k, from, to: from + rings[k].points.size }.pieces(rings, is_kept)
+}
+
+// Cuts the stretch at each point in it that's now kept.
+pub fn Stretch.pieces(self, rings: [Ring], is_kept: [Bool]) -> List<Stretch> {
+  proved require @fits(rings) and all_fit(rings, is_kept)
+  claim every piece in result { piece.fits(rings) }
+
+  ring = rings[@ring]
+  var pieces = List<Stretch>(), from = @from
+  for to in @from + 1..@to + 1 {
+    if not is_kept[ring.place(to)] { continue }
+    lap = if from < ring.points.size { 0 } else { ring.points.size }
+    pieces.push(Stretch { ring: @ring, from: from - lap, to: to - lap })
+    from = to
+  }
+
+  pieces
+}
+
+// Returns each stretch that's bent. One that several rings share is only listed for the first.
+pub fn all_bent(rings: [Ring], is_kept: [Bool]) -> List<Stretch> {
+  proved require all_fit(rings, is_kept)
+  claim every stretch in result { stretch.fits(rings) }
+
+  var bent = List<Stretch>(), is_seen = List.filled(is_kept.size, false)
+  for k, ring in rings {
+    for stretch in around(rings, k, is_kept) {
+      if is_seen[ring.place(stretch.from + 1)] or not stretch.is_bent(rings) { continue }
+      for inner in [stretch.from + 1, stretch.to - 1] { is_seen[ring.place(inner)] = true }
+
+      bent.push(stretch)
+    }
+  }
+
+  bent
+}
+
+pub fn Stretch.segment(self, rings: [Ring]) -> Segment {
+  proved require @fits(rings)
+
+  rings[@ring].shortcut(@from, @to)
+}
+
+// Returns true if the segment differs from the path that it replaces.
+pub fn Stretch.is_bent(self, rings: [Ring]) -> Bool {
+  proved require @fits(rings)
+
+  segment = @segment(rings)
+  for position in @from + 1..@to {
+    if not segment.is_in_line(rings[@ring].point(position)) { return true }
+  }
+
+  false
+}
+
+// Returns its points, including both ends.
+pub fn Stretch.path(self, rings: [Ring]) -> List<Point> {
+  proved require @fits(rings)
+
+  List.filled_by(@to - @from + 1, i => rings[@ring].point(@from + i))
+}
