@@ -135,7 +135,8 @@ fn places_to_keep(all_places: Places, rings: [Ring], tolerance: u32) -> List<Boo
     }
   }
 
-  var is_kept = junctions.find(all_places, rings)
+  is_pinned = junctions.find(all_places, rings)
+  var is_kept = copy is_pinned
   spec spare = range_list(0, is_kept.size)
     .map(place => is_unneeded(outlines, all_places.point(place), tolerance))
   spec slack = selection.Slack { pinned: is_kept, spare }
@@ -147,7 +148,7 @@ fn places_to_keep(all_places: Places, rings: [Ring], tolerance: u32) -> List<Boo
   }
 
   selection.keep_shapes(rings, tolerance, edit is_kept)
-  while tangles.keep_apart(all_places, rings, tolerance, edit is_kept) {
+  while tangles.keep_apart(all_places, rings, is_pinned, tolerance, edit is_kept) {
     if not selection.settle(rings, tolerance, edit is_kept) { break }
   }
 

@@ -193,3 +193,21 @@ test "a loop doesn't vanish if it's all that gives its outline a direction" {
   whiskered = path([(0, 0), (-90, 0), (0, 0), (0, -90), (0, 0), (5, 1), (6, 6), (3, 4)])
   expect dropped_from([whiskered]) == Set.of([point(3, 4)])
 }
+
+test "a shore that's kept for an island lets the other shore be dropped" {
+  north = path([(0, 0), (50, 4), (100, 0), (100, 100), (0, 100)])
+  south = path([(0, 0), (0, -100), (100, -100), (100, 0), (50, -8)])
+  island = path([(48, 1), (50, 2), (52, 1)])
+  expect dropped_from([north, south, island]) == Set.of([point(50, -8)])
+}
+
+test "of two shores that bend the same way, only the outer one is kept" {
+  south = path([(0, 0), (0, -100), (100, -100), (100, 0), (50, 4)])
+  expect dropped_from([notched, south]) == Set.of([point(50, 4)])
+}
+
+test "a shore doesn't fall onto an outline that has no area" {
+  fence = path([(0, 0), (10, 0), (90, 0), (100, 0), (90, 0), (10, 0)])
+  south = path([(20, 0), (20, -100), (70, -100), (70, 0), (45, -4)])
+  expect dropped_from([fence, south]).is_empty()
+}

@@ -198,3 +198,14 @@ pub fn Direction.levels_between(self, low: Point, high: Point) -> (Level, Level)
   (least_y, most_y) = if @along.x > 0 { (low.y, high.y) } else { (high.y, low.y) }
   (@level(Point { x: least_x, y: least_y }), @level(Point { x: most_x, y: most_y }))
 }
+
+// Segments that are on one line have equal Lines.
+pub data Line { step: (Int, Int), level: Level }
+
+// Returns none if the segment has no length.
+pub fn Segment.line(self) -> Line? {
+  if @from == @to { return none }
+  is_forward = (@from.x, @from.y) < (@to.x, @to.y)
+  step = (if is_forward { self } else { Segment { from: @to, to: @from } }).lattice().step
+  Line { step: (step.x, step.y), level: Direction { along: step }.level(@from) }
+}

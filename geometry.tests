@@ -39,3 +39,11 @@ test "remoteness is measured from the segment, and not from its line" {
   expect segment.remoteness(four_beyond) > segment.remoteness(point(5, 3))
   expect segment.remoteness(four_beyond) < segment.remoteness(point(5, -5))
 }
+
+test "segments have the same line just if they're on one" {
+  line = Segment { from: point(low, low + 1), to: point(high - 1, high) }.line()
+  expect Segment { from: point(7, 8), to: point(-2, -1) }.line() == line
+  expect Segment { from: point(7, 7), to: point(-2, -2) }.line() != line
+  expect Segment { from: point(low, low + 1), to: point(high, high) }.line() != line
+  expect Segment { from: point(7, 8), to: point(7, 8) }.line() is none
+}

@@ -78,6 +78,37 @@ pub fn Stretch.is_bent(self, rings: [Ring]) -> Bool {
   false
 }
 
+// Returns the remoteness from the segment of the farthest point.
+pub fn Stretch.remoteness(self, rings: [Ring]) -> F64 {
+  proved require @fits(rings)
+
+  segment = @segment(rings)
+  var most = 0.0
+  for position in @from + 1..@to {
+    most = max(most, segment.remoteness(rings[@ring].point(position)))
+  }
+
+  most
+}
+
+// Returns true if either end is marked.
+pub fn Stretch.touches(self, rings: [Ring], is_marked: [Bool]) -> Bool {
+  proved require @fits(rings) and all_fit(rings, is_marked)
+
+  is_marked[rings[@ring].place(@from)] or is_marked[rings[@ring].place(@to)]
+}
+
+// Returns true if it has points between its ends, and none of them is kept.
+pub fn Stretch.is_skipped(self, rings: [Ring], is_kept: [Bool]) -> Bool {
+  proved require @fits(rings) and all_fit(rings, is_kept)
+
+  for position in @from + 1..@to {
+    if is_kept[rings[@ring].place(position)] { return false }
+  }
+
+  @from + 1 < @to
+}
+
 // Returns its points, including both ends.
 pub fn Stretch.path(self, rings: [Ring]) -> List<Point> {
   proved require @fits(rings)

@@ -1,12 +1,14 @@
 // Keeps more points wherever thinning would tangle the map.
 //
 // If two paths don't cross, their segments can only do so by one passing over or landing on an end
-// of the other. So each segment is only compared with the survivors. The same test keeps those on
+// of the other. So each segment is only compared with the survivors, and with any
+// segment that it would fall onto. The first test also keeps the survivors on
 // their sides of each outline, and keeps borders in their order around a junction, so that no
 // outline turns round. None of this needs the rest of the map to be free of flaws.
 
 import ./cells { Index }
 import ./geometry { Point }
+import ./overlaps
 import ./places { Places, Ring }
 import ./selection
 import ./shortcuts { Shortcut }
@@ -19,8 +21,14 @@ type Bend { stretch: Stretch, splits: Size }
 // time, so after this many splits a stretch is split near its middle.
 const unbalanced_splits = 8
 
-// Splits each stretch that has a survivor in its way, until none has. Returns true if it kept more.
-pub fn keep_apart(all_places: Places, rings: [Ring], tolerance: u32, edit is_kept: [Bool]) -> Bool {
+// Splits each stretch that has something in its way, until none has. Returns true if it kept more.
+pub fn keep_apart(
+  all_places: Places,
+  rings: [Ring],
+  is_junction: [Bool],
+  tolerance: u32,
+  edit is_kept: [Bool],
+) -> Bool {
   var bends = stretches.all_bent(rings, is_kept).map(stretch => Bend { stretch, splits: 0 })
   if bends.is_empty() { return false }
 
@@ -29,9 +37,19 @@ pub fn keep_apart(all_places: Places, rings: [Ring], tolerance: u32, edit is_kep
   var indexed = 0, newly_kept = List<Point>(), has_kept_more = false
   loop {
     shortcuts = bends[indexed..].map(bend => Shortcut(bend.stretch.path(rings)))
-    blocked = index.add(shortcuts, newly_kept).map(blockage => bends[blockage.number])
+    var blocked = index.add(shortcuts, newly_kept).map(blockage => bends[blockage.number])
     indexed = bends.size
     newly_kept.clear()
+
+    // The index isn't told when a bend is split for an overlap.
+    blocked.retain(bend => bend.stretch.is_skipped(rings, is_kept))
+
+    // Overlaps come last, because a split for a survivor may part them anyway.
+    if blocked.is_empty() {
+      blocked = overlaps.find(rings, is_junction, is_kept)
+        .map(overlap => { Bend { stretch: overlap.bent, splits: 0 } })
+    }
+
     if blocked.is_empty() { return has_kept_more }
     has_kept_more = true
     for bend in blocked {
