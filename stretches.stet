@@ -66,6 +66,12 @@ pub fn Stretch.segment(self, rings: [Ring]) -> Segment {
   rings[@ring].shortcut(@from, @to)
 }
 
+pub fn Stretch.is_loop(self, rings: [Ring]) -> Bool {
+  proved require @fits(rings)
+
+  rings[@ring].point(@from) == rings[@ring].point(@to)
+}
+
 // Returns true if the segment differs from the path that it replaces.
 pub fn Stretch.is_bent(self, rings: [Ring]) -> Bool {
   proved require @fits(rings)

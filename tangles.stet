@@ -1,13 +1,13 @@
 // Keeps more points wherever thinning would tangle the map.
 //
 // If two paths don't cross, their segments can only do so by one passing over or landing on an end
-// of the other. So each segment is only compared with the survivors, and with any
-// segment that it would fall onto. The first test also keeps the survivors on
-// their sides of each outline, and keeps borders in their order around a junction, so that no
-// outline turns round. None of this needs the rest of the map to be free of flaws.
+// of the other. So a segment is compared with the survivors, and with other segments only where it
+// would fall onto one. A segment that passes over no survivor also leaves each on its side of every
+// outline, and leaves borders in their order around a junction, so that no outline turns round.
+// None of this needs the rest of the map to be free of flaws.
 
 import ./cells { Index }
-import ./geometry { Point }
+import ./geometry { Point, Segment }
 import ./overlaps
 import ./places { Places, Ring }
 import ./selection
@@ -50,12 +50,43 @@ pub fn keep_apart(
         .map(overlap => { Bend { stretch: overlap.bent, splits: 0 } })
     }
 
+    if blocked.is_empty() and bends.any(bend => bend.stretch.is_loop(rings)) {
+      blocked = last_loops(rings, is_kept).map(stretch => Bend { stretch, splits: 0 })
+    }
+
     if blocked.is_empty() { return has_kept_more }
     has_kept_more = true
     for bend in blocked {
       split(bend, rings, tolerance, edit is_kept, edit bends, edit newly_kept)
     }
   }
+}
+
+// A loop that's within the tolerance of its junction vanishes. An outline could lose all its area
+// that way, and so its direction. This returns the largest loop of each outline that has.
+fn last_loops(rings: [Ring], is_kept: [Bool]) -> List<Stretch> {
+  var loops = List<Stretch>()
+  for k, ring in rings {
+    pieces = stretches.around(rings, k, is_kept)
+    largest = pieces
+        .filter(piece => piece.is_loop(rings) and piece.is_bent(rings))
+        .max_by(piece => doubled_size(piece.path(rings)))
+      else continue
+    thinned = pieces.map(piece => piece.segment(rings).from)
+    if doubled_size(thinned) == 0 and doubled_size(ring.points) != 0 { loops.push(largest) }
+  }
+
+  loops
+}
+
+// Returns twice the outline's area.
+fn doubled_size(outline: [Point]) -> i128 {
+  var area: i128 = 0
+  for i in 1..outline.size {
+    area += Segment { from: outline[i - 1], to: outline[i] }.area_with(outline[0])
+  }
+
+  max(area, -area)
 }
 
 fn points_where(all_places: Places, is_kept: [Bool], wanted: Bool) -> List<Point> {

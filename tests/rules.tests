@@ -4,6 +4,7 @@
 import big
 import random
 import ../borders
+import ./tangles
 
 pub data Point { x: Int, y: Int }
 
@@ -321,7 +322,11 @@ test "every outline of a country keeps just what simplifying each border does" (
   expect junctions.size == 16
   tolerance = u32(rng.below(400_000))
   for k, outline in thinned(before, tolerance) {
-    expect Set.of(outline) == simplified_alone(before[k], junctions, tolerance)
+    alone = simplified_alone(before[k], junctions, tolerance)
+
+    // Very rarely, the two sides of a sharp corner get in each other's way.
+    expect Set.of(outline) == alone
+      or Set.of(outline).has_all(alone) and tangles.is_in_its_own_way(before[k], alone)
   }
 }
 

@@ -113,12 +113,12 @@ fn needed_for_shapes(outlines: [List<Point>], tolerance: u32) -> Set<Point> {
   Set.of(needed.map(p => Point { x: p.x, y: p.y }))
 }
 
-// Returns true if the outline wouldn't run the same way round without its loops that lose all their
-// inner points.
-fn turns_on_loops(outline: [Point], needed: Set<Point>) -> Bool {
-  loops = stretches([copy outline], needed).filter(path => path.first() == path.last())
-  rest = outline.filter(point => needed.has(point) or not loops.any(path => path.has(point)))
-  direction(rest) != direction(outline)
+fn passes_over(path: [Point], kept: Set<Point>) -> Bool {
+  kept.any(point => not path.has(point) and winding(path, point) != 0)
+}
+
+pub fn is_in_its_own_way(outline: [Point], kept: Set<Point>) -> Bool {
+  stretches([copy outline], kept).any(path => passes_over(path, kept))
 }
 
 fn expect_no_waste(before: [List<Point>], after: [List<Point>], tolerance: u32) {
@@ -130,15 +130,17 @@ fn expect_no_waste(before: [List<Point>], after: [List<Point>], tolerance: u32) 
     inner = path[1..path.size - 1]
     if not inner.any(point => kept.has(point)) { continue }
     (from, to) = shortcut(path)
-    passes_over = kept.any(point => not path.has(point) and winding(path, point) != 0)
     falls_onto = from != to and paths.any(other => {
       (a, b) = shortcut(other)
       other != path and lies_on(from, a, b) and lies_on(to, a, b)
     })
 
-    turns_round = from == to
-      and before.any(outline => outline.has(inner[0]) and turns_on_loops(outline, needed))
-    expect passes_over or falls_onto or turns_round
+    turns_round = from == to and before.any(outline => {
+      without = outline.filter(point => kept.has(point) and not inner.has(point))
+      outline.has(inner[0]) and direction(without) != direction(outline)
+    })
+
+    expect passes_over(path, kept) or falls_onto or turns_round
   }
 }
 
@@ -221,6 +223,26 @@ test "a country isn't tangled at a huge tolerance" (seed: u32) {
   expect_untangled(country(edit rng), u32.max_value())
 }
 
+// Each petal is a loop or a whisker, in its own quarter around the center.
+test "an outline that only touches itself keeps its direction" (seed: u32, tolerance: Tolerance) {
+  var rng = random.new(seed)
+  var flower = List<Point>()
+  for _ in 0..4 {
+    (a, b) = (1 + rng.below(40), 1 + rng.below(40))
+    petal = if rng.below(2) == 0 {
+      [(0, 0), (a, 1), (a + 1, b + 1)]
+    } else {
+      [(0, 0), (a, b), (a, b)]
+    }
+
+    flower = flower.map(p => Point { x: p.y, y: -p.x }) + petal.map(((x, y)) => Point { x, y })
+  }
+
+  outline = joined([flower + flower[..1]], edit rng)
+  expect direction(thinned([outline], tolerance)[0]) == direction(outline)
+  expect_untangled([outline], tolerance)
+}
+
 test "a grid of districts whose borders may cross isn't tangled further" (
   seed: u32,
   tolerance: Tolerance,
@@ -234,4 +256,13 @@ test "scribbles aren't tangled further" (
   tolerance: Tolerance,
 ) {
   expect_untangled(scribbles.map(cells => cells.map(((x, y)) => Point { x, y })), tolerance / 6)
+}
+
+test "a sharp corner of a country keeps one point more than its shape needs" {
+  var rng = random.new(1509659214)
+  before = country(edit rng)
+  tolerance = u32(rng.below(400_000))
+  expect_untangled(before, tolerance)
+  kept = Set.of(thinned(before, tolerance).flatten())
+  expect kept.size == needed_for_shapes(before, tolerance).size + 1
 }
