@@ -36,7 +36,7 @@ pub fn Index.add(edit self, take shortcuts: List<Shortcut>, survivors: [Point]) 
 }
 
 // With no more than this many points, trying every pair is quicker than cutting.
-const few = 16
+const few = 32
 
 // This bounds the stack. Cuts go nowhere near so deep, and a cell that did would try every pair.
 const deepest = 200
@@ -128,24 +128,35 @@ fn Cell.add_survivor(
   }
 }
 
-// Cuts across the frame's longer side, or parallel to a shortcut if that crosses fewer of them.
+// Cuts across the frame's longer side, unless that crosses many shortcuts and a cut that's parallel
+// to one of them crosses few.
 fn Cell.cut(edit self, near: [Size], shortcuts: [Shortcut?]) {
-  proved require every number in near { number < shortcuts.size }
+  proved require not near.is_empty() and every number in near { number < shortcuts.size }
 
-  var sample = List<Segment>()
-  for i in 0..near.size by near.size / sample_size + 1 {
-    if shortcuts[near[i]] is some(shortcut) { sample.push(shortcut.segment()) }
+  var band = @frame.across()
+  if band.low >= band.high { return }
+  if crosses_many(band, near, shortcuts) and shortcuts[near[near.size / 2]] is some(guide) {
+    along = band_around(@survivors, @dropped, guide.segment().direction())
+    if along.low < along.high and not crosses_many(along, near, shortcuts) { band = along }
   }
 
-  guide = sample.get(sample.size / 2) else return
-  along = band_around(@survivors, @dropped, guide.direction())
-  band = [@frame.across(), along]
-      .filter(band => band.low < band.high)
-      .min_by(band => sample.count(segment => band.cuts(segment)))
-    else return
   (lower, upper) = band.halves()
   (survivors, dropped) = (replace(edit @survivors, []), replace(edit @dropped, []))
   @halves = [lower, upper].map(half => {
-    Cell(survivors.filter(p => half.has(p)), dropped.filter(p => half.has(p)), along.direction)
+    Cell(survivors.filter(p => half.has(p)), dropped.filter(p => half.has(p)), band.direction)
   })
+}
+
+// Returns true if more than half of a sample of the shortcuts are in both halves of the band.
+fn crosses_many(band: Band, near: [Size], shortcuts: [Shortcut?]) -> Bool {
+  proved require band.low < band.high and every number in near { number < shortcuts.size }
+
+  (lower, upper) = band.halves()
+  var lead = 0
+  for i in 0..near.size by near.size / sample_size + 1 {
+    shortcut = shortcuts[near[i]] else continue
+    lead += if shortcut.is_near(lower) and shortcut.is_near(upper) { 1 } else { -1 }
+  }
+
+  lead > 0
 }

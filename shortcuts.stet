@@ -73,6 +73,12 @@ fn crossings(path: [Point], reaches: [u32], point: Point) -> Int? {
   }
 }
 
+// Returns true if the path may reach into the band. This is quicker than `may_meet`, and rougher.
+pub fn Shortcut.is_near(self, band: Band) -> Bool {
+  Segment { from, to } = @segment()
+  band.is_near([from, to, to], @reaches[@path.size / 2])
+}
+
 // Returns false only if no point that's in both the frame and the band can block the shortcut.
 pub fn Shortcut.may_meet(self, frame: Frame, band: Band) -> Bool {
   @frame.meets(frame) and has_triangle_in(@path, @reaches, frame, band)

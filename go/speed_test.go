@@ -11,20 +11,20 @@ import (
 	"borders/internal/sample"
 )
 
-func timePerPoint(t *testing.T, m sample.Map) time.Duration {
+func timePerPoint(t *testing.T, m sample.Map, tolerance uint32) time.Duration {
 	start := time.Now()
-	thinned(t, m, 10)
+	thinned(t, m, tolerance)
 	return time.Since(start) / time.Duration(len(m.Xs))
 }
 
 // checkSpeed compares the map with an ordinary one, so that it doesn't depend on the machine. A
 // busy machine can spoil a measurement, so it gets three tries.
-func checkSpeed(t *testing.T, m sample.Map) {
+func checkSpeed(t *testing.T, m sample.Map, tolerance uint32) {
 	const limit = 25
 	ordinary := sample.Districts(8, 9)
 	var ratio time.Duration
 	for range 3 {
-		if ratio = timePerPoint(t, m) / timePerPoint(t, ordinary); ratio <= limit {
+		if ratio = timePerPoint(t, m, tolerance) / timePerPoint(t, ordinary, 10); ratio <= limit {
 			return
 		}
 	}
@@ -77,7 +77,7 @@ func mapOf(outlines [][]sample.Point) sample.Map {
 }
 
 func TestNarrowStripsAreNotSlow(t *testing.T) {
-	checkSpeed(t, mapOf(strips(rand.New(rand.NewPCG(1, 1)), 0)))
+	checkSpeed(t, mapOf(strips(rand.New(rand.NewPCG(1, 1)), 0)), 10)
 }
 
 // Each map has up to three fields, which may run any way and fan out, and may be in any order.
@@ -97,7 +97,59 @@ func TestLongEdgesAreNotSlowInAnyDirection(t *testing.T) {
 			if random.IntN(2) == 0 {
 				random.Shuffle(len(outlines), reflect.Swapper(outlines))
 			}
-			checkSpeed(t, mapOf(outlines))
+			for _, tolerance := range []uint32{10, 300, 100_000} {
+				checkSpeed(t, mapOf(outlines), tolerance)
+			}
+		})
+	}
+}
+
+// chevrons stacks bent strips, 4 apart, whose middles are higher than their ends by the rise.
+func chevrons(count, rise int32) [][]sample.Point {
+	const half = 1_000_000
+	var outlines [][]sample.Point
+	for y := int32(0); y < 4*count; y += 4 {
+		outlines = append(outlines, []sample.Point{
+			{X: 0, Y: y}, {X: half, Y: y + rise}, {X: 2 * half, Y: y},
+			{X: 2 * half, Y: y + 4}, {X: half, Y: y + 4 + rise}, {X: 0, Y: y + 4},
+		})
+	}
+	return outlines
+}
+
+// Each segment passes over the bends of thousands of other strips.
+func TestDeeplyBentStripsAreNotSlow(t *testing.T) {
+	checkSpeed(t, mapOf(turned(chevrons(20_000, 50_000), 3, 4)), 300_000)
+}
+
+// The islet needs the first border's bend, which needs the second's, and so on to the last.
+func TestChainOfKeptPointsIsNotSlow(t *testing.T) {
+	islet := []sample.Point{{X: 999_990, Y: 1}, {X: 1_000_000, Y: 2}, {X: 1_000_010, Y: 1}}
+	m := mapOf(turned(append(chevrons(20_000, 6), islet), 3, 4))
+	after := thinned(t, m, 50)
+	for k := 1; k < len(m.Starts)-2; k++ { // The outermost strips have corners to spare.
+		if !slices.Equal(after.Outline(k), m.Outline(k)) {
+			t.Fatalf("strip %d came back as %v", k, after.Outline(k))
+		}
+	}
+	checkSpeed(t, m, 50)
+}
+
+// One long coast is within the tolerance, and has a speck in every bay or under every cape.
+func TestSpecksAlongACoastAreNotSlow(t *testing.T) {
+	const count = 30_000
+	for name, shift := range map[string]int32{"bays": 50, "capes": 0} {
+		t.Run(name, func(t *testing.T) {
+			coast := []sample.Point{{X: 100 * count, Y: 0}, {X: 0, Y: -1_000_000}}
+			var specks [][]sample.Point
+			for x := int32(0); x < 100*count; x += 100 {
+				coast = append(coast, sample.Point{X: x, Y: 0}, sample.Point{X: x + 25, Y: 40},
+					sample.Point{X: x + 50, Y: 0})
+				at := x + 25 + shift
+				specks = append(specks, []sample.Point{{X: at - 2, Y: 9}, {X: at, Y: 12}, {X: at + 2, Y: 9}})
+			}
+			m := mapOf(append(specks, coast))
+			checkSpeed(t, m, 100)
 		})
 	}
 }
