@@ -102,11 +102,6 @@ fn thin_outlines(outlines: [List<Point>], tolerance: u32) -> List<List<Point>> {
     stays_within(outlines[k], outlines[k].map(point => result[k].has(point)), tolerance)
   }
 
-  // A border that one segment can replace loses every point between its junctions.
-  claim every outline in result {
-    every point in outline { not is_unneeded(outlines, point, tolerance) }
-  }
-
   all_places = Places(outlines)
   rings = outlines.map(outline => all_places.ring(outline))
   is_kept = places_to_keep(all_places, rings, tolerance)
@@ -118,24 +113,55 @@ fn thin_outlines(outlines: [List<Point>], tolerance: u32) -> List<List<Point>> {
   thinned
 }
 
-// Returns whether each place is kept, which it is if it's a junction or some ring's shape needs it.
+// Returns whether each place is kept, which it is if it's a junction, if some ring's shape needs
+// it, or if the map would be tangled without it.
 fn places_to_keep(all_places: Places, rings: [Ring], tolerance: u32) -> List<Bool> {
   proved require all_places.has_rings(rings)
-
-  spec outlines = all_places.outlines
   claim result.size == all_places.count()
   claim every ring in rings { selection.keeps_corners(ring, result) }
   claim every ring in rings { stays_within(ring.points, ring.kept(result), tolerance) }
   claim every place in 0..result.size {
-    point = all_places.point(place)
-    if result[place] {
-      not is_unneeded(outlines, point, tolerance)
-    } else {
-      not is_junction(outlines, point)
-    }
+    result[place] or not is_junction(all_places.outlines, all_places.point(place))
   }
 
   is_pinned = junctions.find(all_places, rings)
+  var is_kept = places_for_shapes(all_places, rings, is_pinned, tolerance)
+  spec for_shapes = is_kept
+  loop {
+    invariant selection.only_adds(for_shapes, is_kept)
+    invariant every ring in rings { stays_within(ring.points, ring.kept(is_kept), tolerance) }
+    decreases is_kept.count_of(false)
+
+    if not tangles.keep_apart(all_places, rings, is_pinned, tolerance, edit is_kept) { break }
+    if not selection.settle(rings, tolerance, edit is_kept) { break }
+  }
+
+  is_kept
+}
+
+// Returns the places that would be kept if nothing were in any border's way.
+fn places_for_shapes(
+  all_places: Places,
+  rings: [Ring],
+  is_pinned: [Bool],
+  tolerance: u32,
+) -> List<Bool> {
+  spec outlines = all_places.outlines
+
+  proved require all_places.has_rings(rings) and is_pinned.size == all_places.count()
+  proved require every place in 0..is_pinned.size {
+    is_pinned[place] == is_junction(outlines, all_places.point(place))
+  }
+
+  claim selection.only_adds(is_pinned, result)
+  claim every ring in rings { selection.keeps_corners(ring, result) }
+  claim every ring in rings { stays_within(ring.points, ring.kept(result), tolerance) }
+
+  // A border that one segment can replace loses every point between its junctions.
+  claim every place in 0..result.size {
+    not (result[place] and is_unneeded(outlines, all_places.point(place), tolerance))
+  }
+
   var is_kept = copy is_pinned
   spec spare = range_list(0, is_kept.size)
     .map(place => is_unneeded(outlines, all_places.point(place), tolerance))
@@ -148,10 +174,6 @@ fn places_to_keep(all_places: Places, rings: [Ring], tolerance: u32) -> List<Boo
   }
 
   selection.keep_shapes(rings, tolerance, edit is_kept)
-  while tangles.keep_apart(all_places, rings, is_pinned, tolerance, edit is_kept) {
-    if not selection.settle(rings, tolerance, edit is_kept) { break }
-  }
-
   is_kept
 }
 

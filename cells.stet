@@ -7,23 +7,32 @@ import ./geometry { Direction, Point, Segment }
 import ./regions { Band, Frame }
 import ./shortcuts { Shortcut }
 
-// Shortcuts are numbered from 0, in the order that they were added.
-pub data Blockage { number: Size, blocker: Point }
-
 // `pending` has the points that are dropped so far, and is only cut up where some come to be kept.
 // A shortcut is forgotten once it's blocked, and is then none.
 pub type Index { shortcuts: List<Shortcut?>, settled: Cell, pending: Cell }
   claim @settled.limit <= @shortcuts.size and @pending.limit <= @shortcuts.size
 
+pub spec fn Index.count(self) -> Int { @shortcuts.size }
+
+pub spec fn are_below(found: [Size], count: Int) -> Bool {
+  every number in found { number < count }
+}
+
 pub fn Index.new(take survivors: List<Point>, take dropped: List<Point>) -> Index {
+  claim result.count() == 0
+
   level = Segment { from: Point { x: 0, y: 0 }, to: Point { x: 1, y: 0 } }.direction()
   Index { shortcuts: [], settled: Cell(survivors, [], level), pending: Cell([], dropped, level) }
 }
 
-// Adds shortcuts, and points that were dropped and now survive. Returns each shortcut, new or old,
-// that this leaves blocked.
-pub fn Index.add(edit self, take shortcuts: List<Shortcut>, survivors: [Point]) -> List<Blockage> {
-  var found = List<Blockage>()
+// Adds shortcuts, and points that were dropped and now survive. Returns the number of each
+// shortcut, new or old, that this leaves blocked. They're numbered from 0, in the order that they
+// came.
+pub fn Index.add(edit self, take shortcuts: List<Shortcut>, survivors: [Point]) -> List<Size> {
+  claim @count() == (old self).count() + (old shortcuts).size
+  claim are_below(result, @count())
+
+  var found = List<Size>()
   for point in survivors { @pending.add_survivor(point, 0, edit @shortcuts, edit found) }
 
   first = @shortcuts.size
@@ -78,10 +87,11 @@ fn Cell.add_shortcuts(
   numbers: [Size],
   depth: Size,
   edit shortcuts: [Shortcut?],
-  edit found: List<Blockage>,
+  edit found: List<Size>,
 ) {
   proved require @limit <= shortcuts.size and every number in numbers { number < shortcuts.size }
-  claim @limit <= shortcuts.size
+  proved require are_below(found, shortcuts.size)
+  claim @limit <= shortcuts.size and are_below(found, shortcuts.size)
   decreases max(deepest - depth, 0)
 
   near = numbers.filter(number => {
@@ -100,8 +110,8 @@ fn Cell.add_shortcuts(
   if not @dropped.is_empty() { @waiting.extend(near) }
   for number in near {
     shortcut = shortcuts[number] else continue
-    blocker = @survivors.first_where(point => shortcut.is_blocked_by(point)) else continue
-    found.push(Blockage { number, blocker })
+    if not @survivors.any(point => shortcut.is_blocked_by(point)) { continue }
+    found.push(number)
     shortcuts[number] = none
   }
 }
@@ -111,10 +121,12 @@ fn Cell.add_survivor(
   point: Point,
   depth: Size,
   edit shortcuts: [Shortcut?],
-  edit found: List<Blockage>,
+  edit found: List<Size>,
 ) {
   proved require @limit <= shortcuts.size
-  claim @limit <= shortcuts.size
+  proved require are_below(found, shortcuts.size)
+  claim @limit <= shortcuts.size and are_below(found, shortcuts.size)
+  decreases max(deepest - depth, 0)
 
   if not @frame.has(point) or not @band.has(point) { return }
   @limit = proof_only(shortcuts.size)

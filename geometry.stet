@@ -48,7 +48,7 @@ fn Vector.cross(self, other: Vector) -> i128 { i128(@x) * other.y - i128(@y) * o
 
 // Returns twice the area of the triangle with the point, which is positive if that's on the left.
 pub fn Segment.area_with(self, point: Point) -> i128 {
-  claim result == doubled_area(@from, @to, point)
+  claim result == doubled_area(@from, @to, point) and -(1 << 65) < result < 1 << 65
 
   vector(@from, @to).cross(vector(@from, point))
 }

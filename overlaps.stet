@@ -7,17 +7,19 @@ import ./geometry { Line, Segment }
 import ./places { Ring }
 import ./stretches { Stretch }
 
-// The segment of `bent` is all on that of `other`.
-pub data Overlap { bent: Stretch, other: Stretch }
-
 // Points on one line are in order by x and then y. `low` and `high` are the segment's ends.
 type Span { stretch: Stretch, low: (i32, i32), high: (i32, i32), bulge: F64? }
 
 // Returns the stretches that have to be split. On each segment the flattest is left alone, since
 // any other would pass over what that one kept. No bent stretch may have a survivor on its segment.
-pub fn find(rings: [Ring], is_junction: [Bool], is_kept: [Bool]) -> List<Overlap> {
+pub fn find(rings: [Ring], is_junction: [Bool], is_kept: [Bool]) -> List<Stretch> {
+  proved require stretches.all_fit(rings, is_junction) and stretches.all_fit(rings, is_kept)
+  claim every stretch in result { stretch.fits(rings) }
+
   var lines = Map<Line, List<Span>>()
   for stretch in stretches.all_bent(rings, is_kept) {
+    invariant all_fit(rings, lines)
+
     if not stretch.touches(rings, is_junction) { continue }
     line = stretch.segment(rings).line() else continue
     lines.get_or_insert(line, []).push(Span(stretch, rings))
@@ -25,20 +27,37 @@ pub fn find(rings: [Ring], is_junction: [Bool], is_kept: [Bool]) -> List<Overlap
 
   if lines.is_empty() { return [] }
   for k in 0..rings.size {
+    invariant all_fit(rings, lines)
+
     for stretch in stretches.around(rings, k, is_kept) {
+      invariant all_fit(rings, lines)
+
       if stretch.is_bent(rings) { continue }
       line = stretch.segment(rings).line() else continue
       if edit lines.get(line) is some(spans) { spans.push(Span(stretch, rings)) }
     }
   }
 
-  var overlaps = List<Overlap>()
-  for _, edit spans in lines { add_overlaps(edit spans, edit overlaps) }
+  var overlaps = List<Stretch>()
+  for _, spans in lines {
+    invariant every stretch in overlaps { stretch.fits(rings) }
+
+    if spans.size > 1 { overlaps.append(overlaps_among(spans)) }
+  }
 
   overlaps
 }
 
+spec fn all_fit(rings: [Ring], lines: Map<Line, List<Span>>) -> Bool {
+  every _, spans in lines {
+    every span in spans { span.stretch.fits(rings) }
+  }
+}
+
 fn Span.new(stretch: Stretch, rings: [Ring]) -> Span {
+  proved require stretch.fits(rings)
+  claim result.stretch == stretch
+
   segment = stretch.segment(rings)
   from = (segment.from.x, segment.from.y)
   to = (segment.to.x, segment.to.y)
@@ -47,14 +66,19 @@ fn Span.new(stretch: Stretch, rings: [Ring]) -> Span {
 }
 
 // The spans are all on one line.
-fn add_overlaps(edit spans: [Span], edit overlaps: List<Overlap>) {
-  spans.sort_by(span => (span.low, span.bulge is not none, span.bulge else 0.0))
-  var farthest = spans.first() else return
-  for span in spans[1..] {
-    if span.high > farthest.high {
-      farthest = span
-    } else if span.bulge is not none {
-      overlaps.push(Overlap { bent: span.stretch, other: farthest.stretch })
+fn overlaps_among(spans: [Span]) -> List<Stretch> {
+  claim every stretch in result {
+    any span in spans { span.stretch == stretch }
+  }
+
+  var overlaps = List<Stretch>(), reached: (i32, i32)? = none
+  for span in spans.sorted_by(span => (span.low, span.bulge is not none, span.bulge else 0.0)) {
+    if reached is some(end) and span.high <= end {
+      if span.bulge is not none { overlaps.push(span.stretch) }
+    } else {
+      reached = span.high
     }
   }
+
+  overlaps
 }

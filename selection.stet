@@ -124,6 +124,7 @@ pub fn settle(rings: [Ring], tolerance: u32, edit is_kept: [Bool]) -> Bool {
   while not is_settled {
     // Each pass but the last keeps another place.
     decreases is_kept.count_of(false) + Int(not is_settled)
+    invariant only_adds(old is_kept, is_kept) and has_kept_more == (is_kept != old is_kept)
 
     spec before = is_kept
     is_settled = true

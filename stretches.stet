@@ -19,7 +19,7 @@ pub spec fn all_fit(rings: [Ring], is_kept: [Bool]) -> Bool {
 // Returns the stretches that go once around the ring.
 pub fn around(rings: [Ring], k: Size, is_kept: [Bool]) -> List<Stretch> {
   proved require k < rings.size and all_fit(rings, is_kept)
-  claim every stretch in result { stretch.fits(rings) }
+  claim every stretch in result { stretch.fits(rings) and stretch.ring == k }
 
   from = rings[k].places.find_where(place => is_kept[place]) else return []
   Stretch { ring: k, from, to: from + rings[k].points.size }.pieces(rings, is_kept)
@@ -28,7 +28,7 @@ pub fn around(rings: [Ring], k: Size, is_kept: [Bool]) -> List<Stretch> {
 // Cuts the stretch at each point in it that's now kept.
 pub fn Stretch.pieces(self, rings: [Ring], is_kept: [Bool]) -> List<Stretch> {
   proved require @fits(rings) and all_fit(rings, is_kept)
-  claim every piece in result { piece.fits(rings) }
+  claim every piece in result { piece.fits(rings) and piece.ring == @ring }
 
   ring = rings[@ring]
   var pieces = List<Stretch>(), from = @from
@@ -107,6 +107,8 @@ pub fn Stretch.touches(self, rings: [Ring], is_marked: [Bool]) -> Bool {
 // Returns true if it has points between its ends, and none of them is kept.
 pub fn Stretch.is_skipped(self, rings: [Ring], is_kept: [Bool]) -> Bool {
   proved require @fits(rings) and all_fit(rings, is_kept)
+  claim result
+    == (@from + 1 < @to and every i in @from + 1..@to { not is_kept[rings[@ring].place(i)] })
 
   for position in @from + 1..@to {
     if is_kept[rings[@ring].place(position)] { return false }
@@ -118,6 +120,7 @@ pub fn Stretch.is_skipped(self, rings: [Ring], is_kept: [Bool]) -> Bool {
 // Returns its points, including both ends.
 pub fn Stretch.path(self, rings: [Ring]) -> List<Point> {
   proved require @fits(rings)
+  claim result.size >= 2
 
   List.filled_by(@to - @from + 1, i => rings[@ring].point(@from + i))
 }

@@ -10,12 +10,16 @@ import ./cells { Index }
 import ./geometry { Point, Segment }
 import ./overlaps
 import ./places { Places, Ring }
-import ./selection
+import ./selection { only_adds }
 import ./shortcuts { Shortcut }
-import ./stretches { Stretch }
+import ./stretches { Stretch, all_fit }
 
-// A stretch that's bent, and how many times a longer one has been split to make it.
+// A stretch that's bent, and how many unbalanced splits it took to make it.
 type Bend { stretch: Stretch, splits: Size }
+
+spec fn bends_fit(rings: [Ring], bends: [Bend]) -> Bool {
+  every bend in bends { bend.stretch.fits(rings) }
+}
 
 // Splitting at the farthest point usually keeps the fewest. But it can peel a zigzag one tooth at a
 // time, so after this many splits a stretch is split near its middle.
@@ -29,51 +33,111 @@ pub fn keep_apart(
   tolerance: u32,
   edit is_kept: [Bool],
 ) -> Bool {
-  var bends = stretches.all_bent(rings, is_kept).map(stretch => Bend { stretch, splits: 0 })
+  proved require is_kept.size == all_places.count()
+  proved require all_fit(rings, is_junction) and all_fit(rings, is_kept)
+  claim only_adds(old is_kept, is_kept)
+  claim result == (is_kept != old is_kept)
+
+  var bends = as_bends(stretches.all_bent(rings, is_kept))
   if bends.is_empty() { return false }
 
   var index =
     Index(points_where(all_places, is_kept, true), points_where(all_places, is_kept, false))
-  var indexed = 0, newly_kept = List<Point>(), has_kept_more = false
-  loop {
-    shortcuts = bends[indexed..].map(bend => Shortcut(bend.stretch.path(rings)))
-    var blocked = index.add(shortcuts, newly_kept).map(blockage => bends[blockage.number])
+  var indexed: Size = 0, newly_kept = List<Point>(), has_kept_more = false, is_settled = false
+  while not is_settled {
+    invariant only_adds(old is_kept, is_kept) and has_kept_more == (is_kept != old is_kept)
+    invariant bends_fit(rings, bends) and index.count() == indexed <= bends.size
+
+    // Each round but the last keeps another place.
+    decreases is_kept.count_of(false) + Int(not is_settled)
+
+    numbers = index.add(shortcuts_for(bends[indexed..], rings), newly_kept)
     indexed = bends.size
     newly_kept.clear()
-
-    // The index isn't told when a bend is split for an overlap.
-    blocked.retain(bend => bend.stretch.is_skipped(rings, is_kept))
-
-    // Overlaps come last, because a split for a survivor may part them anyway.
-    if blocked.is_empty() {
-      blocked = overlaps.find(rings, is_junction, is_kept)
-        .map(overlap => { Bend { stretch: overlap.bent, splits: 0 } })
-    }
-
-    if blocked.is_empty() and bends.any(bend => bend.stretch.is_loop(rings)) {
-      blocked = last_loops(rings, is_kept).map(stretch => Bend { stretch, splits: 0 })
-    }
-
-    if blocked.is_empty() { return has_kept_more }
-    has_kept_more = true
+    blocked = bends_to_split(bends, numbers, rings, is_junction, is_kept)
+    spec before = is_kept
+    is_settled = true
     for bend in blocked {
+      invariant only_adds(before, is_kept) and is_settled == (is_kept == before)
+      invariant bends_fit(rings, bends) and indexed <= bends.size
+
+      // Two outlines may have asked for the same loop.
+      if not bend.stretch.is_skipped(rings, is_kept) { continue }
       split(bend, rings, tolerance, edit is_kept, edit bends, edit newly_kept)
+      is_settled = false
     }
+
+    if not is_settled { has_kept_more = true }
   }
+
+  has_kept_more
 }
+
+fn shortcuts_for(bends: [Bend], rings: [Ring]) -> List<Shortcut> {
+  proved require bends_fit(rings, bends)
+  claim result.size == bends.size
+
+  var shortcuts = List<Shortcut>()
+  for bend in bends { shortcuts.push(Shortcut(bend.stretch.path(rings))) }
+
+  shortcuts
+}
+
+// Returns the bends with these numbers, which survivors block. Other faults wait until there are
+// none, because a split for a survivor may mend them anyway.
+fn bends_to_split(
+  bends: [Bend],
+  numbers: [Size],
+  rings: [Ring],
+  is_junction: [Bool],
+  is_kept: [Bool],
+) -> List<Bend> {
+  proved require bends_fit(rings, bends) and cells.are_below(numbers, bends.size)
+  proved require all_fit(rings, is_junction) and all_fit(rings, is_kept)
+  claim bends_fit(rings, result)
+
+  var blocked = List<Bend>()
+  for number in numbers {
+    invariant bends_fit(rings, blocked)
+
+    // The index isn't told when a bend is split for some other reason.
+    if bends[number].stretch.is_skipped(rings, is_kept) { blocked.push(bends[number]) }
+  }
+
+  if not blocked.is_empty() { return blocked }
+  overlapping = overlaps.find(rings, is_junction, is_kept)
+  if not overlapping.is_empty() { return as_bends(overlapping) }
+  for bend in bends {
+    if bend.stretch.is_loop(rings) { return as_bends(last_loops(rings, is_kept)) }
+  }
+
+  []
+}
+
+fn as_bends(bent: [Stretch]) -> List<Bend> { bent.map(stretch => Bend { stretch, splits: 0 }) }
 
 // A loop that's within the tolerance of its junction vanishes. An outline could lose all its area
 // that way, and so its direction. This returns the largest loop of each outline that has.
 fn last_loops(rings: [Ring], is_kept: [Bool]) -> List<Stretch> {
+  proved require all_fit(rings, is_kept)
+  claim every stretch in result { stretch.fits(rings) }
+
   var loops = List<Stretch>()
   for k, ring in rings {
-    pieces = stretches.around(rings, k, is_kept)
-    largest = pieces
-        .filter(piece => piece.is_loop(rings) and piece.is_bent(rings))
-        .max_by(piece => doubled_size(piece.path(rings)))
-      else continue
-    thinned = pieces.map(piece => piece.segment(rings).from)
-    if doubled_size(thinned) == 0 and doubled_size(ring.points) != 0 { loops.push(largest) }
+    invariant every stretch in loops { stretch.fits(rings) }
+
+    var thinned = List<Point>(), largest: Stretch? = none, largest_size: i128 = 0
+    for piece in stretches.around(rings, k, is_kept) {
+      invariant if largest is some(stretch) { stretch.fits(rings) }
+
+      thinned.push(piece.segment(rings).from)
+      if not piece.is_loop(rings) { continue }
+      size = doubled_size(piece.path(rings))
+      if size > largest_size { (largest, largest_size) = (piece, size) }
+    }
+
+    stretch = largest else continue
+    if doubled_size(thinned) == 0 and doubled_size(ring.points) != 0 { loops.push(stretch) }
   }
 
   loops
@@ -83,6 +147,8 @@ fn last_loops(rings: [Ring], is_kept: [Bool]) -> List<Stretch> {
 fn doubled_size(outline: [Point]) -> i128 {
   var area: i128 = 0
   for i in 1..outline.size {
+    invariant -i * (1 << 65) <= area <= i * (1 << 65)
+
     area += Segment { from: outline[i - 1], to: outline[i] }.area_with(outline[0])
   }
 
@@ -90,6 +156,8 @@ fn doubled_size(outline: [Point]) -> i128 {
 }
 
 fn points_where(all_places: Places, is_kept: [Bool], wanted: Bool) -> List<Point> {
+  proved require is_kept.size == all_places.count()
+
   var points = List<Point>()
   for place, kept in is_kept {
     if kept == wanted { points.push(all_places.point_of(place)) }
@@ -107,10 +175,17 @@ fn split(
   edit bends: List<Bend>,
   edit newly_kept: List<Point>,
 ) {
+  proved require all_fit(rings, is_kept) and bend.stretch.fits(rings) and bends_fit(rings, bends)
+  proved require bend.stretch.is_skipped(rings, is_kept)
+  claim only_adds(old is_kept, is_kept) and is_kept != old is_kept
+  claim bends_fit(rings, bends) and bends.size >= (old bends).size
+
   Stretch { ring, from, to } = bend.stretch
-  selection.divide(rings[ring], from, to, tolerance, bend.splits >= unbalanced_splits, edit is_kept)
+  is_balanced = bend.splits >= unbalanced_splits
+  splits = if is_balanced { bend.splits } else { bend.splits + 1 }
+  selection.divide(rings[ring], from, to, tolerance, is_balanced, edit is_kept)
   for i, piece in bend.stretch.pieces(rings, is_kept) {
     if i > 0 { newly_kept.push(piece.segment(rings).from) }
-    if piece.is_bent(rings) { bends.push(Bend { stretch: piece, splits: bend.splits + 1 }) }
+    if piece.is_bent(rings) { bends.push(Bend { stretch: piece, splits }) }
   }
 }
