@@ -1,6 +1,6 @@
 # borders
 
-A library for Go, written in Stet, that removes unneeded points from neighboring polygons in place. It finds the stretches that outlines share, pins their junctions, and simplifies each stretch once with Douglas-Peucker, so no gap opens along a shared border.
+A library for Go, written in Stet, that removes unneeded points from neighboring polygons in place. It finds the stretches that outlines share, pins their junctions, and simplifies each stretch once with Douglas-Peucker, so no gap opens along a shared border. Then it keeps more points wherever a segment would tangle the map.
 
 ## Building it
 
@@ -51,7 +51,9 @@ func main() {
 - An outline is a closed ring, in either direction. Pass each hole and island as its own outline, and pass neighbors in the same call.
 - The tolerance is a distance in the coordinates' units. Coordinates can be any int32.
 - Borders are shared only where they coincide exactly. Give both neighbors the same points along one. If one has an extra point on a straight side, no gap opens, but the shared points on either side of it become junctions, and are never dropped.
-- Different borders that run within twice the tolerance of each other can end up touching, crossing or changing sides, even in one outline. So a hole can end up outside its district, and a narrow district can overlap its neighbors and run the other way round. Don't tell holes from districts by their direction afterward.
+- A corner that lies on a neighbor's edge is never dropped, and nor are the ends of that straight run. An outline with no three corners keeps every distinct point.
+- Borders don't come to cross or touch, holes stay in their districts, and an outline that doesn't cross itself keeps its direction. That takes a few more points, and only covers what's passed in one call.
+- A map whose borders already cross or overlap is accepted. Its flaws aren't mended, and nothing is promised about how those borders meet afterward. The rest of the map is thinned and protected as usual.
 - Goroutines may call it at once, each with its own slices.
 
 On one core of a Xeon server, a million points take about 0.16 s, and ten million take about 2 s and 330 MB of scratch memory. Zigzags, and maps of long, narrow strips, can cost about ten times as much per point. Outlines that overlap, with edges stacked on one line, cost the square of their number: 16,000 of them take about 8 s. `go test -bench .` times it on your machine.
@@ -65,27 +67,29 @@ For any input, the Stet code can't loop forever, and no index, sum or conversion
 - No junction is removed. That includes every point that has edges to three different others, even if two of those edges overlap. [junction_rules.stet](junction_rules.stet) has the whole definition.
 - A corner that lies partway along a neighbor's edge is kept, and lies exactly on the segment that replaces that edge.
 - Every dropped point lies within the tolerance of the segment that replaces it, with no rounding.
-- A border that's within the tolerance of the segment between its two junctions loses every point between them, provided that each outline that shares it has three junctions that aren't on one line.
+- Before the map is checked for tangles, a border that's within the tolerance of the segment between its two junctions has lost every point between them, provided that each outline that shares it has three junctions that aren't on one line. That it gets some back only if something is in its way is only tested.
 - Each outline keeps three corners that aren't on one line, or else every distinct point that it had.
 - An outline ends with its first point exactly if it did before, and never has a point twice in a row.
 - The front of the arrays holds each outline's survivors, unmoved and in order, and `starts` says where each begins.
 
-Nothing here says that a valid polygon stays valid, since different borders can cross.
+That the map isn't tangled is only tested.
 
-The claims are on `thin` and `thin_outlines` in [borders.stet](borders.stet). Their terms are defined in [shape_rules.stet](shape_rules.stet), junction_rules.stet, flat.stet and geometry.stet, and the lemmas are in proofs/.
+The claims are on `thin`, `thin_outlines` and `places_for_shapes` in [borders.stet](borders.stet). Their terms are defined in [shape_rules.stet](shape_rules.stet), junction_rules.stet, flat.stet and geometry.stet, and the lemmas are in proofs/.
 
 ## What's only tested
 
+- That borders don't come to cross or touch, that no survivor changes sides, and that no outline turns round. Crowded maps, valid and flawed, are compared before and after by separate, exact code, including across the whole int32 range. The top of [tangles.stet](tangles.stet) argues why it holds.
+- That points are kept for those rules only in a stretch that has something in its way.
 - Which points are dropped from any other border, such as one that strays beyond the tolerance, or an island's. Whole maps with islands, holes, enclaves and a corner on an edge are compared with plain Douglas-Peucker on each border.
-- That a tolerance of 0 drops the points on straight sides, apart from junctions, and that a huge one leaves only junctions and the corners that give each outline three.
+- That a tolerance of 0 drops the points on straight sides, apart from junctions, and that a huge one leaves only junctions and the corners that give each outline three, where no hole is in the way.
 - That neighbors stay in touch at a point that isn't a corner, where one has it on a straight side that they share and the other doesn't.
-- The Go wrapper, concurrent calls, speed, and maps of millions of points. Maps of narrow strips, at any angle, are timed against an ordinary map.
+- The Go wrapper, concurrent calls, speed, and maps of millions of points. Maps of narrow strips at any angle, long chains of points that each force the next, and coasts lined with specks are timed against an ordinary map.
 
 Generated maps also try the proved rules against separate, slow code, including at the ends of the int32 range.
 
 ## What's checked at run time
 
 - That the slices don't overlap. If they do, `Thin` returns an error.
-- That there's memory and stack. If either runs out, the call stops, and you shouldn't rely on what the slices hold. Splitting a border is proved to recurse fewer than 220 levels deep, and the search for corners on edges halves an edge or the map at each level, but nothing proves that those levels fit on your thread's stack. `stet release` asks for about 1 MB.
+- That there's memory and stack. If either runs out, the call stops, and you shouldn't rely on what the slices hold. Splitting a border is proved to recurse fewer than 220 levels deep, and the searches for corners on edges and for tangles halve an edge, a path or the map at each level, but nothing proves that those levels fit on your thread's stack. `stet release` asks for about 1 MB.
 
-The build also keeps about 50 checks of indexes and arithmetic, which are proved never to fail.
+The build also keeps about 80 checks of indexes and arithmetic, which are proved never to fail.

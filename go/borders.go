@@ -37,7 +37,8 @@ func (e StartError) Error() string {
 
 // Thin drops the points that change an outline by no more than tolerance, which is a distance in
 // the coordinates' units. Point i is (xs[i], ys[i]), and each outline runs from its entry in starts
-// to the next one's, or to the end of the slices.
+// to the next one's, or to the end of the slices. It keeps the points that it takes for borders not
+// to cross or touch, and for holes and islands to stay on their sides.
 //
 // It packs the survivors into xs[:n] and ys[:n], and rewrites starts to match. If it returns
 // ErrSizesDiffer or a StartError, it has changed nothing. The slices must not overlap. Any number
