@@ -148,15 +148,28 @@ fn Cell.cut(edit self, near: [Size], shortcuts: [Shortcut?]) {
   var band = @frame.across()
   if band.low >= band.high { return }
   if crosses_many(band, near, shortcuts) and shortcuts[near[near.size / 2]] is some(guide) {
-    along = band_around(@survivors, @dropped, guide.segment().direction())
+    along = band_around(@survivors, @dropped, guide.segment.direction())
     if along.low < along.high and not crosses_many(along, near, shortcuts) { band = along }
   }
 
-  (lower, upper) = band.halves()
-  (survivors, dropped) = (replace(edit @survivors, []), replace(edit @dropped, []))
-  @halves = [lower, upper].map(half => {
-    Cell(survivors.filter(p => half.has(p)), dropped.filter(p => half.has(p)), band.direction)
-  })
+  (_, upper) = band.halves()
+  upper_survivors = take_those_in(upper, edit @survivors)
+  upper_dropped = take_those_in(upper, edit @dropped)
+  @halves = [
+    Cell(replace(edit @survivors, []), replace(edit @dropped, []), band.direction),
+    Cell(upper_survivors, upper_dropped, band.direction),
+  ]
+}
+
+fn take_those_in(band: Band, edit points: List<Point>) -> List<Point> {
+  var others: Size = 0
+  for i in 0..points.size {
+    if band.has(points[i]) { continue }
+    points.swap(others, i)
+    others += 1
+  }
+
+  points.split_off(others)
 }
 
 // Returns true if more than half of a sample of the shortcuts are in both halves of the band.

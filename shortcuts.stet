@@ -10,16 +10,19 @@ import ./regions { Band, Frame }
 
 // `reaches[i]` is for the part of the path that has point i in its middle. That part strays no
 // farther than this from its own segment, along either axis.
-pub type Shortcut { path: List<Point>, reaches: List<u32>, frame: Frame }
-  where 2 <= path.size and reaches.size == path.size
+pub type Shortcut {
+  pub readonly segment: Segment,
+  frame: Frame,
+  path: List<Point>,
+  reaches: List<u32>,
+} where 2 <= path.size and reaches.size == path.size
 
 pub fn Shortcut.new(take path: List<Point>) -> Shortcut {
   require path.size >= 2
 
   var reaches = List.filled(path.size, u32(0))
   _ = measure(path, edit reaches)
-  frame = Frame.around(path)
-  Shortcut { path, reaches, frame }
+  Shortcut { segment: across(path), frame: Frame.around(path), path, reaches }
 }
 
 // Fills in the reaches of the path's parts, and returns that of the whole.
@@ -44,15 +47,15 @@ fn across(path: [Point]) -> Segment {
   Segment { from: path[0], to: path[path.size - 1] }
 }
 
-pub fn Shortcut.segment(self) -> Segment { across(@path) }
-
 // Returns true if the segment would pass over the point, land on it or lift the path off it. Its
 // own ends aren't in its way.
 pub fn Shortcut.is_blocked_by(self, point: Point) -> Bool {
-  segment = @segment()
-  if not @frame.has(point) or point == segment.from or point == segment.to { return false }
-  segment.passes_through(point) or crossings(@path, @reaches, point) != segment.crossings(point)
+  if not @frame.has(point) or point == @segment.from or point == @segment.to { return false }
+  @segment.passes_through(point) or crossings(@path, @reaches, point) != @segment.crossings(point)
 }
+
+// With no more than this many points, trying every edge is quicker than ruling them out.
+const short_path = 8
 
 // Adds up the crossings of the path's edges, or returns none if the point is on one.
 fn crossings(path: [Point], reaches: [u32], point: Point) -> Int? {
@@ -64,7 +67,8 @@ fn crossings(path: [Point], reaches: [u32], point: Point) -> Int? {
   middle = path.size / 2
   if path.size <= 2 {
     if segment.passes_through(point) { none } else { segment.crossings(point) }
-  } else if Frame.around([point]).is_near([segment.from, segment.to, segment.to], reaches[middle]) {
+  } else if path.size <= short_path
+      or Frame.around([point]).is_near([segment.from, segment.to, segment.to], reaches[middle]) {
     earlier = try crossings(path[..=middle], reaches[..=middle], point)
     later = try crossings(path[middle..], reaches[middle..], point)
     earlier + later
@@ -75,13 +79,14 @@ fn crossings(path: [Point], reaches: [u32], point: Point) -> Int? {
 
 // Returns true if the path may reach into the band. This is quicker than `may_meet`, and rougher.
 pub fn Shortcut.is_near(self, band: Band) -> Bool {
-  Segment { from, to } = @segment()
-  band.is_near([from, to, to], @reaches[@path.size / 2])
+  band.is_near([@segment.from, @segment.to, @segment.to], @reaches[@path.size / 2])
 }
 
 // Returns false only if no point that's in both the frame and the band can block the shortcut.
 pub fn Shortcut.may_meet(self, frame: Frame, band: Band) -> Bool {
-  @frame.meets(frame) and has_triangle_in(@path, @reaches, frame, band)
+  if not @frame.meets(frame) { return false }
+  [@segment.from, @segment.to].any(end => frame.has(end) and band.has(end))
+    or has_triangle_in(@path, @reaches, frame, band)
 }
 
 fn has_triangle_in(path: [Point], reaches: [u32], frame: Frame, band: Band) -> Bool {
@@ -91,7 +96,6 @@ fn has_triangle_in(path: [Point], reaches: [u32], frame: Frame, band: Band) -> B
   if path.size <= 2 { return false }
   middle = path.size / 2
   (from, to) = (path[0], path[path.size - 1])
-  if frame.has(from) and band.has(from) { return true }
   (segment, triangle) = ([from, to, to], [from, path[middle], to])
   band.is_near(segment, reaches[middle])
     and frame.is_near(segment, reaches[middle])
