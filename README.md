@@ -56,7 +56,7 @@ func main() {
 - A map whose borders already cross or overlap is accepted. Its flaws aren't mended, and nothing is promised about how those borders meet afterward. The rest of the map is thinned and protected as usual.
 - Goroutines may call it at once, each with its own slices.
 
-On one core of a Xeon server, a million points take about 0.16 s, and ten million take about 2 s and 330 MB of scratch memory. Zigzags, and maps of long, narrow strips, can cost about ten times as much per point. Outlines that overlap, with edges stacked on one line, cost the square of their number: 16,000 of them take about 8 s. `go test -bench .` times it on your machine.
+On one core of a Xeon server, a million points take about 0.3 s, and ten million take about 4 s and 400 MB of scratch memory. A tolerance that keeps a third of the points or more can take twice as long, and more memory. Zigzags, and maps of long, narrow strips, can cost about ten times as much per point as an ordinary one. Outlines that overlap, with edges stacked on one line, cost the square of their number: 16,000 of them take about 8 s. `go test -bench .` times it on your machine.
 
 ## What's proved
 
@@ -67,19 +67,19 @@ For any input, the Stet code can't loop forever, and no index, sum or conversion
 - No junction is removed. That includes every point that has edges to three different others, even if two of those edges overlap. [junction_rules.stet](junction_rules.stet) has the whole definition.
 - A corner that lies partway along a neighbor's edge is kept, and lies exactly on the segment that replaces that edge.
 - Every dropped point lies within the tolerance of the segment that replaces it, with no rounding.
-- Before the map is checked for tangles, a border that's within the tolerance of the segment between its two junctions has lost every point between them, provided that each outline that shares it has three junctions that aren't on one line. That it gets some back only if something is in its way is only tested.
+- A border that's within the tolerance of the segment between its two junctions loses every point between them, provided that each outline that shares it has three junctions that aren't on one line, and that nothing is in its way. Something is if a survivor lies on the border, on the segment or between the two, or if the segment would fall onto that of another border or part of one. A border that ends where it starts is left out, and is only tested.
 - Each outline keeps three corners that aren't on one line, or else every distinct point that it had.
 - An outline ends with its first point exactly if it did before, and never has a point twice in a row.
 - The front of the arrays holds each outline's survivors, unmoved and in order, and `starts` says where each begins.
 
 That the map isn't tangled is only tested.
 
-The claims are on `thin`, `thin_outlines` and `places_for_shapes` in [borders.stet](borders.stet). Their terms are defined in [shape_rules.stet](shape_rules.stet), junction_rules.stet, flat.stet and geometry.stet, and the lemmas are in proofs/.
+The claims are on `thin` and `thin_outlines` in [borders.stet](borders.stet). Their terms are defined in [shape_rules.stet](shape_rules.stet), junction_rules.stet, tangle_rules.stet, flat.stet and geometry.stet, and the lemmas are in proofs/.
 
 ## What's only tested
 
 - That borders don't come to cross or touch, that no survivor changes sides, and that no outline turns round. Crowded maps, valid and flawed, are compared before and after by separate, exact code, including across the whole int32 range. The top of [tangles.stet](tangles.stet) argues why it holds.
-- That points are kept for those rules only in a stretch that has something in its way.
+- That on any other border too, points are kept for those rules only in a stretch that has something in its way.
 - Which points are dropped from any other border, such as one that strays beyond the tolerance, or an island's. Whole maps with islands, holes, enclaves and a corner on an edge are compared with plain Douglas-Peucker on each border.
 - That a tolerance of 0 drops the points on straight sides, apart from junctions, and that a huge one leaves only junctions and the corners that give each outline three, where no hole is in the way.
 - That neighbors stay in touch at a point that isn't a corner, where one has it on a straight side that they share and the other doesn't.
@@ -92,4 +92,4 @@ Generated maps also try the proved rules against separate, slow code, including 
 - That the slices don't overlap. If they do, `Thin` returns an error.
 - That there's memory and stack. If either runs out, the call stops, and you shouldn't rely on what the slices hold. Splitting a border is proved to recurse fewer than 220 levels deep, and the searches for corners on edges and for tangles halve an edge, a path or the map at each level, but nothing proves that those levels fit on your thread's stack. `stet release` asks for about 1 MB.
 
-The build also keeps about 80 checks of indexes and arithmetic, which are proved never to fail.
+The build also keeps about 90 checks of indexes and arithmetic, which are proved never to fail.

@@ -3,15 +3,16 @@
 import ./flat
 import ./geometry { Point, point_count }
 import ./junction_rules {
-  fork_is_a_meeting, is_fork, is_junction, is_unneeded, junctions_in, junctions_keep_contact,
-  keeps_contact, spares_the_unneeded,
+  fork_is_a_meeting, is_fork, is_junction, is_unneeded, junctions_keep_contact, keeps_contact,
 }
 import ./junctions
 import ./places { Places, Ring }
+import ./reasons
 import ./selection
 import ./shape_rules {
   ends_at_start, has_three_corners, is_in_order, stays_within, survivors_before,
 }
+import ./tangle_rules { has_none_to_spare }
 import ./tangles
 
 pub type Problem = flat.Problem
@@ -102,12 +103,32 @@ fn thin_outlines(outlines: [List<Point>], tolerance: u32) -> List<List<Point>> {
     stays_within(outlines[k], outlines[k].map(point => result[k].has(point)), tolerance)
   }
 
+  // A border that one segment can replace loses every point between its junctions, unless something
+  // is in its way.
+  claim has_none_to_spare(outlines, result, tolerance)
+
   all_places = Places(outlines)
   rings = outlines.map(outline => all_places.ring(outline))
   is_kept = places_to_keep(all_places, rings, tolerance)
   thinned = rings.map(ring => survivors(ring, is_kept))
   prove every k in 0..outlines.size {
     outlines[k].map(point => thinned[k].has(point)) == rings[k].kept(is_kept)
+  }
+
+  prove every k in 0..outlines.size {
+    stays_within(outlines[k], outlines[k].map(point => thinned[k].has(point)), tolerance)
+  } by {
+    prove stays_within(rings[k].points, rings[k].kept(is_kept), tolerance)
+  }
+
+  prove every k in 0..outlines.size {
+    has_three_corners(thinned[k]) or every point in outlines[k] { thinned[k].has(point) }
+  } by {
+    prove selection.keeps_corners(rings[k], is_kept)
+  }
+
+  prove has_none_to_spare(outlines, thinned, tolerance) by {
+    reasons.none_is_needless(all_places, rings, tolerance, is_kept, thinned)
   }
 
   thinned
@@ -124,56 +145,30 @@ fn places_to_keep(all_places: Places, rings: [Ring], tolerance: u32) -> List<Boo
     result[place] or not is_junction(all_places.outlines, all_places.point(place))
   }
 
+  claim reasons.is_lean(all_places, tolerance, result)
+
   is_pinned = junctions.find(all_places, rings)
-  var is_kept = places_for_shapes(all_places, rings, is_pinned, tolerance)
+  var is_kept = copy is_pinned
+  prove every place in 0..is_kept.size {
+    not (is_kept[place] and is_unneeded(all_places.outlines, all_places.point(place), tolerance))
+  }
+
+  selection.keep_shapes(rings, tolerance, edit is_kept)
+  proof reasons.shapes_stay_lean(all_places, rings, tolerance, is_pinned, is_kept)
   spec for_shapes = is_kept
   loop {
     invariant selection.only_adds(for_shapes, is_kept)
+      and reasons.is_lean(all_places, tolerance, is_kept)
     invariant every ring in rings { stays_within(ring.points, ring.kept(is_kept), tolerance) }
     decreases is_kept.count_of(false)
 
     if not tangles.keep_apart(all_places, rings, is_pinned, tolerance, edit is_kept) { break }
-    if not selection.settle(rings, tolerance, edit is_kept) { break }
+    spec untangled = is_kept
+    has_kept_more = selection.settle(rings, tolerance, edit is_kept)
+    proof reasons.shapes_stay_lean(all_places, rings, tolerance, untangled, is_kept)
+    if not has_kept_more { break }
   }
 
-  is_kept
-}
-
-// Returns the places that would be kept if nothing were in any border's way.
-fn places_for_shapes(
-  all_places: Places,
-  rings: [Ring],
-  is_pinned: [Bool],
-  tolerance: u32,
-) -> List<Bool> {
-  spec outlines = all_places.outlines
-
-  proved require all_places.has_rings(rings) and is_pinned.size == all_places.count()
-  proved require every place in 0..is_pinned.size {
-    is_pinned[place] == is_junction(outlines, all_places.point(place))
-  }
-
-  claim selection.only_adds(is_pinned, result)
-  claim every ring in rings { selection.keeps_corners(ring, result) }
-  claim every ring in rings { stays_within(ring.points, ring.kept(result), tolerance) }
-
-  // A border that one segment can replace loses every point between its junctions.
-  claim every place in 0..result.size {
-    not (result[place] and is_unneeded(outlines, all_places.point(place), tolerance))
-  }
-
-  var is_kept = copy is_pinned
-  spec spare = range_list(0, is_kept.size)
-    .map(place => is_unneeded(outlines, all_places.point(place), tolerance))
-  spec slack = selection.Slack { pinned: is_kept, spare }
-  prove slack.is_left_by(is_kept)
-  prove every k in 0..rings.size { slack.suits(rings[k], tolerance) } by {
-    spares_the_unneeded(outlines, outlines[k], tolerance)
-    prove rings[k].kept(is_kept) == junctions_in(outlines, outlines[k])
-    prove rings[k].kept(spare) == outlines[k].map(point => is_unneeded(outlines, point, tolerance))
-  }
-
-  selection.keep_shapes(rings, tolerance, edit is_kept)
   is_kept
 }
 

@@ -7,6 +7,9 @@ import ./geometry { Direction, Point, Segment }
 import ./regions { Band, Frame }
 import ./shortcuts { Shortcut }
 
+// Shortcuts are numbered from 0, in the order that they were added.
+pub data Blockage { number: Size, blocker: Point }
+
 // `pending` has the points that are dropped so far, and is only cut up where some come to be kept.
 // A shortcut is forgotten once it's blocked, and is then none.
 pub type Index { shortcuts: List<Shortcut?>, settled: Cell, pending: Cell }
@@ -14,8 +17,8 @@ pub type Index { shortcuts: List<Shortcut?>, settled: Cell, pending: Cell }
 
 pub spec fn Index.count(self) -> Int { @shortcuts.size }
 
-pub spec fn are_below(found: [Size], count: Int) -> Bool {
-  every number in found { number < count }
+pub spec fn are_below(found: [Blockage], count: Int) -> Bool {
+  every blockage in found { blockage.number < count }
 }
 
 pub fn Index.new(take survivors: List<Point>, take dropped: List<Point>) -> Index {
@@ -25,14 +28,13 @@ pub fn Index.new(take survivors: List<Point>, take dropped: List<Point>) -> Inde
   Index { shortcuts: [], settled: Cell(survivors, [], level), pending: Cell([], dropped, level) }
 }
 
-// Adds shortcuts, and points that were dropped and now survive. Returns the number of each
-// shortcut, new or old, that this leaves blocked. They're numbered from 0, in the order that they
-// came.
-pub fn Index.add(edit self, take shortcuts: List<Shortcut>, survivors: [Point]) -> List<Size> {
+// Adds shortcuts, and points that were dropped and now survive. Returns each shortcut, new or old,
+// that this leaves blocked.
+pub fn Index.add(edit self, take shortcuts: List<Shortcut>, survivors: [Point]) -> List<Blockage> {
   claim @count() == (old self).count() + (old shortcuts).size
   claim are_below(result, @count())
 
-  var found = List<Size>()
+  var found = List<Blockage>()
   for point in survivors { @pending.add_survivor(point, 0, edit @shortcuts, edit found) }
 
   first = @shortcuts.size
@@ -87,7 +89,7 @@ fn Cell.add_shortcuts(
   numbers: [Size],
   depth: Size,
   edit shortcuts: [Shortcut?],
-  edit found: List<Size>,
+  edit found: List<Blockage>,
 ) {
   proved require @limit <= shortcuts.size and every number in numbers { number < shortcuts.size }
   proved require are_below(found, shortcuts.size)
@@ -110,8 +112,8 @@ fn Cell.add_shortcuts(
   if not @dropped.is_empty() { @waiting.extend(near) }
   for number in near {
     shortcut = shortcuts[number] else continue
-    if not @survivors.any(point => shortcut.is_blocked_by(point)) { continue }
-    found.push(number)
+    blocker = @survivors.first_where(point => shortcut.is_blocked_by(point)) else continue
+    found.push(Blockage { number, blocker })
     shortcuts[number] = none
   }
 }
@@ -121,7 +123,7 @@ fn Cell.add_survivor(
   point: Point,
   depth: Size,
   edit shortcuts: [Shortcut?],
-  edit found: List<Size>,
+  edit found: List<Blockage>,
 ) {
   proved require @limit <= shortcuts.size
   proved require are_below(found, shortcuts.size)

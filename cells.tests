@@ -18,9 +18,10 @@ fn expect_blockages(seed: u32, at: fn(Int, Int) -> Point) {
     survivors.extend(kept)
     for shortcut in added { open.push(shortcut) }
 
-    for number in index.add(added, kept) {
-      expect open[number] is some(shortcut) and survivors.any(p => shortcut.is_blocked_by(p))
-      open[number] = none
+    for blockage in index.add(added, kept) {
+      expect survivors.has(blockage.blocker)
+      expect open[blockage.number] is some(shortcut) and shortcut.is_blocked_by(blockage.blocker)
+      open[blockage.number] = none
     }
 
     for entry in open {

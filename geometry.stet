@@ -35,6 +35,13 @@ pub spec fn lies_inside(p: Point, a: Point, b: Point) -> Bool {
   doubled_area(a, b, p) == 0 and dot_product(p, a, p, b) < 0
 }
 
+// 1 if ab crosses the ray going up, -1 if going down, and otherwise 0. The ray runs rightward from
+// just above p. Over a closed path, these add up to its winding number.
+pub spec fn crossing(a: Point, b: Point, p: Point) -> Int {
+  if a.y <= p.y < b.y { return Int(doubled_area(a, b, p) > 0) }
+  if b.y <= p.y < a.y { -Int(doubled_area(a, b, p) < 0) } else { 0 }
+}
+
 type Difference = Int where -(1 << 32) < it < 1 << 32
 type Vector { x: Difference, y: Difference }
 
@@ -68,9 +75,9 @@ pub fn Segment.passes_through(self, point: Point) -> Bool {
   @is_in_line(point) and vector(point, @from).dot(vector(point, @to)) < 0
 }
 
-// Returns 1 if the segment crosses the ray going up, -1 if going down, and otherwise 0. The ray
-// runs rightward from just above the point. Over a closed path, these add up to its winding number.
 pub fn Segment.crossings(self, point: Point) -> Int {
+  claim result == crossing(@from, @to, point)
+
   if @from.y <= point.y < @to.y { return Int(@area_with(point) > 0) }
   if @to.y <= point.y < @from.y { -Int(@area_with(point) < 0) } else { 0 }
 }

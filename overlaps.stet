@@ -7,14 +7,17 @@ import ./geometry { Line, Segment }
 import ./places { Ring }
 import ./stretches { Stretch }
 
+// The segment of `bent` is all on that of `other`.
+pub data Overlap { bent: Stretch, other: Stretch }
+
 // Points on one line are in order by x and then y. `low` and `high` are the segment's ends.
 type Span { stretch: Stretch, low: (i32, i32), high: (i32, i32), bulge: F64? }
 
 // Returns the stretches that have to be split. On each segment the flattest is left alone, since
 // any other would pass over what that one kept. No bent stretch may have a survivor on its segment.
-pub fn find(rings: [Ring], is_junction: [Bool], is_kept: [Bool]) -> List<Stretch> {
+pub fn find(rings: [Ring], is_junction: [Bool], is_kept: [Bool]) -> List<Overlap> {
   proved require stretches.all_fit(rings, is_junction) and stretches.all_fit(rings, is_kept)
-  claim every stretch in result { stretch.fits(rings) }
+  claim every overlap in result { overlap.bent.fits(rings) and overlap.other.fits(rings) }
 
   var lines = Map<Line, List<Span>>()
   for stretch in stretches.all_bent(rings, is_kept) {
@@ -38,9 +41,9 @@ pub fn find(rings: [Ring], is_junction: [Bool], is_kept: [Bool]) -> List<Stretch
     }
   }
 
-  var overlaps = List<Stretch>()
+  var overlaps = List<Overlap>()
   for _, spans in lines {
-    invariant every stretch in overlaps { stretch.fits(rings) }
+    invariant every overlap in overlaps { overlap.bent.fits(rings) and overlap.other.fits(rings) }
 
     if spans.size > 1 { overlaps.append(overlaps_among(spans)) }
   }
@@ -66,19 +69,26 @@ fn Span.new(stretch: Stretch, rings: [Ring]) -> Span {
 }
 
 // The spans are all on one line.
-fn overlaps_among(spans: [Span]) -> List<Stretch> {
-  claim every stretch in result {
-    any span in spans { span.stretch == stretch }
-  }
+fn overlaps_among(spans: [Span]) -> List<Overlap> {
+  claim every overlap in result { are_in(spans, overlap) }
 
-  var overlaps = List<Stretch>(), reached: (i32, i32)? = none
-  for span in spans.sorted_by(span => (span.low, span.bulge is not none, span.bulge else 0.0)) {
-    if reached is some(end) and span.high <= end {
-      if span.bulge is not none { overlaps.push(span.stretch) }
-    } else {
-      reached = span.high
+  in_order = spans.sorted_by(span => (span.low, span.bulge is not none, span.bulge else 0.0))
+  var overlaps = List<Overlap>(), farthest = in_order.first() else return []
+  for span in in_order[1..] {
+    invariant (any listed in spans { listed.stretch == farthest.stretch })
+      and every overlap in overlaps { are_in(spans, overlap) }
+
+    if span.high > farthest.high {
+      farthest = span
+    } else if span.bulge is not none {
+      overlaps.push(Overlap { bent: span.stretch, other: farthest.stretch })
     }
   }
 
   overlaps
+}
+
+spec fn are_in(spans: [Span], overlap: Overlap) -> Bool {
+  (any span in spans { span.stretch == overlap.bent })
+    and any span in spans { span.stretch == overlap.other }
 }

@@ -17,10 +17,23 @@ spec fn is_rising(codes: [u64]) -> Bool {
   }
 }
 
+spec fn are_from(outlines: [List<Point>], codes: [u64]) -> Bool {
+  every code in codes {
+    any outline in outlines { outline.has(decoded(code)) }
+  }
+}
+
 // Where a place is.
 pub spec fn Places.point(self, place: Int) -> Point { decoded(@codes.get(place) else 0) }
 
 pub spec fn Places.has(self, point: Point) -> Bool { @codes.has(z_order(point)) }
+
+pub spec fn Places.are_all_visited(self) -> Bool {
+  opaque
+  every place in 0..@count() {
+    any k in 0..@outlines.size { @outlines[k].has(@point(place)) }
+  }
+}
 
 // Each of the ring's points is at the place that the ring gives it.
 pub spec fn Places.matches(self, ring: Ring) -> Bool {
@@ -88,6 +101,8 @@ pub fn Places.new(outlines: [List<Point>]) -> Places {
     every point in outline { result.has(point) }
   }
 
+  claim result.are_all_visited()
+
   var codes = List<u64>()
   codes.reserve(outlines.sum(outline => outline.size))
   for k, outline in outlines {
@@ -95,7 +110,14 @@ pub fn Places.new(outlines: [List<Point>]) -> Places {
       every point in done { codes.has(z_order(point)) }
     }
 
-    for point in outline { codes.push(z_order(point)) }
+    invariant are_from(outlines, codes)
+
+    for point in outline {
+      invariant are_from(outlines, codes)
+
+      proof decodes_back(point)
+      codes.push(z_order(point))
+    }
   }
 
   codes.sort()

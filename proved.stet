@@ -36,7 +36,7 @@ proof fn scales_by_square(dx: Int, dy: Int, factor: Int, x: Int, y: Int, sum: In
   claim dx * dx + dy * dy == factor * factor * sum
 }
 
-// The claim about dropping points isn't empty. Here lone points pin three of an outline's corners.
+// `is_unneeded` is true of something. Here lone points pin three of an outline's corners.
 pub proof fn a_small_bump_is_unneeded(
   outlines: [List<Point>],
   a: Point,

@@ -104,17 +104,21 @@ pub fn Stretch.touches(self, rings: [Ring], is_marked: [Bool]) -> Bool {
   is_marked[rings[@ring].place(@from)] or is_marked[rings[@ring].place(@to)]
 }
 
-// Returns true if it has points between its ends, and none of them is kept.
+// Returns true if its ends are kept, and it has points between them, none of which is.
 pub fn Stretch.is_skipped(self, rings: [Ring], is_kept: [Bool]) -> Bool {
   proved require @fits(rings) and all_fit(rings, is_kept)
   claim result
-    == (@from + 1 < @to and every i in @from + 1..@to { not is_kept[rings[@ring].place(i)] })
+    == (@from + 1 < @to
+      and is_kept[rings[@ring].place(@from)]
+      and is_kept[rings[@ring].place(@to)]
+      and every i in @from + 1..@to { not is_kept[rings[@ring].place(i)] })
 
+  ring = rings[@ring]
   for position in @from + 1..@to {
-    if is_kept[rings[@ring].place(position)] { return false }
+    if is_kept[ring.place(position)] { return false }
   }
 
-  @from + 1 < @to
+  @from + 1 < @to and is_kept[ring.place(@from)] and is_kept[ring.place(@to)]
 }
 
 // Returns its points, including both ends.

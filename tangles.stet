@@ -6,19 +6,25 @@
 // outline, and leaves borders in their order around a junction, so that no outline turns round.
 // None of this needs the rest of the map to be free of flaws.
 
-import ./cells { Index }
+import ./cells { Blockage, Index }
 import ./geometry { Point, Segment }
 import ./overlaps
 import ./places { Places, Ring }
+import ./reasons { Reason, is_lean, keeps_junctions }
 import ./selection { only_adds }
 import ./shortcuts { Shortcut }
 import ./stretches { Stretch, all_fit }
 
 // A stretch that's bent, and how many unbalanced splits it took to make it.
-type Bend { stretch: Stretch, splits: Size }
+type Bend { stretch: Stretch, splits: Size = 0 }
+type Fault { bend: Bend, reason: Reason }
 
 spec fn bends_fit(rings: [Ring], bends: [Bend]) -> Bool {
   every bend in bends { bend.stretch.fits(rings) }
+}
+
+spec fn faults_fit(rings: [Ring], faults: [Fault]) -> Bool {
+  every fault in faults { fault.bend.stretch.fits(rings) and fault.reason.fits(rings) }
 }
 
 // Splitting at the farthest point usually keeps the fewest. But it can peel a zigzag one tooth at a
@@ -33,12 +39,12 @@ pub fn keep_apart(
   tolerance: u32,
   edit is_kept: [Bool],
 ) -> Bool {
-  proved require is_kept.size == all_places.count()
-  proved require all_fit(rings, is_junction) and all_fit(rings, is_kept)
-  claim only_adds(old is_kept, is_kept)
+  proved require keeps_junctions(all_places, rings, is_kept) and is_junction.size == is_kept.size
+  proved require is_lean(all_places, tolerance, is_kept)
+  claim only_adds(old is_kept, is_kept) and is_lean(all_places, tolerance, is_kept)
   claim result == (is_kept != old is_kept)
 
-  var bends = as_bends(stretches.all_bent(rings, is_kept))
+  var bends = stretches.all_bent(rings, is_kept).map(stretch => Bend { stretch })
   if bends.is_empty() { return false }
 
   var index =
@@ -47,23 +53,28 @@ pub fn keep_apart(
   while not is_settled {
     invariant only_adds(old is_kept, is_kept) and has_kept_more == (is_kept != old is_kept)
     invariant bends_fit(rings, bends) and index.count() == indexed <= bends.size
+    invariant is_lean(all_places, tolerance, is_kept)
 
     // Each round but the last keeps another place.
     decreases is_kept.count_of(false) + Int(not is_settled)
 
-    numbers = index.add(shortcuts_for(bends[indexed..], rings), newly_kept)
+    blockages = index.add(shortcuts_for(bends[indexed..], rings), newly_kept)
     indexed = bends.size
     newly_kept.clear()
-    blocked = bends_to_split(bends, numbers, rings, is_junction, is_kept)
+    faults = find_faults(bends, blockages, rings, is_junction, is_kept)
     spec before = is_kept
     is_settled = true
-    for bend in blocked {
+    for fault in faults {
       invariant only_adds(before, is_kept) and is_settled == (is_kept == before)
       invariant bends_fit(rings, bends) and indexed <= bends.size
+      invariant is_lean(all_places, tolerance, is_kept)
 
-      // Two outlines may have asked for the same loop.
-      if not bend.stretch.is_skipped(rings, is_kept) { continue }
-      split(bend, rings, tolerance, edit is_kept, edit bends, edit newly_kept)
+      if not fault.reason.applies(fault.bend.stretch, all_places, rings, is_kept) { continue }
+      spec unsplit = is_kept
+      split(fault.bend, rings, tolerance, edit is_kept, edit bends, edit newly_kept)
+      proof reasons.split_stays_lean(
+        all_places, rings, fault.bend.stretch, tolerance, unsplit, is_kept,
+      )
       is_settled = false
     }
 
@@ -83,38 +94,45 @@ fn shortcuts_for(bends: [Bend], rings: [Ring]) -> List<Shortcut> {
   shortcuts
 }
 
-// Returns the bends with these numbers, which survivors block. Other faults wait until there are
-// none, because a split for a survivor may mend them anyway.
-fn bends_to_split(
+// Returns the bends that survivors block. Other faults wait until there are none, because a split
+// for a survivor may mend them anyway.
+fn find_faults(
   bends: [Bend],
-  numbers: [Size],
+  blockages: [Blockage],
   rings: [Ring],
   is_junction: [Bool],
   is_kept: [Bool],
-) -> List<Bend> {
-  proved require bends_fit(rings, bends) and cells.are_below(numbers, bends.size)
+) -> List<Fault> {
+  proved require bends_fit(rings, bends) and cells.are_below(blockages, bends.size)
   proved require all_fit(rings, is_junction) and all_fit(rings, is_kept)
-  claim bends_fit(rings, result)
+  claim faults_fit(rings, result)
 
-  var blocked = List<Bend>()
-  for number in numbers {
-    invariant bends_fit(rings, blocked)
+  var faults = List<Fault>()
+  for blockage in blockages {
+    invariant faults_fit(rings, faults)
 
     // The index isn't told when a bend is split for some other reason.
-    if bends[number].stretch.is_skipped(rings, is_kept) { blocked.push(bends[number]) }
+    bend = bends[blockage.number]
+    if bend.stretch.is_skipped(rings, is_kept) {
+      faults.push(Fault { bend, reason: :passes_over(blockage.blocker) })
+    }
   }
 
-  if not blocked.is_empty() { return blocked }
-  overlapping = overlaps.find(rings, is_junction, is_kept)
-  if not overlapping.is_empty() { return as_bends(overlapping) }
+  if not faults.is_empty() { return faults }
+  overlapping = overlaps.find(rings, is_junction, is_kept).map(overlap => Fault {
+    bend: Bend { stretch: overlap.bent },
+    reason: :falls_onto(overlap.other),
+  })
+
+  if not overlapping.is_empty() { return overlapping }
   for bend in bends {
-    if bend.stretch.is_loop(rings) { return as_bends(last_loops(rings, is_kept)) }
+    if not bend.stretch.is_loop(rings) { continue }
+    return last_loops(rings, is_kept)
+      .map(stretch => Fault { bend: Bend { stretch }, reason: :is_last_loop })
   }
 
   []
 }
-
-fn as_bends(bent: [Stretch]) -> List<Bend> { bent.map(stretch => Bend { stretch, splits: 0 }) }
 
 // A loop that's within the tolerance of its junction vanishes. An outline could lose all its area
 // that way, and so its direction. This returns the largest loop of each outline that has.
@@ -178,6 +196,13 @@ fn split(
   proved require all_fit(rings, is_kept) and bend.stretch.fits(rings) and bends_fit(rings, bends)
   proved require bend.stretch.is_skipped(rings, is_kept)
   claim only_adds(old is_kept, is_kept) and is_kept != old is_kept
+  claim selection.adds_between(
+    rings[bend.stretch.ring],
+    bend.stretch.from,
+    bend.stretch.to,
+    old is_kept,
+    is_kept,
+  )
   claim bends_fit(rings, bends) and bends.size >= (old bends).size
 
   Stretch { ring, from, to } = bend.stretch

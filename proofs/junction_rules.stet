@@ -196,7 +196,7 @@ proof fn pins_its_run(outlines: [List<Point>], outline: [Point], p: Point, i: In
 }
 
 // The two consecutive marked positions that have the edge from i to i + 1 between them.
-spec fn marks_around(marks: [Bool], i: Int) -> (Int, Int) {
+pub spec fn marks_around(marks: [Bool], i: Int) -> (Int, Int) {
   opaque
 
   claim if 0 <= i < marks.size and marks.has(true) {

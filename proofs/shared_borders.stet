@@ -131,41 +131,7 @@ pub proof fn is_shared_whole(
 }
 
 // What one outline doesn't need, no other does.
-pub proof fn spares_the_unneeded(outlines: [List<Point>], outline: [Point], tolerance: Int) {
-  require any listed in outlines { listed == outline }
-
-  spec pinned = junctions_in(outlines, outline)
-  spec spare = outline.map(point => is_unneeded(outlines, point, tolerance))
-  claim can_spare(outline, pinned, spare, tolerance)
-
-  prove every i in 0..outline.size {
-    if is_unneeded(outlines, outline[i], tolerance) {
-      (from, to) = marks_around(pinned, i)
-      keeps_triangle(outline, pinned)
-        and 0 <= from < outline.size
-        and from < to <= from + outline.size
-        and (from < i < to or from < i + outline.size < to)
-        and survives(pinned, from)
-        and survives(pinned, to)
-        and is_skippable(outline, from, to, tolerance)
-        and every at in from + 1..to { survives(spare, at) }
-    }
-  } by {
-    prove not pinned[i] and keeps_triangle(outline, pinned)
-    prove pinned.has(true)
-    spec (from, to) = marks_around(pinned, i)
-    is_unneeded_throughout(
-      outlines,
-      outline,
-      from,
-      if from < i { i } else { i + outline.size },
-      to,
-      tolerance,
-    )
-  }
-}
-
-proof fn is_unneeded_throughout(
+pub proof fn is_unneeded_throughout(
   outlines: [List<Point>],
   outline: [Point],
   from: Int,

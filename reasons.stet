@@ -1,0 +1,144 @@
+// Why a stretch is split. The searches only propose a reason, and plain code here confirms it.
+// That's what proves that no border keeps a point while nothing is in its way.
+
+part proofs/reasons
+
+import ./geometry { Point, Segment, lies_inside }
+import ./junction_rules { is_junction, junctions_in }
+import ./places { Places, Ring }
+import ./selection { Slack, all_waste_none, only_adds }
+import ./shape_rules { point_at }
+import ./stretches { Stretch }
+import ./tangle_rules {
+  crossings_between, falls_onto, has_no_junction, has_none_needless, has_none_to_spare, is_hindered,
+  is_needless, is_swept, spares_the_needless,
+}
+
+pub type Reason = passes_over(Point) | falls_onto(Stretch) | is_last_loop
+
+pub spec fn Reason.fits(self, rings: [Ring]) -> Bool {
+  if self is :falls_onto(other) { other.fits(rings) }
+}
+
+// Each kept point is somewhere in `thinned`.
+pub spec fn are_among(thinned: [List<Point>], all_places: Places, is_kept: [Bool]) -> Bool {
+  opaque
+  every place in 0..is_kept.size {
+    if is_kept[place] {
+      any survivors in thinned { survivors.has(all_places.point(place)) }
+    }
+  }
+}
+
+// No kept point is needless, whatever else comes to be kept.
+pub spec fn is_lean(all_places: Places, tolerance: Int, is_kept: [Bool]) -> Bool {
+  opaque
+  every thinned: [List<Point>] {
+    every place in 0..is_kept.size {
+      if is_kept[place] and are_among(thinned, all_places, is_kept) {
+        not is_needless(all_places.outlines, thinned, all_places.point(place), tolerance)
+      }
+    }
+  }
+}
+
+// These are the map's rings, and all its junctions are kept.
+pub spec fn keeps_junctions(all_places: Places, rings: [Ring], is_kept: [Bool]) -> Bool {
+  all_places.has_rings(rings)
+    and is_kept.size == all_places.count()
+    and every place in 0..is_kept.size {
+      is_kept[place] or not is_junction(all_places.outlines, all_places.point(place))
+    }
+}
+
+// Returns true if the stretch is still skipped, and this is a reason to split it.
+pub fn Reason.applies(
+  self,
+  stretch: Stretch,
+  all_places: Places,
+  rings: [Ring],
+  is_kept: [Bool],
+) -> Bool {
+  proved require keeps_junctions(all_places, rings, is_kept)
+    and stretch.fits(rings)
+    and @fits(rings)
+  claim if result { stretch.is_skipped(rings, is_kept) }
+  claim every thinned: [List<Point>] {
+    if result and are_among(thinned, all_places, is_kept) {
+      is_hindered(
+        all_places.outlines,
+        thinned,
+        rings[stretch.ring].points,
+        stretch.from,
+        stretch.to,
+      )
+    }
+  }
+
+  if not stretch.is_skipped(rings, is_kept) { return false }
+  ring = rings[stretch.ring]
+  match self {
+    :passes_over(point) =>
+      is_survivor(point, all_places, is_kept) and sweeps(ring, stretch.from, stretch.to, point)
+    :falls_onto(other) => has_no_survivor(other, all_places, rings, is_kept)
+      and lands_on(ring, stretch.from, stretch.to, rings[other.ring], other.from, other.to)
+    :is_last_loop => stretch.is_loop(rings)
+  }
+}
+
+fn is_survivor(point: Point, all_places: Places, is_kept: [Bool]) -> Bool {
+  proved require is_kept.size == all_places.count()
+  claim if result {
+    any place in 0..is_kept.size { is_kept[place] and all_places.point(place) == point }
+  }
+
+  place = all_places.place_of(point)
+  place < is_kept.size and is_kept[place] and all_places.point_of(place) == point
+}
+
+fn sweeps(ring: Ring, from: Size, to: Size, point: Point) -> Bool {
+  proved require from < to < 2 * ring.points.size
+  claim result == is_swept(point, ring.points, from, to)
+
+  segment = ring.shortcut(from, to)
+  if point == segment.from or point == segment.to { return false }
+  var crossings = 0
+  for i in from..to {
+    invariant crossings == crossings_between(ring.points, from, i, point) and -i <= crossings <= i
+    invariant every done in from..i {
+      not lies_inside(point, point_at(ring.points, done), point_at(ring.points, done + 1))
+    }
+
+    edge = ring.shortcut(i, i + 1)
+    prove edge.from == point_at(ring.points, i) and edge.to == point_at(ring.points, i + 1)
+    if edge.passes_through(point) { return true }
+    crossings += edge.crossings(point)
+  }
+
+  segment.passes_through(point) or crossings != segment.crossings(point)
+}
+
+fn has_no_survivor(stretch: Stretch, all_places: Places, rings: [Ring], is_kept: [Bool]) -> Bool {
+  proved require keeps_junctions(all_places, rings, is_kept) and stretch.fits(rings)
+  claim if result {
+    has_no_junction(all_places.outlines, rings[stretch.ring].points, stretch.from, stretch.to)
+  }
+
+  stretch.from + 1 == stretch.to or stretch.is_skipped(rings, is_kept)
+}
+
+fn lands_on(ring: Ring, from: Size, to: Size, other: Ring, start: Size, end: Size) -> Bool {
+  proved require from < to < 2 * ring.points.size and start < end < 2 * other.points.size
+  claim if result { falls_onto(ring.points, from, to, other.points, start, end) }
+
+  for i in start..end + 1 {
+    if other.point(i) == ring.point(from + 1) { return false }
+  }
+
+  segment = other.shortcut(start, end)
+  is_on(ring.point(from), segment) and is_on(ring.point(to), segment)
+}
+
+fn is_on(point: Point, segment: Segment) -> Bool {
+  point == segment.from or point == segment.to or segment.passes_through(point)
+}
