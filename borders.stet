@@ -163,6 +163,8 @@ fn places_to_keep(all_places: Places, rings: [Ring], tolerance: u32) -> List<Boo
     decreases is_kept.count_of(false)
 
     if not tangles.keep_apart(all_places, rings, is_pinned, tolerance, edit is_kept) { break }
+
+    // Splitting leaves every piece within the tolerance, but it's this pass that proves so.
     spec untangled = is_kept
     has_kept_more = selection.settle(rings, tolerance, edit is_kept)
     proof reasons.shapes_stay_lean(all_places, rings, tolerance, untangled, is_kept)

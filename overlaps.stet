@@ -33,8 +33,6 @@ pub fn find(rings: [Ring], is_junction: [Bool], is_kept: [Bool]) -> List<Overlap
     invariant all_fit(rings, lines)
 
     for stretch in stretches.around(rings, k, is_kept) {
-      invariant all_fit(rings, lines)
-
       if stretch.is_bent(rings) { continue }
       line = stretch.segment(rings).line() else continue
       if edit lines.get(line) is some(spans) { spans.push(Span(stretch, rings)) }
@@ -43,8 +41,6 @@ pub fn find(rings: [Ring], is_junction: [Bool], is_kept: [Bool]) -> List<Overlap
 
   var overlaps = List<Overlap>()
   for _, spans in lines {
-    invariant every overlap in overlaps { overlap.bent.fits(rings) and overlap.other.fits(rings) }
-
     if spans.size > 1 { overlaps.append(overlaps_among(spans)) }
   }
 

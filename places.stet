@@ -113,8 +113,6 @@ pub fn Places.new(outlines: [List<Point>]) -> Places {
     invariant are_from(outlines, codes)
 
     for point in outline {
-      invariant are_from(outlines, codes)
-
       proof decodes_back(point)
       codes.push(z_order(point))
     }

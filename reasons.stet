@@ -110,7 +110,6 @@ fn sweeps(ring: Ring, from: Size, to: Size, point: Point) -> Bool {
     }
 
     edge = ring.shortcut(i, i + 1)
-    prove edge.from == point_at(ring.points, i) and edge.to == point_at(ring.points, i + 1)
     if edge.passes_through(point) { return true }
     crossings += edge.crossings(point)
   }

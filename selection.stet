@@ -124,7 +124,6 @@ pub fn settle(rings: [Ring], tolerance: u32, edit is_kept: [Bool]) -> Bool {
   while not is_settled {
     // Each pass but the last keeps another place.
     decreases is_kept.count_of(false) + Int(not is_settled)
-    invariant only_adds(old is_kept, is_kept) and has_kept_more == (is_kept != old is_kept)
 
     spec before = is_kept
     is_settled = true
@@ -153,11 +152,6 @@ fn keep_within_tolerance(ring: Ring, tolerance: u32, edit is_kept: [Bool]) -> Bo
   claim result or stays_within(ring.points, ring.kept(is_kept), tolerance)
 
   first = anchor(ring, is_kept) else return false
-  prove every slack: Slack {
-    if slack.suits(ring, tolerance) and slack.is_left_by(is_kept) {
-      not slack.spare[ring.places[first]]
-    }
-  }
 
   var has_kept_more = not is_kept[ring.place(first)]
   is_kept[ring.place(first)] = true

@@ -51,9 +51,7 @@ pub fn keep_apart(
     Index(points_where(all_places, is_kept, true), points_where(all_places, is_kept, false))
   var indexed: Size = 0, newly_kept = List<Point>(), has_kept_more = false, is_settled = false
   while not is_settled {
-    invariant only_adds(old is_kept, is_kept) and has_kept_more == (is_kept != old is_kept)
     invariant bends_fit(rings, bends) and index.count() == indexed <= bends.size
-    invariant is_lean(all_places, tolerance, is_kept)
 
     // Each round but the last keeps another place.
     decreases is_kept.count_of(false) + Int(not is_settled)
@@ -66,8 +64,6 @@ pub fn keep_apart(
     is_settled = true
     for fault in faults {
       invariant only_adds(before, is_kept) and is_settled == (is_kept == before)
-      invariant bends_fit(rings, bends) and indexed <= bends.size
-      invariant is_lean(all_places, tolerance, is_kept)
 
       if not fault.reason.applies(fault.bend.stretch, all_places, rings, is_kept) { continue }
       spec unsplit = is_kept
@@ -109,8 +105,6 @@ fn find_faults(
 
   var faults = List<Fault>()
   for blockage in blockages {
-    invariant faults_fit(rings, faults)
-
     // The index isn't told when a bend is split for some other reason.
     bend = bends[blockage.number]
     if bend.stretch.is_skipped(rings, is_kept) {
@@ -142,8 +136,6 @@ fn last_loops(rings: [Ring], is_kept: [Bool]) -> List<Stretch> {
 
   var loops = List<Stretch>()
   for k, ring in rings {
-    invariant every stretch in loops { stretch.fits(rings) }
-
     var thinned = List<Point>(), largest: Stretch? = none, largest_size: i128 = 0
     for piece in stretches.around(rings, k, is_kept) {
       invariant if largest is some(stretch) { stretch.fits(rings) }

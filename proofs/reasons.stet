@@ -28,15 +28,12 @@ pub proof fn shapes_stay_lean(
       .map(place => is_needless(outlines, thinned, all_places.point(place), tolerance))
     spec slack = Slack { pinned, spare }
     prove are_among(thinned, all_places, before)
-    prove slack.is_left_by(before)
     prove every k in 0..rings.size { slack.suits(rings[k], tolerance) } by {
       spares_the_needless(outlines, thinned, outlines[k], tolerance)
       prove rings[k].kept(pinned) == junctions_in(outlines, outlines[k])
       prove rings[k].kept(spare)
         == outlines[k].map(point => is_needless(outlines, thinned, point, tolerance))
     }
-
-    prove slack.is_left_by(after)
   }
 }
 
@@ -62,10 +59,6 @@ pub proof fn split_stays_lean(
   }
 
   claim is_lean(all_places, tolerance, after)
-
-  prove every i in 0..2 * ring.points.size {
-    ring.place(i) < before.size and all_places.point(ring.place(i)) == point_at(ring.points, i)
-  }
 
   prove every thinned: [List<Point>] {
     if are_among(thinned, all_places, after) {
@@ -119,11 +112,4 @@ proof fn survivors_are_among(
   claim are_among(thinned, all_places, is_kept)
 
   all_places.are_distinct()
-  prove every place in 0..is_kept.size {
-    every k in 0..rings.size {
-      if is_kept[place] and all_places.outlines[k].has(all_places.point(place)) {
-        thinned[k].has(all_places.point(place))
-      }
-    }
-  }
 }

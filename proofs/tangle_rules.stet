@@ -101,7 +101,6 @@ pub proof fn has_none_needless(
     if survives(spare, i) {
       has_pinned_ends(outline, pinned, spare, from, i, to, tolerance)
       prove is_border(outlines, outline, from, to)
-      prove is_on_hindered_border(outlines, thinned, point_at(outline, i))
     }
   }
 }
@@ -123,23 +122,4 @@ proof fn has_pinned_ends(
   require every at in from + 1..to { not survives(pinned, at) }
 
   claim survives(pinned, from) and survives(pinned, to)
-
-  spec index = wrapped(size, i)
-  prove survives(spare, index)
-  prove every start in 0..size {
-    every end in start + 1..=start + size {
-      if (start < index < end or start < index + size < end)
-          and survives(pinned, start)
-          and survives(pinned, end)
-          and (every at in start + 1..end { survives(spare, at) }) {
-        survives(pinned, from) and survives(pinned, to)
-      }
-    }
-  } by {
-    spec lap = (if start < index < end { index } else { index + size }) - i
-    prove survives(spare, from + lap) == survives(spare, from) or from + lap < 0
-    prove survives(spare, to + lap) == survives(spare, to) or to + lap >= 2 * size
-    prove from + lap <= start and end <= to + lap
-    prove survives(pinned, start - lap) and survives(pinned, end - lap)
-  }
 }
