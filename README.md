@@ -56,7 +56,7 @@ func main() {
 - A map whose borders already cross or overlap is accepted. Its flaws aren't mended, and nothing is promised about how those borders meet afterward. The rest of the map is thinned and protected as usual.
 - Goroutines may call it at once, each with its own slices.
 
-On one core of a Xeon server, a million points take about 0.3 s, and ten million take about 4 s and 400 MB of scratch memory. A tolerance that keeps a third of the points or more can take twice as long, and more memory. Zigzags, and maps of long, narrow strips, can cost about ten times as much per point as an ordinary one. Outlines that overlap, with edges stacked on one line, cost the square of their number: 16,000 of them take about 8 s. `go test -bench .` times it on your machine.
+On one core of a Xeon server, a million points take about 0.3 s, and ten million take about 4 s and 500 MB of scratch memory. A tolerance that keeps a third of the points takes nearly twice as much of both. Zigzags, and maps of long, narrow strips, can cost about ten times as much per point as an ordinary one. Outlines that overlap, with edges stacked on one line, cost the square of their number: 16,000 of them take about 8 s. `go test -bench .` times it on your machine.
 
 ## What's proved
 

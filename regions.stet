@@ -1,6 +1,5 @@
 // Simple parts of the plane, which a search uses to rule out what's far away.
 
-import arrays
 import ./geometry { Direction, Level, Point, Segment, lies_inside }
 
 // The corners may be on one line, or the same point.
@@ -34,7 +33,9 @@ pub fn Band.meets(self, segment: Segment) -> Bool {
 
 // Returns true if a move of up to `margin` along each axis takes the triangle into the band.
 pub fn Band.is_near(self, triangle: Triangle, margin: u32) -> Bool {
-  [a, b, c] = arrays.map(triangle, corner => @direction.level(corner))
+  a = @direction.level(triangle[0])
+  b = @direction.level(triangle[1])
+  c = @direction.level(triangle[2])
   leeway = @direction.leeway(margin)
   min(a, min(b, c)) <= @high + leeway and max(a, max(b, c)) >= @low - leeway
 }

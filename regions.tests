@@ -1,8 +1,9 @@
-import arrays
 import ./helpers { point }
 
 type Small = Int where -6 <= it <= 6
 type Margin = u32 where it <= 3
+
+fn at(pair: (Small, Small)) -> Point { point(pair.0, pair.1) }
 
 test "a frame is near a triangle that has one of its points, or could be moved to" (
   corners: [(Small, Small); 3],
@@ -10,8 +11,8 @@ test "a frame is near a triangle that has one of its points, or could be moved t
   other: (Small, Small),
   margin: Margin,
 ) {
-  triangle = arrays.map(corners, ((x, y)) => point(x, y))
-  frame = Frame.around([point(inside.0, inside.1), point(other.0, other.1)])
+  triangle = [at(corners[0]), at(corners[1]), at(corners[2])]
+  frame = Frame.around([at(inside), at(other)])
   moved = point(inside.0 + each(-1, 1) * margin, inside.1 + each(-1, 1) * margin)
   areas =
     [0, 1, 2].map(i => Segment { from: triangle[i], to: triangle[(i + 1) % 3] }.area_with(moved))
