@@ -1,7 +1,7 @@
 # Notes
 
 ## Open questions
-- **May a small loop vanish?** Where an outline touches itself, a border can run from a junction back to the same one. If it's within the tolerance of that junction, it shrinks to the junction. That isn't taken as the border touching itself, so it's only prevented if the loop goes around a survivor, or if its outline would be left with no area.
+None.
 
 ## Rules that must always hold
 1. Neighbors keep exactly the same points along their common border.
@@ -12,6 +12,10 @@
 6. A call that's refused leaves the arrays as they were.
 7. Thinning never makes borders cross or touch where they didn't. Falling onto the same segment counts, and so does a border meeting itself.
 8. Nothing that survives changes sides, and no outline turns inside out.
+9. An outline comes out the same whatever it's extracted with, so neighbors served separately at one zoom match exactly.
+10. Zooming in never takes a point away.
+
+Rules 1 to 8 hold for a thinned map, and for every zoom of a ranked one, at its own tolerance and judged against the original.
 
 Rules 7 and 8 promise nothing between borders or outlines that already cross or overlap each other. They hold for the rest of such a map.
 
@@ -19,6 +23,7 @@ Rules 7 and 8 promise nothing between borders or outlines that already cross or 
 - A border runs from one junction to the next, or is a whole outline that has none.
 - Points are kept for rules 7 and 8 only within a stretch whose segment would cross, touch or pass over something that survives, or turn an outline round. A point that's dropped is in nobody's way. The stretch is split at its farthest point, or near its middle if that's been done eight times, and each piece is then judged alone.
 - Of several borders that would fall onto one segment, the flattest does, and the others keep a point.
+- A small loop may vanish. Where an outline touches itself, a border can run from a junction back to the same one, and if it's within the tolerance of that junction, it shrinks to it. That doesn't count as touching itself. It's only prevented if the loop goes around a survivor, or if it's the largest loop of an outline that would be left with no area.
 - A junction is a point where borders meet or part, including one where an outline touches itself or turns right back.
 - Where neighbors list different points along a border, the shared points beside the difference are junctions. A point with edges to three others is always kept.
 - A corner on a neighbor's edge is a junction, as are the ends of that straight run. Several edges in a straight line, with no junction between them, count as one run.
@@ -29,3 +34,7 @@ Rules 7 and 8 promise nothing between borders or outlines that already cross or 
 - An outline's first point can be dropped like any other. It then starts at its first survivor.
 - An outline with no junction keeps its leftmost point.
 - The same input always gives the same output, but not always the fewest points possible. Where points tie, or a small outline needs a third corner, the choice can depend on the outlines' order.
+- Ranking takes 1 to 32 tolerances, each smaller than the one before. A point's rank is the first zoom that shows it, or 255, and points with the same coordinates have the same rank.
+- Zoom 0 is exactly what thinning gives. A later zoom keeps all of the one before, and adds points only within a stretch that now strays too far or would now tangle the map. On an ordinary map, it has at most 5% more points than thinning would leave.
+- Extracting keeps the points whose rank is at most the zoom, which is from 0 to 31. It accepts any bytes as ranks. Repeats and closing points come out as in thinning, so an outline with one point to show comes back as that point once, and one with none comes back empty.
+- If a call is wrong in several ways, the layout is reported first, then the tolerances or the zoom, and then the number of ranks.
