@@ -1,4 +1,4 @@
-// Thins neighboring polygons without opening gaps between them.
+// Thins neighboring polygons without opening gaps between them, for one zoom or for many.
 
 import ./flat
 import ./geometry { Point, point_count }
@@ -14,6 +14,7 @@ import ./shape_rules {
 }
 import ./tangle_rules { has_none_to_spare }
 import ./tangles
+import ./zooms
 
 pub type Problem = flat.Problem
 
@@ -38,6 +39,14 @@ export fn thin(edit xs: [i32], edit ys: [i32], edit starts: [Int], tolerance: u3
 
   outlines = flat.unpack(xs, ys, starts)
   flat.pack(thin_outlines(outlines, tolerance), edit xs, edit ys, edit starts)
+}
+
+// Returns each point's rank, which is the first zoom that shows it, or 255 if none does. The map is
+// laid out as for `thin`. Each zoom has a tolerance, which is smaller than the one before.
+export fn rank(xs: [i32], ys: [i32], starts: [Int], tolerances: [u32]) -> List<u8> fails Problem {
+  outlines = flat.unpack(xs, ys, starts)
+  if not zooms.are_valid(tolerances) { fail :bad_tolerances }
+  rank_outlines(outlines, tolerances).flatten()
 }
 
 fn thin_outlines(outlines: [List<Point>], tolerance: u32) -> List<List<Point>> {
@@ -109,7 +118,7 @@ fn thin_outlines(outlines: [List<Point>], tolerance: u32) -> List<List<Point>> {
 
   all_places = Places(outlines)
   rings = outlines.map(outline => all_places.ring(outline))
-  is_kept = places_to_keep(all_places, rings, tolerance)
+  is_kept = places_to_keep(all_places, rings, junctions.find(all_places, rings), tolerance)
   thinned = rings.map(ring => survivors(ring, is_kept))
   prove every k in 0..outlines.size {
     outlines[k].map(point => thinned[k].has(point)) == rings[k].kept(is_kept)
@@ -134,9 +143,32 @@ fn thin_outlines(outlines: [List<Point>], tolerance: u32) -> List<List<Point>> {
   thinned
 }
 
+// Thins the map for zoom 0. Each later zoom starts from what the one before kept, and adds to it.
+fn rank_outlines(outlines: [List<Point>], tolerances: [u32]) -> List<List<u8>> {
+  all_places = Places(outlines)
+  rings = outlines.map(outline => all_places.ring(outline))
+  is_pinned = junctions.find(all_places, rings)
+  var is_kept = places_to_keep(all_places, rings, is_pinned, tolerances[0])
+  var ranks = is_kept.map(kept => if kept { u8(0) } else { zooms.never_shown })
+  for zoom in 1..tolerances.size {
+    _ = selection.settle(rings, tolerances[zoom], edit is_kept)
+    untangle(all_places, rings, is_pinned, tolerances[zoom], edit is_kept)
+    for place, kept in is_kept {
+      if kept { ranks[place] = min(ranks[place], u8(zoom)) }
+    }
+  }
+
+  rings.map(ring => ring.places.map(place => ranks[place]))
+}
+
 // Returns whether each place is kept, which it is if it's a junction, if some ring's shape needs
 // it, or if the map would be tangled without it.
-fn places_to_keep(all_places: Places, rings: [Ring], tolerance: u32) -> List<Bool> {
+fn places_to_keep(
+  all_places: Places,
+  rings: [Ring],
+  is_pinned: [Bool],
+  tolerance: u32,
+) -> List<Bool> {
   proved require all_places.has_rings(rings)
   claim result.size == all_places.count()
   claim every ring in rings { selection.keeps_corners(ring, result) }
@@ -147,7 +179,6 @@ fn places_to_keep(all_places: Places, rings: [Ring], tolerance: u32) -> List<Boo
 
   claim reasons.is_lean(all_places, tolerance, result)
 
-  is_pinned = junctions.find(all_places, rings)
   var is_kept = copy is_pinned
   prove every place in 0..is_kept.size {
     not (is_kept[place] and is_unneeded(all_places.outlines, all_places.point(place), tolerance))
@@ -155,9 +186,20 @@ fn places_to_keep(all_places: Places, rings: [Ring], tolerance: u32) -> List<Boo
 
   selection.keep_shapes(rings, tolerance, edit is_kept)
   proof reasons.shapes_stay_lean(all_places, rings, tolerance, is_pinned, is_kept)
-  spec for_shapes = is_kept
+  untangle(all_places, rings, is_pinned, tolerance, edit is_kept)
+  is_kept
+}
+
+// Adds the places that the map would be tangled without. Every ring stays within the tolerance.
+fn untangle(
+  all_places: Places,
+  rings: [Ring],
+  is_pinned: [Bool],
+  tolerance: u32,
+  edit is_kept: [Bool],
+) {
   loop {
-    invariant selection.only_adds(for_shapes, is_kept)
+    invariant selection.only_adds(old is_kept, is_kept)
       and reasons.is_lean(all_places, tolerance, is_kept)
     invariant every ring in rings { stays_within(ring.points, ring.kept(is_kept), tolerance) }
     decreases is_kept.count_of(false)
@@ -170,8 +212,6 @@ fn places_to_keep(all_places: Places, rings: [Ring], tolerance: u32) -> List<Boo
     proof reasons.shapes_stay_lean(all_places, rings, tolerance, untangled, is_kept)
     if not has_kept_more { break }
   }
-
-  is_kept
 }
 
 // Returns the kept points without repeats. The first is also the last only if it was so before.

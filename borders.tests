@@ -211,3 +211,55 @@ test "a shore doesn't fall onto an outline that has no area" {
   south = path([(20, 0), (20, -100), (70, -100), (70, 0), (45, -4)])
   expect dropped_from([fence, south]).is_empty()
 }
+
+const pair_xs: List<i32> = [0, 100, 111, 120, 100, 0, 120, 111, 100, 200, 200, 100]
+const pair_ys: List<i32> = [0, 0, 25, 50, 100, 100, 50, 25, 0, 0, 100, 100]
+
+test "two neighbors get the same ranks along their border" {
+  expect rank(pair_xs, pair_ys, [0, 6], [30, 2, 0]) == [0, 0, 2, 1, 0, 0, 1, 2, 0, 0, 0, 0]
+  expect rank(pair_xs, pair_ys, [0, 6], [30, 2]) == [0, 0, 255, 1, 0, 0, 1, 255, 0, 0, 0, 0]
+}
+
+const closed_dip = path([(50, -9), (100, 0), (100, 0), (100, 100), (0, 100), (0, 0), (50, -9)])
+
+test "repeats and closing points are ranked too" {
+  expect rank_outlines([closed_dip], [10, 5]) == [[1, 0, 0, 0, 0, 0, 1]]
+}
+
+const north_shore = path([(0, 0), (50, 4), (100, 0), (100, 100), (0, 100)])
+
+test "a point that a zoom needs can be in another's way" {
+  expect rank_outlines([north_shore, across_strait], [10, 5]) == [[0, 1, 0, 0, 0], [0, 0, 0, 0, 1]]
+}
+
+test "a point that's kept for a hole is shown from the first zoom" {
+  district = path([(0, 0), (25, -5), (50, -9), (75, -5), (100, 0), (103, 50), (100, 100), (0, 100)])
+  expect rank_outlines([district, hole_in_dip], [10, 2, 0]) == [[0, 2, 0, 2, 0, 1, 0, 0], [0, 0, 0]]
+}
+
+test "a zoom keeps the points of the one before, where thinning would choose others" {
+  island = path([(50, 40), (30, 10), (80, 10), (60, 40)])
+  expect rank_outlines([island], [50, 10]) == [[0, 0, 0, 255]]
+  expect thin_outlines([island], 10) == [island[1..]]
+}
+
+const looped = path([(0, 0), (100, 0), (100, 100), (103, 101), (101, 103), (100, 100), (0, 100)])
+
+test "a loop that vanishes at one zoom is back at the next" {
+  expect rank_outlines([looped], [10, 1]) == [[0, 0, 0, 1, 1, 0, 0]]
+}
+
+fn countdown(count: Size) -> List<u32> { List.filled_by(count, i => u32(count - 1 - i)) }
+
+test "ranking takes 1 to 32 tolerances, each smaller than the one before" {
+  expect rank(pair_xs, pair_ys, [0, 6], countdown(each(0, 33))) fails :bad_tolerances
+  expect rank(pair_xs, pair_ys, [0, 6], [2, 30]) fails :bad_tolerances
+  expect rank(pair_xs, pair_ys, [0, 6], [5, 5]) fails :bad_tolerances
+  expect rank(pair_xs, pair_ys, [0, 6], countdown(32))[..6] == [0, 0, 31, 12, 0, 0]
+}
+
+test "ranking refuses the layouts that thinning does" {
+  expect rank(pair_xs, pair_ys, [1, 6], [10]) fails :bad_start(0)
+  expect rank(pair_xs, pair_ys[1..], [0, 6], [10]) fails :sizes_differ
+  expect rank([], [], [], [10]).is_empty()
+}

@@ -4,7 +4,7 @@
 import ./geometry { Point, point_count }
 
 // `bad_start` holds the first index in `starts` whose entry is wrong or missing.
-pub type Problem = sizes_differ | bad_start(Int)
+pub type Problem = sizes_differ | bad_start(Int) | bad_tolerances
 
 pub spec fn is_valid(xs: [i32], ys: [i32], starts: [Int]) -> Bool {
   xs.size == ys.size
