@@ -49,6 +49,16 @@ export fn rank(xs: [i32], ys: [i32], starts: [Int], tolerances: [u32]) -> List<u
   rank_outlines(outlines, tolerances).flatten()
 }
 
+// Keeps the points whose rank is at most `zoom`, of any outlines of a ranked map. As `thin` does,
+// it packs them at the front, rewrites `starts`, and returns how many are left.
+export fn extract(edit xs: [i32], edit ys: [i32], edit starts: [Int], ranks: [u8], zoom: Int) -> Int
+    fails Problem {
+  flat.check(xs, ys, starts)
+  if not (0 <= zoom < zooms.max_count) { fail :bad_zoom }
+  if ranks.size != xs.size { fail :bad_rank_count }
+  zooms.pack_shown(edit xs, edit ys, edit starts, ranks, zoom)
+}
+
 fn thin_outlines(outlines: [List<Point>], tolerance: u32) -> List<List<Point>> {
   proved require point_count(outlines) <= 1 << 56
   claim result.size == outlines.size

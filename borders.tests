@@ -263,3 +263,62 @@ test "ranking refuses the layouts that thinning does" {
   expect rank(pair_xs, pair_ys[1..], [0, 6], [10]) fails :sizes_differ
   expect rank([], [], [], [10]).is_empty()
 }
+
+fn extracted(outline: [Point], ranks: [u8], zoom: Int) -> List<Point> {
+  var xs = outline.map(corner => corner.x), ys = outline.map(corner => corner.y)
+  var starts: List<Int> = [0]
+  size = extract(edit xs, edit ys, edit starts, ranks, zoom)
+  List.filled_by(size, i => point(xs[i], ys[i]))
+}
+
+test "two neighbors are extracted and packed in place" {
+  var xs = copy pair_xs, ys = copy pair_ys
+  var starts: List<Int> = [0, 6, 12]
+  expect extract(edit xs, edit ys, edit starts, [0, 0, 2, 1, 0, 0, 1, 2, 0, 0, 0, 0], 1) == 10
+  expect xs[..10] == [0, 100, 120, 100, 0, 120, 100, 200, 200, 100]
+  expect ys[..10] == [0, 0, 50, 100, 100, 50, 0, 0, 100, 100]
+  expect starts == [0, 5, 10]
+}
+
+test "a district is extracted alone, and a zoom past the last gives the last" {
+  east = path([(120, 50), (111, 25), (100, 0), (200, 0), (200, 100), (100, 100)])
+  expect extracted(east, [1, 255, 0, 0, 0, 0], 0) == east[2..]
+  expect extracted(east, [1, 255, 0, 0, 0, 0], each(1, 31)) == east[..1] + east[2..]
+  expect extracted(east, [255; 6], 31).is_empty()
+}
+
+test "an extracted outline loses its repeats, and stays closed" {
+  ranks: List<u8> = [1, 0, 0, 0, 0, 0, 1]
+  expect extracted(closed_dip, ranks, 0) == square[1..] + square[..2]
+  expect extracted(closed_dip, ranks, 1) == closed_dip[..2] + closed_dip[3..]
+}
+
+test "a loop that isn't shown leaves its junction once" {
+  ranks: List<u8> = [0, 0, 0, 1, 1, 0, 0]
+  expect extracted(looped, ranks, 0) == square
+  expect extracted(looped, ranks, 1) == looped
+  expect extracted(looped[4..] + looped[..4], ranks[4..] + ranks[..4], 0)
+    == square[2..] + square[..2]
+}
+
+test "a closed outline stays closed, even with ranks that ranking wouldn't give" {
+  closed = square + square[..1]
+  expect extracted(closed, [0, 0, 0, 0, 99], 31) == closed
+  expect extracted(closed, [32, 0, 0, 0, 0], 31) == square[1..] + square[..2]
+  expect extracted(closed, [9, 9, 0, 9, 9], 0) == [square[2]]
+}
+
+test "an extraction that's refused changes nothing" {
+  (first, zoom, rank_count, expected) = each(
+    (0, 32, 12, Problem.bad_zoom),
+    (0, -1, 12, Problem.bad_zoom),
+    (0, 0, 11, Problem.bad_rank_count),
+    (0, 0, 13, Problem.bad_rank_count),
+    (1, 0, 12, Problem.bad_start(0)),
+  )
+  var xs = copy pair_xs, ys = copy pair_ys
+  var starts: List<Int> = [first, 6]
+  ranks = List.filled_by(rank_count, i => u8(i % 2))
+  expect extract(edit xs, edit ys, edit starts, ranks, zoom) fails expected
+  expect xs == pair_xs and ys == pair_ys and starts == [first, 6]
+}

@@ -4,7 +4,7 @@
 import ./geometry { Point, point_count }
 
 // `bad_start` holds the first index in `starts` whose entry is wrong or missing.
-pub type Problem = sizes_differ | bad_start(Int) | bad_tolerances
+pub type Problem = sizes_differ | bad_start(Int) | bad_tolerances | bad_zoom | bad_rank_count
 
 pub spec fn is_valid(xs: [i32], ys: [i32], starts: [Int]) -> Bool {
   xs.size == ys.size
@@ -33,11 +33,8 @@ proof fn holds_them_all(xs: [i32], ys: [i32], starts: [Int], outlines: [List<Poi
   prove every k in 0..=starts.size { point_count(outlines[..k]) == (starts.get(k) else xs.size) }
 }
 
-// Returns each outline's points.
-pub fn unpack(xs: [i32], ys: [i32], starts: [Int]) -> List<List<Point>> fails Problem {
+pub fn check(xs: [i32], ys: [i32], starts: [Int]) fails Problem {
   claim succeeds == is_valid(xs, ys, starts)
-  claim if succeeds { holds(xs, ys, starts, xs.size, result) }
-  claim if succeeds { point_count(result) == xs.size } by { holds_them_all(xs, ys, starts, result) }
 
   if xs.size != ys.size { fail :sizes_differ }
 
@@ -47,7 +44,15 @@ pub fn unpack(xs: [i32], ys: [i32], starts: [Int]) -> List<List<Point>> fails Pr
     is_in_order = if k == 0 { start == 0 } else { starts[k - 1] <= start <= xs.size }
     if not is_in_order { fail :bad_start(k) }
   }
+}
 
+// Returns each outline's points.
+pub fn unpack(xs: [i32], ys: [i32], starts: [Int]) -> List<List<Point>> fails Problem {
+  claim succeeds == is_valid(xs, ys, starts)
+  claim if succeeds { holds(xs, ys, starts, xs.size, result) }
+  claim if succeeds { point_count(result) == xs.size } by { holds_them_all(xs, ys, starts, result) }
+
+  check(xs, ys, starts)
   List.filled_by(starts.size, k => {
     start = starts[k]
     end = starts.get(k + 1) else xs.size
