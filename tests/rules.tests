@@ -8,17 +8,28 @@ import ./tangles
 
 pub data Point { x: Int, y: Int }
 
-pub fn thinned(outlines: [List<Point>], tolerance: u32) -> List<List<Point>> {
-  var xs = List<i32>(), ys = List<i32>(), starts = List<Int>()
+pub data Arrays { xs: List<i32> = [], ys: List<i32> = [], starts: List<Int> = [] }
+
+pub fn Arrays.new(outlines: [List<Point>]) -> Arrays {
+  var arrays = Arrays {}
   for outline in outlines {
-    starts.push(xs.size)
-    xs.append(outline.map(point => i32(point.x)))
-    ys.append(outline.map(point => i32(point.y)))
+    arrays.starts.push(arrays.xs.size)
+    arrays.xs.append(outline.map(point => i32(point.x)))
+    arrays.ys.append(outline.map(point => i32(point.y)))
   }
 
-  size = borders.thin(edit xs, edit ys, edit starts, tolerance)
-  points = List.filled_by(size, i => Point { x: xs[i], y: ys[i] })
-  List.filled_by(starts.size, k => copy points[starts[k]..(starts.get(k + 1) else size)])
+  arrays
+}
+
+pub fn Arrays.outlines(self, size: Int) -> List<List<Point>> {
+  points = List.filled_by(size, i => Point { x: @xs[i], y: @ys[i] })
+  List.filled_by(@starts.size, k => copy points[@starts[k]..(@starts.get(k + 1) else size)])
+}
+
+pub fn thinned(outlines: [List<Point>], tolerance: u32) -> List<List<Point>> {
+  var arrays = Arrays(outlines)
+  size = borders.thin(edit arrays.xs, edit arrays.ys, edit arrays.starts, tolerance)
+  arrays.outlines(size)
 }
 
 fn squared_length(a: Point, b: Point) -> i128 {
@@ -42,7 +53,7 @@ fn squared_distance(p: Point, a: Point, b: Point) -> (big.Integer, i128) {
   (product(doubled_area(p, a, b), doubled_area(p, a, b)), ab)
 }
 
-fn is_within(p: Point, a: Point, b: Point, tolerance: u32) -> Bool {
+pub fn is_within(p: Point, a: Point, b: Point, tolerance: u32) -> Bool {
   (numerator, denominator) = squared_distance(p, a, b)
   numerator.compare(product(denominator, i128(tolerance) * tolerance)) <= 0
 }
@@ -78,7 +89,10 @@ pub fn without_repeats(outline: [Point]) -> List<Point> {
 }
 
 fn expect_rules(before: [List<Point>], tolerance: u32) {
-  after = thinned(before, tolerance)
+  expect_rules_between(before, thinned(before, tolerance), tolerance)
+}
+
+pub fn expect_rules_between(before: [List<Point>], after: [List<Point>], tolerance: u32) {
   kept = Set.of(after.flat_map(outline => copy outline))
   for k, outline in before {
     // What any outline keeps, they all keep, and in their own order.
@@ -115,7 +129,10 @@ fn touches(outline: [Point], point: Point) -> Bool {
 }
 
 fn expect_contacts(before: [List<Point>], tolerance: u32) {
-  after = thinned(before, tolerance)
+  expect_contacts_between(before, thinned(before, tolerance))
+}
+
+pub fn expect_contacts_between(before: [List<Point>], after: [List<Point>]) {
   for j, outline in before {
     for point in outline {
       adjacent = adjacent_points(before, point).keys()

@@ -28,7 +28,7 @@ fn contact(one: Edge, other: Edge) -> Set<Point>? {
 
 fn steps(path: [Point]) -> List<Edge> { List.filled_by(path.size - 1, i => (path[i], path[i + 1])) }
 
-fn shortcut(path: [Point]) -> Edge { (path[0], path[path.size - 1]) }
+pub fn shortcut(path: [Point]) -> Edge { (path[0], path[path.size - 1]) }
 
 // Returns the points where two paths meet, or none if two of their edges cross or overlap.
 fn contacts(one: [Point], other: [Point]) -> Set<Point>? {
@@ -52,7 +52,7 @@ fn winding(outline: [Point], p: Point) -> Int? {
   turns
 }
 
-fn direction(outline: [Point]) -> Int {
+pub fn direction(outline: [Point]) -> Int {
   area = edges(outline).sum(((a, b)) => doubled_area(outline[0], a, b))
   Int(area > 0) - Int(area < 0)
 }
@@ -70,7 +70,7 @@ fn is_simple(outline: [Point]) -> Bool {
 }
 
 // Returns the paths from each survivor to the next. One that outlines share is listed once.
-fn stretches(outlines: [List<Point>], kept: Set<Point>) -> List<List<Point>> {
+pub fn stretches(outlines: [List<Point>], kept: Set<Point>) -> List<List<Point>> {
   var found = Set<List<Point>>()
   for outline in outlines.map(outline => without_repeats(outline)) {
     first = outline.find_where(point => kept.has(point)) else continue
@@ -86,7 +86,7 @@ fn stretches(outlines: [List<Point>], kept: Set<Point>) -> List<List<Point>> {
   found.keys()
 }
 
-fn expect_no_tangle(before: [List<Point>], after: [List<Point>]) {
+pub fn expect_no_tangle(before: [List<Point>], after: [List<Point>]) {
   kept = Set.of(after.flatten())
   for k, outline in before {
     for point in kept { expect winding(after[k], point) == winding(outline, point) }
@@ -113,7 +113,7 @@ fn needed_for_shapes(outlines: [List<Point>], tolerance: u32) -> Set<Point> {
   Set.of(needed.map(p => Point { x: p.x, y: p.y }))
 }
 
-fn passes_over(path: [Point], kept: Set<Point>) -> Bool {
+pub fn passes_over(path: [Point], kept: Set<Point>) -> Bool {
   kept.any(point => not path.has(point) and winding(path, point) != 0)
 }
 
@@ -154,7 +154,7 @@ const width = 30
 
 // Returns four districts, and triangles that may touch them and each other but cross nothing. Then
 // their edges grow bays and capes, which soon wind around each other.
-fn crowded_map(edit rng: random.Rng) -> List<List<Point>> {
+pub fn crowded_map(edit rng: random.Rng) -> List<List<Point>> {
   var outlines = [(0, 0), (1, 0), (0, 1), (1, 1)].filter(_ => rng.below(4) > 0).map(((x, y)) => {
     [(x, y), (x + 1, y), (x + 1, y + 1), (x, y + 1)].map(((right, up)) => {
       Point { x: right * width / 2, y: up * width / 2 }
@@ -202,19 +202,23 @@ test "a crowded map isn't tangled" (seed: u32) {
 }
 
 // Points that were on one line are off it by one unit or not at all, which floats can't tell.
-test "a crowded map that spans the whole range isn't tangled" (seed: u32) {
-  var rng = random.new(seed)
+pub fn vast_crowded_map(edit rng: random.Rng) -> List<List<Point>> {
   small = crowded_map(edit rng)
   points = small.flatten()
-  least = points.map(p => min(p.x, p.y)).min() else return
-  most = points.map(p => max(p.x, p.y)).max() else return
+  least = points.map(p => min(p.x, p.y)).min() else return []
+  most = points.map(p => max(p.x, p.y)).max() else return []
   scale = (high - low - 1) / (most - least)
   large = Map.of(points, p => {
     (x, y) = (low + (p.x - least) * scale, low + (p.y - least) * scale)
     (p, Point { x: x + rng.below(2), y: y + rng.below(2) })
   })
 
-  before = small.map(outline => outline.map(p => large.get(p) else panic("it's in the map")))
+  small.map(outline => outline.map(p => large.get(p) else panic("it's in the map")))
+}
+
+test "a crowded map that spans the whole range isn't tangled" (seed: u32) {
+  var rng = random.new(seed)
+  before = vast_crowded_map(edit rng)
   expect_untangled(before, u32(rng.below(1 << 32) >> rng.below(4)))
 }
 
@@ -224,8 +228,7 @@ test "a country isn't tangled at a huge tolerance" (seed: u32) {
 }
 
 // Each petal is a loop or a whisker, in its own quarter around the center.
-test "an outline that only touches itself keeps its direction" (seed: u32, tolerance: Tolerance) {
-  var rng = random.new(seed)
+pub fn flower_outline(edit rng: random.Rng) -> List<Point> {
   var flower = List<Point>()
   for _ in 0..4 {
     (a, b) = (1 + rng.below(40), 1 + rng.below(40))
@@ -238,7 +241,12 @@ test "an outline that only touches itself keeps its direction" (seed: u32, toler
     flower = flower.map(p => Point { x: p.y, y: -p.x }) + petal.map(((x, y)) => Point { x, y })
   }
 
-  outline = joined([flower + flower[..1]], edit rng)
+  joined([flower + flower[..1]], edit rng)
+}
+
+test "an outline that only touches itself keeps its direction" (seed: u32, tolerance: Tolerance) {
+  var rng = random.new(seed)
+  outline = flower_outline(edit rng)
   expect direction(thinned([outline], tolerance)[0]) == direction(outline)
   expect_untangled([outline], tolerance)
 }
