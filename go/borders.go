@@ -1,4 +1,5 @@
-// Package borders thins neighboring polygons without opening gaps between them.
+// Package borders thins neighboring polygons without opening gaps between them. Thin does that for
+// a whole map at one zoom. To serve any of its outlines at any zoom, Rank it once and then Extract.
 package borders
 
 // #cgo LDFLAGS: ${SRCDIR}/lib/libborders.a
@@ -7,6 +8,7 @@ package borders
 import "C"
 
 import (
+	"bytes"
 	_ "embed"
 	"errors"
 	"fmt"
@@ -24,6 +26,15 @@ var _ [unsafe.Sizeof(int(0)) - 8]byte
 
 // ErrSizesDiffer reports that xs and ys have different lengths.
 var ErrSizesDiffer = errors.New("borders: xs and ys have different lengths")
+
+// ErrTolerances reports that Rank was given a wrong list of tolerances.
+var ErrTolerances = errors.New("borders: there must be 1 to 32 tolerances, each smaller than the one before")
+
+// ErrZoom reports that Extract was given a zoom that's out of range.
+var ErrZoom = errors.New("borders: the zoom must be from 0 to 31")
+
+// ErrRankCount reports that Extract was given too many ranks, or too few.
+var ErrRankCount = errors.New("borders: there must be one rank for each point")
 
 // A StartError reports the first entry of starts that's wrong or missing.
 type StartError struct{ Index int }
@@ -44,22 +55,89 @@ func (e StartError) Error() string {
 // ErrSizesDiffer or a StartError, it has changed nothing. The slices must not overlap. Any number
 // of goroutines may call it at once, each with its own slices.
 func Thin(xs, ys []int32, starts []int, tolerance uint32) (n int, err error) {
+	heap := newHeap()
+	defer freeHeap(heap)
+
+	var result C.borders_IntOrProblem
+	if err := try(func() C.borders_TryStatus {
+		return C.borders_try_thin(heap, coordinates(xs), coordinates(ys), offsets(starts),
+			C.uint32_t(tolerance), &result)
+	}); err != nil {
+		return 0, err
+	}
+	return count(&result)
+}
+
+// Rank returns a rank for each point of a whole map, which is laid out as for Thin. That's the
+// first zoom that shows the point, or 255 if none does. There must be 1 to 32 tolerances, one for
+// each zoom from 0 on, and each smaller than the one before. Zoom 0 is what Thin gives, and each
+// later zoom adds points to the one before. A map that's edited must be ranked again.
+//
+// It refuses with ErrSizesDiffer, a StartError or ErrTolerances. It only reads its arguments.
+func Rank(xs, ys []int32, starts []int, tolerances []uint32) (ranks []uint8, err error) {
+	heap := newHeap()
+	defer freeHeap(heap)
+
+	var result C.borders_U8ListOrProblem
+	if err := try(func() C.borders_TryStatus {
+		return C.borders_try_rank(heap, C.borders_I32Slice(coordinates(xs)),
+			C.borders_I32Slice(coordinates(ys)), C.borders_IntSlice(offsets(starts)),
+			distances(tolerances), &result)
+	}); err != nil {
+		return nil, err
+	}
+	if result.kind == C.borders_U8ListOrProblem_failed {
+		return nil, refusal((*C.borders_Problem)(unsafe.Pointer(&result.anon0)))
+	}
+	list := (*C.borders_U8List)(unsafe.Pointer(&result.anon0))
+	return bytes.Clone(unsafe.Slice((*uint8)(list.data), list.size)), nil
+}
+
+// Extract keeps the points whose rank is at most zoom, which is from 0 to 31. It takes any of a
+// ranked map's outlines, in any order and laid out as for Thin, with their points' ranks. Each comes
+// out the same whatever it's extracted with. A zoom past the last that was ranked gives the last.
+// Any bytes are accepted as ranks, and an outline with nothing to show comes back empty.
+//
+// It packs the points into xs[:n] and ys[:n], and rewrites starts to match. If it returns
+// ErrSizesDiffer, a StartError, ErrZoom or ErrRankCount, it has changed nothing. The slices must not
+// overlap. It only reads the ranks, so any number of goroutines may share them.
+func Extract(xs, ys []int32, starts []int, ranks []uint8, zoom int) (n int, err error) {
+	var result C.borders_IntOrProblem
+	if err := try(func() C.borders_TryStatus {
+		// This never allocates, so it needs no heap.
+		return C.borders_try_extract(nil, coordinates(xs), coordinates(ys), offsets(starts),
+			rankBytes(ranks), C.int64_t(zoom), &result)
+	}); err != nil {
+		return 0, err
+	}
+	return count(&result)
+}
+
+// With a heap, a call that stops leaks nothing. The library points to it, so it can't be Go's.
+func newHeap() *C.borders_Heap {
+	heap := (*C.borders_Heap)(C.malloc(C.sizeof_borders_Heap))
+	clear(unsafe.Slice((*byte)(unsafe.Pointer(heap)), C.sizeof_borders_Heap))
+	return heap
+}
+
+func freeHeap(heap *C.borders_Heap) {
+	C.borders_free_heap(heap)
+	C.free(unsafe.Pointer(heap))
+}
+
+// try makes a call of the library, and returns an error if that stopped partway.
+func try(call func() C.borders_TryStatus) error {
 	// The reason that a call stopped is kept by its thread.
 	runtime.LockOSThread()
 	defer runtime.UnlockOSThread()
 
-	// With a heap, a call that stops leaks nothing. The library points to it, so it can't be Go's.
-	heap := (*C.borders_Heap)(C.malloc(C.sizeof_borders_Heap))
-	clear(unsafe.Slice((*byte)(unsafe.Pointer(heap)), C.sizeof_borders_Heap))
-	defer C.free(unsafe.Pointer(heap))
-	defer C.borders_free_heap(heap)
-
-	var result C.borders_IntOrProblem
-	status := C.borders_try_thin(heap, coordinates(xs), coordinates(ys), offsets(starts),
-		C.uint32_t(tolerance), &result)
-	if status != C.borders_RETURNED {
-		return 0, fmt.Errorf("borders: %s", C.GoString(C.borders_stopped()))
+	if call() != C.borders_RETURNED {
+		return fmt.Errorf("borders: %s", C.GoString(C.borders_stopped()))
 	}
+	return nil
+}
+
+func count(result *C.borders_IntOrProblem) (int, error) {
 	if result.kind == C.borders_IntOrProblem_failed {
 		return 0, refusal((*C.borders_Problem)(unsafe.Pointer(&result.anon0)))
 	}
@@ -72,6 +150,12 @@ func refusal(problem *C.borders_Problem) error {
 		return ErrSizesDiffer
 	case C.borders_Problem_bad_start:
 		return StartError{Index: *(*int)(unsafe.Pointer(&problem.anon0))}
+	case C.borders_Problem_bad_tolerances:
+		return ErrTolerances
+	case C.borders_Problem_bad_zoom:
+		return ErrZoom
+	case C.borders_Problem_bad_rank_count:
+		return ErrRankCount
 	}
 	return fmt.Errorf("borders: unknown problem %d", problem.kind)
 }
@@ -84,4 +168,14 @@ func coordinates(values []int32) C.borders_MutableI32Slice {
 func offsets(values []int) C.borders_MutableIntSlice {
 	data := (*C.int64_t)(unsafe.Pointer(unsafe.SliceData(values)))
 	return C.borders_MutableIntSlice{data: data, size: C.size_t(len(values))}
+}
+
+func distances(values []uint32) C.borders_U32Slice {
+	data := (*C.uint32_t)(unsafe.SliceData(values))
+	return C.borders_U32Slice{data: data, size: C.size_t(len(values))}
+}
+
+func rankBytes(values []uint8) C.borders_Bytes {
+	data := (*C.uint8_t)(unsafe.SliceData(values))
+	return C.borders_Bytes{data: data, size: C.size_t(len(values))}
 }

@@ -37,8 +37,13 @@ func distance(p, a, b sample.Point) float64 {
 
 // checkRules thins the map, checks the result against the original, and returns it.
 func checkRules(t *testing.T, before sample.Map, tolerance uint32) sample.Map {
-	const rounding = 1e-6 // This check measures in floats.
 	after := thinned(t, before, tolerance)
+	checkRulesBetween(t, before, after, tolerance)
+	return after
+}
+
+func checkRulesBetween(t *testing.T, before, after sample.Map, tolerance uint32) {
+	const rounding = 1e-6 // This check measures in floats.
 	kept := countVisits(after)
 	for p, visits := range countVisits(before) {
 		if kept[p] != visits && (kept[p] > 0 || visits > 2) {
@@ -63,7 +68,6 @@ func checkRules(t *testing.T, before sample.Map, tolerance uint32) sample.Map {
 			t.Fatalf("outline %d has points that are new or out of order", k)
 		}
 	}
-	return after
 }
 
 func TestRulesHoldAtEveryZoom(t *testing.T) {
