@@ -161,3 +161,10 @@ func BenchmarkMillionPoints(b *testing.B)     { benchmark(b, sample.Districts(16
 func BenchmarkTenMillionPoints(b *testing.B)  { benchmark(b, sample.Districts(50, 10), 10_000) }
 func BenchmarkMillionOutlines(b *testing.B)   { benchmark(b, sample.Districts(1000, 0), 10_000) }
 func BenchmarkZigzag(b *testing.B)            { benchmark(b, zigzag(50_000), 10) }
+
+func BenchmarkRankMillionPoints(b *testing.B) {
+	m := sample.Districts(16, 10)
+	for b.Loop() {
+		ranked(b, m, twelveZooms(sample.Width/4))
+	}
+}

@@ -8,6 +8,7 @@ import (
 	"testing"
 	"time"
 
+	"borders"
 	"borders/internal/sample"
 )
 
@@ -151,5 +152,59 @@ func TestSpecksAlongACoastAreNotSlow(t *testing.T) {
 			m := mapOf(append(specks, coast))
 			checkSpeed(t, m, 100)
 		})
+	}
+}
+
+// quickest returns the least time that the call takes, in several tries on fresh copies of the map.
+func quickest(t *testing.T, original sample.Map, tries int, call func(sample.Map) error) time.Duration {
+	var times []time.Duration
+	for range tries {
+		m := original.Clone()
+		start := time.Now()
+		if err := call(m); err != nil {
+			t.Fatal(err)
+		}
+		times = append(times, time.Since(start))
+	}
+	return slices.Min(times)
+}
+
+func timeToThin(t *testing.T, m sample.Map, tries int, tolerance uint32) time.Duration {
+	return quickest(t, m, tries, func(m sample.Map) error {
+		_, err := borders.Thin(m.Xs, m.Ys, m.Starts, tolerance)
+		return err
+	})
+}
+
+func TestRankingIsQuickerThanThinningForEachZoom(t *testing.T) {
+	m, tolerances := sample.Districts(16, 10), twelveZooms(sample.Width/4)
+	var ranking, thinning time.Duration
+	for range 3 {
+		start := time.Now()
+		ranked(t, m, tolerances)
+		ranking, thinning = time.Since(start), 0
+		for _, tolerance := range tolerances {
+			thinning += timeToThin(t, m, 1, tolerance)
+		}
+		if ranking < thinning {
+			return
+		}
+	}
+	t.Errorf("ranking took %v, and thinning twelve times took %v", ranking, thinning)
+}
+
+func TestExtractingIsTenTimesAsFastAsThinning(t *testing.T) {
+	tolerances := twelveZooms(sample.Width / 4)
+	for _, m := range []sample.Map{sample.Districts(2, 6), sample.Districts(8, 9)} {
+		ranks := ranked(t, m, tolerances)
+		for _, zoom := range []int{0, 6, 11} {
+			extracting := quickest(t, m, 20, func(m sample.Map) error {
+				_, err := borders.Extract(m.Xs, m.Ys, m.Starts, ranks, zoom)
+				return err
+			})
+			if thinning := timeToThin(t, m, 3, tolerances[zoom]); thinning < 10*extracting {
+				t.Errorf("%d points at zoom %d took %v, and %v to thin", len(m.Xs), zoom, extracting, thinning)
+			}
+		}
 	}
 }
