@@ -7,6 +7,6 @@ cd go
 go vet ./...
 go test -count=1 ./...
 
-# The demo draws 16 districts four times.
+# The demo draws 16 districts seven times.
 picture=$(go run ./cmd/demo)
-test "$(echo "$picture" | grep -c '<polygon')" = 64
+test "$(echo "$picture" | grep -c '<polygon')" = 112
