@@ -1,16 +1,21 @@
 // Thins neighboring polygons without opening gaps between them, for one zoom or for many.
 
+part proofs/borders
+
 import ./flat
 import ./geometry { Point, point_count }
 import ./junction_rules {
-  fork_is_a_meeting, is_fork, is_junction, is_unneeded, junctions_keep_contact, keeps_contact,
+  fork_is_a_meeting, is_fork, is_junction, is_unneeded, junctions_keep_contact,
 }
 import ./junctions
+import ./map_rules {
+  keeps_its_junctions, keeps_its_shape, keeps_the_rules, neighbors_agree, only_loses_points,
+}
 import ./places { Places, Ring }
 import ./reasons
 import ./selection
 import ./shape_rules {
-  ends_at_start, has_three_corners, is_in_order, stays_within, survivors_before,
+  ends_at_start, is_in_order, stays_within, survivors_are_the_kept, survivors_before,
 }
 import ./tangle_rules { has_none_to_spare }
 import ./tangles
@@ -44,9 +49,19 @@ export fn thin(edit xs: [i32], edit ys: [i32], edit starts: [Int], tolerance: u3
 // Returns each point's rank, which is the first zoom that shows it, or 255 if none does. The map is
 // laid out as for `thin`. Each zoom has a tolerance, which is smaller than the one before.
 export fn rank(xs: [i32], ys: [i32], starts: [Int], tolerances: [u32]) -> List<u8> fails Problem {
+  claim terminates
+  claim never panics except ["deep recursion"]
+  claim succeeds == (flat.is_valid(xs, ys, starts) and zooms.are_valid(tolerances))
+  claim if succeeds {
+    result.size == xs.size
+      and flat.by_outline(result, starts) == rank_outlines(flat.unpack(xs, ys, starts), tolerances)
+  }
+
   outlines = flat.unpack(xs, ys, starts)
   if not zooms.are_valid(tolerances) { fail :bad_tolerances }
-  rank_outlines(outlines, tolerances).flatten()
+  ranks = rank_outlines(outlines, tolerances)
+  proof flat.by_outline_undoes_flatten(ranks, starts, xs.size)
+  ranks.flatten()
 }
 
 // Keeps the points whose rank is at most `zoom`, of any outlines of a ranked map. As `thin` does,
@@ -62,90 +77,24 @@ export fn extract(edit xs: [i32], edit ys: [i32], edit starts: [Int], ranks: [u8
 fn thin_outlines(outlines: [List<Point>], tolerance: u32) -> List<List<Point>> {
   proved require point_count(outlines) <= 1 << 56
   claim result.size == outlines.size
-
-  // An outline gains no point.
   claim every k in 0..outlines.size { result[k].size <= outlines[k].size }
-  claim every k in 0..outlines.size {
-    every point in result[k] { outlines[k].has(point) }
-  }
-
-  // Its survivors stay in order.
-  claim every k in 0..outlines.size {
-    is_in_order(result[k], outlines[k], outlines[k].map(point => result[k].has(point)))
-  }
-
-  // It ends with its first point exactly if it did before, and has no point twice in a row.
-  claim every k in 0..outlines.size { ends_at_start(result[k]) == ends_at_start(outlines[k]) }
-  claim every outline in result {
-    every i in 1..outline.size { outline[i - 1] != outline[i] }
-  }
-
-  // Two outlines that have the same point both keep it, or both drop it.
-  claim every j in 0..outlines.size {
-    every k in 0..outlines.size {
-      every point in result[j] {
-        if outlines[k].has(point) { result[k].has(point) }
-      }
-    }
-  }
-
-  // A junction is never dropped.
-  claim every k in 0..outlines.size {
-    every point in outlines[k] {
-      if is_junction(outlines, point) { result[k].has(point) }
-    }
-  }
-
-  // That includes any point that has edges to three different others.
-  claim every k in 0..outlines.size {
-    every point in outlines[k] {
-      if is_fork(outlines, point) { result[k].has(point) }
-    }
-  } by {
-    fork_is_a_meeting(outlines, point)
-  }
-
-  // No gap opens where a corner lies partway along a neighbor's edge.
-  claim every k in 0..outlines.size {
-    keeps_contact(outlines, outlines[k], outlines[k].map(point => result[k].has(point)))
-  } by {
-    junctions_keep_contact(outlines, outlines[k], outlines[k].map(point => result[k].has(point)))
-  }
-
-  // An outline keeps three corners, or loses nothing.
-  claim every k in 0..outlines.size {
-    has_three_corners(result[k]) or every point in outlines[k] { result[k].has(point) }
-  }
-
-  // Every dropped point is within the tolerance of the segment that replaces it.
-  claim every k in 0..outlines.size {
-    stays_within(outlines[k], outlines[k].map(point => result[k].has(point)), tolerance)
-  }
+  claim keeps_the_rules(outlines, result, tolerance)
 
   // A border that one segment can replace loses every point between its junctions, unless something
   // is in its way.
   claim has_none_to_spare(outlines, result, tolerance)
 
+  // This is for comparing it with a ranked map's first zoom.
+  spec its_places = Places(outlines)
+  spec its_rings = its_places.rings(outlines)
+  spec its_junctions = junctions.find(its_places, its_rings)
+  claim are_left(its_rings, places_to_keep(its_places, its_rings, its_junctions, tolerance), result)
+
   all_places = Places(outlines)
-  rings = outlines.map(outline => all_places.ring(outline))
+  rings = all_places.rings(outlines)
   is_kept = places_to_keep(all_places, rings, junctions.find(all_places, rings), tolerance)
   thinned = rings.map(ring => survivors(ring, is_kept))
-  prove every k in 0..outlines.size {
-    outlines[k].map(point => thinned[k].has(point)) == rings[k].kept(is_kept)
-  }
-
-  prove every k in 0..outlines.size {
-    stays_within(outlines[k], outlines[k].map(point => thinned[k].has(point)), tolerance)
-  } by {
-    prove stays_within(rings[k].points, rings[k].kept(is_kept), tolerance)
-  }
-
-  prove every k in 0..outlines.size {
-    has_three_corners(thinned[k]) or every point in outlines[k] { thinned[k].has(point) }
-  } by {
-    prove selection.keeps_corners(rings[k], is_kept)
-  }
-
+  proof enough_keeps_the_rules(all_places, rings, tolerance, is_kept, thinned)
   prove has_none_to_spare(outlines, thinned, tolerance) by {
     reasons.none_is_needless(all_places, rings, tolerance, is_kept, thinned)
   }
@@ -155,20 +104,100 @@ fn thin_outlines(outlines: [List<Point>], tolerance: u32) -> List<List<Point>> {
 
 // Thins the map for zoom 0. Each later zoom starts from what the one before kept, and adds to it.
 fn rank_outlines(outlines: [List<Point>], tolerances: [u32]) -> List<List<u8>> {
-  all_places = Places(outlines)
-  rings = outlines.map(outline => all_places.ring(outline))
-  is_pinned = junctions.find(all_places, rings)
-  var is_kept = places_to_keep(all_places, rings, is_pinned, tolerances[0])
-  var ranks = is_kept.map(kept => if kept { u8(0) } else { zooms.never_shown })
-  for zoom in 1..tolerances.size {
-    _ = selection.settle(rings, tolerances[zoom], edit is_kept)
-    untangle(all_places, rings, is_pinned, tolerances[zoom], edit is_kept)
-    for place, kept in is_kept {
-      if kept { ranks[place] = min(ranks[place], u8(zoom)) }
+  proved require point_count(outlines) <= 1 << 56 and 1 <= tolerances.size <= zooms.max_count
+  claim result.size == outlines.size
+  claim every k in 0..outlines.size { result[k].size == outlines[k].size }
+
+  // Each rank is one of the zooms, or 255.
+  claim every ranks in result {
+    every rank in ranks { rank < tolerances.size or rank == 255 }
+  }
+
+  // Points with the same coordinates have the same rank.
+  claim every j in 0..outlines.size {
+    every k in 0..outlines.size {
+      every a in 0..outlines[j].size {
+        every b in 0..outlines[k].size {
+          if outlines[j][a] == outlines[k][b] { result[j][a] == result[k][b] }
+        }
+      }
     }
   }
 
-  rings.map(ring => ring.places.map(place => ranks[place]))
+  // Zoom 0 is what thinning gives, and every zoom keeps the same rules at its own tolerance.
+  claim if thin_outlines(outlines, tolerances[0]) returns thinned {
+    zooms.map_at(0, outlines, result) == thinned
+  }
+
+  claim every zoom, tolerance in tolerances {
+    keeps_the_rules(outlines, zooms.map_at(zoom, outlines, result), tolerance)
+  }
+
+  all_places = Places(outlines)
+  rings = all_places.rings(outlines)
+  is_pinned = junctions.find(all_places, rings)
+  var is_kept = places_to_keep(all_places, rings, is_pinned, tolerances[0])
+  var ranks = is_kept.map(kept => if kept { u8(0) } else { zooms.never_shown })
+  spec first_kept = is_kept
+  for zoom in 1..tolerances.size {
+    invariant every rank in ranks { rank < zoom or rank == 255 }
+    invariant zooms.shown(0, ranks) == first_kept and zooms.shown(zoom - 1, ranks) == is_kept
+    invariant every done in 0..zoom {
+      is_enough(all_places, rings, tolerances[done], zooms.shown(done, ranks))
+    }
+
+    prove is_enough(all_places, rings, tolerances[zoom - 1], is_kept)
+    refine(all_places, rings, is_pinned, tolerances[zoom], edit is_kept)
+    zooms.show_from(u8(zoom), is_kept, edit ranks)
+  }
+
+  by_ring = rings.map(ring => ring.places.map(place => ranks[place]))
+  prove every zoom in 0..tolerances.size {
+    are_left(rings, zooms.shown(zoom, ranks), zooms.map_at(zoom, outlines, by_ring))
+  } by {
+    shows_the_kept(all_places, rings, ranks, by_ring, zoom)
+  }
+
+  prove every zoom, tolerance in tolerances {
+    keeps_the_rules(outlines, zooms.map_at(zoom, outlines, by_ring), tolerance)
+  } by {
+    enough_keeps_the_rules(
+      all_places,
+      rings,
+      tolerance,
+      zooms.shown(zoom, ranks),
+      zooms.map_at(zoom, outlines, by_ring),
+    )
+  }
+
+  by_ring
+}
+
+// Adds to what one zoom keeps, wherever the next one's tolerance calls for more.
+fn refine(
+  all_places: Places,
+  rings: [Ring],
+  is_pinned: [Bool],
+  tolerance: u32,
+  edit is_kept: [Bool],
+) {
+  proved require reasons.keeps_junctions(all_places, rings, is_kept)
+    and is_pinned.size == is_kept.size
+  proved require every ring in rings { selection.keeps_corners(ring, is_kept) }
+  claim selection.only_adds(old is_kept, is_kept)
+    and is_enough(all_places, rings, tolerance, is_kept)
+
+  _ = selection.settle(rings, tolerance, edit is_kept)
+  untangle(all_places, rings, is_pinned, tolerance, edit is_kept)
+}
+
+// These places include the junctions, and all that each ring's shape needs.
+spec fn is_enough(all_places: Places, rings: [Ring], tolerance: Int, is_kept: [Bool]) -> Bool {
+  opaque
+  reasons.keeps_junctions(all_places, rings, is_kept) and every ring in rings {
+    selection.keeps_corners(ring, is_kept)
+      and stays_within(ring.points, ring.kept(is_kept), tolerance)
+  }
 }
 
 // Returns whether each place is kept, which it is if it's a junction, if some ring's shape needs
@@ -179,7 +208,11 @@ fn places_to_keep(
   is_pinned: [Bool],
   tolerance: u32,
 ) -> List<Bool> {
-  proved require all_places.has_rings(rings)
+  proved require all_places.has_rings(rings) and is_pinned.size == all_places.count()
+  proved require every place in 0..is_pinned.size {
+    is_pinned[place] == is_junction(all_places.outlines, all_places.point(place))
+  }
+
   claim result.size == all_places.count()
   claim every ring in rings { selection.keeps_corners(ring, result) }
   claim every ring in rings { stays_within(ring.points, ring.kept(result), tolerance) }
@@ -208,9 +241,17 @@ fn untangle(
   tolerance: u32,
   edit is_kept: [Bool],
 ) {
+  proved require reasons.keeps_junctions(all_places, rings, is_kept)
+    and is_pinned.size == is_kept.size
+  proved require every ring in rings { stays_within(ring.points, ring.kept(is_kept), tolerance) }
+  spec was_lean = reasons.is_lean(all_places, tolerance, old is_kept)
+  claim selection.only_adds(old is_kept, is_kept)
+  claim every ring in rings { stays_within(ring.points, ring.kept(is_kept), tolerance) }
+  claim if was_lean { reasons.is_lean(all_places, tolerance, is_kept) }
+
   loop {
     invariant selection.only_adds(old is_kept, is_kept)
-      and reasons.is_lean(all_places, tolerance, is_kept)
+    invariant if was_lean { reasons.is_lean(all_places, tolerance, is_kept) }
     invariant every ring in rings { stays_within(ring.points, ring.kept(is_kept), tolerance) }
     decreases is_kept.count_of(false)
 
@@ -219,7 +260,10 @@ fn untangle(
     // Splitting leaves every piece within the tolerance, but it's this pass that proves so.
     spec untangled = is_kept
     has_kept_more = selection.settle(rings, tolerance, edit is_kept)
-    proof reasons.shapes_stay_lean(all_places, rings, tolerance, untangled, is_kept)
+    prove if was_lean { reasons.is_lean(all_places, tolerance, is_kept) } by {
+      reasons.shapes_stay_lean(all_places, rings, tolerance, untangled, is_kept)
+    }
+
     if not has_kept_more { break }
   }
 }

@@ -26,6 +26,37 @@ spec fn holds_at(xs: [i32], ys: [i32], start: Int, outline: [Point]) -> Bool {
   }
 }
 
+// Each outline's part of an array that has a rank for each point.
+pub spec fn by_outline(ranks: [u8], starts: [Int]) -> [List<u8>] {
+  range_list(0, starts.size).map(k => {
+    (start, end) = (starts[k], starts.get(k + 1) else ranks.size)
+    if 0 <= start <= end <= ranks.size { ranks[start..end] } else { [] }
+  })
+}
+
+pub proof fn by_outline_undoes_flatten(parts: [List<u8>], starts: [Int], size: Int) {
+  require starts.size == parts.size, (starts.first() else size) == 0
+  require every k in 0..starts.size { starts[k] + parts[k].size == (starts.get(k + 1) else size) }
+
+  spec whole = parts.flat_map(part => part)
+  claim whole.size == size and by_outline(whole, starts) == parts
+  claim every k in 0..starts.size { 0 <= starts[k] <= size - parts[k].size }
+
+  decreases parts.size
+
+  if parts.size > 0 {
+    spec last = parts.size - 1
+    spec earlier = parts[..last].flat_map(part => part)
+    by_outline_undoes_flatten(parts[..last], starts[..last], starts[last])
+    prove whole == earlier + parts[last]
+    prove every k in 0..last {
+      by_outline(whole, starts)[k] == by_outline(earlier, starts[..last])[k]
+    }
+
+    prove by_outline(whole, starts)[last] == parts[last]
+  }
+}
+
 proof fn holds_them_all(xs: [i32], ys: [i32], starts: [Int], outlines: [List<Point>]) {
   require holds(xs, ys, starts, xs.size, outlines)
   claim point_count(outlines) == xs.size

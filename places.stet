@@ -134,6 +134,10 @@ pub fn Places.ring(self, outline: [Point]) -> Ring {
   Ring { points: outline, places: outline.map(point => @place_of(point)) }
 }
 
+pub fn Places.rings(self, outlines: [List<Point>]) -> List<Ring> {
+  outlines.map(outline => @ring(outline))
+}
+
 pub fn Places.place_of(self, point: Point) -> Place {
   claim if @has(point) { result < @count() and @point(result) == point }
 

@@ -3,6 +3,8 @@
 // `kept` says whether each of an outline's points survives. As in a Ring, a position may go around
 // a second time.
 
+part proofs/shape_rules
+
 import ./geometry { Point, doubled_area, is_within }
 
 // Three of the points aren't on one line, and so are also distinct.
@@ -47,9 +49,17 @@ pub spec fn ends_at_start(outline: [Point]) -> Bool { outline.first() == outline
 
 // `thinned` is the outline's survivors in their order, with a closing point only if it had one.
 pub spec fn is_in_order(thinned: [Point], outline: [Point], kept: [Bool]) -> Bool {
+  thinned == survivors_of(outline, kept)
+}
+
+pub spec fn survivors_of(outline: [Point], kept: [Bool]) -> [Point] {
+  opaque
+
+  claim result.size <= outline.size
+
   path = survivors_before(outline.size, outline, kept)
-  if path.size <= 1 or ends_at_start(path) == ends_at_start(outline) { return thinned == path }
-  if ends_at_start(outline) { thinned == path + [path[0]] } else { thinned + [path[0]] == path }
+  if path.size <= 1 or ends_at_start(path) == ends_at_start(outline) { return path }
+  if ends_at_start(outline) { path + [path[0]] } else { path[..path.size - 1] }
 }
 
 // The survivors among the outline's first `end` points, with no point twice in a row.

@@ -40,8 +40,9 @@ pub fn keep_apart(
   edit is_kept: [Bool],
 ) -> Bool {
   proved require keeps_junctions(all_places, rings, is_kept) and is_junction.size == is_kept.size
-  proved require is_lean(all_places, tolerance, is_kept)
-  claim only_adds(old is_kept, is_kept) and is_lean(all_places, tolerance, is_kept)
+  spec was_lean = is_lean(all_places, tolerance, old is_kept)
+  claim only_adds(old is_kept, is_kept)
+  claim if was_lean { is_lean(all_places, tolerance, is_kept) }
   claim result == (is_kept != old is_kept)
 
   var bends = stretches.all_bent(rings, is_kept).map(stretch => Bend { stretch })
@@ -52,6 +53,7 @@ pub fn keep_apart(
   var indexed: Size = 0, newly_kept = List<Point>(), has_kept_more = false, is_settled = false
   while not is_settled {
     invariant bends_fit(rings, bends) and index.count() == indexed <= bends.size
+    invariant if was_lean { is_lean(all_places, tolerance, is_kept) }
 
     // Each round but the last keeps another place.
     decreases is_kept.count_of(false) + Int(not is_settled)
@@ -64,13 +66,15 @@ pub fn keep_apart(
     is_settled = true
     for fault in faults {
       invariant only_adds(before, is_kept) and is_settled == (is_kept == before)
+      invariant if was_lean { is_lean(all_places, tolerance, is_kept) }
 
       if not fault.reason.applies(fault.bend.stretch, all_places, rings, is_kept) { continue }
       spec unsplit = is_kept
       split(fault.bend, rings, tolerance, edit is_kept, edit bends, edit newly_kept)
-      proof reasons.split_stays_lean(
-        all_places, rings, fault.bend.stretch, tolerance, unsplit, is_kept,
-      )
+      prove if was_lean { is_lean(all_places, tolerance, is_kept) } by {
+        reasons.split_stays_lean(all_places, rings, fault.bend.stretch, tolerance, unsplit, is_kept)
+      }
+
       is_settled = false
     }
 

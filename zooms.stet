@@ -1,15 +1,50 @@
 // A point's rank is the first zoom that shows it.
 
+import ./geometry { Point }
+import ./shape_rules { survivors_of }
+
 pub const max_count = 32
 pub const never_shown: u8 = 255
 
+// Whether the zoom shows each point that has one of these ranks.
+pub spec fn shown(zoom: Int, ranks: [u8]) -> [Bool] { ranks.map(rank => rank <= zoom) }
+
+// What a zoom shows of an outline, which depends on nothing but its own points and their ranks.
+pub spec fn outline_at(zoom: Int, outline: [Point], ranks: [u8]) -> [Point] {
+  survivors_of(outline, shown(zoom, ranks))
+}
+
+pub spec fn map_at(zoom: Int, outlines: [List<Point>], ranks: [List<u8>]) -> [List<Point>] {
+  range_list(0, outlines.size).map(k => outline_at(zoom, outlines[k], ranks.get(k) else []))
+}
+
 // Returns true if these can be a map's tolerances, from zoom 0 on.
 pub fn are_valid(tolerances: [u32]) -> Bool {
+  claim result
+    == (1 <= tolerances.size <= 32
+      and every zoom in 1..tolerances.size { tolerances[zoom] < tolerances[zoom - 1] })
+
   for zoom in 1..tolerances.size {
     if tolerances[zoom] >= tolerances[zoom - 1] { return false }
   }
 
   1 <= tolerances.size <= max_count
+}
+
+// Gives this rank to each place that's kept, unless an earlier zoom shows it.
+pub fn show_from(zoom: u8, is_kept: [Bool], edit ranks: [u8]) {
+  proved require is_kept.size == ranks.size and zoom < never_shown
+  proved require every place, rank in ranks {
+    rank == never_shown or rank < zoom and is_kept[place]
+  }
+
+  claim every rank in ranks { rank <= zoom or rank == never_shown }
+  claim shown(zoom, ranks) == is_kept
+  claim every earlier in 0..Int(zoom) { shown(earlier, ranks) == shown(earlier, old ranks) }
+
+  for place, kept in is_kept {
+    if kept { ranks[place] = min(ranks[place], zoom) }
+  }
 }
 
 // Packs each outline's points at this zoom, and returns how many there are in all. This runs on

@@ -1,0 +1,104 @@
+// Why the outlines keep the rules, whichever places are kept, so long as those are enough.
+
+part of borders
+
+// `thinned` is what's left of the rings.
+spec fn are_left(rings: [Ring], is_kept: [Bool], thinned: [List<Point>]) -> Bool {
+  thinned.size == rings.size and every k in 0..rings.size {
+    is_in_order(thinned[k], rings[k].points, rings[k].kept(is_kept))
+  }
+}
+
+proof fn enough_keeps_the_rules(
+  all_places: Places,
+  rings: [Ring],
+  tolerance: Int,
+  is_kept: [Bool],
+  thinned: [List<Point>],
+) {
+  require is_enough(all_places, rings, tolerance, is_kept), are_left(rings, is_kept, thinned)
+
+  spec outlines = all_places.outlines
+  claim keeps_the_rules(outlines, thinned, tolerance)
+
+  prove every k in 0..outlines.size {
+    reasons.are_survivors(thinned[k], rings[k], is_kept)
+      and only_loses_points(outlines[k], thinned[k])
+      and keeps_its_junctions(outlines, outlines[k], thinned[k])
+      and keeps_its_shape(outlines[k], thinned[k], tolerance)
+  } by {
+    ring_keeps_the_rules(all_places, rings[k], tolerance, is_kept, thinned[k])
+  }
+
+  survivors_agree(all_places, rings, is_kept, thinned)
+}
+
+proof fn survivors_agree(
+  all_places: Places,
+  rings: [Ring],
+  is_kept: [Bool],
+  thinned: [List<Point>],
+) {
+  require all_places.has_rings(rings), thinned.size == rings.size
+  require every k in 0..rings.size { reasons.are_survivors(thinned[k], rings[k], is_kept) }
+  claim neighbors_agree(all_places.outlines, thinned)
+
+  all_places.are_distinct()
+  prove every j in 0..rings.size {
+    every k in 0..rings.size {
+      every point in thinned[j] {
+        if rings[k].points.has(point) { thinned[k].has(point) }
+      }
+    }
+  } by {
+    prove reasons.are_survivors(thinned[j], rings[j], is_kept)
+      and reasons.are_survivors(thinned[k], rings[k], is_kept)
+    prove all_places.matches(rings[j]) and all_places.matches(rings[k])
+  }
+}
+
+proof fn ring_keeps_the_rules(
+  all_places: Places,
+  ring: Ring,
+  tolerance: Int,
+  is_kept: [Bool],
+  thinned: [Point],
+) {
+  spec (outlines, outline, kept) = (all_places.outlines, ring.points, ring.kept(is_kept))
+
+  require all_places.has_ring(ring), is_kept.size == all_places.count()
+  require every i in 0..outline.size { kept[i] or not is_junction(outlines, outline[i]) }
+  require selection.keeps_corners(ring, is_kept), stays_within(outline, kept, tolerance)
+  require is_in_order(thinned, outline, kept)
+
+  claim reasons.are_survivors(thinned, ring, is_kept)
+  claim only_loses_points(outline, thinned)
+  claim keeps_its_junctions(outlines, outline, thinned)
+  claim keeps_its_shape(outline, thinned, tolerance)
+
+  survivors_are_the_kept(outline, kept)
+  prove outline.map(point => thinned.has(point)) == kept by { all_places.are_distinct() }
+  junctions_keep_contact(outlines, outline, kept)
+  prove every point in outline {
+    if is_fork(outlines, point) { is_junction(outlines, point) }
+  } by {
+    fork_is_a_meeting(outlines, point)
+  }
+}
+
+// Going by the ranks of a ring's points is the same as going by those of its places.
+proof fn shows_the_kept(
+  all_places: Places,
+  rings: [Ring],
+  ranks: [u8],
+  by_ring: [List<u8>],
+  zoom: Int,
+) {
+  require all_places.has_rings(rings), ranks.size == all_places.count(), by_ring.size == rings.size
+  require every k in 0..rings.size { by_ring[k] == rings[k].places.map(place => ranks[place]) }
+  claim are_left(rings, zooms.shown(zoom, ranks), zooms.map_at(zoom, all_places.outlines, by_ring))
+
+  prove every k in 0..rings.size {
+    zooms.shown(zoom, by_ring[k]) == rings[k].kept(zooms.shown(zoom, ranks))
+  }
+}
