@@ -68,6 +68,18 @@ export fn rank(xs: [i32], ys: [i32], starts: [Int], tolerances: [u32]) -> List<u
 // it packs them at the front, rewrites `starts`, and returns how many are left.
 export fn extract(edit xs: [i32], edit ys: [i32], edit starts: [Int], ranks: [u8], zoom: Int) -> Int
     fails Problem {
+  claim terminates
+  claim never panics
+  claim never allocates
+  claim succeeds
+    == (flat.is_valid(old xs, old ys, old starts) and 0 <= zoom <= 31 and ranks.size == xs.size)
+  claim if fails { xs == old xs and ys == old ys and starts == old starts }
+  claim if succeeds {
+    outlines = flat.outlines_in(old xs, old ys, old starts)
+    shown = zooms.map_at(zoom, outlines, flat.by_outline(ranks, old starts))
+    flat.holds(xs, ys, starts, result, shown)
+  }
+
   flat.check(xs, ys, starts)
   if not (0 <= zoom < zooms.max_count) { fail :bad_zoom }
   if ranks.size != xs.size { fail :bad_rank_count }

@@ -20,10 +20,19 @@ pub spec fn holds(xs: [i32], ys: [i32], starts: [Int], size: Int, outlines: [Lis
   }
 }
 
-spec fn holds_at(xs: [i32], ys: [i32], start: Int, outline: [Point]) -> Bool {
+pub spec fn holds_at(xs: [i32], ys: [i32], start: Int, outline: [Point]) -> Bool {
   0 <= start and start + outline.size <= min(xs.size, ys.size) and every i in 0..outline.size {
     xs[start + i] == outline[i].x and ys[start + i] == outline[i].y
   }
+}
+
+pub spec fn points_between(xs: [i32], ys: [i32], start: Int, end: Int) -> [Point] {
+  range_list(start, end).map(i => Point { x: xs.get(i) else 0, y: ys.get(i) else 0 })
+}
+
+pub spec fn outlines_in(xs: [i32], ys: [i32], starts: [Int]) -> [List<Point>] {
+  range_list(0, starts.size)
+    .map(k => points_between(xs, ys, starts[k], starts.get(k + 1) else xs.size))
 }
 
 // Each outline's part of an array that has a rank for each point.
@@ -80,6 +89,7 @@ pub fn check(xs: [i32], ys: [i32], starts: [Int]) fails Problem {
 // Returns each outline's points.
 pub fn unpack(xs: [i32], ys: [i32], starts: [Int]) -> List<List<Point>> fails Problem {
   claim succeeds == is_valid(xs, ys, starts)
+  claim if succeeds { result == outlines_in(xs, ys, starts) }
   claim if succeeds { holds(xs, ys, starts, xs.size, result) }
   claim if succeeds { point_count(result) == xs.size } by { holds_them_all(xs, ys, starts, result) }
 

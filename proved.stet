@@ -1,12 +1,12 @@
-// Checks two definitions that the claims rest on, `is_within` and `is_unneeded`, against their
-// meaning.
+// Checks the definitions that the claims rest on against their meaning.
 
 import ./geometry { Point, dot_product, doubled_area, is_within, lies_inside }
 import ./junction_rules {
   is_corner, is_meeting, is_plain_border, is_t_junction, is_unneeded, junctions_in, passes,
   point_after, point_before,
 }
-import ./shape_rules { point_at, survives }
+import ./shape_rules { point_at, survives, survivors_are_the_kept }
+import ./zooms { map_at, outline_at, shown }
 
 // Some spot on the segment, `part / whole` of the way from a to b, is within tolerance of p.
 pub proof fn some_spot_is_that_close(p: Point, a: Point, b: Point, tolerance: u32) {
@@ -75,4 +75,43 @@ pub proof fn a_small_bump_is_unneeded(
     and survives(junctions_in(outlines, outline), 3)
     and doubled_area(outline[0], outline[2], outline[3]) != 0
   prove is_plain_border(outlines, outline, 0, 2, 1) and point_at(outline, 1) == bump
+}
+
+// An outline comes out the same whatever it's extracted with.
+pub proof fn company_is_ignored(
+  zoom: Int,
+  one: [List<Point>],
+  its_ranks: [List<u8>],
+  j: Int,
+  other: [List<Point>],
+  other_ranks: [List<u8>],
+  k: Int,
+) {
+  require 0 <= j < one.size == its_ranks.size, 0 <= k < other.size == other_ranks.size
+  require one[j] == other[k], its_ranks[j] == other_ranks[k]
+  claim map_at(zoom, one, its_ranks)[j] == map_at(zoom, other, other_ranks)[k]
+}
+
+// A zoom shows exactly the points that have a rank of at most that zoom.
+pub proof fn shows_by_rank(zoom: Int, outline: [Point], ranks: [u8], p: Point) {
+  require ranks.size == outline.size
+  claim outline_at(zoom, outline, ranks).has(p)
+    == any i in 0..outline.size { outline[i] == p and ranks[i] <= zoom }
+
+  survivors_are_the_kept(outline, shown(zoom, ranks))
+}
+
+// So zooming in never takes a point away, whatever the ranks are.
+pub proof fn zooming_in_loses_nothing(
+  zoom: Int,
+  closer: Int,
+  outline: [Point],
+  ranks: [u8],
+  p: Point,
+) {
+  require ranks.size == outline.size, zoom <= closer, outline_at(zoom, outline, ranks).has(p)
+  claim outline_at(closer, outline, ranks).has(p)
+
+  shows_by_rank(zoom, outline, ranks, p)
+  shows_by_rank(closer, outline, ranks, p)
 }

@@ -1,7 +1,8 @@
 // A point's rank is the first zoom that shows it.
 
+import ./flat
 import ./geometry { Point }
-import ./shape_rules { survivors_of }
+import ./shape_rules { ends_at_start, survivors_before, survivors_of }
 
 pub const max_count = 32
 pub const never_shown: u8 = 255
@@ -56,11 +57,31 @@ pub fn pack_shown(
   ranks: [u8],
   zoom: Int,
 ) -> Int {
+  proved require flat.is_valid(xs, ys, starts) and ranks.size == xs.size
+
+  spec given = flat.outlines_in(old xs, old ys, old starts)
+  spec wanted = map_at(zoom, given, flat.by_outline(ranks, old starts))
+  claim flat.holds(xs, ys, starts, result, wanted)
+
   var size = 0
   for k in 0..starts.size {
+    spec next = (old starts).get(k) else xs.size
+
+    invariant 0 <= size <= next <= xs.size
+    invariant every later in k..starts.size { starts[later] == (old starts)[later] }
+    invariant every i in next..xs.size { xs[i] == (old xs)[i] and ys[i] == (old ys)[i] }
+    invariant flat.holds(xs, ys, starts[..k], size, wanted[..k])
+    invariant every done in 0..k { starts[done] + wanted[done].size <= size }
+
     (start, end) = (starts[k], starts.get(k + 1) else xs.size)
+    prove wanted[k]
+        == outline_at(zoom, flat.points_between(xs, ys, start, end), ranks[start..end]) by {
+      prove given[k] == flat.points_between(xs, ys, start, end)
+    }
+
     starts[k] = size
     size = move_shown(edit xs, edit ys, start, ranks[start..end], zoom, size)
+    prove every done in 0..=k { flat.holds_at(xs, ys, starts[done], wanted[done]) }
   }
 
   size
@@ -76,14 +97,33 @@ fn move_shown(
   zoom: Int,
   front: Int,
 ) -> Int {
+  proved require 0 <= front <= start and start + ranks.size <= xs.size and xs.size == ys.size
+
+  spec outline = flat.points_between(old xs, old ys, start, start + ranks.size)
+  claim result == front + outline_at(zoom, outline, ranks).size
+  claim flat.holds_at(xs, ys, front, outline_at(zoom, outline, ranks))
+  claim every at in 0..xs.size {
+    front <= at < start + ranks.size or xs[at] == (old xs)[at] and ys[at] == (old ys)[at]
+  }
+
   was_closed = is_closed(xs, ys, start, start + ranks.size)
   var end = front
   for i, rank in ranks {
+    spec path = survivors_before(i, outline, shown(zoom, ranks))
+
+    invariant end == front + path.size and path.size <= i and flat.holds_at(xs, ys, front, path)
+    invariant every at in 0..xs.size {
+      front <= at < end or xs[at] == (old xs)[at] and ys[at] == (old ys)[at]
+    }
+
     if rank > zoom or end > front and is_same_point(xs, ys, end - 1, start + i) { continue }
     (xs[end], ys[end]) = (xs[start + i], ys[start + i])
     end += 1
   }
 
+  spec path = survivors_before(ranks.size, outline, shown(zoom, ranks))
+  prove was_closed == ends_at_start(outline)
+  prove is_closed(xs, ys, front, end) == ends_at_start(path)
   if end - front <= 1 or is_closed(xs, ys, front, end) == was_closed { return end }
   if not was_closed { return end - 1 }
 
