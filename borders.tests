@@ -172,6 +172,12 @@ test "the two shores of a lake don't fall onto one segment" {
   expect dropped == Set.of([point(50, 4)]) or dropped == Set.of([point(50, -4)])
 }
 
+test "a shore is dropped if the other one strays beyond the tolerance" {
+  north = path([(0, 0), (50, 4), (100, 0), (100, 100), (0, 100)])
+  south = path([(0, 0), (0, -100), (100, -100), (100, 0), (50, -11)])
+  expect dropped_from([north, south]) == Set.of([point(50, 4)])
+}
+
 test "outlines that overlap cost the rest of the map neither protection nor thinning" {
   flawed = dipped.map(corner => point(corner.x + 1000, corner.y))
   overlapping = path([(1050, 50), (1200, 50), (1200, 200), (1050, 200)])

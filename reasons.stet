@@ -57,6 +57,7 @@ pub fn Reason.applies(
   stretch: Stretch,
   all_places: Places,
   rings: [Ring],
+  tolerance: u32,
   is_kept: [Bool],
 ) -> Bool {
   proved require keeps_junctions(all_places, rings, is_kept)
@@ -71,6 +72,7 @@ pub fn Reason.applies(
         rings[stretch.ring].points,
         stretch.from,
         stretch.to,
+        tolerance,
       )
     }
   }
@@ -81,7 +83,15 @@ pub fn Reason.applies(
     :passes_over(point) =>
       is_survivor(point, all_places, is_kept) and sweeps(ring, stretch.from, stretch.to, point)
     :falls_onto(other) => has_no_survivor(other, all_places, rings, is_kept)
-      and lands_on(ring, stretch.from, stretch.to, rings[other.ring], other.from, other.to)
+      and lands_on(
+        ring,
+        stretch.from,
+        stretch.to,
+        rings[other.ring],
+        other.from,
+        other.to,
+        tolerance,
+      )
     :is_last_loop => stretch.is_loop(rings)
   }
 }
@@ -126,16 +136,30 @@ fn has_no_survivor(stretch: Stretch, all_places: Places, rings: [Ring], is_kept:
   stretch.from + 1 == stretch.to or stretch.is_skipped(rings, is_kept)
 }
 
-fn lands_on(ring: Ring, from: Size, to: Size, other: Ring, start: Size, end: Size) -> Bool {
+fn lands_on(
+  ring: Ring,
+  from: Size,
+  to: Size,
+  other: Ring,
+  start: Size,
+  end: Size,
+  tolerance: u32,
+) -> Bool {
   proved require from < to < 2 * ring.points.size and start < end < 2 * other.points.size
-  claim if result { falls_onto(ring.points, from, to, other.points, start, end) }
+  claim if result {
+    falls_onto(ring.points, from, to, other.points, start, end, tolerance)
+  }
 
   for i in start..end + 1 {
     if other.point(i) == ring.point(from + 1) { return false }
   }
 
-  segment = other.shortcut(start, end)
-  is_on(ring.point(from), segment) and is_on(ring.point(to), segment)
+  (a, b, segment) = (ring.point(from), ring.point(to), other.shortcut(start, end))
+  has_same_ends = segment == ring.shortcut(from, to) or segment == ring.shortcut(to, from)
+  a != b
+    and is_on(a, segment)
+    and is_on(b, segment)
+    and selection.can_skip(other, start, end, if has_same_ends { tolerance } else { 0 })
 }
 
 fn is_on(point: Point, segment: Segment) -> Bool {

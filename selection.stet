@@ -262,7 +262,7 @@ fn corners_at(ring: Ring, from: Size, at: Size, to: Size) -> (Size, Size) {
 }
 
 // Returns true if every point between the two positions is near the segment that joins them.
-fn can_skip(ring: Ring, from: Size, to: Size, tolerance: u32) -> Bool {
+pub fn can_skip(ring: Ring, from: Size, to: Size, tolerance: u32) -> Bool {
   proved require from <= to < 2 * ring.points.size
   claim result == is_skippable(ring.points, from, to, tolerance)
 

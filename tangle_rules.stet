@@ -4,7 +4,7 @@ part proofs/tangle_rules
 
 import ./geometry { Point, crossing, lies_inside }
 import ./junction_rules {
-  is_border, is_junction, is_shared_whole, is_unneeded, junctions_in, marks_around,
+  is_border, is_junction, is_same_pair, is_shared_whole, is_unneeded, junctions_in, marks_around,
   is_unneeded_throughout, wrapped,
 }
 import ./shape_rules { can_spare, is_skippable, keeps_triangle, point_at, survives }
@@ -39,6 +39,7 @@ pub spec fn has_no_junction(outlines: [List<Point>], outline: [Point], from: Int
 }
 
 // The stretch from..to would fall onto the segment of start..end, which is a different stretch.
+// That one has the same ends and is within the tolerance, or it's straight and both ends touch it.
 pub spec fn falls_onto(
   outline: [Point],
   from: Int,
@@ -46,9 +47,14 @@ pub spec fn falls_onto(
   other: [Point],
   start: Int,
   end: Int,
+  tolerance: Int,
 ) -> Bool {
-  lies_on(point_at(outline, from), point_at(other, start), point_at(other, end))
-    and lies_on(point_at(outline, to), point_at(other, start), point_at(other, end))
+  (a, b) = (point_at(outline, from), point_at(outline, to))
+  (c, d) = (point_at(other, start), point_at(other, end))
+  a != b
+    and lies_on(a, c, d)
+    and lies_on(b, c, d)
+    and is_skippable(other, start, end, if is_same_pair(a, b, c, d) { tolerance } else { 0 })
     and every i in start..end + 1 { point_at(other, i) != point_at(outline, from + 1) }
 }
 
@@ -60,6 +66,7 @@ pub spec fn is_hindered(
   outline: [Point],
   from: Int,
   to: Int,
+  tolerance: Int,
 ) -> Bool {
   opaque
   point_at(outline, from) == point_at(outline, to)
@@ -70,7 +77,7 @@ pub spec fn is_hindered(
       any start in 0..other.size {
         any end in start + 1..=start + other.size {
           has_no_junction(outlines, other, start, end)
-            and falls_onto(outline, from, to, other, start, end)
+            and falls_onto(outline, from, to, other, start, end, tolerance)
         }
       }
     }
@@ -81,13 +88,14 @@ pub spec fn is_on_hindered_border(
   outlines: [List<Point>],
   thinned: [List<Point>],
   p: Point,
+  tolerance: Int,
 ) -> Bool {
   opaque
   any outline in outlines {
     any from in 0..outline.size {
       any to in from + 1..=from + outline.size {
         is_border(outlines, outline, from, to)
-          and is_hindered(outlines, thinned, outline, from, to)
+          and is_hindered(outlines, thinned, outline, from, to, tolerance)
           and any i in from + 1..to { point_at(outline, i) == p }
       }
     }
@@ -101,7 +109,7 @@ pub spec fn is_needless(
   p: Point,
   tolerance: Int,
 ) -> Bool {
-  is_unneeded(outlines, p, tolerance) and not is_on_hindered_border(outlines, thinned, p)
+  is_unneeded(outlines, p, tolerance) and not is_on_hindered_border(outlines, thinned, p, tolerance)
 }
 
 // No point that's left is needless.

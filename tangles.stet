@@ -68,7 +68,10 @@ pub fn keep_apart(
       invariant only_adds(before, is_kept) and is_settled == (is_kept == before)
       invariant if was_lean { is_lean(all_places, tolerance, is_kept) }
 
-      if not fault.reason.applies(fault.bend.stretch, all_places, rings, is_kept) { continue }
+      if not fault.reason.applies(fault.bend.stretch, all_places, rings, tolerance, is_kept) {
+        continue
+      }
+
       spec unsplit = is_kept
       split(fault.bend, rings, tolerance, edit is_kept, edit bends, edit newly_kept)
       prove if was_lean { is_lean(all_places, tolerance, is_kept) } by {

@@ -54,7 +54,7 @@ pub proof fn split_stays_lean(
   require selection.adds_between(ring, stretch.from, stretch.to, before, after)
   require every thinned: [List<Point>] {
     if are_among(thinned, all_places, before) {
-      is_hindered(outlines, thinned, ring.points, stretch.from, stretch.to)
+      is_hindered(outlines, thinned, ring.points, stretch.from, stretch.to, tolerance)
     }
   }
 

@@ -33,7 +33,7 @@ pub proof fn spares_the_needless(
     spec (from, to) = marks_around(pinned, i)
     spec inner = if from < i { i } else { i + outline.size }
     is_unneeded_throughout(outlines, outline, from, inner, to, tolerance)
-    is_clear_throughout(outlines, thinned, outline, from, inner, to)
+    is_clear_throughout(outlines, thinned, outline, from, inner, to, tolerance)
   }
 }
 
@@ -44,11 +44,12 @@ proof fn is_clear_throughout(
   from: Int,
   i: Int,
   to: Int,
+  tolerance: Int,
 ) {
   require is_border(outlines, outline, from, to), from < i < to
-  require not is_on_hindered_border(outlines, thinned, point_at(outline, i))
+  require not is_on_hindered_border(outlines, thinned, point_at(outline, i), tolerance)
   claim every at in from + 1..to {
-    not is_on_hindered_border(outlines, thinned, point_at(outline, at))
+    not is_on_hindered_border(outlines, thinned, point_at(outline, at), tolerance)
   }
 
   prove every other in outlines {
@@ -82,7 +83,7 @@ pub proof fn has_none_needless(
   require any listed in outlines { listed == outline }
   require 0 <= from < outline.size, from < to <= from + outline.size
   require has_no_junction(outlines, outline, from, to),
-    is_hindered(outlines, thinned, outline, from, to)
+    is_hindered(outlines, thinned, outline, from, to, tolerance)
   require not is_needless(outlines, thinned, point_at(outline, from), tolerance)
   require not is_needless(outlines, thinned, point_at(outline, to), tolerance)
   claim every i in from + 1..to {
