@@ -79,6 +79,7 @@ pub fn Reason.applies(
 
   if not stretch.is_skipped(rings, is_kept) { return false }
   ring = rings[stretch.ring]
+  proof all_places.are_distinct()
   match self {
     :passes_over(point) =>
       is_survivor(point, all_places, is_kept) and sweeps(ring, stretch.from, stretch.to, point)

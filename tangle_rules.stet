@@ -71,7 +71,9 @@ pub spec fn is_hindered(
   opaque
   point_at(outline, from) == point_at(outline, to)
     or (any survivors in thinned {
-      any p in survivors { is_swept(p, outline, from, to) }
+      any p in survivors {
+        is_swept(p, outline, from, to) and every i in from + 1..to { point_at(outline, i) != p }
+      }
     })
     or any other in outlines {
       any start in 0..other.size {
