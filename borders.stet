@@ -14,9 +14,7 @@ import ./map_rules {
 import ./places { Places, Ring }
 import ./reasons
 import ./selection
-import ./shape_rules {
-  ends_at_start, is_in_order, stays_within, survivors_are_the_kept, survivors_before,
-}
+import ./shape_rules { ends_at_start, is_in_order, stays_within, survivors_are_the_kept }
 import ./tangle_rules { has_none_to_spare }
 import ./tangles
 import ./zooms
@@ -298,13 +296,8 @@ fn survivors(ring: Ring, is_kept: [Bool]) -> List<Point> {
     any i in 0..ring.points.size { ring.keeps(i, is_kept) and ring.points[i] == point }
   }
 
-  var kept = List<Point>()
-  for i, point in ring.points {
-    invariant kept == survivors_before(i, ring.points, ring.kept(is_kept))
-
-    if is_kept[ring.places[i]] and kept.last() != point { kept.push(point) }
-  }
-
+  proof survivors_are_the_kept(ring.points, ring.kept(is_kept))
+  var kept = selection.kept_points(ring, is_kept)
   if is_closed(ring.points) {
     if not is_closed(kept) { kept.push(kept[0]) }
   } else if kept.size > 1 and is_closed(kept) {

@@ -200,6 +200,19 @@ test "a loop doesn't vanish if it's all that gives its outline a direction" {
   expect dropped_from([whiskered]) == Set.of([point(3, 4)])
 }
 
+test "only the largest loop is kept for its outline's direction" {
+  whiskers = path([(0, 0), (-90, 0), (0, 0), (0, -90)])
+  small = path([(0, 0), (-1, 2), (-2, 1)])
+  large = path([(0, 0), (5, 1), (6, 6)])
+  expect dropped_from([whiskers + small + large]) == Set.of(small[1..])
+}
+
+test "a small loop vanishes, unless it goes around a survivor" {
+  pinched = square + path([(0, 0), (-9, -1), (-1, -9)])
+  expect dropped_from([pinched]) == Set.of(pinched[5..])
+  expect dropped_from([pinched, path([(-3, -3), (-4, -3), (-3, -4)])]).is_empty()
+}
+
 test "a shore that's kept for an island lets the other shore be dropped" {
   north = path([(0, 0), (50, 4), (100, 0), (100, 100), (0, 100)])
   south = path([(0, 0), (0, -100), (100, -100), (100, 0), (50, -8)])

@@ -5,13 +5,14 @@ part proofs/reasons
 
 import ./geometry { Point, Segment, lies_inside }
 import ./junction_rules { is_junction, junctions_in }
+import ./loops
 import ./places { Places, Ring }
 import ./selection { Slack, all_waste_none, only_adds }
 import ./shape_rules { point_at }
 import ./stretches { Stretch }
 import ./tangle_rules {
   crossings_between, falls_onto, has_no_junction, has_none_needless, has_none_to_spare, is_hindered,
-  is_needless, is_swept, spares_the_needless,
+  is_needless, is_swept, marks_survivors, spares_the_needless,
 }
 
 pub type Reason = passes_over(Point) | falls_onto(Stretch) | is_last_loop
@@ -51,7 +52,8 @@ pub spec fn keeps_junctions(all_places: Places, rings: [Ring], is_kept: [Bool]) 
     }
 }
 
-// Returns true if the stretch is still skipped, and this is a reason to split it.
+// Returns true if the stretch is still skipped, and this is a reason to split it. The search for
+// last loops is proved, so that reason needs no confirming.
 pub fn Reason.applies(
   self,
   stretch: Stretch,
@@ -65,7 +67,7 @@ pub fn Reason.applies(
     and @fits(rings)
   claim if result { stretch.is_skipped(rings, is_kept) }
   claim every thinned: [List<Point>] {
-    if result and are_among(thinned, all_places, is_kept) {
+    if result and self is not :is_last_loop and are_among(thinned, all_places, is_kept) {
       is_hindered(
         all_places.outlines,
         thinned,
@@ -93,7 +95,7 @@ pub fn Reason.applies(
         other.to,
         tolerance,
       )
-    :is_last_loop => stretch.is_loop(rings)
+    :is_last_loop => true
   }
 }
 

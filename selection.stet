@@ -9,6 +9,7 @@ import ./geometry { Point, Segment, doubled_area }
 import ./places { Ring }
 import ./shape_rules {
   are_consecutive, can_spare, is_skippable, keeps_triangle, stays_within, survives,
+  survivors_before,
 }
 
 // On a zigzag the farthest point is always next to an end, which would take quadratic time and
@@ -347,4 +348,19 @@ fn corner_off(ring: Ring, base: Segment, is_kept: [Bool]) -> Int? {
   }
 
   best
+}
+
+// Returns the ring's kept points in order, with none twice in a row.
+pub fn kept_points(ring: Ring, is_kept: [Bool]) -> List<Point> {
+  proved require ring.fits(is_kept)
+  claim result == survivors_before(ring.points.size, ring.points, ring.kept(is_kept))
+
+  var kept = List<Point>()
+  for i, point in ring.points {
+    invariant kept == survivors_before(i, ring.points, ring.kept(is_kept))
+
+    if is_kept[ring.places[i]] and kept.last() != point { kept.push(point) }
+  }
+
+  kept
 }

@@ -2,6 +2,8 @@
 
 import ./geometry { Point, Segment }
 import ./places { Ring }
+import ./shape_rules { are_consecutive, survives }
+import ./tangle_rules { path_between }
 
 // These are positions in the ring with this number. `to` may be on a second lap, but `from` isn't.
 pub data Stretch { ring: Size, from: Size, to: Size }
@@ -21,8 +23,30 @@ pub fn around(rings: [Ring], k: Size, is_kept: [Bool]) -> List<Stretch> {
   proved require k < rings.size and all_fit(rings, is_kept)
   claim every stretch in result { stretch.fits(rings) and stretch.ring == k }
 
+  spec kept = rings[k].kept(is_kept)
+  claim every stretch in result { are_consecutive(kept, stretch.from, stretch.to) }
+  claim every start in 0..kept.size {
+    every end in start + 1..=start + kept.size {
+      if are_consecutive(kept, start, end) {
+        any stretch in result { stretch.from == start and stretch.to == end }
+      }
+    }
+  }
+
   from = rings[k].places.find_where(place => is_kept[place]) else return []
   Stretch { ring: k, from, to: from + rings[k].points.size }.pieces(rings, is_kept)
+}
+
+// Each piece runs from a kept point to the next, and none is missing that starts on the first lap.
+pub spec fn are_all_between(pieces: [Stretch], kept: [Bool], first: Int, limit: Int) -> Bool {
+  (every piece in pieces { are_consecutive(kept, piece.from, piece.to) })
+    and every start in first..kept.size {
+      every end in start + 1..limit {
+        if are_consecutive(kept, start, end) {
+          any piece in pieces { piece.from == start and piece.to == end }
+        }
+      }
+    }
 }
 
 // Cuts the stretch at each point in it that's now kept.
@@ -30,9 +54,17 @@ pub fn Stretch.pieces(self, rings: [Ring], is_kept: [Bool]) -> List<Stretch> {
   proved require @fits(rings) and all_fit(rings, is_kept)
   claim every piece in result { piece.fits(rings) and piece.ring == @ring }
 
+  spec kept = rings[@ring].kept(is_kept)
+  claim if is_kept[rings[@ring].place(@from)] { are_all_between(result, kept, @from, @to + 1) }
+
   ring = rings[@ring]
   var pieces = List<Stretch>(), from = @from
   for to in @from + 1..@to + 1 {
+    invariant @from <= from < to and every i in from + 1..to { not survives(kept, i) }
+    invariant if survives(kept, @from) {
+      survives(kept, from) and are_all_between(pieces, kept, @from, to)
+    }
+
     if not is_kept[ring.place(to)] { continue }
     lap = if from < ring.points.size { 0 } else { ring.points.size }
     pieces.push(Stretch { ring: @ring, from: from - lap, to: to - lap })
@@ -124,7 +156,7 @@ pub fn Stretch.is_skipped(self, rings: [Ring], is_kept: [Bool]) -> Bool {
 // Returns its points, including both ends.
 pub fn Stretch.path(self, rings: [Ring]) -> List<Point> {
   proved require @fits(rings)
-  claim result.size >= 2
+  claim result.size >= 2 and result == path_between(rings[@ring].points, @from, @to)
 
   List.filled_by(@to - @from + 1, i => rings[@ring].point(@from + i))
 }

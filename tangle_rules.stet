@@ -2,12 +2,15 @@
 
 part proofs/tangle_rules
 
-import ./geometry { Point, crossing, lies_inside }
+import ./geometry { Point, crossing, doubled_area, lies_inside }
 import ./junction_rules {
   is_border, is_junction, is_same_pair, is_shared_whole, is_unneeded, junctions_in, marks_around,
   is_unneeded_throughout, wrapped,
 }
-import ./shape_rules { can_spare, is_skippable, keeps_triangle, point_at, survives }
+import ./shape_rules {
+  are_consecutive, can_spare, is_skippable, keeps_triangle, point_at, stays_within, survives,
+  survivors_before,
+}
 
 // The crossings of the outline's edges between two positions, added up.
 pub spec fn crossings_between(outline: [Point], from: Int, to: Int, p: Point) -> Int {
@@ -58,8 +61,74 @@ pub spec fn falls_onto(
     and every i in start..end + 1 { point_at(other, i) != point_at(outline, from + 1) }
 }
 
-// The stretch's segment would sweep a point of `thinned`, or fall onto that of another border or
-// part of one. A loop has no segment, and may be all that gives its outline a direction.
+// Twice the area inside the outline's first `end` points, with a sign that says which way they run.
+pub spec fn area_before(end: Int, outline: [Point]) -> Int {
+  if end <= 1 { return 0 }
+  area_before(end - 1, outline)
+    + doubled_area(point_at(outline, end - 2), point_at(outline, end - 1), point_at(outline, 0))
+}
+
+pub spec fn size_of(outline: [Point]) -> Int {
+  max(area_before(outline.size, outline), -area_before(outline.size, outline))
+}
+
+pub spec fn path_between(outline: [Point], from: Int, to: Int) -> [Point] {
+  range_list(from, to + 1).map(i => point_at(outline, i))
+}
+
+// This is 0 for a stretch that doesn't end where it starts.
+pub spec fn size_of_loop(outline: [Point], from: Int, to: Int) -> Int {
+  opaque
+  if point_at(outline, from) == point_at(outline, to) {
+    size_of(path_between(outline, from, to))
+  } else {
+    0
+  }
+}
+
+// Keeping just these points is within the tolerance, but takes away all the outline's area. The
+// stretch is the largest of the loops that would vanish.
+pub spec fn is_last_loop(
+  outline: [Point],
+  kept: [Bool],
+  from: Int,
+  to: Int,
+  tolerance: Int,
+) -> Bool {
+  opaque
+  stays_within(outline, kept, tolerance)
+    and size_of(outline) > 0
+    and size_of(survivors_before(outline.size, outline, kept)) == 0
+    and are_consecutive(kept, from, to)
+    and size_of_loop(outline, from, to) > 0
+    and every start in 0..outline.size {
+      every end in start + 1..=start + outline.size {
+        if are_consecutive(kept, start, end) {
+          size_of_loop(outline, start, end) <= size_of_loop(outline, from, to)
+        }
+      }
+    }
+}
+
+// `kept` marks all the outline's junctions, and only points that are in `thinned`.
+pub spec fn marks_survivors(
+  outlines: [List<Point>],
+  thinned: [List<Point>],
+  outline: [Point],
+  kept: [Bool],
+) -> Bool {
+  opaque
+  kept.size == outline.size and every i, point in outline {
+    if kept[i] {
+      any survivors in thinned { survivors.has(point) }
+    } else {
+      not is_junction(outlines, point)
+    }
+  }
+}
+
+// The stretch is a loop that its outline needs for an area, or its segment would sweep a point of
+// `thinned` that isn't its own, or fall onto another's.
 pub spec fn is_hindered(
   outlines: [List<Point>],
   thinned: [List<Point>],
@@ -69,7 +138,10 @@ pub spec fn is_hindered(
   tolerance: Int,
 ) -> Bool {
   opaque
-  point_at(outline, from) == point_at(outline, to)
+  (any kept: [Bool] {
+    marks_survivors(outlines, thinned, outline, kept)
+      and is_last_loop(outline, kept, from, to, tolerance)
+  })
     or (any survivors in thinned {
       any p in survivors {
         is_swept(p, outline, from, to) and every i in from + 1..to { point_at(outline, i) != p }

@@ -7,7 +7,8 @@
 // None of this needs the rest of the map to be free of flaws.
 
 import ./cells { Blockage, Index }
-import ./geometry { Point, Segment }
+import ./geometry { Point }
+import ./loops
 import ./overlaps
 import ./places { Places, Ring }
 import ./reasons { Reason, is_lean, keeps_junctions }
@@ -61,7 +62,7 @@ pub fn keep_apart(
     blockages = index.add(shortcuts_for(bends[indexed..], rings), newly_kept)
     indexed = bends.size
     newly_kept.clear()
-    faults = find_faults(bends, blockages, rings, is_junction, is_kept)
+    faults = find_faults(bends, blockages, rings, is_junction, tolerance, is_kept)
     spec before = is_kept
     is_settled = true
     for fault in faults {
@@ -75,6 +76,12 @@ pub fn keep_apart(
       spec unsplit = is_kept
       split(fault.bend, rings, tolerance, edit is_kept, edit bends, edit newly_kept)
       prove if was_lean { is_lean(all_places, tolerance, is_kept) } by {
+        if fault.reason is :is_last_loop {
+          reasons.last_loop_is_hindered(
+            all_places, rings, fault.bend.stretch, tolerance, before, unsplit,
+          )
+        }
+
         reasons.split_stays_lean(all_places, rings, fault.bend.stretch, tolerance, unsplit, is_kept)
       }
 
@@ -104,11 +111,17 @@ fn find_faults(
   blockages: [Blockage],
   rings: [Ring],
   is_junction: [Bool],
+  tolerance: u32,
   is_kept: [Bool],
 ) -> List<Fault> {
   proved require bends_fit(rings, bends) and cells.are_below(blockages, bends.size)
   proved require all_fit(rings, is_junction) and all_fit(rings, is_kept)
   claim faults_fit(rings, result)
+  claim every fault in result {
+    if fault.reason is :is_last_loop {
+      loops.is_last(fault.bend.stretch, rings, tolerance, is_kept)
+    }
+  }
 
   var faults = List<Fault>()
   for blockage in blockages {
@@ -128,48 +141,11 @@ fn find_faults(
   if not overlapping.is_empty() { return overlapping }
   for bend in bends {
     if not bend.stretch.is_loop(rings) { continue }
-    return last_loops(rings, is_kept)
+    return loops.find(rings, tolerance, is_kept)
       .map(stretch => Fault { bend: Bend { stretch }, reason: :is_last_loop })
   }
 
   []
-}
-
-// A loop that's within the tolerance of its junction vanishes. An outline could lose all its area
-// that way, and so its direction. This returns the largest loop of each outline that has.
-fn last_loops(rings: [Ring], is_kept: [Bool]) -> List<Stretch> {
-  proved require all_fit(rings, is_kept)
-  claim every stretch in result { stretch.fits(rings) }
-
-  var loops = List<Stretch>()
-  for k, ring in rings {
-    var thinned = List<Point>(), largest: Stretch? = none, largest_size: i128 = 0
-    for piece in stretches.around(rings, k, is_kept) {
-      invariant if largest is some(stretch) { stretch.fits(rings) }
-
-      thinned.push(piece.segment(rings).from)
-      if not piece.is_loop(rings) { continue }
-      size = doubled_size(piece.path(rings))
-      if size > largest_size { (largest, largest_size) = (piece, size) }
-    }
-
-    stretch = largest else continue
-    if doubled_size(thinned) == 0 and doubled_size(ring.points) != 0 { loops.push(stretch) }
-  }
-
-  loops
-}
-
-// Returns twice the outline's area.
-fn doubled_size(outline: [Point]) -> i128 {
-  var area: i128 = 0
-  for i in 1..outline.size {
-    invariant -i * (1 << 65) <= area <= i * (1 << 65)
-
-    area += Segment { from: outline[i - 1], to: outline[i] }.area_with(outline[0])
-  }
-
-  max(area, -area)
 }
 
 fn points_where(all_places: Places, is_kept: [Bool], wanted: Bool) -> List<Point> {

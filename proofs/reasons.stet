@@ -72,6 +72,28 @@ pub proof fn split_stays_lean(
   }
 }
 
+// A last loop is hindered, even if more has been kept since it was found.
+pub proof fn last_loop_is_hindered(
+  all_places: Places,
+  rings: [Ring],
+  stretch: Stretch,
+  tolerance: Int,
+  before: [Bool],
+  after: [Bool],
+) {
+  require keeps_junctions(all_places, rings, before), only_adds(before, after)
+  require stretch.fits(rings), loops.is_last(stretch, rings, tolerance, before)
+
+  spec (outlines, ring) = (all_places.outlines, rings[stretch.ring])
+  claim every thinned: [List<Point>] {
+    if are_among(thinned, all_places, after) {
+      is_hindered(outlines, thinned, ring.points, stretch.from, stretch.to, tolerance)
+    }
+  } by {
+    prove marks_survivors(outlines, thinned, ring.points, ring.kept(before))
+  }
+}
+
 // So the outlines that are left have none.
 pub proof fn none_is_needless(
   all_places: Places,
