@@ -2,10 +2,14 @@
 
 import ./geometry { Point, dot_product, doubled_area, is_within, lies_inside }
 import ./junction_rules {
-  is_corner, is_meeting, is_plain_border, is_t_junction, is_unneeded, junctions_in, passes,
-  point_after, point_before,
+  is_corner, is_junction, is_meeting, is_plain_border, is_t_junction, is_unneeded, junctions_in,
+  passes, point_after, point_before,
 }
-import ./shape_rules { point_at, survives, survivors_are_the_kept }
+import ./shape_rules { point_at, survives, survivors_are_the_kept, survivors_before, is_skippable }
+import ./tangle_rules {
+  crossings_between, falls_onto, is_hindered, is_last_loop, is_swept, marks_survivors, size_of,
+  size_of_loop, area_before, has_no_junction,
+}
 import ./zooms { map_at, outline_at, shown }
 
 // Some spot on the segment, `part / whole` of the way from a to b, is within tolerance of p.
@@ -75,6 +79,66 @@ pub proof fn a_small_bump_is_unneeded(
     and survives(junctions_in(outlines, outline), 3)
     and doubled_area(outline[0], outline[2], outline[3]) != 0
   prove is_plain_border(outlines, outline, 0, 2, 1) and point_at(outline, 1) == bump
+}
+
+// `is_hindered` doesn't excuse a small loop at a triangle's corner, whichever points are kept.
+pub proof fn a_free_loop_is_not_hindered(
+  outlines: [List<Point>],
+  thinned: [List<Point>],
+  a: Point,
+  b: Point,
+  c: Point,
+) {
+  spec outline = [a, Point { x: -2, y: -1 }, Point { x: -1, y: -2 }, a, b, c]
+
+  require a == Point { x: 0, y: 0 }, b == Point { x: 10, y: 0 }, c == Point { x: 0, y: 10 }
+  require is_junction(outlines, b), is_junction(outlines, c)
+  require every survivors in thinned {
+    every p in survivors { outline.has(p) }
+  }
+
+  claim not is_hindered(outlines, thinned, outline, 0, 3, 3)
+
+  prove not is_swept(b, outline, 0, 3) by { unfold crossings_between(outline, 0, 3, b) 4 }
+  prove not is_swept(c, outline, 0, 3) by { unfold crossings_between(outline, 0, 3, c) 4 }
+  prove size_of([a, b, c]) == 100 by { unfold area_before(3, [a, b, c]) 3 }
+  prove every kept: [Bool] {
+    if marks_survivors(outlines, thinned, outline, kept) and is_last_loop(outline, kept, 0, 3, 3) {
+      survivors_before(6, outline, kept) == [a, b, c]
+    }
+  } by {
+    prove kept == [true, false, false, true, true, true]
+    unfold survivors_before(6, outline, kept) 7
+  }
+}
+
+// Nor does it excuse one shore of a lake, if the other strays beyond the tolerance.
+pub proof fn a_far_shore_is_no_hindrance(
+  outlines: [List<Point>],
+  thinned: [List<Point>],
+  a: Point,
+  b: Point,
+  far: Point,
+) {
+  spec lake = [a, Point { x: 5, y: 1 }, b, far]
+
+  require a == Point { x: 0, y: 0 }, b == Point { x: 10, y: 0 }, far == Point { x: 5, y: -2 }
+  require outlines.size == 1, outlines[0] == lake
+  require every survivors in thinned {
+    every p in survivors { lake.has(p) }
+  }
+
+  claim not is_hindered(outlines, thinned, lake, 0, 2, 1)
+
+  prove not is_swept(far, lake, 0, 2) by { unfold crossings_between(lake, 0, 2, far) 3 }
+  prove size_of_loop(lake, 0, 2) == 0
+  prove not is_within(point_at(lake, 3), b, a, 1)
+  prove every start in 0..4 {
+    every end in start + 1..=start + 4 { not falls_onto(lake, 0, 2, lake, start, end, 1) }
+  } by {
+    cases start
+    cases end
+  }
 }
 
 // An outline comes out the same whatever it's extracted with.
