@@ -4,9 +4,7 @@ part proofs/borders
 
 import ./flat
 import ./geometry { Point, point_count }
-import ./junction_rules {
-  fork_is_a_meeting, is_fork, is_junction, is_unneeded, junctions_keep_contact,
-}
+import ./junction_rules { fork_is_a_meeting, is_fork, is_junction, junctions_keep_contact }
 import ./junctions
 import ./map_rules {
   keeps_its_junctions, keeps_its_shape, keeps_the_rules, neighbors_agree, only_loses_points,
@@ -233,10 +231,6 @@ fn places_to_keep(
   claim reasons.is_lean(all_places, tolerance, result)
 
   var is_kept = copy is_pinned
-  prove every place in 0..is_kept.size {
-    not (is_kept[place] and is_unneeded(all_places.outlines, all_places.point(place), tolerance))
-  }
-
   selection.keep_shapes(rings, tolerance, edit is_kept)
   proof reasons.shapes_stay_lean(all_places, rings, tolerance, is_pinned, is_kept)
   untangle(all_places, rings, is_pinned, tolerance, edit is_kept)
@@ -261,8 +255,6 @@ fn untangle(
 
   loop {
     invariant selection.only_adds(old is_kept, is_kept)
-    invariant if was_lean { reasons.is_lean(all_places, tolerance, is_kept) }
-    invariant every ring in rings { stays_within(ring.points, ring.kept(is_kept), tolerance) }
     decreases is_kept.count_of(false)
 
     if not tangles.keep_apart(all_places, rings, is_pinned, tolerance, edit is_kept) { break }

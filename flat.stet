@@ -55,14 +55,7 @@ pub proof fn by_outline_undoes_flatten(parts: [List<u8>], starts: [Int], size: I
 
   if parts.size > 0 {
     spec last = parts.size - 1
-    spec earlier = parts[..last].flat_map(part => part)
     by_outline_undoes_flatten(parts[..last], starts[..last], starts[last])
-    prove whole == earlier + parts[last]
-    prove every k in 0..last {
-      by_outline(whole, starts)[k] == by_outline(earlier, starts[..last])[k]
-    }
-
-    prove by_outline(whole, starts)[last] == parts[last]
   }
 }
 

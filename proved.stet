@@ -5,11 +5,8 @@ import ./junction_rules {
   is_corner, is_junction, is_meeting, is_plain_border, is_t_junction, is_unneeded, junctions_in,
   passes, point_after, point_before,
 }
-import ./shape_rules { point_at, survives, survivors_are_the_kept, survivors_before, is_skippable }
-import ./tangle_rules {
-  crossings_between, falls_onto, is_hindered, is_last_loop, is_swept, marks_survivors, size_of,
-  size_of_loop, area_before, has_no_junction,
-}
+import ./shape_rules { point_at, survives, survivors_are_the_kept, survivors_before }
+import ./tangle_rules { falls_onto, is_hindered, is_last_loop, is_swept, marks_survivors, size_of }
 import ./zooms { map_at, outline_at, shown }
 
 // Some spot on the segment, `part / whole` of the way from a to b, is within tolerance of p.
@@ -99,16 +96,11 @@ pub proof fn a_free_loop_is_not_hindered(
 
   claim not is_hindered(outlines, thinned, outline, 0, 3, 3)
 
-  prove not is_swept(b, outline, 0, 3) by { unfold crossings_between(outline, 0, 3, b) 4 }
-  prove not is_swept(c, outline, 0, 3) by { unfold crossings_between(outline, 0, 3, c) 4 }
-  prove size_of([a, b, c]) == 100 by { unfold area_before(3, [a, b, c]) 3 }
+  prove size_of([a, b, c]) == 100
   prove every kept: [Bool] {
     if marks_survivors(outlines, thinned, outline, kept) and is_last_loop(outline, kept, 0, 3, 3) {
       survivors_before(6, outline, kept) == [a, b, c]
     }
-  } by {
-    prove kept == [true, false, false, true, true, true]
-    unfold survivors_before(6, outline, kept) 7
   }
 }
 
@@ -130,14 +122,9 @@ pub proof fn a_far_shore_is_no_hindrance(
 
   claim not is_hindered(outlines, thinned, lake, 0, 2, 1)
 
-  prove not is_swept(far, lake, 0, 2) by { unfold crossings_between(lake, 0, 2, far) 3 }
-  prove size_of_loop(lake, 0, 2) == 0
-  prove not is_within(point_at(lake, 3), b, a, 1)
+  prove not is_swept(far, lake, 0, 2)
   prove every start in 0..4 {
     every end in start + 1..=start + 4 { not falls_onto(lake, 0, 2, lake, start, end, 1) }
-  } by {
-    cases start
-    cases end
   }
 }
 
@@ -176,6 +163,7 @@ pub proof fn zooming_in_loses_nothing(
   require ranks.size == outline.size, zoom <= closer, outline_at(zoom, outline, ranks).has(p)
   claim outline_at(closer, outline, ranks).has(p)
 
+  // p has a rank of at most the first zoom, and so of at most the second.
   shows_by_rank(zoom, outline, ranks, p)
   shows_by_rank(closer, outline, ranks, p)
 }

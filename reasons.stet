@@ -12,7 +12,7 @@ import ./shape_rules { point_at }
 import ./stretches { Stretch }
 import ./tangle_rules {
   crossings_between, falls_onto, has_no_junction, has_none_needless, has_none_to_spare, is_hindered,
-  is_needless, is_swept, marks_survivors, spares_the_needless,
+  is_needless, is_swept, spares_the_needless,
 }
 
 pub type Reason = passes_over(Point) | falls_onto(Stretch) | is_last_loop

@@ -357,8 +357,6 @@ pub fn kept_points(ring: Ring, is_kept: [Bool]) -> List<Point> {
 
   var kept = List<Point>()
   for i, point in ring.points {
-    invariant kept == survivors_before(i, ring.points, ring.kept(is_kept))
-
     if is_kept[ring.places[i]] and kept.last() != point { kept.push(point) }
   }
 

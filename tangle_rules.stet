@@ -5,7 +5,7 @@ part proofs/tangle_rules
 import ./geometry { Point, crossing, doubled_area, lies_inside }
 import ./junction_rules {
   is_border, is_junction, is_same_pair, is_shared_whole, is_unneeded, junctions_in, marks_around,
-  is_unneeded_throughout, wrapped,
+  is_unneeded_throughout,
 }
 import ./shape_rules {
   are_consecutive, can_spare, is_skippable, keeps_triangle, point_at, stays_within, survives,

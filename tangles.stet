@@ -54,7 +54,6 @@ pub fn keep_apart(
   var indexed: Size = 0, newly_kept = List<Point>(), has_kept_more = false, is_settled = false
   while not is_settled {
     invariant bends_fit(rings, bends) and index.count() == indexed <= bends.size
-    invariant if was_lean { is_lean(all_places, tolerance, is_kept) }
 
     // Each round but the last keeps another place.
     decreases is_kept.count_of(false) + Int(not is_settled)
@@ -67,7 +66,6 @@ pub fn keep_apart(
     is_settled = true
     for fault in faults {
       invariant only_adds(before, is_kept) and is_settled == (is_kept == before)
-      invariant if was_lean { is_lean(all_places, tolerance, is_kept) }
 
       if not fault.reason.applies(fault.bend.stretch, all_places, rings, tolerance, is_kept) {
         continue

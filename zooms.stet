@@ -81,7 +81,6 @@ pub fn pack_shown(
 
     starts[k] = size
     size = move_shown(edit xs, edit ys, start, ranks[start..end], zoom, size)
-    prove every done in 0..=k { flat.holds_at(xs, ys, starts[done], wanted[done]) }
   }
 
   size

@@ -44,17 +44,6 @@ proof fn survivors_agree(
   claim neighbors_agree(all_places.outlines, thinned)
 
   all_places.are_distinct()
-  prove every j in 0..rings.size {
-    every k in 0..rings.size {
-      every point in thinned[j] {
-        if rings[k].points.has(point) { thinned[k].has(point) }
-      }
-    }
-  } by {
-    prove reasons.are_survivors(thinned[j], rings[j], is_kept)
-      and reasons.are_survivors(thinned[k], rings[k], is_kept)
-    prove all_places.matches(rings[j]) and all_places.matches(rings[k])
-  }
 }
 
 proof fn ring_keeps_the_rules(
@@ -97,8 +86,4 @@ proof fn shows_the_kept(
   require all_places.has_rings(rings), ranks.size == all_places.count(), by_ring.size == rings.size
   require every k in 0..rings.size { by_ring[k] == rings[k].places.map(place => ranks[place]) }
   claim are_left(rings, zooms.shown(zoom, ranks), zooms.map_at(zoom, all_places.outlines, by_ring))
-
-  prove every k in 0..rings.size {
-    zooms.shown(zoom, by_ring[k]) == rings[k].kept(zooms.shown(zoom, ranks))
-  }
 }

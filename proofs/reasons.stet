@@ -89,8 +89,6 @@ pub proof fn last_loop_is_hindered(
     if are_among(thinned, all_places, after) {
       is_hindered(outlines, thinned, ring.points, stretch.from, stretch.to, tolerance)
     }
-  } by {
-    prove marks_survivors(outlines, thinned, ring.points, ring.kept(before))
   }
 }
 

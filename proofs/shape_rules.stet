@@ -9,9 +9,6 @@ pub proof fn survivors_are_the_kept(outline: [Point], kept: [Bool]) {
   }
 
   are_the_kept_before(outline.size, outline, kept)
-  prove every p: Point {
-    survivors_of(outline, kept).has(p) == survivors_before(outline.size, outline, kept).has(p)
-  }
 }
 
 proof fn are_the_kept_before(end: Int, outline: [Point], kept: [Bool]) {
