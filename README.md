@@ -2,6 +2,8 @@
 
 A library for Go, written in Stet, that removes unneeded points from neighboring polygons in place. It finds the stretches that outlines share, pins their junctions, and simplifies each stretch once with Douglas-Peucker, so no gap opens along a shared border. Then it keeps more points wherever a segment would tangle the map.
 
+`Thin` does that for a whole map at one tolerance. `Rank` does it once for up to 32 zooms, and `Extract` then serves any of the outlines at any of them.
+
 ## Building it
 
 You need Stet, Go 1.24 or later, and a C compiler for cgo, on a 64-bit machine.
@@ -10,7 +12,7 @@ You need Stet, Go 1.24 or later, and a C compiler for cgo, on a 64-bit machine.
 stet release borders.stet --lib c -o go/lib
 cd go
 go test ./...
-go run ./cmd/demo > map.svg   # one map, at three tolerances
+go run ./cmd/demo > map.svg   # one map at three zooms, thinned and then served from its ranks
 ```
 
 To use it from your own module, where DIR is this folder:
@@ -58,23 +60,62 @@ func main() {
 
 On one core of a Xeon server, a million points take about 0.3 s, and ten million take about 4 s and 500 MB of scratch memory. A tolerance that keeps a third of the points takes nearly twice as much of both. Zigzags, and maps of long, narrow strips, can cost about ten times as much per point as an ordinary one. Outlines that overlap, with edges stacked on one line, cost the square of their number: 16,000 of them take about 8 s. `go test -bench .` times it on your machine.
 
+## Serving any districts at any zoom
+
+Thinning a few districts apart from their neighbors opens gaps. So rank the whole map once, and store the ranks with it, which takes one byte for each point. With the map above, before it's thinned:
+
+```go
+ranks, err := borders.Rank(xs, ys, starts, []uint32{30, 2, 0})
+if err != nil {
+	log.Fatal(err)
+}
+fmt.Println(ranks) // [0 0 2 1 0 0 1 2 0 0 0 0]
+
+// A request asks for the second district, at zoom 1.
+replyXs, replyYs := slices.Clone(xs[6:]), slices.Clone(ys[6:])
+n, err := borders.Extract(replyXs, replyYs, []int{0}, ranks[6:], 1)
+if err != nil {
+	log.Fatal(err)
+}
+fmt.Println(replyXs[:n], replyYs[:n]) // [120 100 200 200 100] [50 0 0 100 100]
+```
+
+- `Rank` takes 1 to 32 tolerances, each smaller than the one before, and leaves the map unchanged. A point's rank is the first zoom that shows it, or 255 if none does.
+- Zoom 0 is what `Thin` gives at the first tolerance. Each later zoom keeps all the points of the one before, so it can differ from what `Thin` would choose.
+- `Extract` takes any of the outlines, in any order, with their points' ranks and a zoom from 0 to 31. It works in place as `Thin` does, so give it a copy of the points. It only reads the ranks, and any number of requests may share them. A zoom past the last that was ranked gives the last.
+- **`Extract` can't know whether the ranks are genuine.** It accepts any bytes, and an outline with nothing to show comes back empty.
+- **An edited map must be ranked again,** as a whole, since a point's rank can depend on other outlines.
+- Both refuse a wrong layout as `Thin` does, with `ErrSizesDiffer` or a `StartError`. `Rank` also has `ErrTolerances`, and `Extract` has `ErrZoom` and `ErrRankCount`.
+
+Ranking a million points for twelve zooms takes 1 to 3.5 s, which is at most two thirds as long as thinning them twelve times. Ten million take about 20 s and 1.2 GB. Extracting takes under 10 ms for a million points, and is 30 to 200 times as fast as thinning. For a handful of points, where the call itself is most of the cost, it's about ten times.
+
 ## What's proved
 
-For any input, the Stet code can't loop forever, and no index, sum or conversion in it can fail. So only running out of memory or stack can stop it partway. If it returns:
+For any input, the Stet code can't loop forever, and no index, sum or conversion in it can fail. So only running out of memory or stack can stop it partway. If `Thin` returns:
 
 - Arrays are refused exactly when `xs` and `ys` differ in length or `starts` is wrong, and then nothing is changed.
 - Two outlines that have the same point both keep it or both drop it.
 - No junction is removed. That includes every point that has edges to three different others, even if two of those edges overlap. [junction_rules.stet](junction_rules.stet) has the whole definition.
 - A corner that lies partway along a neighbor's edge is kept, and lies exactly on the segment that replaces that edge.
 - Every dropped point lies within the tolerance of the segment that replaces it, with no rounding.
-- A border that's within the tolerance of the segment between its two junctions loses every point between them, provided that each outline that shares it has three junctions that aren't on one line, and that nothing is in its way. Something is if a survivor lies on the border, on the segment or between the two, or if the segment would fall onto that of another border or part of one. A border that ends where it starts is left out, and is only tested.
+- A border that's within the tolerance of the segment between its two junctions loses every point between them, provided that each outline that shares it has three junctions that aren't on one line, and that nothing is in its way. That includes a loop, which ends where it starts. Only these count as being in its way:
+  - A survivor, other than its own points, lies on the border, on the segment or between the two.
+  - The segment would fall onto a straight side, or onto that of another border that has the same ends and is also within the tolerance.
+  - It's the largest loop of an outline that could be left with no area, within the tolerance, by keeping only its junctions and some of its survivors.
 - Each outline keeps three corners that aren't on one line, or else every distinct point that it had.
 - An outline ends with its first point exactly if it did before, and never has a point twice in a row.
 - The front of the arrays holds each outline's survivors, unmoved and in order, and `starts` says where each begins.
 
-That the map isn't tangled is only tested.
+And of `Rank` and `Extract`:
 
-The claims are on `thin` and `thin_outlines` in [borders.stet](borders.stet). Their terms are defined in [shape_rules.stet](shape_rules.stet), junction_rules.stet, tangle_rules.stet, flat.stet and geometry.stet, and the lemmas are in proofs/.
+- They refuse exactly those arrays too, and wrong tolerances, a zoom out of range or a wrong number of ranks. Then nothing is changed.
+- Every point gets a rank, which is one of the zooms or 255. Points with the same coordinates get the same one.
+- Zoom 0 is exactly what thinning gives. Every later zoom keeps the rules above at its own tolerance, apart from the one about which borders lose all their points.
+- Whatever the ranks are, extracting leaves each outline with the points whose rank is at most the zoom, in order, with repeats and closing points as in thinning. So an outline comes out the same whatever it's extracted with, and zooming in never takes a point away.
+
+That the map isn't tangled is only tested, both for thinning and for each zoom.
+
+The claims are on the exports, `thin_outlines` and `rank_outlines` in [borders.stet](borders.stet), and in [proved.stet](proved.stet). Their terms are defined in [map_rules.stet](map_rules.stet), shape_rules.stet, junction_rules.stet, tangle_rules.stet, zooms.stet, flat.stet and geometry.stet, and the lemmas are in proofs/.
 
 ## What's only tested
 
@@ -83,13 +124,14 @@ The claims are on `thin` and `thin_outlines` in [borders.stet](borders.stet). Th
 - Which points are dropped from any other border, such as one that strays beyond the tolerance, or an island's. Whole maps with islands, holes, enclaves and a corner on an edge are compared with plain Douglas-Peucker on each border.
 - That a tolerance of 0 drops the points on straight sides, apart from junctions, and that a huge one leaves only junctions and the corners that give each outline three, where no hole is in the way.
 - That neighbors stay in touch at a point that isn't a corner, where one has it on a straight side that they share and the other doesn't.
-- The Go wrapper, concurrent calls, speed, and maps of millions of points. Maps of narrow strips at any angle, long chains of points that each force the next, and coasts lined with specks are timed against an ordinary map.
+- That a zoom adds points only in a stretch that now strays too far or has something in its way, and that on an ordinary map it has at most 5% more than thinning leaves.
+- The Go wrapper, which error a refusal gives, concurrent calls, speed, and maps of millions of points. Ranking and extracting are timed against thinning. Maps of narrow strips at any angle, long chains of points that each force the next, and coasts lined with specks are timed against an ordinary map.
 
 Generated maps also try the proved rules against separate, slow code, including at the ends of the int32 range.
 
 ## What's checked at run time
 
-- That the slices don't overlap. If they do, `Thin` returns an error.
+- That the slices don't overlap. If they do, `Thin` and `Extract` return an error. `Rank` only reads them, so there they may.
 - That there's memory and stack. If either runs out, the call stops, and you shouldn't rely on what the slices hold. Splitting a border is proved to recurse fewer than 220 levels deep, and the searches for corners on edges and for tangles halve an edge, a path or the map at each level, but nothing proves that those levels fit on your thread's stack. `stet release` asks for about 1 MB.
 
 The build also keeps about 90 checks of indexes and arithmetic, which are proved never to fail.
