@@ -13,6 +13,7 @@ import ./places { Places, Ring }
 import ./reasons
 import ./selection
 import ./shape_rules { ends_at_start, is_in_order, stays_within, survivors_are_the_kept }
+import ./specks
 import ./tangle_rules { has_none_to_spare }
 import ./tangles
 import ./zooms
@@ -57,6 +58,16 @@ export fn rank(xs: [i32], ys: [i32], starts: [Int], tolerances: [u32]) -> List<u
   if not zooms.are_valid(tolerances) { fail :bad_tolerances }
   ranks = rank_outlines(outlines, tolerances)
   proof flat.by_outline_undoes_flatten(ranks, starts, xs.size)
+  ranks.flatten()
+}
+
+// Ranks as `rank` does, but hides each speck, which is an outline that's no wider or higher than a
+// zoom's tolerance. Its points' ranks are put off to the first zoom at which it's no longer one.
+export fn rank_hiding_specks(xs: [i32], ys: [i32], starts: [Int], tolerances: [u32]) -> List<u8>
+    fails Problem {
+  outlines = flat.unpack(xs, ys, starts)
+  if not zooms.are_valid(tolerances) { fail :bad_tolerances }
+  ranks = rank_and_hide(outlines, tolerances)
   ranks.flatten()
 }
 
@@ -110,7 +121,6 @@ fn thin_outlines(outlines: [List<Point>], tolerance: u32) -> List<List<Point>> {
   thinned
 }
 
-// Thins the map for zoom 0. Each later zoom starts from what the one before kept, and adds to it.
 fn rank_outlines(outlines: [List<Point>], tolerances: [u32]) -> List<List<u8>> {
   proved require point_count(outlines) <= 1 << 56 and 1 <= tolerances.size <= zooms.max_count
   claim result.size == outlines.size
@@ -144,21 +154,7 @@ fn rank_outlines(outlines: [List<Point>], tolerances: [u32]) -> List<List<u8>> {
   all_places = Places(outlines)
   rings = all_places.rings(outlines)
   is_pinned = junctions.find(all_places, rings)
-  var is_kept = places_to_keep(all_places, rings, is_pinned, tolerances[0])
-  var ranks = is_kept.map(kept => if kept { u8(0) } else { zooms.never_shown })
-  spec first_kept = is_kept
-  for zoom in 1..tolerances.size {
-    invariant every rank in ranks { rank < zoom or rank == 255 }
-    invariant zooms.shown(0, ranks) == first_kept and zooms.shown(zoom - 1, ranks) == is_kept
-    invariant every done in 0..zoom {
-      is_enough(all_places, rings, tolerances[done], zooms.shown(done, ranks))
-    }
-
-    prove is_enough(all_places, rings, tolerances[zoom - 1], is_kept)
-    refine(all_places, rings, is_pinned, tolerances[zoom], edit is_kept)
-    zooms.show_from(u8(zoom), is_kept, edit ranks)
-  }
-
+  ranks = rank_places(all_places, rings, is_pinned, tolerances)
   by_ring = rings.map(ring => ring.places.map(place => ranks[place]))
   prove every zoom in 0..tolerances.size {
     are_left(rings, zooms.shown(zoom, ranks), zooms.map_at(zoom, outlines, by_ring))
@@ -179,6 +175,50 @@ fn rank_outlines(outlines: [List<Point>], tolerances: [u32]) -> List<List<u8>> {
   }
 
   by_ring
+}
+
+fn rank_and_hide(outlines: [List<Point>], tolerances: [u32]) -> List<List<u8>> {
+  proved require point_count(outlines) <= 1 << 56 and zooms.are_valid(tolerances)
+
+  all_places = Places(outlines)
+  rings = all_places.rings(outlines)
+  is_pinned = junctions.find(all_places, rings)
+  ranks = rank_places(all_places, rings, is_pinned, tolerances)
+  rings.map(ring => {
+    first = specks.first_zoom(ring, is_pinned, tolerances)
+    ring.places.map(place => max(ranks[place], first))
+  })
+}
+
+// Thins the map for zoom 0. Each later zoom starts from what the one before kept, and adds to it.
+fn rank_places(
+  all_places: Places,
+  rings: [Ring],
+  is_pinned: [Bool],
+  tolerances: [u32],
+) -> List<u8> {
+  proved require all_places.has_rings(rings) and is_pinned.size == all_places.count()
+  proved require 1 <= tolerances.size <= zooms.max_count
+  proved require every place in 0..is_pinned.size {
+    is_pinned[place] == is_junction(all_places.outlines, all_places.point(place))
+  }
+
+  var is_kept = places_to_keep(all_places, rings, is_pinned, tolerances[0])
+  var ranks = is_kept.map(kept => if kept { u8(0) } else { zooms.never_shown })
+  spec first_kept = is_kept
+  for zoom in 1..tolerances.size {
+    invariant every rank in ranks { rank < zoom or rank == 255 }
+    invariant zooms.shown(0, ranks) == first_kept and zooms.shown(zoom - 1, ranks) == is_kept
+    invariant every done in 0..zoom {
+      is_enough(all_places, rings, tolerances[done], zooms.shown(done, ranks))
+    }
+
+    prove is_enough(all_places, rings, tolerances[zoom - 1], is_kept)
+    refine(all_places, rings, is_pinned, tolerances[zoom], edit is_kept)
+    zooms.show_from(u8(zoom), is_kept, edit ranks)
+  }
+
+  ranks
 }
 
 // Adds to what one zoom keeps, wherever the next one's tolerance calls for more.

@@ -341,3 +341,86 @@ test "an extraction that's refused changes nothing" {
   expect extract(edit xs, edit ys, edit starts, ranks, zoom) fails expected
   expect xs == pair_xs and ys == pair_ys and starts == [first, 6]
 }
+
+const islet_xs: List<i32> = [200, 208, 204, 0, 100, 100, 0]
+const islet_ys: List<i32> = [0, 0, 6, 0, 0, 100, 100]
+
+test "a speck is hidden only on request, and keeps its entry in the offsets" {
+  expect rank(islet_xs, islet_ys, [0, 3], [20, 10, 5]) == [0, 0, 0, 0, 0, 0, 0]
+  ranks = rank_hiding_specks(islet_xs, islet_ys, [0, 3], [20, 10, 5])
+  expect ranks == [2, 2, 2, 0, 0, 0, 0]
+
+  (zoom, hidden) = each((1, 3), (2, 0))
+  var xs = copy islet_xs, ys = copy islet_ys
+  var starts: List<Int> = [0, 3]
+  size = extract(edit xs, edit ys, edit starts, ranks, zoom)
+  expect xs[..size] == islet_xs[hidden..] and ys[..size] == islet_ys[hidden..]
+  expect starts == [0, 3 - hidden]
+}
+
+test "an outline that's exactly as large as the tolerance is a speck" {
+  islet = path([(0, 0), (10, 0), (5, 10)])
+  expect rank_and_hide([islet], [10, 9]) == [[1, 1, 1]]
+  expect rank_and_hide([islet], [10]) == [[255, 255, 255]]
+  expect extracted(islet, [255; 3], 31).is_empty()
+}
+
+test "an outline that's too wide or too high isn't a speck" {
+  sandbars = [path([(0, 0), (11, 0), (5, 1)]), path([(50, 0), (51, 5), (50, 11)])]
+  expect rank_and_hide(sandbars, [10]) == [[0, 0, 0], [0, 0, 0]]
+}
+
+test "a speck's point keeps a rank that's already later" {
+  islet = path([(0, 0), (20, -3), (40, 0), (20, 30), (0, 0)])
+  expect rank_outlines([islet], [50, 10, 2]) == [[0, 2, 0, 0, 0]]
+  ranks = rank_and_hide([islet], [50, 10, 2])
+  expect ranks == [[1, 2, 1, 1, 1]]
+  expect extracted(islet, ranks[0], 0).is_empty()
+  expect extracted(islet, ranks[0], 1) == islet[..1] + islet[2..]
+}
+
+test "an enclave and its hole are hidden together" {
+  (hole, enclave) = (path([(40, 40), (44, 46), (48, 40)]), path([(40, 40), (48, 40), (44, 46)]))
+  expect rank_and_hide([square, hole, enclave], [10, 5]) == [[0, 0, 0, 0], [1, 1, 1], [1, 1, 1]]
+}
+
+test "a border still bends around a hidden pond" {
+  district = path([(0, 0), (25, -5), (50, -9), (75, -5), (100, 0), (103, 50), (100, 100), (0, 100)])
+  expect rank_and_hide([district, hole_in_dip], [10, 2, 0]) == [[0, 2, 0, 2, 0, 1, 0, 0], [1, 1, 1]]
+}
+
+test "a speck can span the whole range" {
+  vast = path([(-2147483648, 0), (2147483647, 0), (0, 5)])
+  expect rank_and_hide([vast], [4294967295, 4294967294]) == [[1, 1, 1]]
+}
+
+test "an outline with no three corners is never a speck" {
+  line = path([(200, 0), (203, 0), (203, 0), (205, 0)])
+  size = each(0..=4)
+  expect rank_and_hide([line[..size]], [10]) == [List.filled(size, u8(0))]
+}
+
+test "hiding specks refuses what ranking does" {
+  expect rank_hiding_specks(islet_xs, islet_ys, [0, 3], [5, 10]) fails :bad_tolerances
+  expect rank_hiding_specks(islet_xs, islet_ys, [1, 3], [each(5, 20), 10]) fails :bad_start(0)
+  expect rank_hiding_specks(islet_xs, islet_ys[1..], [0, 3], [10]) fails :sizes_differ
+  expect rank_hiding_specks([], [], [], [10]).is_empty()
+}
+
+fn expect_none_hidden(outlines: [List<Point>]) {
+  expect rank_and_hide(outlines, [10, 1]) == rank_outlines(outlines, [10, 1])
+}
+
+test "a speck that shares a border with a district stays, so that no gap opens" {
+  district = path([(5, 0), (100, 0), (100, 100), (0, 100), (0, 5), (5, 5)])
+  expect_none_hidden([district, path([(0, 0), (5, 0), (5, 5), (0, 5)])])
+}
+
+const split_islet = [path([(3, 3), (6, 3), (6, 6)]), path([(3, 3), (6, 6), (3, 6)])]
+
+test "a speck with any other junction stays too" {
+  expect_none_hidden([square, path([(0, 0), (-5, -1), (-1, -5)])])
+  expect_none_hidden([square, path([(50, 0), (48, -5), (52, -5)])])
+  expect_none_hidden([path([(0, 0), (4, 1), (4, 4), (0, 0), (-4, -1), (-4, -4)])])
+  expect_none_hidden(split_islet)
+}

@@ -1,0 +1,40 @@
+// Decides when each outline first appears, if those that are too small to see are hidden.
+//
+// Hiding a speck that has a junction would remove that, and could open a gap beside a neighbor, so
+// such a speck is held in view. Any other shares all its points or none, as an enclave does with
+// its hole, so it's hidden along with every outline that has one of them.
+
+import ./geometry { Point, Segment }
+import ./places { Ring }
+import ./regions { Frame }
+import ./zooms
+
+// Returns the first zoom at which the ring isn't hidden. That's 0 if one of its places is held.
+pub fn first_zoom(ring: Ring, is_held: [Bool], tolerances: [u32]) -> u8 {
+  proved require ring.fits(is_held) and tolerances.size <= zooms.max_count
+
+  size = extent(ring.points)
+  first = tolerances.find_where(tolerance => size > tolerance)
+  if first == 0 or must_stay(ring, is_held) { return 0 }
+  if first is some(zoom) { u8(zoom) } else { zooms.never_shown }
+}
+
+// Returns true if the ring is shown however small it is.
+fn must_stay(ring: Ring, is_held: [Bool]) -> Bool {
+  proved require ring.fits(is_held)
+
+  ring.places.any(place => is_held[place]) or is_flat(ring.points)
+}
+
+// Returns the greater of the outline's width and height.
+fn extent(outline: [Point]) -> Int {
+  Frame { low, high } = Frame.around(outline)
+  max(Int(high.x) - low.x, Int(high.y) - low.y)
+}
+
+// Returns true if the outline has no three corners.
+fn is_flat(outline: [Point]) -> Bool {
+  from = outline.first() else return true
+  to = outline.first_where(point => point != from) else return true
+  outline.all(point => Segment { from, to }.is_in_line(point))
+}
