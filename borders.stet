@@ -184,8 +184,9 @@ fn rank_and_hide(outlines: [List<Point>], tolerances: [u32]) -> List<List<u8>> {
   rings = all_places.rings(outlines)
   is_pinned = junctions.find(all_places, rings)
   ranks = rank_places(all_places, rings, is_pinned, tolerances)
+  is_held = specks.places_to_hold(rings, is_pinned, tolerances[0])
   rings.map(ring => {
-    first = specks.first_zoom(ring, is_pinned, tolerances)
+    first = specks.first_zoom(ring, is_held, tolerances)
     ring.places.map(place => max(ranks[place], first))
   })
 }

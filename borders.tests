@@ -424,3 +424,20 @@ test "a speck with any other junction stays too" {
   expect_none_hidden([path([(0, 0), (4, 1), (4, 4), (0, 0), (-4, -1), (-4, -4)])])
   expect_none_hidden(split_islet)
 }
+
+const pond = path([(1, 1), (1, 9), (9, 9), (9, 1)])
+
+test "a speck stays if an outline inside it does" {
+  expect_none_hidden([square, pond] + split_islet)
+  expect_none_hidden([square, pond, pond.reversed(), path([(3, 3), (6, 3)])[..each(1, 2)]])
+}
+
+test "a speck is hidden along with the specks inside it" {
+  expect rank_and_hide([pond, split_islet[0]], [10, 5, 1]) == [[1, 1, 1, 1], [2, 2, 2]]
+}
+
+test "a speck isn't held by an outline that's beside it, or that crosses it" {
+  islet = path([(1, 1), (9, 1), (1, 9)])
+  line = each(path([(7, 7), (8, 8)]), path([(3, 3), (8, 8)]), path([(3, 3), (80, 80)]))
+  expect rank_and_hide([islet, line], [10]) == [[255, 255, 255], [0, 0]]
+}

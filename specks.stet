@@ -1,13 +1,34 @@
 // Decides when each outline first appears, if those that are too small to see are hidden.
 //
-// Hiding a speck that has a junction would remove that, and could open a gap beside a neighbor, so
-// such a speck is held in view. Any other shares all its points or none, as an enclave does with
-// its hole, so it's hidden along with every outline that has one of them.
+// Hiding a speck that has a junction would remove that, and could open a gap beside a neighbor.
+// Hiding one around an outline that's shown would leave that on the wrong side. So those are held
+// in view. Any other shares all its points or none, as an enclave does with its hole, so it's
+// hidden along with every outline that has one of them.
 
+import ./enclosures
 import ./geometry { Point, Segment }
 import ./places { Ring }
 import ./regions { Frame }
 import ./zooms
+
+// Returns whether each place is a junction, or is on a speck around a ring that must stay.
+pub fn places_to_hold(rings: [Ring], is_pinned: [Bool], first_tolerance: u32) -> List<Bool> {
+  proved require every ring in rings { ring.fits(is_pinned) }
+
+  var free = List<Size>(), staying = List<Size>()
+  for k, ring in rings {
+    // A larger ring is never a speck, and doesn't fit inside one.
+    if extent(ring.points) > first_tolerance { continue }
+    if must_stay(ring, is_pinned) { staying.push(k) } else { free.push(k) }
+  }
+
+  var is_held = copy is_pinned
+  for enclosure in enclosures.find(rings, free, staying) {
+    for place in rings[enclosure.outer].places { is_held[place] = true }
+  }
+
+  is_held
+}
 
 // Returns the first zoom at which the ring isn't hidden. That's 0 if one of its places is held.
 pub fn first_zoom(ring: Ring, is_held: [Bool], tolerances: [u32]) -> u8 {

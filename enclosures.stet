@@ -1,0 +1,67 @@
+// Finds the outlines that go around others, for many of both at once.
+//
+// It halves the inner ones again and again, and each half only tries the outer ones that are near.
+
+import ./geometry { Point }
+import ./places { Ring }
+import ./regions { Frame }
+import ./shortcuts { Shortcut }
+
+// These are the numbers of two rings.
+pub data Enclosure { outer: Size, inner: Size }
+
+// The shortcut goes all the way around the ring. It's none once something is found inside.
+type Outer { ring: Size, shortcut: Shortcut? }
+type Inner { ring: Size, first: Point }
+
+// Returns each of the `outers` that goes around every point of one of the `inners`, with one of
+// those. The two have no point in common, and an empty ring is neither around nor inside anything.
+pub fn find(rings: [Ring], outers: [Size], inners: [Size]) -> List<Enclosure> {
+  proved require every k in outers { k < rings.size }
+  proved require every k in inners { k < rings.size }
+
+  if outers.is_empty() or inners.is_empty() { return [] }
+  var around = outers.map(k => Outer { ring: k, shortcut: closed_shortcut(rings[k].points) })
+  var inside =
+    inners.filter_map(k => rings[k].points.first().map(first => Inner { ring: k, first }))
+  var found = List<Enclosure>()
+  search(rings, edit around, List.filled_by(around.size, i => Size(i)), edit inside, edit found)
+  found
+}
+
+fn closed_shortcut(outline: [Point]) -> Shortcut? { Shortcut(outline + [try outline.first()]) }
+
+// Tries the outers that have these indexes.
+fn search(
+  rings: [Ring],
+  edit outers: [Outer],
+  indexes: [Size],
+  edit inners: [Inner],
+  edit found: List<Enclosure>,
+) {
+  proved require every i in indexes { i < outers.size }
+  proved require every inner in inners { inner.ring < rings.size }
+  decreases inners.size
+
+  if inners.is_empty() { return }
+  frame = Frame.around(inners.map(inner => inner.first))
+  band = frame.across()
+  near =
+    indexes.filter(i => outers[i].shortcut is some(shortcut) and shortcut.may_meet(frame, band))
+  if near.is_empty() { return }
+  if inners is [inner] {
+    for i in near {
+      shortcut = outers[i].shortcut else continue
+      if not rings[inner.ring].points.all(point => shortcut.is_blocked_by(point)) { continue }
+      found.push(Enclosure { outer: outers[i].ring, inner: inner.ring })
+      outers[i].shortcut = none
+    }
+
+    return
+  }
+
+  inners.sort_by(inner => band.direction.level(inner.first))
+  middle = inners.size / 2
+  search(rings, edit outers, near, edit inners[..middle], edit found)
+  search(rings, edit outers, near, edit inners[middle..], edit found)
+}
