@@ -26,6 +26,11 @@ pub fn Arrays.outlines(self, size: Int) -> List<List<Point>> {
   List.filled_by(@starts.size, k => copy points[@starts[k]..(@starts.get(k + 1) else size)])
 }
 
+pub fn Arrays.by_outline(self, ranks: [u8]) -> List<List<u8>> {
+  expect ranks.size == @xs.size
+  List.filled_by(@starts.size, k => copy ranks[@starts[k]..(@starts.get(k + 1) else ranks.size)])
+}
+
 pub fn thinned(outlines: [List<Point>], tolerance: u32) -> List<List<Point>> {
   var arrays = Arrays(outlines)
   size = borders.thin(edit arrays.xs, edit arrays.ys, edit arrays.starts, tolerance)
@@ -64,11 +69,11 @@ pub fn lies_on(p: Point, a: Point, b: Point) -> Bool {
     and doubled_area(p, a, b) == 0
 }
 
-fn has_area(outline: [Point]) -> Bool {
+pub fn has_area(outline: [Point]) -> Bool {
   outline.any(b => outline.any(c => doubled_area(outline[0], b, c) != 0))
 }
 
-fn adjacent_points(outlines: [List<Point>], point: Point) -> Set<Point> {
+pub fn adjacent_points(outlines: [List<Point>], point: Point) -> Set<Point> {
   var adjacent = Set<Point>()
   for outline in outlines {
     for i, from in outline {

@@ -41,7 +41,7 @@ fn contacts(one: [Point], other: [Point]) -> Set<Point>? {
 }
 
 // Returns how many times the outline goes around the point, or none if the point is on it.
-fn winding(outline: [Point], p: Point) -> Int? {
+pub fn winding(outline: [Point], p: Point) -> Int? {
   var turns = 0
   for (a, b) in edges(outline) {
     if lies_on(p, a, b) { return none }

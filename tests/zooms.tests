@@ -6,14 +6,12 @@ import ./rules { Arrays, Cell, Point }
 import ./tangles
 
 // Returns each outline's ranks.
-fn ranked(outlines: [List<Point>], tolerances: [u32]) -> List<List<u8>> {
+pub fn ranked(outlines: [List<Point>], tolerances: [u32]) -> List<List<u8>> {
   arrays = Arrays(outlines)
-  ranks = borders.rank(arrays.xs, arrays.ys, arrays.starts, tolerances)
-  expect ranks.size == arrays.xs.size
-  List.filled_by(outlines.size, k => copy ranks[arrays.starts[k]..][..outlines[k].size])
+  arrays.by_outline(borders.rank(arrays.xs, arrays.ys, arrays.starts, tolerances))
 }
 
-fn extracted(outlines: [List<Point>], ranks: [List<u8>], zoom: Int) -> List<List<Point>> {
+pub fn extracted(outlines: [List<Point>], ranks: [List<u8>], zoom: Int) -> List<List<Point>> {
   var arrays = Arrays(outlines)
   size = borders.extract(edit arrays.xs, edit arrays.ys, edit arrays.starts, ranks.flatten(), zoom)
   arrays.outlines(size)
@@ -54,7 +52,7 @@ fn expect_sound_zooms(map: [List<Point>], tolerances: [u32], edit rng: random.Rn
 }
 
 // Returns up to five falling tolerances that are below the limit.
-fn tolerances_below(limit: Int, edit rng: random.Rng) -> List<u32> {
+pub fn tolerances_below(limit: Int, edit rng: random.Rng) -> List<u32> {
   drawn = List.filled_by(5, _ => u32(rng.below(limit) >> rng.below(3)))
   Set.of(drawn).keys().sorted().reversed()
 }
