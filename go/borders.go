@@ -75,14 +75,31 @@ func Thin(xs, ys []int32, starts []int, tolerance uint32) (n int, err error) {
 //
 // It refuses with ErrSizesDiffer, a StartError or ErrTolerances. It only reads its arguments.
 func Rank(xs, ys []int32, starts []int, tolerances []uint32) (ranks []uint8, err error) {
+	return rank(xs, ys, starts, tolerances, false)
+}
+
+// RankHidingSpecks is like Rank, but hides each speck, which is an outline that has three corners
+// and is no wider or higher than a zoom's tolerance. Extract returns it empty until the first zoom
+// at which it's no longer one. No other rank changes, and it refuses just what Rank does.
+//
+// A speck isn't hidden if it has a junction, as it does where it touches a neighbor, or if it goes
+// around an outline that's shown. An enclave and its hole are hidden together.
+func RankHidingSpecks(xs, ys []int32, starts []int, tolerances []uint32) (ranks []uint8, err error) {
+	return rank(xs, ys, starts, tolerances, true)
+}
+
+func rank(xs, ys []int32, starts []int, tolerances []uint32, hideSpecks bool) ([]uint8, error) {
 	heap := newHeap()
 	defer freeHeap(heap)
 
 	var result C.borders_U8ListOrProblem
 	if err := try(func() C.borders_TryStatus {
-		return C.borders_try_rank(heap, C.borders_I32Slice(coordinates(xs)),
-			C.borders_I32Slice(coordinates(ys)), C.borders_IntSlice(offsets(starts)),
-			distances(tolerances), &result)
+		cXs, cYs := C.borders_I32Slice(coordinates(xs)), C.borders_I32Slice(coordinates(ys))
+		cStarts := C.borders_IntSlice(offsets(starts))
+		if hideSpecks {
+			return C.borders_try_rank_hiding_specks(heap, cXs, cYs, cStarts, distances(tolerances), &result)
+		}
+		return C.borders_try_rank(heap, cXs, cYs, cStarts, distances(tolerances), &result)
 	}); err != nil {
 		return nil, err
 	}

@@ -208,3 +208,38 @@ func TestExtractingIsTenTimesAsFastAsThinning(t *testing.T) {
 		}
 	}
 }
+
+// coastalCountry has a million points. A quarter are on islets, some of which are split in two.
+func coastalCountry() sample.Map {
+	m, random := sample.Districts(14, 10), rand.New(rand.NewPCG(3, 3))
+	for i := range int32(60_000) {
+		x, y, size := -sample.Width-i%40*10_000, i/40*10_000, int32(8)<<random.IntN(10)
+		islet := []sample.Point{{X: x, Y: y}, {X: x + size, Y: y}, {X: x + size, Y: y + size}, {X: x, Y: y + size}}
+		if random.IntN(20) == 0 {
+			m.Add(islet[:3])
+			islet = append(islet[2:], islet[0])
+		}
+		m.Add(islet)
+	}
+	return m
+}
+
+// Ranking is quickest for a single zoom, so that's where hiding shows the most.
+func TestHidingSpecksIsAtMostAQuarterSlower(t *testing.T) {
+	m := coastalCountry()
+	for _, tolerances := range [][]uint32{{sample.Width / 4}, twelveZooms(sample.Width / 4)} {
+		var ratio float64
+		for range 5 {
+			start := time.Now()
+			ranked(t, m, tolerances)
+			middle := time.Now()
+			rankedHiding(t, m, tolerances)
+			if ratio = float64(time.Since(middle)) / float64(middle.Sub(start)); ratio <= 1.25 {
+				break
+			}
+		}
+		if ratio > 1.25 {
+			t.Errorf("hiding made ranking for %d zooms take %.2f times as long", len(tolerances), ratio)
+		}
+	}
+}
