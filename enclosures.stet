@@ -3,7 +3,7 @@
 // It halves the inner ones again and again, and each half only tries the outer ones that are near.
 
 import ./geometry { Point }
-import ./places { Ring }
+import ./places { Place, Ring }
 import ./regions { Frame }
 import ./shortcuts { Shortcut }
 
@@ -12,7 +12,7 @@ pub data Enclosure { outer: Size, inner: Size }
 
 // The shortcut goes all the way around the ring. It's none once something is found inside.
 type Outer { ring: Size, shortcut: Shortcut? }
-type Inner { ring: Size, first: Point }
+type Inner { ring: Size, first: Point, place: Place }
 
 // Returns each of the `outers` that goes around every point of one of the `inners`, with one of
 // those. The two have no point in common, and an empty ring is neither around nor inside anything.
@@ -22,10 +22,16 @@ pub fn find(rings: [Ring], outers: [Size], inners: [Size]) -> List<Enclosure> {
 
   if outers.is_empty() or inners.is_empty() { return [] }
   var around = outers.map(k => Outer { ring: k, shortcut: closed_shortcut(rings[k].points) })
-  var inside =
-    inners.filter_map(k => rings[k].points.first().map(first => Inner { ring: k, first }))
+  var inside = List<Inner>()
+  for k in inners {
+    first = rings[k].points.first() else continue
+    inside.push(Inner { ring: k, first, place: rings[k].places[0] })
+  }
+
+  // Places with close numbers are mostly close on the map, so each half is one region.
+  inside.sort_by_int(inner => inner.place)
   var found = List<Enclosure>()
-  search(rings, edit around, List.filled_by(around.size, i => Size(i)), edit inside, edit found)
+  search(rings, edit around, List.filled_by(around.size, i => Size(i)), inside, edit found)
   found
 }
 
@@ -36,7 +42,7 @@ fn search(
   rings: [Ring],
   edit outers: [Outer],
   indexes: [Size],
-  edit inners: [Inner],
+  inners: [Inner],
   edit found: List<Enclosure>,
 ) {
   proved require every i in indexes { i < outers.size }
@@ -60,8 +66,7 @@ fn search(
     return
   }
 
-  inners.sort_by(inner => band.direction.level(inner.first))
   middle = inners.size / 2
-  search(rings, edit outers, near, edit inners[..middle], edit found)
-  search(rings, edit outers, near, edit inners[middle..], edit found)
+  search(rings, edit outers, near, inners[..middle], edit found)
+  search(rings, edit outers, near, inners[middle..], edit found)
 }
