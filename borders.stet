@@ -13,6 +13,7 @@ import ./places { Places, Ring }
 import ./reasons
 import ./selection
 import ./shape_rules { ends_at_start, is_in_order, stays_within, survivors_are_the_kept }
+import ./speck_rules { is_usual_or_hidden, putting_off_only_hides }
 import ./specks
 import ./tangle_rules { has_none_to_spare }
 import ./tangles
@@ -65,9 +66,18 @@ export fn rank(xs: [i32], ys: [i32], starts: [Int], tolerances: [u32]) -> List<u
 // zoom's tolerance. Its points' ranks are put off to the first zoom at which it's no longer one.
 export fn rank_hiding_specks(xs: [i32], ys: [i32], starts: [Int], tolerances: [u32]) -> List<u8>
     fails Problem {
+  claim terminates
+  claim never panics except ["deep recursion"]
+  claim succeeds == (flat.is_valid(xs, ys, starts) and zooms.are_valid(tolerances))
+  claim if succeeds {
+    result.size == xs.size
+      and flat.by_outline(result, starts) == rank_and_hide(flat.unpack(xs, ys, starts), tolerances)
+  }
+
   outlines = flat.unpack(xs, ys, starts)
   if not zooms.are_valid(tolerances) { fail :bad_tolerances }
   ranks = rank_and_hide(outlines, tolerances)
+  proof flat.by_outline_undoes_flatten(ranks, starts, xs.size)
   ranks.flatten()
 }
 
@@ -151,6 +161,12 @@ fn rank_outlines(outlines: [List<Point>], tolerances: [u32]) -> List<List<u8>> {
     keeps_the_rules(outlines, zooms.map_at(zoom, outlines, result), tolerance)
   }
 
+  // This is for comparing it with a map whose specks are hidden.
+  spec its_places = Places(outlines)
+  spec its_rings = its_places.rings(outlines)
+  spec its_junctions = junctions.find(its_places, its_rings)
+  claim are_spread(its_rings, rank_places(its_places, its_rings, its_junctions, tolerances), result)
+
   all_places = Places(outlines)
   rings = all_places.rings(outlines)
   is_pinned = junctions.find(all_places, rings)
@@ -178,17 +194,36 @@ fn rank_outlines(outlines: [List<Point>], tolerances: [u32]) -> List<List<u8>> {
 }
 
 fn rank_and_hide(outlines: [List<Point>], tolerances: [u32]) -> List<List<u8>> {
-  proved require point_count(outlines) <= 1 << 56 and zooms.are_valid(tolerances)
+  proved require point_count(outlines) <= 1 << 56 and 1 <= tolerances.size <= zooms.max_count
+  claim result.size == outlines.size
+  claim every k in 0..outlines.size { result[k].size == outlines[k].size }
+
+  // An outline is hidden whole or not at all, and only if it's a speck that has no junction.
+  claim if rank_outlines(outlines, tolerances) returns usual {
+    every k in 0..outlines.size {
+      is_usual_or_hidden(outlines, outlines[k], tolerances, usual[k], result[k])
+    }
+  }
 
   all_places = Places(outlines)
   rings = all_places.rings(outlines)
   is_pinned = junctions.find(all_places, rings)
   ranks = rank_places(all_places, rings, is_pinned, tolerances)
   is_held = specks.places_to_hold(rings, is_pinned, tolerances[0])
-  rings.map(ring => {
+  by_ring = rings.map(ring => {
     first = specks.first_zoom(ring, is_held, tolerances)
     ring.places.map(place => max(ranks[place], first))
   })
+
+  spec unhidden = rings.map(ring => ring.places.map(place => ranks[place]))
+  prove every k in 0..rings.size {
+    is_usual_or_hidden(outlines, outlines[k], tolerances, unhidden[k], by_ring[k])
+  } by {
+    spec first = specks.first_shown(rings[k], is_held, tolerances)
+    putting_off_only_hides(outlines, outlines[k], tolerances, unhidden[k], by_ring[k], first)
+  }
+
+  by_ring
 }
 
 // Thins the map for zoom 0. Each later zoom starts from what the one before kept, and adds to it.
@@ -202,6 +237,13 @@ fn rank_places(
   proved require 1 <= tolerances.size <= zooms.max_count
   proved require every place in 0..is_pinned.size {
     is_pinned[place] == is_junction(all_places.outlines, all_places.point(place))
+  }
+
+  claim result.size == all_places.count()
+  claim every rank in result { rank < tolerances.size or rank == 255 }
+  claim zooms.shown(0, result) == places_to_keep(all_places, rings, is_pinned, tolerances[0])
+  claim every zoom, tolerance in tolerances {
+    is_enough(all_places, rings, tolerance, zooms.shown(zoom, result))
   }
 
   var is_kept = places_to_keep(all_places, rings, is_pinned, tolerances[0])

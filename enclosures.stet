@@ -10,6 +10,10 @@ import ./shortcuts { Shortcut }
 // These are the numbers of two rings.
 pub data Enclosure { outer: Size, inner: Size }
 
+pub spec fn are_below(found: [Enclosure], count: Int) -> Bool {
+  every enclosure in found { enclosure.outer < count and enclosure.inner < count }
+}
+
 // The shortcut goes all the way around the ring. It's none once something is found inside.
 type Outer { ring: Size, shortcut: Shortcut? }
 type Inner { ring: Size, first: Point, place: Place }
@@ -19,6 +23,7 @@ type Inner { ring: Size, first: Point, place: Place }
 pub fn find(rings: [Ring], outers: [Size], inners: [Size]) -> List<Enclosure> {
   proved require every k in outers { k < rings.size }
   proved require every k in inners { k < rings.size }
+  claim are_below(result, rings.size)
 
   if outers.is_empty() or inners.is_empty() { return [] }
   var around = outers.map(k => Outer { ring: k, shortcut: closed_shortcut(rings[k].points) })
@@ -47,6 +52,9 @@ fn search(
 ) {
   proved require every i in indexes { i < outers.size }
   proved require every inner in inners { inner.ring < rings.size }
+  proved require every outer in outers { outer.ring < rings.size }
+  proved require are_below(found, rings.size)
+  claim are_below(found, rings.size) and every outer in outers { outer.ring < rings.size }
   decreases inners.size
 
   if inners.is_empty() { return }

@@ -58,11 +58,32 @@ pub fn Band.cuts(self, segment: Segment) -> Bool {
 // An upright rectangle, from its lower left corner to its upper right one.
 pub data Frame { low: Point, high: Point }
 
+// The frame has all the points, and each of its sides touches one. With none, it's inside out.
+pub spec fn Frame.is_around(self, points: [Point]) -> Bool {
+  opaque
+  (least, most) = (i32.min_value(), i32.max_value())
+  if points.is_empty() {
+    return @low.x == @low.y == most and @high.x == @high.y == least
+  }
+
+  (every point in points { @has(point) })
+    and (any point in points { point.x == @low.x })
+    and (any point in points { point.y == @low.y })
+    and (any point in points { point.x == @high.x })
+    and any point in points { point.y == @high.y }
+}
+
 // Returns the smallest frame that has all the points. If there are none, it has no point.
 pub fn Frame.around(points: [Point]) -> Frame {
+  claim result.is_around(points)
+
   (least, most) = (i32.min_value(), i32.max_value())
   var frame = Frame { low: Point { x: most, y: most }, high: Point { x: least, y: least } }
-  for point in points { frame.widen_to(point) }
+  for i, point in points {
+    invariant frame.is_around(points[..i])
+
+    frame.widen_to(point)
+  }
 
   frame
 }

@@ -9,11 +9,15 @@ import ./enclosures
 import ./geometry { Point, Segment }
 import ./places { Ring }
 import ./regions { Frame }
+import ./selection { only_adds }
+import ./shape_rules { has_three_corners }
+import ./speck_rules { first_visible, spans_at_most }
 import ./zooms
 
 // Returns whether each place is a junction, or is on a speck around a ring that must stay.
 pub fn places_to_hold(rings: [Ring], is_pinned: [Bool], first_tolerance: u32) -> List<Bool> {
   proved require every ring in rings { ring.fits(is_pinned) }
+  claim only_adds(is_pinned, result)
 
   var free = List<Size>(), staying = List<Size>()
   for k, ring in rings {
@@ -30,9 +34,14 @@ pub fn places_to_hold(rings: [Ring], is_pinned: [Bool], first_tolerance: u32) ->
   is_held
 }
 
+pub spec fn first_shown(ring: Ring, is_held: [Bool], tolerances: [u32]) -> Int {
+  if ring.kept(is_held).has(true) { 0 } else { first_visible(ring.points, tolerances) }
+}
+
 // Returns the first zoom at which the ring isn't hidden. That's 0 if one of its places is held.
 pub fn first_zoom(ring: Ring, is_held: [Bool], tolerances: [u32]) -> u8 {
-  proved require ring.fits(is_held) and tolerances.size <= zooms.max_count
+  proved require ring.fits(is_held) and 1 <= tolerances.size <= zooms.max_count
+  claim result == first_shown(ring, is_held, tolerances)
 
   size = extent(ring.points)
   first = tolerances.find_where(tolerance => size > tolerance)
@@ -49,12 +58,16 @@ fn must_stay(ring: Ring, is_held: [Bool]) -> Bool {
 
 // Returns the greater of the outline's width and height.
 fn extent(outline: [Point]) -> Int {
+  claim every limit: u32 { (result <= limit) == spans_at_most(outline, limit) }
+
   Frame { low, high } = Frame.around(outline)
   max(Int(high.x) - low.x, Int(high.y) - low.y)
 }
 
 // Returns true if the outline has no three corners.
 fn is_flat(outline: [Point]) -> Bool {
+  claim result == not has_three_corners(outline)
+
   from = outline.first() else return true
   to = outline.first_where(point => point != from) else return true
   outline.all(point => Segment { from, to }.is_in_line(point))

@@ -9,6 +9,13 @@ spec fn are_left(rings: [Ring], is_kept: [Bool], thinned: [List<Point>]) -> Bool
   }
 }
 
+// `by_ring` gives each of the rings' points the rank of its place.
+spec fn are_spread(rings: [Ring], ranks: [u8], by_ring: [List<u8>]) -> Bool {
+  by_ring.size == rings.size and every k in 0..rings.size {
+    by_ring[k] == rings[k].places.map(place => ranks.get(place) else 0)
+  }
+}
+
 proof fn enough_keeps_the_rules(
   all_places: Places,
   rings: [Ring],

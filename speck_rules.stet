@@ -1,0 +1,69 @@
+// What a speck is, and what hiding one means. Only claims use these.
+
+import ./geometry { Point }
+import ./junction_rules { is_junction }
+import ./shape_rules { has_three_corners, survivors_are_the_kept }
+import ./zooms { outline_at, shown }
+
+pub spec fn is_speck(outline: [Point], tolerance: Int) -> Bool {
+  opaque
+  has_three_corners(outline) and spans_at_most(outline, tolerance)
+}
+
+pub spec fn spans_at_most(outline: [Point], limit: Int) -> Bool {
+  every a in outline {
+    every b in outline { a.x - b.x <= limit and a.y - b.y <= limit }
+  }
+}
+
+pub spec fn has_junction(outlines: [List<Point>], outline: [Point]) -> Bool {
+  any point in outline { is_junction(outlines, point) }
+}
+
+// At each zoom, `ranks` shows the outline just as `usual` does, or else it's a speck that has no
+// junction, and comes back empty. A zoom past the last has the last one's tolerance.
+pub spec fn is_usual_or_hidden(
+  outlines: [List<Point>],
+  outline: [Point],
+  tolerances: [u32],
+  usual: [u8],
+  ranks: [u8],
+) -> Bool {
+  opaque
+  every zoom in 0..32 {
+    outline_at(zoom, outline, ranks) == outline_at(zoom, outline, usual)
+      or outline_at(zoom, outline, ranks).is_empty()
+        and is_speck(outline, tolerances.get(zoom) else tolerances.last() else 0)
+        and not has_junction(outlines, outline)
+  }
+}
+
+// The first zoom at which the outline isn't a speck, or 255.
+pub spec fn first_visible(outline: [Point], tolerances: [u32]) -> Int {
+  tolerances.find_where(tolerance => not is_speck(outline, tolerance)) else 255
+}
+
+// Each rank is the usual one or this zoom, whichever is later.
+pub spec fn is_put_off(usual: [u8], ranks: [u8], zoom: Int) -> Bool {
+  ranks.size == usual.size and every i in 0..ranks.size { ranks[i] == max(usual[i], zoom) }
+}
+
+pub proof fn putting_off_only_hides(
+  outlines: [List<Point>],
+  outline: [Point],
+  tolerances: [u32],
+  usual: [u8],
+  ranks: [u8],
+  first: Int,
+) {
+  require usual.size == outline.size, tolerances.size >= 1, is_put_off(usual, ranks, first)
+  require first == 0
+    or first == first_visible(outline, tolerances) and not has_junction(outlines, outline)
+  claim is_usual_or_hidden(outlines, outline, tolerances, usual, ranks)
+
+  prove every zoom in first..32 { shown(zoom, ranks) == shown(zoom, usual) }
+  prove every zoom in 0..first { outline_at(zoom, outline, ranks).is_empty() } by {
+    survivors_are_the_kept(outline, shown(zoom, ranks))
+    prove every p in outline_at(zoom, outline, ranks) { false }
+  }
+}
