@@ -141,16 +141,7 @@ fn rank_outlines(outlines: [List<Point>], tolerances: [u32]) -> List<List<u8>> {
     every rank in ranks { rank < tolerances.size or rank == 255 }
   }
 
-  // Points with the same coordinates have the same rank.
-  claim every j in 0..outlines.size {
-    every k in 0..outlines.size {
-      every a in 0..outlines[j].size {
-        every b in 0..outlines[k].size {
-          if outlines[j][a] == outlines[k][b] { result[j][a] == result[k][b] }
-        }
-      }
-    }
-  }
+  claim zooms.ranks_agree(outlines, result)
 
   // Zoom 0 is what thinning gives, and every zoom keeps the same rules at its own tolerance.
   claim if thin_outlines(outlines, tolerances[0]) returns thinned {
@@ -205,6 +196,9 @@ fn rank_and_hide(outlines: [List<Point>], tolerances: [u32]) -> List<List<u8>> {
     }
   }
 
+  // No gap opens, since a point is hidden in all of its outlines or in none.
+  claim zooms.ranks_agree(outlines, result)
+
   all_places = Places(outlines)
   rings = all_places.rings(outlines)
   is_pinned = junctions.find(all_places, rings)
@@ -221,6 +215,10 @@ fn rank_and_hide(outlines: [List<Point>], tolerances: [u32]) -> List<List<u8>> {
   } by {
     spec first = specks.first_shown(rings[k], is_held, tolerances)
     putting_off_only_hides(outlines, outlines[k], tolerances, unhidden[k], by_ring[k], first)
+  }
+
+  prove zooms.ranks_agree(outlines, by_ring) by {
+    specks.ranks_still_agree(all_places, rings, is_held, tolerances, ranks, by_ring)
   }
 
   by_ring

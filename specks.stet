@@ -5,13 +5,17 @@
 // in view. Any other shares all its points or none, as an enclave does with its hole, so it's
 // hidden along with every outline that has one of them.
 
+part proofs/specks
+
 import ./enclosures
 import ./geometry { Point, Segment }
-import ./places { Ring }
+import ./junction_rules { shares_all_or_none }
+import ./places { Places, Ring }
+import ./reasons { keeps_junctions }
 import ./regions { Frame }
 import ./selection { only_adds }
 import ./shape_rules { has_three_corners }
-import ./speck_rules { first_visible, spans_at_most }
+import ./speck_rules { first_visible, is_speck, spans_at_most }
 import ./zooms
 
 // Returns whether each place is a junction, or is on a speck around a ring that must stay.

@@ -19,6 +19,22 @@ pub spec fn map_at(zoom: Int, outlines: [List<Point>], ranks: [List<u8>]) -> [Li
   range_list(0, outlines.size).map(k => outline_at(zoom, outlines[k], ranks.get(k) else []))
 }
 
+// Points with the same coordinates have the same rank.
+pub spec fn ranks_agree(outlines: [List<Point>], ranks: [List<u8>]) -> Bool {
+  opaque
+  ranks.size == outlines.size
+    and (every k in 0..outlines.size { ranks[k].size == outlines[k].size })
+    and every j in 0..outlines.size {
+      every k in 0..outlines.size {
+        every a in 0..outlines[j].size {
+          every b in 0..outlines[k].size {
+            if outlines[j][a] == outlines[k][b] { ranks[j][a] == ranks[k][b] }
+          }
+        }
+      }
+    }
+}
+
 // Returns true if these can be a map's tolerances, from zoom 0 on.
 pub fn are_valid(tolerances: [u32]) -> Bool {
   claim result

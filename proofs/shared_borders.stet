@@ -130,6 +130,52 @@ pub proof fn is_shared_whole(
   }
 }
 
+// An outline that has no junction shares all its points with any other that has one of them.
+pub proof fn shares_all_or_none(
+  outlines: [List<Point>],
+  outline: [Point],
+  other: [Point],
+  p: Point,
+) {
+  require any listed in outlines { listed == outline }
+  require any listed in outlines { listed == other }
+  require outline.has(p), other.has(p), every point in outline { not is_junction(outlines, point) }
+  claim every point: Point { outline.has(point) == other.has(point) }
+
+  never_leaves(outlines, outline, other, other.find(p) else 0, other.size - 1)
+  prove every point in other { outline.has(point) }
+  never_leaves(outlines, other, outline, outline.find(p) else 0, outline.size - 1)
+}
+
+// Once the other is on such an outline, it's still there after any number of steps.
+proof fn never_leaves(
+  outlines: [List<Point>],
+  outline: [Point],
+  other: [Point],
+  from: Int,
+  steps: Int,
+) {
+  require any listed in outlines { listed == outline }
+  require any listed in outlines { listed == other }
+  require every point in outline { not is_junction(outlines, point) }
+  require 0 <= from < other.size, 0 <= steps < other.size, outline.has(other[from])
+  claim every at in 0..other.size {
+    if from <= at <= from + steps or at + other.size <= from + steps { outline.has(other[at]) }
+  }
+
+  decreases steps
+
+  if steps == 0 { return }
+  never_leaves(outlines, outline, other, from, steps - 1)
+  spec j = wrapped(other.size, from + steps - 1)
+  spec i = outline.find(other[j]) else 0
+  takes_a_step(other, j)
+  prove passes(outlines, point_before(outline, i), other[j], point_after(outline, i))
+  prove passes(outlines, point_before(other, j), other[j], point_after(other, j))
+  prove outline.has(point_before(outline, i)) and outline.has(point_after(outline, i))
+  prove outline.has(point_after(other, j))
+}
+
 // What one outline doesn't need, no other does.
 pub proof fn is_unneeded_throughout(
   outlines: [List<Point>],
