@@ -13,7 +13,7 @@ import ./places { Places, Ring }
 import ./reasons
 import ./selection
 import ./shape_rules { ends_at_start, is_in_order, stays_within, survivors_are_the_kept }
-import ./speck_rules { is_usual_or_hidden, putting_off_only_hides }
+import ./speck_rules { is_put_off_or_held, is_usual_or_hidden, putting_off_only_hides }
 import ./specks
 import ./tangle_rules { has_none_to_spare }
 import ./tangles
@@ -196,6 +196,13 @@ fn rank_and_hide(outlines: [List<Point>], tolerances: [u32]) -> List<List<u8>> {
     }
   }
 
+  // Every speck is hidden for as long as it's one, unless that would break another rule.
+  claim if rank_outlines(outlines, tolerances) returns usual {
+    every k in 0..outlines.size {
+      is_put_off_or_held(outlines, outlines[k], tolerances, usual[k], result[k])
+    }
+  }
+
   // No gap opens, since a point is hidden in all of its outlines or in none.
   claim zooms.ranks_agree(outlines, result)
 
@@ -203,7 +210,7 @@ fn rank_and_hide(outlines: [List<Point>], tolerances: [u32]) -> List<List<u8>> {
   rings = all_places.rings(outlines)
   is_pinned = junctions.find(all_places, rings)
   ranks = rank_places(all_places, rings, is_pinned, tolerances)
-  is_held = specks.places_to_hold(rings, is_pinned, tolerances[0])
+  is_held = specks.places_to_hold(all_places, rings, is_pinned, tolerances[0])
   by_ring = rings.map(ring => {
     first = specks.first_zoom(ring, is_held, tolerances)
     ring.places.map(place => max(ranks[place], first))
@@ -215,6 +222,10 @@ fn rank_and_hide(outlines: [List<Point>], tolerances: [u32]) -> List<List<u8>> {
   } by {
     spec first = specks.first_shown(rings[k], is_held, tolerances)
     putting_off_only_hides(outlines, outlines[k], tolerances, unhidden[k], by_ring[k], first)
+  }
+
+  prove every k in 0..rings.size {
+    is_put_off_or_held(outlines, outlines[k], tolerances, unhidden[k], by_ring[k])
   }
 
   prove zooms.ranks_agree(outlines, by_ring) by {

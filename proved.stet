@@ -6,6 +6,7 @@ import ./junction_rules {
   passes, point_after, point_before,
 }
 import ./shape_rules { point_at, survives, survivors_are_the_kept, survivors_before }
+import ./speck_rules { is_held_in_view, is_speck }
 import ./tangle_rules { falls_onto, is_hindered, is_last_loop, is_swept, marks_survivors, size_of }
 import ./zooms { map_at, outline_at, shown }
 
@@ -166,4 +167,18 @@ pub proof fn zooming_in_loses_nothing(
   // p has a rank of at most the first zoom, and so of at most the second.
   shows_by_rank(zoom, outline, ranks, p)
   shows_by_rank(closer, outline, ranks, p)
+}
+
+// `is_held_in_view` doesn't excuse an islet for a fence that's beside it.
+pub proof fn a_nearby_fence_holds_nothing(outlines: [List<Point>], p: Point) {
+  spec islet = [Point { x: 0, y: 0 }, Point { x: 8, y: 0 }, Point { x: 0, y: 8 }]
+  spec fence = [Point { x: 6, y: 6 }, Point { x: 7, y: 7 }]
+
+  require outlines.size == 2, outlines[0] == islet, outlines[1] == fence
+  require islet.has(p), every point in islet { not is_junction(outlines, point) }
+
+  claim is_speck(islet, 8) and not is_speck(islet, 7) and not is_held_in_view(outlines, p)
+
+  prove doubled_area(islet[0], islet[1], islet[2]) != 0
+  prove every post in fence { not is_swept(post, islet, 0, 3) }
 }

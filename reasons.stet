@@ -109,7 +109,7 @@ fn is_survivor(point: Point, all_places: Places, is_kept: [Bool]) -> Bool {
   place < is_kept.size and is_kept[place] and all_places.point_of(place) == point
 }
 
-fn sweeps(ring: Ring, from: Size, to: Size, point: Point) -> Bool {
+pub fn sweeps(ring: Ring, from: Size, to: Size, point: Point) -> Bool {
   proved require from < to < 2 * ring.points.size
   claim result == is_swept(point, ring.points, from, to)
 

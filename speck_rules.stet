@@ -3,6 +3,7 @@
 import ./geometry { Point }
 import ./junction_rules { is_junction }
 import ./shape_rules { has_three_corners, survivors_are_the_kept }
+import ./tangle_rules { is_swept }
 import ./zooms { outline_at, shown }
 
 pub spec fn is_speck(outline: [Point], tolerance: Int) -> Bool {
@@ -46,6 +47,36 @@ pub spec fn first_visible(outline: [Point], tolerances: [u32]) -> Int {
 // Each rank is the usual one or this zoom, whichever is later.
 pub spec fn is_put_off(usual: [u8], ranks: [u8], zoom: Int) -> Bool {
   ranks.size == usual.size and every i in 0..ranks.size { ranks[i] == max(usual[i], zoom) }
+}
+
+// The outline goes around a point of one that has a junction or has no three corners.
+pub spec fn surrounds_a_survivor(outlines: [List<Point>], outline: [Point]) -> Bool {
+  opaque
+  any inner in outlines {
+    (has_junction(outlines, inner) or not has_three_corners(inner))
+      and any p in inner { is_swept(p, outline, 0, outline.size) }
+  }
+}
+
+// p is a junction, or is on such an outline.
+pub spec fn is_held_in_view(outlines: [List<Point>], p: Point) -> Bool {
+  opaque
+  is_junction(outlines, p)
+    or any outline in outlines { outline.has(p) and surrounds_a_survivor(outlines, outline) }
+}
+
+// The outline's ranks are put off until it's no longer a speck, or else it's held in view, and
+// they're the usual ones.
+pub spec fn is_put_off_or_held(
+  outlines: [List<Point>],
+  outline: [Point],
+  tolerances: [u32],
+  usual: [u8],
+  ranks: [u8],
+) -> Bool {
+  opaque
+  is_put_off(usual, ranks, first_visible(outline, tolerances))
+    or ranks == usual and any point in outline { is_held_in_view(outlines, point) }
 }
 
 pub proof fn putting_off_only_hides(

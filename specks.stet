@@ -9,19 +9,38 @@ part proofs/specks
 
 import ./enclosures
 import ./geometry { Point, Segment }
-import ./junction_rules { shares_all_or_none }
+import ./junction_rules { is_junction, shares_all_or_none }
 import ./places { Places, Ring }
 import ./reasons { keeps_junctions }
 import ./regions { Frame }
 import ./selection { only_adds }
 import ./shape_rules { has_three_corners }
-import ./speck_rules { first_visible, is_speck, spans_at_most }
+import ./speck_rules {
+  first_visible, is_held_in_view, is_speck, spans_at_most, surrounds_a_survivor,
+}
 import ./zooms
 
+pub spec fn are_rightly_held(all_places: Places, is_held: [Bool]) -> Bool {
+  every place in 0..is_held.size {
+    if is_held[place] {
+      is_held_in_view(all_places.outlines, all_places.point(place))
+    }
+  }
+}
+
 // Returns whether each place is a junction, or is on a speck around a ring that must stay.
-pub fn places_to_hold(rings: [Ring], is_pinned: [Bool], first_tolerance: u32) -> List<Bool> {
-  proved require every ring in rings { ring.fits(is_pinned) }
-  claim only_adds(is_pinned, result)
+pub fn places_to_hold(
+  all_places: Places,
+  rings: [Ring],
+  is_pinned: [Bool],
+  first_tolerance: u32,
+) -> List<Bool> {
+  proved require all_places.has_rings(rings) and is_pinned.size == all_places.count()
+  proved require every place in 0..is_pinned.size {
+    is_pinned[place] == is_junction(all_places.outlines, all_places.point(place))
+  }
+
+  claim only_adds(is_pinned, result) and are_rightly_held(all_places, result)
 
   var free = List<Size>(), staying = List<Size>()
   for k, ring in rings {
@@ -32,10 +51,25 @@ pub fn places_to_hold(rings: [Ring], is_pinned: [Bool], first_tolerance: u32) ->
 
   var is_held = copy is_pinned
   for enclosure in enclosures.find(rings, free, staying) {
-    for place in rings[enclosure.outer].places { is_held[place] = true }
+    invariant only_adds(is_pinned, is_held) and are_rightly_held(all_places, is_held)
+
+    // Confirming what the search found is what proves that no speck is held for nothing.
+    (outer, inner) = (rings[enclosure.outer], rings[enclosure.inner])
+    if not must_stay(inner, is_pinned) or not starts_inside(inner, outer) { continue }
+    prove surrounds_a_survivor(all_places.outlines, outer.points)
+    prove every place in outer.places {
+      is_held_in_view(all_places.outlines, all_places.point(place))
+    }
+
+    for place in outer.places { is_held[place] = true }
   }
 
   is_held
+}
+
+fn starts_inside(inner: Ring, outer: Ring) -> Bool {
+  first = inner.points.first() else return false
+  not outer.points.is_empty() and reasons.sweeps(outer, 0, outer.points.size, first)
 }
 
 pub spec fn first_shown(ring: Ring, is_held: [Bool], tolerances: [u32]) -> Int {
