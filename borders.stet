@@ -265,7 +265,6 @@ fn rank_places(
       is_enough(all_places, rings, tolerances[done], zooms.shown(done, ranks))
     }
 
-    prove is_enough(all_places, rings, tolerances[zoom - 1], is_kept)
     refine(all_places, rings, is_pinned, tolerances[zoom], edit is_kept)
     zooms.show_from(u8(zoom), is_kept, edit ranks)
   }
@@ -346,7 +345,6 @@ fn untangle(
   claim if was_lean { reasons.is_lean(all_places, tolerance, is_kept) }
 
   loop {
-    invariant selection.only_adds(old is_kept, is_kept)
     decreases is_kept.count_of(false)
 
     if not tangles.keep_apart(all_places, rings, is_pinned, tolerance, edit is_kept) { break }

@@ -21,8 +21,6 @@ pub fn find(rings: [Ring], is_junction: [Bool], is_kept: [Bool]) -> List<Overlap
 
   var lines = Map<Line, List<Span>>()
   for stretch in stretches.all_bent(rings, is_kept) {
-    invariant all_fit(rings, lines)
-
     if not stretch.touches(rings, is_junction) { continue }
     line = stretch.segment(rings).line() else continue
     lines.get_or_insert(line, []).push(Span(stretch, rings))

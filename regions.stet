@@ -79,11 +79,7 @@ pub fn Frame.around(points: [Point]) -> Frame {
 
   (least, most) = (i32.min_value(), i32.max_value())
   var frame = Frame { low: Point { x: most, y: most }, high: Point { x: least, y: least } }
-  for i, point in points {
-    invariant frame.is_around(points[..i])
-
-    frame.widen_to(point)
-  }
+  for point in points { frame.widen_to(point) }
 
   frame
 }

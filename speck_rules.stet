@@ -92,7 +92,6 @@ pub proof fn putting_off_only_hides(
     or first == first_visible(outline, tolerances) and not has_junction(outlines, outline)
   claim is_usual_or_hidden(outlines, outline, tolerances, usual, ranks)
 
-  prove every zoom in first..32 { shown(zoom, ranks) == shown(zoom, usual) }
   prove every zoom in 0..first { outline_at(zoom, outline, ranks).is_empty() } by {
     survivors_are_the_kept(outline, shown(zoom, ranks))
     prove every p in outline_at(zoom, outline, ranks) { false }

@@ -57,9 +57,6 @@ pub fn places_to_hold(
     (outer, inner) = (rings[enclosure.outer], rings[enclosure.inner])
     if not must_stay(inner, is_pinned) or not starts_inside(inner, outer) { continue }
     prove surrounds_a_survivor(all_places.outlines, outer.points)
-    prove every place in outer.places {
-      is_held_in_view(all_places.outlines, all_places.point(place))
-    }
 
     for place in outer.places { is_held[place] = true }
   }

@@ -134,10 +134,14 @@ pub proof fn Direction.stays_between(self, segment: Segment, p: Point) {
   spec (from, to) = (@level(segment.from), @level(segment.to))
   claim min(from, to) <= @level(p) <= max(from, to)
 
-  // p's level is an average of the ends' levels, with these two weights, which are both positive.
+  // p's level is an average of the ends' levels, with these two weights.
   spec done = dot_product(segment.from, segment.to, segment.from, p)
   spec left = dot_product(segment.from, segment.to, p, segment.to)
+
+  // Both are positive, since p is between the ends.
   prove done > 0 and left > 0
+
+  // The average is only off by a multiple of the area, which is 0.
   prove left * (@level(p) - from) - done * (to - @level(p))
     == doubled_area(segment.from, segment.to, p)
       * (@along.x * (segment.to.x - segment.from.x) + @along.y * (segment.to.y - segment.from.y))

@@ -143,7 +143,6 @@ pub proof fn shares_all_or_none(
   claim every point: Point { outline.has(point) == other.has(point) }
 
   never_leaves(outlines, outline, other, other.find(p) else 0, other.size - 1)
-  prove every point in other { outline.has(point) }
   never_leaves(outlines, other, outline, outline.find(p) else 0, outline.size - 1)
 }
 
@@ -169,7 +168,6 @@ proof fn never_leaves(
   never_leaves(outlines, outline, other, from, steps - 1)
   spec j = wrapped(other.size, from + steps - 1)
   spec i = outline.find(other[j]) else 0
-  takes_a_step(other, j)
   prove passes(outlines, point_before(outline, i), other[j], point_after(outline, i))
   prove passes(outlines, point_before(other, j), other[j], point_after(other, j))
   prove outline.has(point_before(outline, i)) and outline.has(point_after(outline, i))

@@ -53,7 +53,6 @@ proof fn appear_together(
     is_speck(ring.points, tolerance) == is_speck(other.points, tolerance)
   } by {
     is_speck_too(ring.points, other.points, tolerance)
-    is_speck_too(other.points, ring.points, tolerance)
   }
 }
 
