@@ -2,7 +2,7 @@
 
 A library for Go, written in Stet, that removes unneeded points from neighboring polygons in place. It finds the stretches that outlines share, pins their junctions, and simplifies each stretch once with Douglas-Peucker, so no gap opens along a shared border. Then it keeps more points wherever a segment would tangle the map.
 
-`Thin` does that for a whole map at one tolerance. `Rank` does it once for up to 32 zooms, and `Extract` then serves any of the outlines at any of them.
+`Thin` does that for a whole map at one tolerance. `Rank` does it once for up to 32 zooms, and `Extract` then serves any of the outlines at any of them. `RankHidingSpecks` also hides outlines until they're big enough to see.
 
 ## Building it
 
@@ -89,6 +89,36 @@ fmt.Println(replyXs[:n], replyYs[:n]) // [120 100 200 200 100] [50 0 0 100 100]
 
 Ranking a million points for twelve zooms takes 1 to 3.5 s, which is at most two thirds as long as thinning them twelve times. Ten million take about 20 s and 1.2 GB. Extracting takes under 10 ms for a million points, and is 30 to 200 times as fast as thinning. For a handful of points, where the call itself is most of the cost, it's about ten times.
 
+## Hiding specks
+
+An islet, a pond or an enclave costs three points at every zoom, however small it is. To hide those, call `RankHidingSpecks` in place of `Rank`, and extract as usual:
+
+```go
+// An islet that's 8 wide and 6 high, and then a district.
+xs := []int32{200, 208, 204, 0, 100, 100, 0}
+ys := []int32{0, 0, 6, 0, 0, 100, 100}
+starts := []int{0, 3}
+ranks, err := borders.RankHidingSpecks(xs, ys, starts, []uint32{20, 10, 5})
+if err != nil {
+	log.Fatal(err)
+}
+fmt.Println(ranks) // [2 2 2 0 0 0 0]
+
+n, err := borders.Extract(xs, ys, starts, ranks, 1)
+if err != nil {
+	log.Fatal(err)
+}
+fmt.Println(xs[:n], starts) // [0 100 100 0] [0 0]
+```
+
+- An outline is a speck at a zoom if its width and its height are both at most that zoom's tolerance. One with no three corners never is.
+- A hidden speck comes back empty, and keeps its entry in `starts`. From the first zoom at which it's no longer a speck, it comes back as it does with `Rank`. If there's no such zoom, its ranks are 255.
+- **A speck that has a junction isn't hidden,** since junctions are never removed. So a tiny district between large ones stays, and leaves no gap. So does an islet that's split between two districts, or that touches the coast. An enclave and its hole have no junction if they list the same points, and are hidden together.
+- **Nor is a speck hidden while an outline inside it is shown,** such as a pond around a split islet.
+- No other rank changes, so a border still bends around a hidden pond. The errors are those of `Rank`.
+
+On an ordinary million points, hiding makes ranking up to 15% slower. If most of a map is specks that each have a shown outline inside or right beside them, it can take four times as long.
+
 ## What's proved
 
 For any input, the Stet code can't loop forever, and no index, sum or conversion in it can fail. So only running out of memory or stack can stop it partway. If `Thin` returns:
@@ -113,9 +143,16 @@ And of `Rank` and `Extract`:
 - Zoom 0 is exactly what thinning gives. Every later zoom keeps the rules above at its own tolerance, apart from the one about which borders lose all their points.
 - Whatever the ranks are, extracting leaves each outline with the points whose rank is at most the zoom, in order, with repeats and closing points as in thinning. So an outline comes out the same whatever it's extracted with, and zooming in never takes a point away.
 
-That the map isn't tangled is only tested, both for thinning and for each zoom.
+And of `RankHidingSpecks`:
 
-The claims are on the exports, `thin_outlines` and `rank_outlines` in [borders.stet](borders.stet), and in [proved.stet](proved.stet). Their terms are defined in [map_rules.stet](map_rules.stet), shape_rules.stet, junction_rules.stet, tangle_rules.stet, zooms.stet, flat.stet and geometry.stet, and the lemmas are in proofs/.
+- It refuses exactly the calls that `Rank` does.
+- At each zoom, an outline comes back exactly as it does with `Rank`, or else it's a speck at that zoom, has no junction and comes back empty.
+- Points with the same coordinates still get the same rank, so outlines that share a point are hidden together or not at all.
+- Each rank is the later of the one that `Rank` gives and the first zoom at which its outline isn't a speck. The only outlines that may keep `Rank`'s instead are those that have a junction, those that go around a point of an outline that has a junction or no three corners, and those that share a point with one that does.
+
+That the map isn't tangled is only tested, both for thinning and for each zoom. That includes that no speck is hidden around an outline that's shown.
+
+The claims are on the exports, `thin_outlines`, `rank_outlines` and `rank_and_hide` in [borders.stet](borders.stet), and in [proved.stet](proved.stet). Their terms are defined in [map_rules.stet](map_rules.stet), shape_rules.stet, junction_rules.stet, tangle_rules.stet, speck_rules.stet, zooms.stet, flat.stet and geometry.stet, and the lemmas are in proofs/.
 
 ## What's only tested
 
@@ -125,13 +162,14 @@ The claims are on the exports, `thin_outlines` and `rank_outlines` in [borders.s
 - That a tolerance of 0 drops the points on straight sides, apart from junctions, and that a huge one leaves only junctions and the corners that give each outline three, where no hole is in the way.
 - That neighbors stay in touch at a point that isn't a corner, where one has it on a straight side that they share and the other doesn't.
 - That a zoom adds points only in a stretch that now strays too far or has something in its way, and that on an ordinary map it has at most 5% more than thinning leaves.
-- The Go wrapper, which error a refusal gives, concurrent calls, speed, and maps of millions of points. Ranking and extracting are timed against thinning. Maps of narrow strips at any angle, long chains of points that each force the next, and coasts lined with specks are timed against an ordinary map.
+- That a speck stays if a whole outline inside it does, and is hidden if that outline also has a point outside it.
+- The Go wrapper, which error a refusal gives, concurrent calls, speed, and maps of millions of points. Ranking and extracting are timed against thinning, and hiding against ranking. Maps of narrow strips at any angle, long chains of points that each force the next, and coasts lined with specks are timed against an ordinary map.
 
 Generated maps also try the proved rules against separate, slow code, including at the ends of the int32 range.
 
 ## What's checked at run time
 
 - That the slices don't overlap. If they do, `Thin` and `Extract` return an error. `Rank` only reads them, so there they may.
-- That there's memory and stack. If either runs out, the call stops, and you shouldn't rely on what the slices hold. Splitting a border is proved to recurse fewer than 220 levels deep, and the searches for corners on edges and for tangles halve an edge, a path or the map at each level, but nothing proves that those levels fit on your thread's stack. `stet release` asks for about 1 MB.
+- That there's memory and stack. If either runs out, the call stops, and you shouldn't rely on what the slices hold. Splitting a border is proved to recurse fewer than 220 levels deep, and the searches for corners on edges, for tangles and for what's inside specks halve an edge, a path or the map at each level, but nothing proves that those levels fit on your thread's stack. `stet release` asks for about 1 MB.
 
 The build also keeps about 90 checks of indexes and arithmetic, which are proved never to fail.
