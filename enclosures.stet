@@ -60,8 +60,15 @@ fn search(
   if inners.is_empty() { return }
   frame = Frame.around(inners.map(inner => inner.first))
   band = frame.across()
-  near =
-    indexes.filter(i => outers[i].shortcut is some(shortcut) and shortcut.may_meet(frame, band))
+
+  // An outer that has no edge among these points goes around all of them or none.
+  near = indexes.filter(i => {
+    shortcut = outers[i].shortcut else return false
+    frame.has(shortcut.segment.from)
+      or shortcut.is_blocked_by(inners[0].first)
+      or shortcut.any_edge_near(frame, band, _ => true)
+  })
+
   if near.is_empty() { return }
   if inners is [inner] {
     for i in near {

@@ -33,3 +33,33 @@ fn fits_in(line: [Point], square: [Point]) -> Bool {
   not line.is_empty()
     and line.all(p => square[0].x < p.x < square[2].x and square[0].y < p.y < square[2].y)
 }
+
+// The outers have bays and cross themselves, and the inners are often longer, and wander in and out
+// of them. An outer's coordinates are odd and an inner's are even, so they share no point.
+test "skipping what's far from an outer's edges changes no answer" (seed: u32) {
+  var rng = random.new(seed)
+  scale = each(1, 17_000_000)
+  scribbles = List.filled_by(12, _ => List.filled_by(3 + rng.below(8), _ => {
+    point((2 * rng.below(40) - 41) * scale, (2 * rng.below(40) - 41) * scale)
+  }))
+
+  walks = List.filled_by(rng.below(8), _ => {
+    var x = rng.below(40) - 20, y = rng.below(40) - 20
+    List.filled_by(1 + rng.below(40), _ => {
+      (x, y) = (x + rng.below(3) - 1, y + rng.below(3) - 1)
+      point(2 * x * scale, 2 * y * scale)
+    })
+  })
+
+  outlines = scribbles + walks
+  numbers = List.filled_by(outlines.size, k => Size(k))
+  (outers, inners) = (numbers[..scribbles.size], numbers[scribbles.size..])
+  found = find(Places(outlines).rings(outlines), outers, inners)
+  expect found.all(pair => has_every_point(outlines[pair.outer], outlines[pair.inner]))
+  expect found.map(pair => pair.outer).sorted()
+    == outers.filter(k => walks.any(walk => has_every_point(scribbles[k], walk)))
+}
+
+fn has_every_point(outer: [Point], inner: [Point]) -> Bool {
+  inner.all(point => shortcuts.is_blocked_by_scan(outer, point))
+}

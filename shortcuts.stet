@@ -103,3 +103,33 @@ fn has_triangle_in(path: [Point], reaches: [u32], frame: Frame, band: Band) -> B
       or has_triangle_in(path[..=middle], reaches[..=middle], frame, band)
       or has_triangle_in(path[middle..], reaches[middle..], frame, band))
 }
+
+// Returns true if the test holds for one of the path's edges. It skips those that are plainly
+// outside the frame or the band.
+pub fn Shortcut.any_edge_near(self, frame: Frame, band: Band, test: fn(Segment) -> Bool) -> Bool {
+  @frame.meets(frame) and has_edge_in(@path, @reaches, frame, band, test)
+}
+
+// allow(deep-input): each level halves the path.
+fn has_edge_in(
+  path: [Point],
+  reaches: [u32],
+  frame: Frame,
+  band: Band,
+  test: fn(Segment) -> Bool,
+) -> Bool {
+  proved require 2 <= path.size == reaches.size
+  decreases path.size
+
+  (from, to) = (path[0], path[path.size - 1])
+  segment = [from, to, to]
+  if path.size <= 2 {
+    return band.is_near(segment, 0) and frame.is_near(segment, 0) and test(Segment { from, to })
+  }
+
+  middle = path.size / 2
+  band.is_near(segment, reaches[middle])
+    and frame.is_near(segment, reaches[middle])
+    and (has_edge_in(path[..=middle], reaches[..=middle], frame, band, test)
+      or has_edge_in(path[middle..], reaches[middle..], frame, band, test))
+}

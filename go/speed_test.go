@@ -224,22 +224,42 @@ func coastalCountry() sample.Map {
 	return m
 }
 
+// checkHidingSpeed times hiding against ranking. A busy machine can spoil that, so it gets five tries.
+func checkHidingSpeed(t *testing.T, m sample.Map, tolerances []uint32, limit float64) {
+	var ratio float64
+	for range 5 {
+		start := time.Now()
+		ranked(t, m, tolerances)
+		middle := time.Now()
+		rankedHiding(t, m, tolerances)
+		if ratio = float64(time.Since(middle)) / float64(middle.Sub(start)); ratio <= limit {
+			return
+		}
+	}
+	t.Errorf("hiding made ranking for %d zooms take %.2f times as long", len(tolerances), ratio)
+}
+
 // Ranking is quickest for a single zoom, so that's where hiding shows the most.
 func TestHidingSpecksIsAtMostAQuarterSlower(t *testing.T) {
 	m := coastalCountry()
 	for _, tolerances := range [][]uint32{{sample.Width / 4}, twelveZooms(sample.Width / 4)} {
-		var ratio float64
-		for range 5 {
-			start := time.Now()
-			ranked(t, m, tolerances)
-			middle := time.Now()
-			rankedHiding(t, m, tolerances)
-			if ratio = float64(time.Since(middle)) / float64(middle.Sub(start)); ratio <= 1.25 {
-				break
-			}
-		}
-		if ratio > 1.25 {
-			t.Errorf("hiding made ranking for %d zooms take %.2f times as long", len(tolerances), ratio)
-		}
+		checkHidingSpeed(t, m, tolerances, 1.25)
 	}
+}
+
+// Every horseshoe has every post between its arms, but goes around none of them.
+func TestNestedHorseshoesAreNotSlowToHide(t *testing.T) {
+	var m sample.Map
+	for i := range int32(1000) {
+		a, b := 100_000+4*i, 100_002+4*i
+		m.Add([]sample.Point{
+			{X: -b, Y: b}, {X: -b, Y: -b}, {X: b, Y: -b}, {X: b, Y: b},
+			{X: a, Y: b}, {X: a, Y: -a}, {X: -a, Y: -a}, {X: -a, Y: b},
+		})
+	}
+	random := rand.New(rand.NewPCG(4, 4))
+	for range 4000 {
+		m.Add([]sample.Point{{X: random.Int32N(180_000) - 90_000, Y: random.Int32N(180_000) - 90_000}})
+	}
+	checkHidingSpeed(t, m, []uint32{1 << 24}, 4)
 }
