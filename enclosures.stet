@@ -71,9 +71,10 @@ fn search(
 
   if near.is_empty() { return }
   if inners is [inner] {
+    inside = closed_shortcut(rings[inner.ring].points) else return
     for i in near {
       shortcut = outers[i].shortcut else continue
-      if not rings[inner.ring].points.all(point => shortcut.is_blocked_by(point)) { continue }
+      if not shortcut.goes_around(inside) { continue }
       found.push(Enclosure { outer: outers[i].ring, inner: inner.ring })
       outers[i].shortcut = none
     }

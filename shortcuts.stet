@@ -104,6 +104,25 @@ fn has_triangle_in(path: [Point], reaches: [u32], frame: Frame, band: Band) -> B
       or has_triangle_in(path[middle..], reaches[middle..], frame, band))
 }
 
+// Returns true if every point of the other's path blocks this one, which must end where it starts.
+pub fn Shortcut.goes_around(self, other: Shortcut) -> Bool {
+  if other.path.size <= @path.size { return other.path.all(point => @is_blocked_by(point)) }
+  if not @is_blocked_by(other.segment.from) { return false }
+
+  // Many loops may go around one long path, and it can only leave a loop by meeting an edge.
+  for i in 1..@path.size {
+    ends = @path[i - 1..=i]
+    (frame, band) = (Frame.around(ends), Frame.around(ends[..1]).band(across(ends).direction()))
+    leaves = other.any_edge_near(frame, band, edge => {
+      not @is_blocked_by(edge.from) or not @is_blocked_by(edge.to)
+    })
+
+    if leaves { return false }
+  }
+
+  true
+}
+
 // Returns true if the test holds for one of the path's edges. It skips those that are plainly
 // outside the frame or the band.
 pub fn Shortcut.any_edge_near(self, frame: Frame, band: Band, test: fn(Segment) -> Bool) -> Bool {

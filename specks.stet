@@ -42,11 +42,12 @@ pub fn places_to_hold(
 
   claim only_adds(is_pinned, result) and are_rightly_held(all_places, result)
 
+  stays = rings.map(ring => must_stay(ring, is_pinned))
   var free = List<Size>(), staying = List<Size>()
   for k, ring in rings {
     // A larger ring is never a speck, and doesn't fit inside one.
     if extent(ring.points) > first_tolerance { continue }
-    if must_stay(ring, is_pinned) { staying.push(k) } else { free.push(k) }
+    if stays[k] { staying.push(k) } else { free.push(k) }
   }
 
   var is_held = copy is_pinned
@@ -55,7 +56,7 @@ pub fn places_to_hold(
 
     // Confirming what the search found is what proves that no speck is held for nothing.
     (outer, inner) = (rings[enclosure.outer], rings[enclosure.inner])
-    if not must_stay(inner, is_pinned) or not starts_inside(inner, outer) { continue }
+    if not stays[enclosure.inner] or not starts_inside(inner, outer) { continue }
     prove surrounds_a_survivor(all_places.outlines, outer.points)
 
     for place in outer.places { is_held[place] = true }

@@ -263,3 +263,18 @@ func TestNestedHorseshoesAreNotSlowToHide(t *testing.T) {
 	}
 	checkHidingSpeed(t, m, []uint32{1 << 24}, 4)
 }
+
+func TestSpecksAroundOneLongFenceAreNotSlowToHide(t *testing.T) {
+	const length = 40_000
+	var m sample.Map
+	for i := range int32(5000) {
+		low, high := -10-3*i, length+10+3*i
+		m.Add([]sample.Point{{X: low, Y: low}, {X: high, Y: low}, {X: high, Y: high}, {X: low, Y: high}})
+	}
+	fence := make([]sample.Point, length)
+	for i := range fence {
+		fence[i].X = int32(i)
+	}
+	m.Add(fence)
+	checkHidingSpeed(t, m, []uint32{1 << 24}, 4)
+}
