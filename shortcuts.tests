@@ -70,3 +70,11 @@ test "no edge is near the middle of a loop" {
   frame = Frame.around(path([(1, 1), (8, 8)]))
   expect not shortcut.any_edge_near(frame, frame.across(), _ => true)
 }
+
+test "a loop goes around a longer path only if no point of that is outside it" {
+  triangle = Shortcut(path([(0, 0), (20, 0), (0, 20), (0, 0)]))
+  inside = path([(1, 1), (2, 1), (3, 1), (4, 1), (5, 1)])
+  outside = path([(15, 15), (16, 15), (17, 15), (18, 15), (19, 15)])
+  expect triangle.goes_around(Shortcut(inside))
+  expect not triangle.goes_around(Shortcut(each(outside, inside + outside, outside + inside)))
+}
