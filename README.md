@@ -117,7 +117,7 @@ fmt.Println(xs[:n], starts) // [0 100 100 0] [0 0]
 - **Nor is a speck hidden while an outline inside it is shown,** such as a pond around a split islet.
 - No other rank changes, so a border still bends around a hidden pond. The errors are those of `Rank`.
 
-On an ordinary million points, hiding makes ranking up to 15% slower. If most of a map is specks that each have a shown outline inside or right beside them, it can take four times as long.
+On an ordinary million points, hiding makes ranking up to about 15% slower. If most of a map is specks that each have a shown outline inside or right beside them, it can take four times as long. Long, slanting slivers that touch nothing cost far more if small outlines that are never hidden lie between them: 40,000 of each take about 20 s, where `Rank` takes 0.2 s.
 
 ## What's proved
 
@@ -163,7 +163,7 @@ The claims are on the exports, `thin_outlines`, `rank_outlines` and `rank_and_hi
 - That neighbors stay in touch at a point that isn't a corner, where one has it on a straight side that they share and the other doesn't.
 - That a zoom adds points only in a stretch that now strays too far or has something in its way, and that on an ordinary map it has at most 5% more than thinning leaves.
 - That a speck stays if a whole outline inside it does, and is hidden if that outline also has a point outside it.
-- The Go wrapper, which error a refusal gives, concurrent calls, speed, and maps of millions of points. Ranking and extracting are timed against thinning, and hiding against ranking. Maps of narrow strips at any angle, long chains of points that each force the next, and coasts lined with specks are timed against an ordinary map.
+- The Go wrapper, which error a refusal gives, concurrent calls, speed, and maps of millions of points. Ranking and extracting are timed against thinning, and hiding against ranking, including where specks nest thousands deep. Maps of narrow strips at any angle, long chains of points that each force the next, and coasts lined with specks are timed against an ordinary map.
 
 Generated maps also try the proved rules against separate, slow code, including at the ends of the int32 range.
 
@@ -172,4 +172,4 @@ Generated maps also try the proved rules against separate, slow code, including 
 - That the slices don't overlap. If they do, `Thin` and `Extract` return an error. `Rank` only reads them, so there they may.
 - That there's memory and stack. If either runs out, the call stops, and you shouldn't rely on what the slices hold. Splitting a border is proved to recurse fewer than 220 levels deep, and the searches for corners on edges, for tangles and for what's inside specks halve an edge, a path or the map at each level, but nothing proves that those levels fit on your thread's stack. `stet release` asks for about 1 MB.
 
-The build also keeps about 90 checks of indexes and arithmetic, which are proved never to fail.
+The build also keeps about 100 checks of indexes and arithmetic, which are proved never to fail.
