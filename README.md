@@ -121,44 +121,51 @@ On an ordinary million points, hiding makes ranking up to about 15% slower. If m
 
 ## What's proved
 
-For any input, the Stet code can't loop forever, and no index, sum or conversion in it can fail. So only running out of memory or stack can stop it partway. If `Thin` returns:
+For any input, the Stet code can't loop forever, and no index, sum or conversion in it can fail. So only running out of memory or stack can stop it partway.
+
+The rules below are for a call that isn't stopped, and whose slices don't overlap. That the map isn't tangled is only tested, both for thinning and for each zoom. So is how few points are kept, except where `Thin`'s last rule applies.
+
+Of `Thin`:
 
 - Arrays are refused exactly when `xs` and `ys` differ in length or `starts` is wrong, and then nothing is changed.
 - Two outlines that have the same point both keep it or both drop it.
 - No junction is removed. That includes every point that has edges to three different others, even if two of those edges overlap. [junction_rules.stet](junction_rules.stet) has the whole definition.
 - A corner that lies partway along a neighbor's edge is kept, and lies exactly on the segment that replaces that edge.
 - Every dropped point lies within the tolerance of the segment that replaces it, with no rounding.
-- A border that's within the tolerance of the segment between its two junctions loses every point between them, provided that each outline that shares it has three junctions that aren't on one line, and that nothing is in its way. That includes a loop, which ends where it starts. Only these count as being in its way:
-  - A survivor, other than its own points, lies on the border, on the segment or between the two.
-  - The segment would fall onto a straight side, or onto that of another border that has the same ends and is also within the tolerance.
-  - It's the largest loop of an outline that could be left with no area, within the tolerance, by keeping only its junctions and some of its survivors.
 - Each outline keeps three corners that aren't on one line, or else every distinct point that it had.
 - An outline ends with its first point exactly if it did before, and never has a point twice in a row.
 - The front of the arrays holds each outline's survivors, unmoved and in order, and `starts` says where each begins.
+- A border between two junctions, or a loop from one back to itself, loses all its inner points if they're within the tolerance of the segment that would replace it. It may keep some only if:
+  - An outline that shares it lacks three junctions that aren't on one line.
+  - A survivor that isn't its own lies on the border, on the segment or between the two.
+  - The segment would fall onto a straight side, or onto the segment of another such border with the same ends.
+  - It's the largest loop of an outline that thinning could otherwise leave with no area.
 
-And of `Rank` and `Extract`:
+Of `Rank` and `Extract`:
 
-- They refuse exactly those arrays too, and wrong tolerances, a zoom out of range or a wrong number of ranks. Then nothing is changed.
+- They refuse the arrays that `Thin` does, wrong tolerances, a zoom out of range and a wrong number of ranks, and nothing else. A refusal changes nothing.
 - Every point gets a rank, which is one of the zooms or 255. Points with the same coordinates get the same one.
-- Zoom 0 is exactly what thinning gives. Every later zoom keeps the rules above at its own tolerance, apart from the one about which borders lose all their points.
+- Zoom 0 is exactly what thinning gives. Every later zoom keeps `Thin`'s rules at its own tolerance, apart from the last.
 - Whatever the ranks are, extracting leaves each outline with the points whose rank is at most the zoom, in order, with repeats and closing points as in thinning. So an outline comes out the same whatever it's extracted with, and zooming in never takes a point away.
 
-And of `RankHidingSpecks`:
+Of `RankHidingSpecks`:
 
 - It refuses exactly the calls that `Rank` does.
 - At each zoom, an outline comes back exactly as it does with `Rank`, or else it's a speck at that zoom, has no junction and comes back empty.
 - Points with the same coordinates still get the same rank, so outlines that share a point are hidden together or not at all.
-- Each rank is the later of the one that `Rank` gives and the first zoom at which its outline isn't a speck. The only outlines that may keep `Rank`'s instead are those that have a junction, those that go around a point of an outline that has a junction or no three corners, and those that share a point with one that does.
+- A speck is hidden until the first zoom at which it's no longer one, and no other rank changes. It may be shown instead, with `Rank`'s ranks, only if:
+  - It has a junction.
+  - It, or an outline that it shares a point with, goes around a point of an outline that has a junction or has no three corners.
 
-That the map isn't tangled is only tested, both for thinning and for each zoom. That includes that no speck is hidden around an outline that's shown.
+That a speck does stay around an outline that's shown is only tested.
 
-The claims are on the exports, `thin_outlines`, `rank_outlines` and `rank_and_hide` in [borders.stet](borders.stet), and in [proved.stet](proved.stet). Their terms are defined in [map_rules.stet](map_rules.stet), shape_rules.stet, junction_rules.stet, tangle_rules.stet, speck_rules.stet, zooms.stet, flat.stet and geometry.stet, and the lemmas are in proofs/.
+The claims are in [borders.stet](borders.stet), on the four exports and on `thin_outlines`, `rank_outlines` and `rank_and_hide`, and in [proved.stet](proved.stet). Their terms are defined in [map_rules.stet](map_rules.stet), shape_rules.stet, junction_rules.stet, tangle_rules.stet, speck_rules.stet, zooms.stet, flat.stet and geometry.stet, and the lemmas are in proofs/.
 
 ## What's only tested
 
 - That borders don't come to cross or touch, that no survivor changes sides, and that no outline turns round. Crowded maps, valid and flawed, are compared before and after by separate, exact code, including across the whole int32 range. The top of [tangles.stet](tangles.stet) argues why it holds.
-- That on any other border too, points are kept for those rules only in a stretch that has something in its way.
-- Which points are dropped from any other border, such as one that strays beyond the tolerance, or an island's. Whole maps with islands, holes, enclaves and a corner on an edge are compared with plain Douglas-Peucker on each border.
+- That on every border, points are kept against tangles only in a stretch that has something in its way.
+- Which points are dropped from a border that `Thin`'s last rule doesn't cover, such as one that strays beyond the tolerance, or an island's. Whole maps with islands, holes, enclaves and a corner on an edge are compared with plain Douglas-Peucker on each border.
 - That a tolerance of 0 drops the points on straight sides, apart from junctions, and that a huge one leaves only junctions and the corners that give each outline three, where no hole is in the way.
 - That neighbors stay in touch at a point that isn't a corner, where one has it on a straight side that they share and the other doesn't.
 - That a zoom adds points only in a stretch that now strays too far or has something in its way, and that on an ordinary map it has at most 5% more than thinning leaves.
