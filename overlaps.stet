@@ -7,8 +7,12 @@ import ./geometry { Line, Segment }
 import ./places { Ring }
 import ./stretches { Stretch }
 
-// The segment of `bent` is all on that of `other`.
-pub data Overlap { bent: Stretch, other: Stretch }
+// The segment of each of `bent` is all on that of `other`.
+pub data Overlap { bent: List<Stretch>, other: Stretch }
+
+pub spec fn Overlap.fits(self, rings: [Ring]) -> Bool {
+  @other.fits(rings) and every stretch in @bent { stretch.fits(rings) }
+}
 
 // Points on one line are in order by x and then y. `low` and `high` are the segment's ends.
 type Span { stretch: Stretch, low: (i32, i32), high: (i32, i32), bulge: F64? }
@@ -17,7 +21,7 @@ type Span { stretch: Stretch, low: (i32, i32), high: (i32, i32), bulge: F64? }
 // any other would pass over what that one kept. No bent stretch may have a survivor on its segment.
 pub fn find(rings: [Ring], is_junction: [Bool], is_kept: [Bool]) -> List<Overlap> {
   proved require stretches.all_fit(rings, is_junction) and stretches.all_fit(rings, is_kept)
-  claim every overlap in result { overlap.bent.fits(rings) and overlap.other.fits(rings) }
+  claim every overlap in result { overlap.fits(rings) }
 
   var lines = Map<Line, List<Span>>()
   for stretch in stretches.all_bent(rings, is_kept) {
@@ -75,7 +79,11 @@ fn overlaps_among(spans: [Span]) -> List<Overlap> {
     if span.high > farthest.high {
       farthest = span
     } else if span.bulge is not none {
-      overlaps.push(Overlap { bent: span.stretch, other: farthest.stretch })
+      if edit overlaps.last() is some(last) and last.other == farthest.stretch {
+        last.bent.push(span.stretch)
+      } else {
+        overlaps.push(Overlap { bent: [span.stretch], other: farthest.stretch })
+      }
     }
   }
 
@@ -83,6 +91,7 @@ fn overlaps_among(spans: [Span]) -> List<Overlap> {
 }
 
 spec fn are_in(spans: [Span], overlap: Overlap) -> Bool {
-  (any span in spans { span.stretch == overlap.bent })
-    and any span in spans { span.stretch == overlap.other }
+  (any span in spans { span.stretch == overlap.other }) and every stretch in overlap.bent {
+    any span in spans { span.stretch == stretch }
+  }
 }

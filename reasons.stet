@@ -6,6 +6,7 @@ part proofs/reasons
 import ./geometry { Point, Segment, lies_inside }
 import ./junction_rules { is_junction, junctions_in }
 import ./loops
+import ./overlaps { Overlap }
 import ./places { Places, Ring }
 import ./selection { Slack, all_waste_none, only_adds }
 import ./shape_rules { point_at }
@@ -17,8 +18,18 @@ import ./tangle_rules {
 
 pub type Reason = passes_over(Point) | falls_onto(Stretch) | is_last_loop
 
-pub spec fn Reason.fits(self, rings: [Ring]) -> Bool {
-  if self is :falls_onto(other) { other.fits(rings) }
+// The stretch would fall onto the segment of the other, which is one border or a part of one.
+pub spec fn is_falling(
+  stretch: Stretch,
+  other: Stretch,
+  all_places: Places,
+  rings: [Ring],
+  tolerance: Int,
+) -> Bool {
+  if not stretch.fits(rings) or not other.fits(rings) { return false }
+  (outline, beside) = (rings[stretch.ring].points, rings[other.ring].points)
+  has_no_junction(all_places.outlines, beside, other.from, other.to)
+    and falls_onto(outline, stretch.from, stretch.to, beside, other.from, other.to, tolerance)
 }
 
 // Each kept point is somewhere in `thinned`.
@@ -52,8 +63,8 @@ pub spec fn keeps_junctions(all_places: Places, rings: [Ring], is_kept: [Bool]) 
     }
 }
 
-// Returns true if the stretch is still skipped, and this is a reason to split it. The search for
-// last loops is proved, so that reason needs no confirming.
+// Returns true if the stretch is still skipped, and this is a reason to split it. An overlap has
+// been confirmed by `falling`, and the search for last loops is proved.
 pub fn Reason.applies(
   self,
   stretch: Stretch,
@@ -62,9 +73,11 @@ pub fn Reason.applies(
   tolerance: u32,
   is_kept: [Bool],
 ) -> Bool {
-  proved require keeps_junctions(all_places, rings, is_kept)
-    and stretch.fits(rings)
-    and @fits(rings)
+  proved require keeps_junctions(all_places, rings, is_kept) and stretch.fits(rings)
+  proved require if self is :falls_onto(other) {
+    is_falling(stretch, other, all_places, rings, tolerance)
+  }
+
   claim if result { stretch.is_skipped(rings, is_kept) }
   claim every thinned: [List<Point>] {
     if result and self is not :is_last_loop and are_among(thinned, all_places, is_kept) {
@@ -85,17 +98,7 @@ pub fn Reason.applies(
   match self {
     :passes_over(point) =>
       is_survivor(point, all_places, is_kept) and sweeps(ring, stretch.from, stretch.to, point)
-    :falls_onto(other) => has_no_survivor(other, all_places, rings, is_kept)
-      and lands_on(
-        ring,
-        stretch.from,
-        stretch.to,
-        rings[other.ring],
-        other.from,
-        other.to,
-        tolerance,
-      )
-    :is_last_loop => true
+    :falls_onto(_) | :is_last_loop => true
   }
 }
 
@@ -130,39 +133,40 @@ pub fn sweeps(ring: Ring, from: Size, to: Size, point: Point) -> Bool {
   segment.passes_through(point) or crossings != segment.crossings(point)
 }
 
-fn has_no_survivor(stretch: Stretch, all_places: Places, rings: [Ring], is_kept: [Bool]) -> Bool {
-  proved require keeps_junctions(all_places, rings, is_kept) and stretch.fits(rings)
-  claim if result {
-    has_no_junction(all_places.outlines, rings[stretch.ring].points, stretch.from, stretch.to)
-  }
-
-  stretch.from + 1 == stretch.to or stretch.is_skipped(rings, is_kept)
-}
-
-fn lands_on(
-  ring: Ring,
-  from: Size,
-  to: Size,
-  other: Ring,
-  start: Size,
-  end: Size,
+// Returns the bent stretches that do fall onto the other one. A long border can have thousands of
+// them, so it's only read once.
+pub fn falling(
+  overlap: Overlap,
+  all_places: Places,
+  rings: [Ring],
   tolerance: u32,
-) -> Bool {
-  proved require from < to < 2 * ring.points.size and start < end < 2 * other.points.size
-  claim if result {
-    falls_onto(ring.points, from, to, other.points, start, end, tolerance)
+  is_kept: [Bool],
+) -> List<Stretch> {
+  proved require keeps_junctions(all_places, rings, is_kept) and overlap.fits(rings)
+  claim every stretch in result {
+    is_falling(stretch, overlap.other, all_places, rings, tolerance)
   }
 
-  for i in start..end + 1 {
-    if other.point(i) == ring.point(from + 1) { return false }
+  other = overlap.other
+  if other.from + 1 < other.to and not other.is_skipped(rings, is_kept) { return [] }
+  segment = other.segment(rings)
+  path = other.path(rings)
+  points = Set.of(path)
+  prove every i in other.from..=other.to { points.has(point_at(rings[other.ring].points, i)) } by {
+    prove path[i - other.from] == point_at(rings[other.ring].points, i)
   }
 
-  (a, b, segment) = (ring.point(from), ring.point(to), other.shortcut(start, end))
-  has_same_ends = segment == ring.shortcut(from, to) or segment == ring.shortcut(to, from)
-  a != b
-    and is_on(a, segment)
-    and is_on(b, segment)
-    and selection.can_skip(other, start, end, if has_same_ends { tolerance } else { 0 })
+  is_straight = selection.can_skip(rings[other.ring], other.from, other.to, 0)
+  is_near = selection.can_skip(rings[other.ring], other.from, other.to, tolerance)
+  overlap.bent.filter(stretch => {
+    Segment { from, to } = stretch.segment(rings)
+    has_same_ends = segment == Segment { from, to } or segment == Segment { from: to, to: from }
+    from != to
+      and is_on(from, segment)
+      and is_on(to, segment)
+      and (if has_same_ends { is_near } else { is_straight })
+      and not points.has(rings[stretch.ring].point(stretch.from + 1))
+  })
 }
 
 fn is_on(point: Point, segment: Segment) -> Bool {

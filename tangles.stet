@@ -25,7 +25,7 @@ spec fn bends_fit(rings: [Ring], bends: [Bend]) -> Bool {
 }
 
 spec fn faults_fit(rings: [Ring], faults: [Fault]) -> Bool {
-  every fault in faults { fault.bend.stretch.fits(rings) and fault.reason.fits(rings) }
+  every fault in faults { fault.bend.stretch.fits(rings) }
 }
 
 // Splitting at the farthest point usually keeps the fewest. But it can peel a zigzag one tooth at a
@@ -61,7 +61,7 @@ pub fn keep_apart(
     blockages = index.add(shortcuts_for(bends[indexed..], rings), newly_kept)
     indexed = bends.size
     newly_kept.clear()
-    faults = find_faults(bends, blockages, rings, is_junction, tolerance, is_kept)
+    faults = find_faults(bends, blockages, all_places, rings, is_junction, tolerance, is_kept)
     spec before = is_kept
     is_settled = true
     for fault in faults {
@@ -107,14 +107,21 @@ fn shortcuts_for(bends: [Bend], rings: [Ring]) -> List<Shortcut> {
 fn find_faults(
   bends: [Bend],
   blockages: [Blockage],
+  all_places: Places,
   rings: [Ring],
   is_junction: [Bool],
   tolerance: u32,
   is_kept: [Bool],
 ) -> List<Fault> {
   proved require bends_fit(rings, bends) and cells.are_below(blockages, bends.size)
-  proved require all_fit(rings, is_junction) and all_fit(rings, is_kept)
+  proved require keeps_junctions(all_places, rings, is_kept) and is_junction.size == is_kept.size
   claim faults_fit(rings, result)
+  claim every fault in result {
+    if fault.reason is :falls_onto(other) {
+      reasons.is_falling(fault.bend.stretch, other, all_places, rings, tolerance)
+    }
+  }
+
   claim every fault in result {
     if fault.reason is :is_last_loop {
       loops.is_last(fault.bend.stretch, rings, tolerance, is_kept)
@@ -131,12 +138,13 @@ fn find_faults(
   }
 
   if not faults.is_empty() { return faults }
-  overlapping = overlaps.find(rings, is_junction, is_kept).map(overlap => Fault {
-    bend: Bend { stretch: overlap.bent },
-    reason: :falls_onto(overlap.other),
-  })
+  for overlap in overlaps.find(rings, is_junction, is_kept) {
+    for stretch in reasons.falling(overlap, all_places, rings, tolerance, is_kept) {
+      faults.push(Fault { bend: Bend { stretch }, reason: :falls_onto(overlap.other) })
+    }
+  }
 
-  if not overlapping.is_empty() { return overlapping }
+  if not faults.is_empty() { return faults }
   for bend in bends {
     if not bend.stretch.is_loop(rings) { continue }
     return loops.find(rings, tolerance, is_kept)
