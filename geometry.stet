@@ -75,6 +75,11 @@ pub fn Segment.passes_through(self, point: Point) -> Bool {
   @is_in_line(point) and vector(point, @from).dot(vector(point, @to)) < 0
 }
 
+// Returns true if the point is on the segment, or is one of its ends.
+pub fn Segment.has(self, point: Point) -> Bool {
+  point == @from or point == @to or @passes_through(point)
+}
+
 pub fn Segment.crossings(self, point: Point) -> Int {
   claim result == crossing(@from, @to, point)
 
@@ -124,8 +129,10 @@ pub fn Segment.remoteness(self, point: Point) -> F64 {
   sideways * sideways + overshoot * overshoot
 }
 
-// Returns at least the point's distance from the segment, and not much more.
+// Returns at least the point's distance from the segment, and not much more. If the point is on the
+// segment, that's exactly 0.
 pub fn Segment.distance_at_most(self, point: Point) -> F64 {
+  if @has(point) { return 0.0 }
   along = vector(@from, @to)
   (dx, dy) = (F64(along.x), F64(along.y))
 

@@ -47,3 +47,12 @@ test "segments have the same line just if they're on one" {
   expect Segment { from: point(low, low + 1), to: point(high, high) }.line() != line
   expect Segment { from: point(7, 8), to: point(7, 8) }.line() is none
 }
+
+test "only a point that's on the segment is at a distance of 0" {
+  segment = Segment { from: point(low, low + 1), to: point(high - 1, high) }
+  expect segment.distance_at_most(each(segment.from, point(7, 8), segment.to)) == 0.0
+  expect segment.distance_at_most(point(7, 7)) > 0.7
+
+  short = Segment { from: point(0, 0), to: point(2, 0) }
+  expect short.distance_at_most(each(point(-1, 0), point(3, 0))) >= 1.0
+}

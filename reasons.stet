@@ -162,13 +162,9 @@ pub fn falling(
     Segment { from, to } = stretch.segment(rings)
     has_same_ends = segment == Segment { from, to } or segment == Segment { from: to, to: from }
     from != to
-      and is_on(from, segment)
-      and is_on(to, segment)
+      and segment.has(from)
+      and segment.has(to)
       and (if has_same_ends { is_near } else { is_straight })
       and not points.has(rings[stretch.ring].point(stretch.from + 1))
   })
-}
-
-fn is_on(point: Point, segment: Segment) -> Bool {
-  point == segment.from or point == segment.to or segment.passes_through(point)
 }

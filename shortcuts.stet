@@ -9,7 +9,8 @@ import ./geometry { Point, Segment }
 import ./regions { Band, Frame }
 
 // `reaches[i]` is for the part of the path that has point i in its middle. That part strays no
-// farther than this from its own segment, along either axis.
+// farther than this from its own segment, along either axis. It's 0 for a straight part, so a
+// search that passes beside one never opens it.
 pub type Shortcut {
   pub readonly segment: Segment,
   frame: Frame,
