@@ -10,7 +10,7 @@ import ./shortcuts { Shortcut }
 // Shortcuts are numbered from 0, in the order that they were added.
 pub data Blockage { number: Size, blocker: Point }
 
-// `pending` has the points that are dropped so far, and is only cut up where some come to be kept.
+// `pending` has the dropped points that may yet be kept, and is only cut up where some of them are.
 // A shortcut is forgotten once it's blocked, and is then none.
 pub type Index { shortcuts: List<Shortcut?>, settled: Cell, pending: Cell }
   claim @settled.limit <= @shortcuts.size and @pending.limit <= @shortcuts.size

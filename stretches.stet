@@ -116,6 +116,22 @@ pub fn Stretch.is_bent(self, rings: [Ring]) -> Bool {
   false
 }
 
+// Returns the points between its ends where it turns. Splitting a bent stretch keeps no others.
+pub fn Stretch.corners(self, rings: [Ring]) -> List<Point> {
+  proved require @fits(rings)
+
+  ring = rings[@ring]
+  var corners = List<Point>(), from = ring.point(@from)
+  for position in @from + 1..@to {
+    point = ring.point(position)
+    if Segment { from, to: ring.point(position + 1) }.has(point) { continue }
+    corners.push(point)
+    from = point
+  }
+
+  corners
+}
+
 // Returns the remoteness from the segment of the farthest point.
 pub fn Stretch.remoteness(self, rings: [Ring]) -> F64 {
   proved require @fits(rings)

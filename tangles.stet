@@ -49,8 +49,7 @@ pub fn keep_apart(
   var bends = stretches.all_bent(rings, is_kept).map(stretch => Bend { stretch })
   if bends.is_empty() { return false }
 
-  var index =
-    Index(points_where(all_places, is_kept, true), points_where(all_places, is_kept, false))
+  var index = Index(survivors(all_places, is_kept), corners_of(bends, rings))
   var indexed: Size = 0, newly_kept = List<Point>(), has_kept_more = false, is_settled = false
   while not is_settled {
     invariant bends_fit(rings, bends) and index.count() == indexed <= bends.size
@@ -154,15 +153,22 @@ fn find_faults(
   []
 }
 
-fn points_where(all_places: Places, is_kept: [Bool], wanted: Bool) -> List<Point> {
+fn survivors(all_places: Places, is_kept: [Bool]) -> List<Point> {
   proved require is_kept.size == all_places.count()
 
   var points = List<Point>()
   for place, kept in is_kept {
-    if kept == wanted { points.push(all_places.point_of(place)) }
+    if kept { points.push(all_places.point_of(place)) }
   }
 
   points
+}
+
+// Returns the points that may come to be kept.
+fn corners_of(bends: [Bend], rings: [Ring]) -> List<Point> {
+  proved require bends_fit(rings, bends)
+
+  bends.flat_map(bend => bend.stretch.corners(rings))
 }
 
 // Keeps at least one of the bend's points. Lists those, and the pieces that are still bent.

@@ -201,6 +201,17 @@ test "a crowded map isn't tangled" (seed: u32) {
   expect_untangled(crowded_map(edit rng), u32(rng.below(width)))
 }
 
+test "a crowded map that lists points along its straight sides isn't tangled" (seed: u32) {
+  var rng = random.new(seed)
+  padded = crowded_map(edit rng).map(outline => {
+    edges(outline).flat_map(((a, b)) => {
+      [Point { x: 2 * a.x, y: 2 * a.y }, Point { x: a.x + b.x, y: a.y + b.y }]
+    })
+  })
+
+  expect_untangled(padded, u32(rng.below(2 * width)))
+}
+
 // Points that were on one line are off it by one unit or not at all, which floats can't tell.
 pub fn vast_crowded_map(edit rng: random.Rng) -> List<List<Point>> {
   small = crowded_map(edit rng)
