@@ -21,6 +21,8 @@ To use it from your own module, where DIR is this folder:
 go mod edit -require borders@v0.0.0 -replace borders=DIR/go
 ```
 
+If your module vendors its dependencies, run `go mod vendor` after those steps, and again whenever you rebuild the library. It then builds without Stet or DIR. Commit all of vendor/borders/lib, including libborders.a, which a rule in .gitignore can hide. That archive only suits the system and processor that it was built for.
+
 ## Calling it
 
 ```go

@@ -9,17 +9,18 @@ import "C"
 
 import (
 	"bytes"
-	_ "embed"
+	"embed"
 	"errors"
 	"fmt"
 	"runtime"
 	"unsafe"
 )
 
-// Go's cache doesn't look at an archive in LDFLAGS, so this makes it notice a rebuilt library.
+// Go only knows of the files in lib if they're embedded. This makes its cache notice a rebuilt
+// library, and has go mod vendor copy them. The linker leaves the unused copies out of a program.
 //
-//go:embed lib/libborders.a
-var _ string
+//go:embed lib
+var _ embed.FS
 
 // The library edits starts as 64-bit integers. This stops the build if an int is smaller.
 var _ [unsafe.Sizeof(int(0)) - 8]byte
