@@ -62,6 +62,20 @@ func main() {
 
 On one core of a Xeon server, a million points take about 0.3 s, and ten million take about 4 s and 500 MB of scratch memory. A tolerance that keeps a third of the points takes nearly twice as much of both. Zigzags, and maps of long, narrow strips, can cost about ten times as much per point as an ordinary one. Outlines that overlap, with edges stacked on one line, cost the square of their number: 16,000 of them take about 8 s. `go test -bench .` times it on your machine.
 
+## Sizing a server
+
+A call's scratch memory is about 50 MB to thin an ordinary million points, and 120 MB to rank them. The call frees it all, but C's allocator decides whether the system gets it back.
+
+**With glibc, as on most of Linux, the process can hold one call's scratch memory for every thread that has made a call,** up to eight threads for each core. Go moves goroutines between threads, so that happens even if the calls come one at a time, and `GOMEMLIMIT` doesn't count it. To limit it, start the server like this:
+
+```sh
+MALLOC_ARENA_MAX=1 ./server
+```
+
+It then holds about as much as the most calls that have run at once, so limit those too. Thirty rankings of a million points, one at a time from six to eight threads, left 500 to 830 MB without that setting, and 90 to 120 MB with it.
+
+The setting makes threads share one lock in the allocator. With four calls at once, that hardly slowed maps of a million points, but those of ten thousand took a third longer, and tiny ones twice as long. `Extract` needs no scratch memory, and isn't affected. Other C libraries ignore the setting, and haven't been measured.
+
 ## Serving any districts at any zoom
 
 Thinning a few districts apart from their neighbors opens gaps. So rank the whole map once, and store the ranks with it, which takes one byte for each point. With the map above, before it's thinned:
