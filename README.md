@@ -60,7 +60,17 @@ func main() {
 - A map whose borders already cross or overlap is accepted. Its flaws aren't mended, and nothing is promised about how those borders meet afterward. The rest of the map is thinned and protected as usual.
 - Goroutines may call it at once, each with its own slices.
 
-On one core of a Xeon server, a million points take about 0.3 s, and ten million take about 4 s and 500 MB of scratch memory. A tolerance that keeps a third of the points takes nearly twice as much of both. Zigzags, and maps of long, narrow strips, can cost about ten times as much per point as an ordinary one. Outlines that overlap, with edges stacked on one line, cost the square of their number: 16,000 of them take about 8 s. `go test -bench .` times it on your machine.
+On one core of a Xeon server, a million points take about 0.3 s, and ten million take about 4 s and 500 MB of scratch memory. A tolerance that keeps a third of the points takes nearly twice as much of both. `go test -bench .` times it on your machine. A straight border's points cost no more than others: 400,000 points, along a parallel that a neighbor keeps touching, take about 1 s.
+
+**Some maps take a hundred times as long per point, or more.** Where many long, narrow shapes crowd together, the time grows faster than the number of points, and at worst as its square. A call can't be canceled, so limit the size of a map that you don't trust.
+
+| Map | Points | Time |
+|-|-|-|
+| An even zigzag, or long strips side by side | any number | about ten times an ordinary map's |
+| A star with spikes of random lengths | 1,000,000 | 20 to 35 s to thin, and four million take about 2 minutes |
+| A comb with slanting teeth of random lengths | 1,000,000 | 25 to 40 s to thin |
+| 4,000 nested, narrow, slanting horseshoes around a row of 4,000 lone points | 36,000 | up to 1.4 s to rank, and 6 s with hiding |
+| 16,000 triangles that overlap, with edges stacked on one line | 48,000 | about 8 s to thin, and twice as many take four times as long |
 
 ## Sizing a server
 
