@@ -1,10 +1,5 @@
 # Notes
 
-## Open questions
-The ticket on specks hides every speck, but only excuses them from rules 3 and 4. Where hiding one would break another rule, the rule is kept and the speck is shown.
-- May a speck that has a junction be hidden? Today it isn't. A tiny district between two large ones would leave a gap, against rules 1 and 2. An islet that's split between two districts, or that touches the coast or itself at a point, would lose a junction, against rule 2, though no gap would open.
-- May a speck be hidden while an outline inside it is shown? Today it isn't. If a pond were hidden around such a split islet, or around an outline with no three corners, that would be left on the district's land, against rule 8.
-
 ## Rules that must always hold
 1. Neighbors keep exactly the same points along their common border.
 2. A junction is never removed.
@@ -18,6 +13,8 @@ The ticket on specks hides every speck, but only excuses them from rules 3 and 4
 10. Zooming in never takes a point away.
 11. When specks are hidden, an outline comes back at each zoom either empty or exactly as it does without hiding.
 12. Only a speck is ever hidden.
+13. A speck that has a junction is never hidden, and nor is one around an outline that's shown.
+14. A valid map isn't slow just because a straight border lists many points.
 
 Rules 1 to 8 hold for a thinned map, and for every zoom of a ranked one, at its own tolerance and judged against the original. A hidden speck is excused from rules 3 and 4, and from no other.
 
@@ -42,6 +39,6 @@ Rules 7 and 8 promise nothing between borders or outlines that already cross or 
 - Without hiding, zoom 0 is exactly what thinning gives. A later zoom keeps all of the one before, and adds points only within a stretch that now strays too far or would now tangle the map. On an ordinary map, it has at most 5% more points than thinning would leave.
 - An outline is a speck at a zoom if it has three corners, and its width and height, over all its original points, are both at most that zoom's tolerance.
 - Ranking hides specks only if it's asked to, and refuses the same calls either way. Each of a speck's points then takes the first zoom at which it's no longer a speck, or 255 if there's none, unless its rank is already later. No other rank changes, so a border still bends around a hidden pond, and zoom 0 is what thinning gives, less the hidden specks.
-- A speck is never hidden if it has a junction, or if it goes around every point of an outline that has a junction or has no three corners. An enclave and its hole have no junction if they list the same points, and are hidden together.
+- For rule 13, a speck is around an outline that's shown if it goes around every point of one that has a junction or has no three corners. An enclave and its hole have no junction if they list the same points, and are hidden together.
 - Extracting keeps the points whose rank is at most the zoom, which is from 0 to 31. It accepts any bytes as ranks. Repeats and closing points come out as in thinning, so an outline with one point to show comes back as that point once, and one with none comes back empty.
 - If a call is wrong in several ways, the layout is reported first, then the tolerances or the zoom, and then the number of ranks.

@@ -432,6 +432,15 @@ test "a speck stays if an outline inside it does" {
   expect_none_hidden([square, pond, pond.reversed(), path([(3, 3), (6, 3)])[..each(1, 2)]])
 }
 
+test "islets that share a side stay, and so does a pond around a lone point" {
+  islets = [path([(200, 0), (208, 0), (204, 6)]), path([(208, 0), (209, 6), (204, 6)])]
+  ranks = rank_and_hide(
+    [square] + islets + [path([(40, 40), (44, 46), (48, 40)]), path([(44, 42)])],
+    [10],
+  )
+  expect ranks == [[0, 0, 0, 0], [0, 0, 0], [0, 0, 0], [0, 0, 0], [0]]
+}
+
 test "a speck is hidden along with the specks inside it" {
   expect rank_and_hide([pond, split_islet[0]], [10, 5, 1]) == [[1, 1, 1, 1], [2, 2, 2]]
 }
