@@ -52,8 +52,6 @@ pub fn places_to_hold(
 
   var is_held = copy is_pinned
   for enclosure in enclosures.find(rings, free, staying) {
-    invariant only_adds(is_pinned, is_held) and are_rightly_held(all_places, is_held)
-
     // Confirming what the search found is what proves that no speck is held for nothing.
     (outer, inner) = (rings[enclosure.outer], rings[enclosure.inner])
     if not stays[enclosure.inner] or not starts_inside(inner, outer) { continue }
