@@ -60,7 +60,7 @@ func main() {
 - A map whose borders already cross or overlap is accepted. Its flaws aren't mended, and nothing is promised about how those borders meet afterward. The rest of the map is thinned and protected as usual.
 - Goroutines may call it at once, each with its own slices.
 
-On one core of a Xeon server, a million points take about 0.3 s, and ten million take about 4 s and 500 MB of scratch memory. A tolerance that keeps a third of the points takes nearly twice as much of both. `go test -bench .` times it on your machine. A straight border's points cost no more than others: 400,000 points, along a parallel that a neighbor keeps touching, take about 1 s.
+On one core of a Xeon server, a million points take about 0.3 s, and ten million take about 4 s and 500 MB of scratch memory. A tolerance that keeps a third of the points takes nearly twice as much of both. `go test -bench .` times it on your machine. A straight border may list any number of points: 400,000 along a parallel that a neighbor keeps touching take about 1 s.
 
 **Some maps take a hundred times as long per point, or more.** Where many long, narrow shapes crowd together, the time grows faster than the number of points, and at worst as its square. A call can't be canceled, so limit the size of a map that you don't trust.
 
@@ -196,7 +196,8 @@ The claims are in [borders.stet](borders.stet), on the four exports and on `thin
 - That neighbors stay in touch at a point that isn't a corner, where one has it on a straight side that they share and the other doesn't.
 - That a zoom adds points only in a stretch that now strays too far or has something in its way, and that on an ordinary map it has at most 5% more than thinning leaves.
 - That a speck stays if a whole outline inside it does, and is hidden if that outline also has a point outside it.
-- The Go wrapper, which error a refusal gives, concurrent calls, speed, and maps of millions of points. Ranking and extracting are timed against thinning, and hiding against ranking, including where specks nest thousands deep. Maps of narrow strips at any angle, long chains of points that each force the next, and coasts lined with specks are timed against an ordinary map.
+- The Go wrapper, which error a refusal gives, concurrent calls, speed, and maps of millions of points. Ranking and extracting are timed against thinning, and hiding against ranking, including where specks nest thousands deep. Maps of narrow strips at any angle, long chains of points that each force the next, and coasts lined with specks are timed against an ordinary map. A straight border that lists many points is timed against the same border without them.
+- That a vendored copy builds alone, and how much memory a process holds with `MALLOC_ARENA_MAX=1`. slow/memory.sh measures that, and is run by hand.
 
 Generated maps also try the proved rules against separate, slow code, including at the ends of the int32 range.
 
