@@ -50,6 +50,13 @@ test "an island that's smaller than the tolerance keeps three corners" {
   expect thin_outlines([square], each(1000, u32.max_value())) == [square[..3]]
 }
 
+test "an outline with no junction keeps its leftmost point" {
+  bulging_left = square + [point(-1, 50)]
+  bulging_right = square[..2] + [point(101, 50)] + square[2..]
+  expect thin_outlines([bulging_left], 5) == [bulging_left]
+  expect thin_outlines([bulging_right], 5) == [square]
+}
+
 test "a corner that a narrow district needs is kept by its neighbor too" {
   north = path([(0, 0), (50, 3), (100, 0), (50, 100)])
   narrow = path([(0, 0), (50, -2), (100, 0), (50, 3)])
@@ -90,6 +97,15 @@ test "neighbors that had different points on a straight border end up with the s
   north = path([(0, 0), (30, 0), (100, 0), (50, 100)])
   south = path([(0, 0), (50, -100), (100, 0), (60, 0)])
   expect thin_outlines([north, south], 0) == [north[..1] + north[2..], south[..3]]
+}
+
+test "the shared points beside one that a neighbor doesn't list are junctions" {
+  north = path([(0, 0), (10, 2), (20, 0), (30, 2), (40, 0), (20, 100)])
+  south_corners = path([(0, 0), (20, -100), (40, 0)])
+  border = path([(35, 1), (30, 2), (25, 1), (20, 0), (15, 1), (10, 2), (5, 1)])
+  south = south_corners + border.filter(p => p.y != 1)
+  expect thin_outlines([north, south_corners + border], 10) == [north, south]
+  expect thin_outlines([north, south], 10) == [path([(0, 0), (40, 0), (20, 100)]), south_corners]
 }
 
 test "an outline that's a single point stays on its neighbor's edge" {
@@ -170,6 +186,12 @@ test "the two shores of a lake don't fall onto one segment" {
   south = path([(0, 0), (0, -100), (100, -100), (100, 0), (50, -4)])
   dropped = dropped_from([north, south])
   expect dropped == Set.of([point(50, 4)]) or dropped == Set.of([point(50, -4)])
+}
+
+test "the flatter of two shores is the one that's dropped" {
+  north = path([(0, 0), (50, 3), (100, 0), (100, 100), (0, 100)])
+  south = path([(0, 0), (0, -100), (100, -100), (100, 0), (50, -6)])
+  expect dropped_from([north, south]) == Set.of([point(50, 3)])
 }
 
 test "a shore is dropped if the other one strays beyond the tolerance" {
@@ -327,6 +349,24 @@ test "a closed outline stays closed, even with ranks that ranking wouldn't give"
   expect extracted(closed, [9, 9, 0, 9, 9], 0) == [square[2]]
 }
 
+test "empty outlines keep their entries in the offsets, first, last or between others" {
+  given_xs: List<i32> = [0, 50, 100, 100, 0, 200, 300, 250]
+  given_ys: List<i32> = [0, 1, 0, 100, 100, 0, 0, 50]
+  given_starts: List<Int> = [0, 0, 5, 5, 8]
+  ranks = rank(given_xs, given_ys, given_starts, [2, 0])
+  expect ranks == [0, 1, 0, 0, 0, 0, 0, 0]
+
+  var xs = copy given_xs, ys = copy given_ys, starts = copy given_starts
+  size = if each(true, false) {
+    thin(edit xs, edit ys, edit starts, 2)
+  } else {
+    extract(edit xs, edit ys, edit starts, ranks, 0)
+  }
+
+  expect xs[..size] == [0, 100, 100, 0, 200, 300, 250] and ys[..size] == [0, 0, 100, 100, 0, 0, 50]
+  expect starts == [0, 0, 4, 4, 7]
+}
+
 test "an extraction that's refused changes nothing" {
   (first, zoom, rank_count, expected) = each(
     (0, 32, 12, Problem.bad_zoom),
@@ -382,6 +422,20 @@ test "a speck's point keeps a rank that's already later" {
 test "an enclave and its hole are hidden together" {
   (hole, enclave) = (path([(40, 40), (44, 46), (48, 40)]), path([(40, 40), (48, 40), (44, 46)]))
   expect rank_and_hide([square, hole, enclave], [10, 5]) == [[0, 0, 0, 0], [1, 1, 1], [1, 1, 1]]
+}
+
+test "an enclave that lists one more point than its hole stays, and so does the hole" {
+  hole = path([(40, 40), (44, 46), (48, 40)])
+  enclave = path([(40, 40), (44, 40), (48, 40), (44, 46)])
+  expect rank_and_hide([square, hole, enclave], [10]) == [[0, 0, 0, 0], [0, 0, 0], [0, 255, 0, 0]]
+}
+
+test "a speck can be hidden until the last of 32 zooms" {
+  islet = path([(0, 0), (1, 0), (0, 1), (0, 0)])
+  ranks = rank_and_hide([islet], countdown(32))
+  expect ranks == [[31, 31, 31, 31]]
+  expect extracted(islet, ranks[0], 30).is_empty()
+  expect extracted(islet, ranks[0], 31) == islet
 }
 
 test "a border still bends around a hidden pond" {

@@ -9,6 +9,7 @@ import (
 	"testing"
 
 	"borders"
+	"borders/internal/sample"
 )
 
 func ExampleThin() {
@@ -53,6 +54,18 @@ func TestRefusalChangesNothing(t *testing.T) {
 	}
 }
 
+func TestWrongStartsAreExplained(t *testing.T) {
+	xs, ys := []int32{0, 50, 100, 100, 0, 200, 300, 250}, []int32{0, 1, 0, 100, 100, 0, 0, 50}
+	for want, starts := range map[string][]int{
+		"borders: the first outline must start at 0":                      {1},
+		"borders: starts[2] is before the previous start or past the end": {0, 5, 4},
+	} {
+		if _, err := borders.Thin(xs, ys, starts, 2); err == nil || err.Error() != want {
+			t.Errorf("starts %v: got %v, want %q", starts, err, want)
+		}
+	}
+}
+
 func TestEmptyMap(t *testing.T) {
 	if n, err := borders.Thin(nil, nil, nil, 1); n != 0 || err != nil {
 		t.Errorf("got %d, %v", n, err)
@@ -71,6 +84,21 @@ func TestOverlappingSlicesAreAnError(t *testing.T) {
 	values := []int32{0, 5, 9, 0}
 	if _, err := borders.Thin(values[:3], values[1:], []int{0}, 1); err == nil {
 		t.Error("got no error")
+	}
+}
+
+func TestOneSliceForBothAxesIsRankedButNotThinned(t *testing.T) {
+	values := []int32{0, 5, 9}
+	m, want := sample.Map{Xs: values, Ys: values, Starts: []int{0}}, []uint8{0, 0, 0}
+	usual, hiding := ranked(t, m, []uint32{10}), rankedHiding(t, m, []uint32{10})
+	if !slices.Equal(usual, want) || !slices.Equal(hiding, want) {
+		t.Errorf("got the ranks %v, and %v with hiding", usual, hiding)
+	}
+	if _, err := borders.Thin(m.Xs, m.Ys, m.Starts, 10); err == nil {
+		t.Error("thinning gave no error")
+	}
+	if !slices.Equal(values, []int32{0, 5, 9}) {
+		t.Errorf("the slice was changed to %v", values)
 	}
 }
 
