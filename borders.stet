@@ -5,7 +5,6 @@ part proofs/borders
 import ./flat
 import ./geometry { Point, point_count }
 import ./junction_rules { fork_is_a_meeting, is_fork, is_junction, junctions_keep_contact }
-import ./junctions
 import ./map_rules {
   keeps_its_junctions, keeps_its_shape, keeps_the_rules, neighbors_agree, only_loses_points,
 }
@@ -17,6 +16,7 @@ import ./speck_rules { is_put_off_or_held, is_usual_or_hidden, putting_off_only_
 import ./specks
 import ./tangle_rules { has_none_to_spare }
 import ./tangles
+import ./topology { Topology }
 import ./zooms
 
 pub type Problem = flat.Problem
@@ -114,18 +114,15 @@ fn thin_outlines(outlines: [List<Point>], tolerance: u32) -> List<List<Point>> {
   claim has_none_to_spare(outlines, result, tolerance)
 
   // This is for comparing it with a ranked map's first zoom.
-  spec its_places = Places(outlines)
-  spec its_rings = its_places.rings(outlines)
-  spec its_junctions = junctions.find(its_places, its_rings)
-  claim are_left(its_rings, places_to_keep(its_places, its_rings, its_junctions, tolerance), result)
+  spec its_topology = Topology(outlines)
+  claim are_left(its_topology.rings, places_to_keep(its_topology, tolerance), result)
 
-  all_places = Places(outlines)
-  rings = all_places.rings(outlines)
-  is_kept = places_to_keep(all_places, rings, junctions.find(all_places, rings), tolerance)
-  thinned = rings.map(ring => survivors(ring, is_kept))
-  proof enough_keeps_the_rules(all_places, rings, tolerance, is_kept, thinned)
+  topology = Topology(outlines)
+  is_kept = places_to_keep(topology, tolerance)
+  thinned = topology.rings.map(ring => survivors(ring, is_kept))
+  proof enough_keeps_the_rules(topology, tolerance, is_kept, thinned)
   prove has_none_to_spare(outlines, thinned, tolerance) by {
-    reasons.none_is_needless(all_places, rings, tolerance, is_kept, thinned)
+    reasons.none_is_needless(topology, tolerance, is_kept, thinned)
   }
 
   thinned
@@ -153,28 +150,23 @@ fn rank_outlines(outlines: [List<Point>], tolerances: [u32]) -> List<List<u8>> {
   }
 
   // This is for comparing it with a map whose specks are hidden.
-  spec its_places = Places(outlines)
-  spec its_rings = its_places.rings(outlines)
-  spec its_junctions = junctions.find(its_places, its_rings)
-  claim are_spread(its_rings, rank_places(its_places, its_rings, its_junctions, tolerances), result)
+  spec its_topology = Topology(outlines)
+  claim are_spread(its_topology.rings, rank_places(its_topology, tolerances), result)
 
-  all_places = Places(outlines)
-  rings = all_places.rings(outlines)
-  is_pinned = junctions.find(all_places, rings)
-  ranks = rank_places(all_places, rings, is_pinned, tolerances)
-  by_ring = rings.map(ring => ring.places.map(place => ranks[place]))
+  topology = Topology(outlines)
+  ranks = rank_places(topology, tolerances)
+  by_ring = topology.rings.map(ring => ring.places.map(place => ranks[place]))
   prove every zoom in 0..tolerances.size {
-    are_left(rings, zooms.shown(zoom, ranks), zooms.map_at(zoom, outlines, by_ring))
+    are_left(topology.rings, zooms.shown(zoom, ranks), zooms.map_at(zoom, outlines, by_ring))
   } by {
-    shows_the_kept(all_places, rings, ranks, by_ring, zoom)
+    shows_the_kept(topology, ranks, by_ring, zoom)
   }
 
   prove every zoom, tolerance in tolerances {
     keeps_the_rules(outlines, zooms.map_at(zoom, outlines, by_ring), tolerance)
   } by {
     enough_keeps_the_rules(
-      all_places,
-      rings,
+      topology,
       tolerance,
       zooms.shown(zoom, ranks),
       zooms.map_at(zoom, outlines, by_ring),
@@ -206,66 +198,55 @@ fn rank_and_hide(outlines: [List<Point>], tolerances: [u32]) -> List<List<u8>> {
   // No gap opens, since a point is hidden in all of its outlines or in none.
   claim zooms.ranks_agree(outlines, result)
 
-  all_places = Places(outlines)
-  rings = all_places.rings(outlines)
-  is_pinned = junctions.find(all_places, rings)
-  ranks = rank_places(all_places, rings, is_pinned, tolerances)
-  is_held = specks.places_to_hold(all_places, rings, is_pinned, tolerances[0])
-  by_ring = rings.map(ring => {
+  topology = Topology(outlines)
+  ranks = rank_places(topology, tolerances)
+  is_held = specks.places_to_hold(topology, tolerances[0])
+  by_ring = topology.rings.map(ring => {
     first = specks.first_zoom(ring, is_held, tolerances)
     ring.places.map(place => max(ranks[place], first))
   })
 
-  spec unhidden = rings.map(ring => ring.places.map(place => ranks[place]))
-  prove every k in 0..rings.size {
+  spec unhidden = topology.rings.map(ring => ring.places.map(place => ranks[place]))
+  prove every k in 0..topology.rings.size {
     is_usual_or_hidden(outlines, outlines[k], tolerances, unhidden[k], by_ring[k])
   } by {
-    spec first = specks.first_shown(rings[k], is_held, tolerances)
+    spec first = specks.first_shown(topology.rings[k], is_held, tolerances)
     putting_off_only_hides(outlines, outlines[k], tolerances, unhidden[k], by_ring[k], first)
   }
 
-  prove every k in 0..rings.size {
+  prove every k in 0..topology.rings.size {
     is_put_off_or_held(outlines, outlines[k], tolerances, unhidden[k], by_ring[k])
   }
 
   prove zooms.ranks_agree(outlines, by_ring) by {
-    specks.ranks_still_agree(all_places, rings, is_held, tolerances, ranks, by_ring)
+    specks.ranks_still_agree(topology, is_held, tolerances, ranks, by_ring)
   }
 
   by_ring
 }
 
 // Thins the map for zoom 0. Each later zoom starts from what the one before kept, and adds to it.
-fn rank_places(
-  all_places: Places,
-  rings: [Ring],
-  is_pinned: [Bool],
-  tolerances: [u32],
-) -> List<u8> {
-  proved require all_places.has_rings(rings) and is_pinned.size == all_places.count()
+fn rank_places(topology: Topology, tolerances: [u32]) -> List<u8> {
   proved require 1 <= tolerances.size <= zooms.max_count
-  proved require every place in 0..is_pinned.size {
-    is_pinned[place] == is_junction(all_places.outlines, all_places.point(place))
-  }
 
-  claim result.size == all_places.count()
+  claim result.size == topology.places.count()
   claim every rank in result { rank < tolerances.size or rank == 255 }
-  claim zooms.shown(0, result) == places_to_keep(all_places, rings, is_pinned, tolerances[0])
+  claim zooms.shown(0, result) == places_to_keep(topology, tolerances[0])
   claim every zoom, tolerance in tolerances {
-    is_enough(all_places, rings, tolerance, zooms.shown(zoom, result))
+    is_enough(topology, tolerance, zooms.shown(zoom, result))
   }
 
-  var is_kept = places_to_keep(all_places, rings, is_pinned, tolerances[0])
+  var is_kept = places_to_keep(topology, tolerances[0])
   var ranks = is_kept.map(kept => if kept { u8(0) } else { zooms.never_shown })
   spec first_kept = is_kept
   for zoom in 1..tolerances.size {
     invariant every rank in ranks { rank < zoom or rank == 255 }
     invariant zooms.shown(0, ranks) == first_kept and zooms.shown(zoom - 1, ranks) == is_kept
     invariant every done in 0..zoom {
-      is_enough(all_places, rings, tolerances[done], zooms.shown(done, ranks))
+      is_enough(topology, tolerances[done], zooms.shown(done, ranks))
     }
 
-    refine(all_places, rings, is_pinned, tolerances[zoom], edit is_kept)
+    refine(topology, tolerances[zoom], edit is_kept)
     zooms.show_from(u8(zoom), is_kept, edit ranks)
   }
 
@@ -273,27 +254,19 @@ fn rank_places(
 }
 
 // Adds to what one zoom keeps, wherever the next one's tolerance calls for more.
-fn refine(
-  all_places: Places,
-  rings: [Ring],
-  is_pinned: [Bool],
-  tolerance: u32,
-  edit is_kept: [Bool],
-) {
-  proved require reasons.keeps_junctions(all_places, rings, is_kept)
-    and is_pinned.size == is_kept.size
-  proved require every ring in rings { selection.keeps_corners(ring, is_kept) }
-  claim selection.only_adds(old is_kept, is_kept)
-    and is_enough(all_places, rings, tolerance, is_kept)
+fn refine(topology: Topology, tolerance: u32, edit is_kept: [Bool]) {
+  proved require topology.keeps_junctions(is_kept)
+  proved require every ring in topology.rings { selection.keeps_corners(ring, is_kept) }
+  claim selection.only_adds(old is_kept, is_kept) and is_enough(topology, tolerance, is_kept)
 
-  _ = selection.settle(rings, tolerance, edit is_kept)
-  untangle(all_places, rings, is_pinned, tolerance, edit is_kept)
+  _ = selection.settle(topology.rings, tolerance, edit is_kept)
+  untangle(topology, tolerance, edit is_kept)
 }
 
 // These places include the junctions, and all that each ring's shape needs.
-spec fn is_enough(all_places: Places, rings: [Ring], tolerance: Int, is_kept: [Bool]) -> Bool {
+spec fn is_enough(topology: Topology, tolerance: Int, is_kept: [Bool]) -> Bool {
   opaque
-  reasons.keeps_junctions(all_places, rings, is_kept) and every ring in rings {
+  topology.keeps_junctions(is_kept) and every ring in topology.rings {
     selection.keeps_corners(ring, is_kept)
       and stays_within(ring.points, ring.kept(is_kept), tolerance)
   }
@@ -301,59 +274,39 @@ spec fn is_enough(all_places: Places, rings: [Ring], tolerance: Int, is_kept: [B
 
 // Returns whether each place is kept, which it is if it's a junction, if some ring's shape needs
 // it, or if the map would be tangled without it.
-fn places_to_keep(
-  all_places: Places,
-  rings: [Ring],
-  is_pinned: [Bool],
-  tolerance: u32,
-) -> List<Bool> {
-  proved require all_places.has_rings(rings) and is_pinned.size == all_places.count()
-  proved require every place in 0..is_pinned.size {
-    is_pinned[place] == is_junction(all_places.outlines, all_places.point(place))
-  }
+fn places_to_keep(topology: Topology, tolerance: u32) -> List<Bool> {
+  claim is_enough(topology, tolerance, result)
+  claim reasons.is_lean(topology.places, tolerance, result)
 
-  claim result.size == all_places.count()
-  claim every ring in rings { selection.keeps_corners(ring, result) }
-  claim every ring in rings { stays_within(ring.points, ring.kept(result), tolerance) }
-  claim every place in 0..result.size {
-    result[place] or not is_junction(all_places.outlines, all_places.point(place))
-  }
-
-  claim reasons.is_lean(all_places, tolerance, result)
-
-  var is_kept = copy is_pinned
-  selection.keep_shapes(rings, tolerance, edit is_kept)
-  proof reasons.shapes_stay_lean(all_places, rings, tolerance, is_pinned, is_kept)
-  untangle(all_places, rings, is_pinned, tolerance, edit is_kept)
+  var is_kept = copy topology.is_pinned
+  selection.keep_shapes(topology.rings, tolerance, edit is_kept)
+  proof reasons.shapes_stay_lean(topology, tolerance, topology.is_pinned, is_kept)
+  untangle(topology, tolerance, edit is_kept)
   is_kept
 }
 
 // Adds the places that the map would be tangled without. Every ring stays within the tolerance.
-fn untangle(
-  all_places: Places,
-  rings: [Ring],
-  is_pinned: [Bool],
-  tolerance: u32,
-  edit is_kept: [Bool],
-) {
-  proved require reasons.keeps_junctions(all_places, rings, is_kept)
-    and is_pinned.size == is_kept.size
-  proved require every ring in rings { stays_within(ring.points, ring.kept(is_kept), tolerance) }
-  spec was_lean = reasons.is_lean(all_places, tolerance, old is_kept)
+fn untangle(topology: Topology, tolerance: u32, edit is_kept: [Bool]) {
+  proved require topology.keeps_junctions(is_kept)
+  proved require every ring in topology.rings {
+    stays_within(ring.points, ring.kept(is_kept), tolerance)
+  }
+
+  spec was_lean = reasons.is_lean(topology.places, tolerance, old is_kept)
   claim selection.only_adds(old is_kept, is_kept)
-  claim every ring in rings { stays_within(ring.points, ring.kept(is_kept), tolerance) }
-  claim if was_lean { reasons.is_lean(all_places, tolerance, is_kept) }
+  claim every ring in topology.rings { stays_within(ring.points, ring.kept(is_kept), tolerance) }
+  claim if was_lean { reasons.is_lean(topology.places, tolerance, is_kept) }
 
   loop {
     decreases is_kept.count_of(false)
 
-    if not tangles.keep_apart(all_places, rings, is_pinned, tolerance, edit is_kept) { break }
+    if not tangles.keep_apart(topology, tolerance, edit is_kept) { break }
 
     // Splitting leaves every piece within the tolerance, but it's this pass that proves so.
     spec untangled = is_kept
-    has_kept_more = selection.settle(rings, tolerance, edit is_kept)
-    prove if was_lean { reasons.is_lean(all_places, tolerance, is_kept) } by {
-      reasons.shapes_stay_lean(all_places, rings, tolerance, untangled, is_kept)
+    has_kept_more = selection.settle(topology.rings, tolerance, edit is_kept)
+    prove if was_lean { reasons.is_lean(topology.places, tolerance, is_kept) } by {
+      reasons.shapes_stay_lean(topology, tolerance, untangled, is_kept)
     }
 
     if not has_kept_more { break }

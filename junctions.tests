@@ -4,11 +4,11 @@ import ./helpers { path }
 fn junctions_of(outlines: [List<Point>]) -> Set<Point> {
   all_places = Places(outlines)
   rings = outlines.map(outline => all_places.ring(outline))
-  is_junction = find(all_places, rings)
+  is_pinned = find(all_places, rings)
   var found = Set<Point>()
   for ring in rings {
     for i, place in ring.places {
-      if is_junction[place] { found.add(ring.points[i]) }
+      if is_pinned[place] { found.add(ring.points[i]) }
     }
   }
 

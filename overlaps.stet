@@ -19,13 +19,13 @@ type Span { stretch: Stretch, low: (i32, i32), high: (i32, i32), bulge: F64? }
 
 // Returns the stretches that have to be split. On each segment the flattest is left alone, since
 // any other would pass over what that one kept. No bent stretch may have a survivor on its segment.
-pub fn find(rings: [Ring], is_junction: [Bool], is_kept: [Bool]) -> List<Overlap> {
-  proved require stretches.all_fit(rings, is_junction) and stretches.all_fit(rings, is_kept)
+pub fn find(rings: [Ring], is_pinned: [Bool], is_kept: [Bool]) -> List<Overlap> {
+  proved require stretches.all_fit(rings, is_pinned) and stretches.all_fit(rings, is_kept)
   claim every overlap in result { overlap.fits(rings) }
 
   var lines = Map<Line, List<Span>>()
   for stretch in stretches.all_bent(rings, is_kept) {
-    if not stretch.touches(rings, is_junction) { continue }
+    if not stretch.touches(rings, is_pinned) { continue }
     line = stretch.segment(rings).line() else continue
     lines.get_or_insert(line, []).push(Span(stretch, rings))
   }

@@ -127,6 +127,7 @@ pub fn Places.count(self) -> Size { @codes.size }
 
 // The outline has to be one of those that the places were made from.
 pub fn Places.ring(self, outline: [Point]) -> Ring {
+  from outline
   claim result.points == outline
   claim if every point in outline { @has(point) } { @matches(result) }
   claim every i in 0..outline.size { result.places[i] == @place_of(outline[i]) }
@@ -135,6 +136,8 @@ pub fn Places.ring(self, outline: [Point]) -> Ring {
 }
 
 pub fn Places.rings(self, outlines: [List<Point>]) -> List<Ring> {
+  from outlines
+
   outlines.map(outline => @ring(outline))
 }
 

@@ -15,6 +15,7 @@ import ./tangle_rules {
   crossings_between, falls_onto, has_no_junction, has_none_needless, has_none_to_spare, is_hindered,
   is_needless, is_swept, spares_the_needless,
 }
+import ./topology { Topology }
 
 pub type Reason = passes_over(Point) | falls_onto(Stretch) | is_last_loop
 
@@ -22,13 +23,12 @@ pub type Reason = passes_over(Point) | falls_onto(Stretch) | is_last_loop
 pub spec fn is_falling(
   stretch: Stretch,
   other: Stretch,
-  all_places: Places,
-  rings: [Ring],
+  topology: Topology,
   tolerance: Int,
 ) -> Bool {
-  if not stretch.fits(rings) or not other.fits(rings) { return false }
-  (outline, beside) = (rings[stretch.ring].points, rings[other.ring].points)
-  has_no_junction(all_places.outlines, beside, other.from, other.to)
+  if not stretch.fits(topology.rings) or not other.fits(topology.rings) { return false }
+  (outline, beside) = (topology.rings[stretch.ring].points, topology.rings[other.ring].points)
+  has_no_junction(topology.places.outlines, beside, other.from, other.to)
     and falls_onto(outline, stretch.from, stretch.to, beside, other.from, other.to, tolerance)
 }
 
@@ -54,37 +54,25 @@ pub spec fn is_lean(all_places: Places, tolerance: Int, is_kept: [Bool]) -> Bool
   }
 }
 
-// These are the map's rings, and all its junctions are kept.
-pub spec fn keeps_junctions(all_places: Places, rings: [Ring], is_kept: [Bool]) -> Bool {
-  all_places.has_rings(rings)
-    and is_kept.size == all_places.count()
-    and every place in 0..is_kept.size {
-      is_kept[place] or not is_junction(all_places.outlines, all_places.point(place))
-    }
-}
-
 // Returns true if the stretch is still skipped, and this is a reason to split it. An overlap has
 // been confirmed by `falling`, and the search for last loops is proved.
 pub fn Reason.applies(
   self,
   stretch: Stretch,
-  all_places: Places,
-  rings: [Ring],
+  topology: Topology,
   tolerance: u32,
   is_kept: [Bool],
 ) -> Bool {
-  proved require keeps_junctions(all_places, rings, is_kept) and stretch.fits(rings)
-  proved require if self is :falls_onto(other) {
-    is_falling(stretch, other, all_places, rings, tolerance)
-  }
+  proved require topology.keeps_junctions(is_kept) and stretch.fits(topology.rings)
+  proved require if self is :falls_onto(other) { is_falling(stretch, other, topology, tolerance) }
 
-  claim if result { stretch.is_skipped(rings, is_kept) }
+  claim if result { stretch.is_skipped(topology.rings, is_kept) }
   claim every thinned: [List<Point>] {
-    if result and self is not :is_last_loop and are_among(thinned, all_places, is_kept) {
+    if result and self is not :is_last_loop and are_among(thinned, topology.places, is_kept) {
       is_hindered(
-        all_places.outlines,
+        topology.places.outlines,
         thinned,
-        rings[stretch.ring].points,
+        topology.rings[stretch.ring].points,
         stretch.from,
         stretch.to,
         tolerance,
@@ -92,12 +80,12 @@ pub fn Reason.applies(
     }
   }
 
-  if not stretch.is_skipped(rings, is_kept) { return false }
-  ring = rings[stretch.ring]
-  proof all_places.are_distinct()
+  if not stretch.is_skipped(topology.rings, is_kept) { return false }
+  ring = topology.rings[stretch.ring]
+  proof topology.places.are_distinct()
   match self {
     :passes_over(point) =>
-      is_survivor(point, all_places, is_kept) and sweeps(ring, stretch.from, stretch.to, point)
+      is_survivor(point, topology.places, is_kept) and sweeps(ring, stretch.from, stretch.to, point)
     :falls_onto(_) | :is_last_loop => true
   }
 }
@@ -137,16 +125,14 @@ pub fn sweeps(ring: Ring, from: Size, to: Size, point: Point) -> Bool {
 // them, so it's only read once.
 pub fn falling(
   overlap: Overlap,
-  all_places: Places,
-  rings: [Ring],
+  topology: Topology,
   tolerance: u32,
   is_kept: [Bool],
 ) -> List<Stretch> {
-  proved require keeps_junctions(all_places, rings, is_kept) and overlap.fits(rings)
-  claim every stretch in result {
-    is_falling(stretch, overlap.other, all_places, rings, tolerance)
-  }
+  proved require topology.keeps_junctions(is_kept) and overlap.fits(topology.rings)
+  claim every stretch in result { is_falling(stretch, overlap.other, topology, tolerance) }
 
+  rings = topology.rings
   other = overlap.other
   if other.from + 1 < other.to and not other.is_skipped(rings, is_kept) { return [] }
   segment = other.segment(rings)

@@ -11,13 +11,14 @@ import ./enclosures
 import ./geometry { Point, Segment }
 import ./junction_rules { is_junction, shares_all_or_none }
 import ./places { Places, Ring }
-import ./reasons { keeps_junctions }
+import ./reasons
 import ./regions { Frame }
 import ./selection { only_adds }
 import ./shape_rules { has_three_corners }
 import ./speck_rules {
   first_visible, is_held_in_view, is_speck, spans_at_most, surrounds_a_survivor,
 }
+import ./topology { Topology }
 import ./zooms
 
 pub spec fn are_rightly_held(all_places: Places, is_held: [Bool]) -> Bool {
@@ -29,20 +30,11 @@ pub spec fn are_rightly_held(all_places: Places, is_held: [Bool]) -> Bool {
 }
 
 // Returns whether each place is a junction, or is on a speck around a ring that must stay.
-pub fn places_to_hold(
-  all_places: Places,
-  rings: [Ring],
-  is_pinned: [Bool],
-  first_tolerance: u32,
-) -> List<Bool> {
-  proved require all_places.has_rings(rings) and is_pinned.size == all_places.count()
-  proved require every place in 0..is_pinned.size {
-    is_pinned[place] == is_junction(all_places.outlines, all_places.point(place))
-  }
+pub fn places_to_hold(topology: Topology, first_tolerance: u32) -> List<Bool> {
+  claim only_adds(topology.is_pinned, result) and are_rightly_held(topology.places, result)
 
-  claim only_adds(is_pinned, result) and are_rightly_held(all_places, result)
-
-  stays = rings.map(ring => must_stay(ring, is_pinned))
+  rings = topology.rings
+  stays = rings.map(ring => must_stay(ring, topology.is_pinned))
   var free = List<Size>(), staying = List<Size>()
   for k, ring in rings {
     // A larger ring is never a speck, and doesn't fit inside one.
@@ -50,12 +42,12 @@ pub fn places_to_hold(
     if stays[k] { staying.push(k) } else { free.push(k) }
   }
 
-  var is_held = copy is_pinned
+  var is_held = copy topology.is_pinned
   for enclosure in enclosures.find(rings, free, staying) {
     // Confirming what the search found is what proves that no speck is held for nothing.
     (outer, inner) = (rings[enclosure.outer], rings[enclosure.inner])
     if not stays[enclosure.inner] or not starts_inside(inner, outer) { continue }
-    prove surrounds_a_survivor(all_places.outlines, outer.points)
+    prove surrounds_a_survivor(topology.places.outlines, outer.points)
 
     for place in outer.places { is_held[place] = true }
   }

@@ -11,10 +11,11 @@ import ./geometry { Point }
 import ./loops
 import ./overlaps
 import ./places { Places, Ring }
-import ./reasons { Reason, is_lean, keeps_junctions }
+import ./reasons { Reason, is_lean }
 import ./selection { only_adds }
 import ./shortcuts { Shortcut }
 import ./stretches { Stretch, all_fit }
+import ./topology { Topology }
 
 // A stretch that's bent, and how many unbalanced splits it took to make it.
 type Bend { stretch: Stretch, splits: Size = 0 }
@@ -33,23 +34,18 @@ spec fn faults_fit(rings: [Ring], faults: [Fault]) -> Bool {
 const unbalanced_splits = 8
 
 // Splits each stretch that has something in its way, until none has. Returns true if it kept more.
-pub fn keep_apart(
-  all_places: Places,
-  rings: [Ring],
-  is_junction: [Bool],
-  tolerance: u32,
-  edit is_kept: [Bool],
-) -> Bool {
-  proved require keeps_junctions(all_places, rings, is_kept) and is_junction.size == is_kept.size
-  spec was_lean = is_lean(all_places, tolerance, old is_kept)
+pub fn keep_apart(topology: Topology, tolerance: u32, edit is_kept: [Bool]) -> Bool {
+  proved require topology.keeps_junctions(is_kept)
+  spec was_lean = is_lean(topology.places, tolerance, old is_kept)
   claim only_adds(old is_kept, is_kept)
-  claim if was_lean { is_lean(all_places, tolerance, is_kept) }
+  claim if was_lean { is_lean(topology.places, tolerance, is_kept) }
   claim result == (is_kept != old is_kept)
 
+  rings = topology.rings
   var bends = stretches.all_bent(rings, is_kept).map(stretch => Bend { stretch })
   if bends.is_empty() { return false }
 
-  var index = Index(survivors(all_places, is_kept), corners_of(bends, rings))
+  var index = Index(survivors(topology.places, is_kept), corners_of(bends, rings))
   var indexed: Size = 0, newly_kept = List<Point>(), has_kept_more = false, is_settled = false
   while not is_settled {
     invariant bends_fit(rings, bends) and index.count() == indexed <= bends.size
@@ -60,26 +56,22 @@ pub fn keep_apart(
     blockages = index.add(shortcuts_for(bends[indexed..], rings), newly_kept)
     indexed = bends.size
     newly_kept.clear()
-    faults = find_faults(bends, blockages, all_places, rings, is_junction, tolerance, is_kept)
+    faults = find_faults(bends, blockages, topology, tolerance, is_kept)
     spec before = is_kept
     is_settled = true
     for fault in faults {
       invariant only_adds(before, is_kept) and is_settled == (is_kept == before)
 
-      if not fault.reason.applies(fault.bend.stretch, all_places, rings, tolerance, is_kept) {
-        continue
-      }
+      if not fault.reason.applies(fault.bend.stretch, topology, tolerance, is_kept) { continue }
 
       spec unsplit = is_kept
       split(fault.bend, rings, tolerance, edit is_kept, edit bends, edit newly_kept)
-      prove if was_lean { is_lean(all_places, tolerance, is_kept) } by {
+      prove if was_lean { is_lean(topology.places, tolerance, is_kept) } by {
         if fault.reason is :is_last_loop {
-          reasons.last_loop_is_hindered(
-            all_places, rings, fault.bend.stretch, tolerance, before, unsplit,
-          )
+          reasons.last_loop_is_hindered(topology, fault.bend.stretch, tolerance, before, unsplit)
         }
 
-        reasons.split_stays_lean(all_places, rings, fault.bend.stretch, tolerance, unsplit, is_kept)
+        reasons.split_stays_lean(topology, fault.bend.stretch, tolerance, unsplit, is_kept)
       }
 
       is_settled = false
@@ -106,24 +98,22 @@ fn shortcuts_for(bends: [Bend], rings: [Ring]) -> List<Shortcut> {
 fn find_faults(
   bends: [Bend],
   blockages: [Blockage],
-  all_places: Places,
-  rings: [Ring],
-  is_junction: [Bool],
+  topology: Topology,
   tolerance: u32,
   is_kept: [Bool],
 ) -> List<Fault> {
-  proved require bends_fit(rings, bends) and cells.are_below(blockages, bends.size)
-  proved require keeps_junctions(all_places, rings, is_kept) and is_junction.size == is_kept.size
-  claim faults_fit(rings, result)
+  proved require bends_fit(topology.rings, bends) and cells.are_below(blockages, bends.size)
+  proved require topology.keeps_junctions(is_kept)
+  claim faults_fit(topology.rings, result)
   claim every fault in result {
     if fault.reason is :falls_onto(other) {
-      reasons.is_falling(fault.bend.stretch, other, all_places, rings, tolerance)
+      reasons.is_falling(fault.bend.stretch, other, topology, tolerance)
     }
   }
 
   claim every fault in result {
     if fault.reason is :is_last_loop {
-      loops.is_last(fault.bend.stretch, rings, tolerance, is_kept)
+      loops.is_last(fault.bend.stretch, topology.rings, tolerance, is_kept)
     }
   }
 
@@ -131,22 +121,22 @@ fn find_faults(
   for blockage in blockages {
     // The index isn't told when a bend is split for some other reason.
     bend = bends[blockage.number]
-    if bend.stretch.is_skipped(rings, is_kept) {
+    if bend.stretch.is_skipped(topology.rings, is_kept) {
       faults.push(Fault { bend, reason: :passes_over(blockage.blocker) })
     }
   }
 
   if not faults.is_empty() { return faults }
-  for overlap in overlaps.find(rings, is_junction, is_kept) {
-    for stretch in reasons.falling(overlap, all_places, rings, tolerance, is_kept) {
+  for overlap in overlaps.find(topology.rings, topology.is_pinned, is_kept) {
+    for stretch in reasons.falling(overlap, topology, tolerance, is_kept) {
       faults.push(Fault { bend: Bend { stretch }, reason: :falls_onto(overlap.other) })
     }
   }
 
   if not faults.is_empty() { return faults }
   for bend in bends {
-    if not bend.stretch.is_loop(rings) { continue }
-    return loops.find(rings, tolerance, is_kept)
+    if not bend.stretch.is_loop(topology.rings) { continue }
+    return loops.find(topology.rings, tolerance, is_kept)
       .map(stretch => Fault { bend: Bend { stretch }, reason: :is_last_loop })
   }
 

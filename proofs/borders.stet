@@ -17,40 +17,37 @@ spec fn are_spread(rings: [Ring], ranks: [u8], by_ring: [List<u8>]) -> Bool {
 }
 
 proof fn enough_keeps_the_rules(
-  all_places: Places,
-  rings: [Ring],
+  topology: Topology,
   tolerance: Int,
   is_kept: [Bool],
   thinned: [List<Point>],
 ) {
-  require is_enough(all_places, rings, tolerance, is_kept), are_left(rings, is_kept, thinned)
+  require is_enough(topology, tolerance, is_kept), are_left(topology.rings, is_kept, thinned)
 
-  spec outlines = all_places.outlines
+  spec outlines = topology.places.outlines
   claim keeps_the_rules(outlines, thinned, tolerance)
 
   prove every k in 0..outlines.size {
-    reasons.are_survivors(thinned[k], rings[k], is_kept)
+    reasons.are_survivors(thinned[k], topology.rings[k], is_kept)
       and only_loses_points(outlines[k], thinned[k])
       and keeps_its_junctions(outlines, outlines[k], thinned[k])
       and keeps_its_shape(outlines[k], thinned[k], tolerance)
   } by {
-    ring_keeps_the_rules(all_places, rings[k], tolerance, is_kept, thinned[k])
+    ring_keeps_the_rules(topology.places, topology.rings[k], tolerance, is_kept, thinned[k])
   }
 
-  survivors_agree(all_places, rings, is_kept, thinned)
+  survivors_agree(topology, is_kept, thinned)
 }
 
-proof fn survivors_agree(
-  all_places: Places,
-  rings: [Ring],
-  is_kept: [Bool],
-  thinned: [List<Point>],
-) {
-  require all_places.has_rings(rings), thinned.size == rings.size
-  require every k in 0..rings.size { reasons.are_survivors(thinned[k], rings[k], is_kept) }
-  claim neighbors_agree(all_places.outlines, thinned)
+proof fn survivors_agree(topology: Topology, is_kept: [Bool], thinned: [List<Point>]) {
+  require thinned.size == topology.rings.size
+  require every k in 0..topology.rings.size {
+    reasons.are_survivors(thinned[k], topology.rings[k], is_kept)
+  }
 
-  all_places.are_distinct()
+  claim neighbors_agree(topology.places.outlines, thinned)
+
+  topology.places.are_distinct()
 }
 
 proof fn ring_keeps_the_rules(
@@ -83,14 +80,15 @@ proof fn ring_keeps_the_rules(
 }
 
 // Going by the ranks of a ring's points is the same as going by those of its places.
-proof fn shows_the_kept(
-  all_places: Places,
-  rings: [Ring],
-  ranks: [u8],
-  by_ring: [List<u8>],
-  zoom: Int,
-) {
-  require all_places.has_rings(rings), ranks.size == all_places.count(), by_ring.size == rings.size
-  require every k in 0..rings.size { by_ring[k] == rings[k].places.map(place => ranks[place]) }
-  claim are_left(rings, zooms.shown(zoom, ranks), zooms.map_at(zoom, all_places.outlines, by_ring))
+proof fn shows_the_kept(topology: Topology, ranks: [u8], by_ring: [List<u8>], zoom: Int) {
+  require ranks.size == topology.places.count(), by_ring.size == topology.rings.size
+  require every k in 0..topology.rings.size {
+    by_ring[k] == topology.rings[k].places.map(place => ranks[place])
+  }
+
+  claim are_left(
+    topology.rings,
+    zooms.shown(zoom, ranks),
+    zooms.map_at(zoom, topology.places.outlines, by_ring),
+  )
 }

@@ -3,35 +3,30 @@
 part of reasons
 
 // Keeping what the shapes need adds none.
-pub proof fn shapes_stay_lean(
-  all_places: Places,
-  rings: [Ring],
-  tolerance: Int,
-  before: [Bool],
-  after: [Bool],
-) {
-  require keeps_junctions(all_places, rings, before), is_lean(all_places, tolerance, before)
-  require only_adds(before, after), all_waste_none(rings, tolerance, before, after)
-  claim is_lean(all_places, tolerance, after)
+pub proof fn shapes_stay_lean(topology: Topology, tolerance: Int, before: [Bool], after: [Bool]) {
+  require topology.keeps_junctions(before), is_lean(topology.places, tolerance, before)
+  require only_adds(before, after), all_waste_none(topology.rings, tolerance, before, after)
+  claim is_lean(topology.places, tolerance, after)
 
-  spec outlines = all_places.outlines
+  spec outlines = topology.places.outlines
   spec pinned =
-    range_list(0, before.size).map(place => is_junction(outlines, all_places.point(place)))
+    range_list(0, before.size).map(place => is_junction(outlines, topology.places.point(place)))
   prove every thinned: [List<Point>] {
-    if are_among(thinned, all_places, after) {
+    if are_among(thinned, topology.places, after) {
       every place in 0..after.size {
-        not (after[place] and is_needless(outlines, thinned, all_places.point(place), tolerance))
+        not (after[place]
+          and is_needless(outlines, thinned, topology.places.point(place), tolerance))
       }
     }
   } by {
     spec spare = range_list(0, before.size)
-      .map(place => is_needless(outlines, thinned, all_places.point(place), tolerance))
+      .map(place => is_needless(outlines, thinned, topology.places.point(place), tolerance))
     spec slack = Slack { pinned, spare }
-    prove are_among(thinned, all_places, before)
-    prove every k in 0..rings.size { slack.suits(rings[k], tolerance) } by {
+    prove are_among(thinned, topology.places, before)
+    prove every k in 0..topology.rings.size { slack.suits(topology.rings[k], tolerance) } by {
       spares_the_needless(outlines, thinned, outlines[k], tolerance)
-      prove rings[k].kept(pinned) == junctions_in(outlines, outlines[k])
-      prove rings[k].kept(spare)
+      prove topology.rings[k].kept(pinned) == junctions_in(outlines, outlines[k])
+      prove topology.rings[k].kept(spare)
         == outlines[k].map(point => is_needless(outlines, thinned, point, tolerance))
     }
   }
@@ -39,54 +34,55 @@ pub proof fn shapes_stay_lean(
 
 // Nor does splitting a stretch that's hindered.
 pub proof fn split_stays_lean(
-  all_places: Places,
-  rings: [Ring],
+  topology: Topology,
   stretch: Stretch,
   tolerance: Int,
   before: [Bool],
   after: [Bool],
 ) {
-  require keeps_junctions(all_places, rings, before), is_lean(all_places, tolerance, before)
-  require stretch.fits(rings), stretch.is_skipped(rings, before), only_adds(before, after)
+  require topology.keeps_junctions(before), is_lean(topology.places, tolerance, before)
+  require stretch.fits(topology.rings),
+    stretch.is_skipped(topology.rings, before),
+    only_adds(before, after)
 
-  spec (outlines, ring) = (all_places.outlines, rings[stretch.ring])
+  spec (outlines, ring) = (topology.places.outlines, topology.rings[stretch.ring])
 
   require selection.adds_between(ring, stretch.from, stretch.to, before, after)
   require every thinned: [List<Point>] {
-    if are_among(thinned, all_places, before) {
+    if are_among(thinned, topology.places, before) {
       is_hindered(outlines, thinned, ring.points, stretch.from, stretch.to, tolerance)
     }
   }
 
-  claim is_lean(all_places, tolerance, after)
+  claim is_lean(topology.places, tolerance, after)
 
   prove every thinned: [List<Point>] {
-    if are_among(thinned, all_places, after) {
+    if are_among(thinned, topology.places, after) {
       every place in 0..after.size {
-        not (after[place] and is_needless(outlines, thinned, all_places.point(place), tolerance))
+        not (after[place]
+          and is_needless(outlines, thinned, topology.places.point(place), tolerance))
       }
     }
   } by {
-    prove are_among(thinned, all_places, before)
+    prove are_among(thinned, topology.places, before)
     has_none_needless(outlines, thinned, ring.points, stretch.from, stretch.to, tolerance)
   }
 }
 
 // A last loop is hindered, even if more has been kept since it was found.
 pub proof fn last_loop_is_hindered(
-  all_places: Places,
-  rings: [Ring],
+  topology: Topology,
   stretch: Stretch,
   tolerance: Int,
   before: [Bool],
   after: [Bool],
 ) {
-  require keeps_junctions(all_places, rings, before), only_adds(before, after)
-  require stretch.fits(rings), loops.is_last(stretch, rings, tolerance, before)
+  require topology.keeps_junctions(before), only_adds(before, after)
+  require stretch.fits(topology.rings), loops.is_last(stretch, topology.rings, tolerance, before)
 
-  spec (outlines, ring) = (all_places.outlines, rings[stretch.ring])
+  spec (outlines, ring) = (topology.places.outlines, topology.rings[stretch.ring])
   claim every thinned: [List<Point>] {
-    if are_among(thinned, all_places, after) {
+    if are_among(thinned, topology.places, after) {
       is_hindered(outlines, thinned, ring.points, stretch.from, stretch.to, tolerance)
     }
   }
@@ -94,19 +90,21 @@ pub proof fn last_loop_is_hindered(
 
 // So the outlines that are left have none.
 pub proof fn none_is_needless(
-  all_places: Places,
-  rings: [Ring],
+  topology: Topology,
   tolerance: Int,
   is_kept: [Bool],
   thinned: [List<Point>],
 ) {
-  require all_places.has_rings(rings), all_places.are_all_visited(), thinned.size == rings.size
-  require is_kept.size == all_places.count(), is_lean(all_places, tolerance, is_kept)
-  require every k in 0..rings.size { are_survivors(thinned[k], rings[k], is_kept) }
-  claim has_none_to_spare(all_places.outlines, thinned, tolerance)
+  require thinned.size == topology.rings.size
+  require is_kept.size == topology.places.count(), is_lean(topology.places, tolerance, is_kept)
+  require every k in 0..topology.rings.size {
+    are_survivors(thinned[k], topology.rings[k], is_kept)
+  }
 
-  prove are_among(thinned, all_places, is_kept) by {
-    survivors_are_among(all_places, rings, is_kept, thinned)
+  claim has_none_to_spare(topology.places.outlines, thinned, tolerance)
+
+  prove are_among(thinned, topology.places, is_kept) by {
+    survivors_are_among(topology, is_kept, thinned)
   }
 }
 
@@ -120,16 +118,14 @@ pub spec fn are_survivors(survivors: [Point], ring: Ring, is_kept: [Bool]) -> Bo
     }
 }
 
-proof fn survivors_are_among(
-  all_places: Places,
-  rings: [Ring],
-  is_kept: [Bool],
-  thinned: [List<Point>],
-) {
-  require all_places.has_rings(rings), all_places.are_all_visited(), thinned.size == rings.size
-  require is_kept.size == all_places.count()
-  require every k in 0..rings.size { are_survivors(thinned[k], rings[k], is_kept) }
-  claim are_among(thinned, all_places, is_kept)
+proof fn survivors_are_among(topology: Topology, is_kept: [Bool], thinned: [List<Point>]) {
+  require thinned.size == topology.rings.size
+  require is_kept.size == topology.places.count()
+  require every k in 0..topology.rings.size {
+    are_survivors(thinned[k], topology.rings[k], is_kept)
+  }
 
-  all_places.are_distinct()
+  claim are_among(thinned, topology.places, is_kept)
+
+  topology.places.are_distinct()
 }

@@ -3,26 +3,26 @@
 part of specks
 
 pub proof fn ranks_still_agree(
-  all_places: Places,
-  rings: [Ring],
+  topology: Topology,
   is_held: [Bool],
   tolerances: [u32],
   ranks: [u8],
   by_ring: [List<u8>],
 ) {
-  require keeps_junctions(all_places, rings, is_held), ranks.size == is_held.size
-  require by_ring.size == rings.size, every k, ring in rings { by_ring[k].size == ring.points.size }
-  require every k, ring in rings {
+  require topology.keeps_junctions(is_held), ranks.size == is_held.size
+  require by_ring.size == topology.rings.size,
+    every k, ring in topology.rings { by_ring[k].size == ring.points.size }
+  require every k, ring in topology.rings {
     every i, place in ring.places {
       by_ring[k][i] == max(ranks[place], first_shown(ring, is_held, tolerances))
     }
   }
 
-  claim zooms.ranks_agree(all_places.outlines, by_ring)
+  claim zooms.ranks_agree(topology.places.outlines, by_ring)
 
-  all_places.are_distinct()
-  prove every ring in rings {
-    every other in rings {
+  topology.places.are_distinct()
+  prove every ring in topology.rings {
+    every other in topology.rings {
       every p in ring.points {
         if other.points.has(p) and not ring.kept(is_held).has(true) {
           first_shown(ring, is_held, tolerances) == first_shown(other, is_held, tolerances)
@@ -30,7 +30,7 @@ pub proof fn ranks_still_agree(
       }
     }
   } by {
-    appear_together(all_places, ring, other, p, is_held, tolerances)
+    appear_together(topology.places, ring, other, p, is_held, tolerances)
   }
 }
 
