@@ -1,4 +1,5 @@
 import random
+import ./geometry { Point }
 import ./helpers { path, point }
 
 const square = path([(0, 0), (100, 0), (100, 100), (0, 100)])

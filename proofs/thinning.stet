@@ -1,22 +1,15 @@
 // Why the outlines keep the rules, whichever places are kept, so long as those are enough.
 
-part of borders
+part of thinning
 
 // `thinned` is what's left of the rings.
-spec fn are_left(rings: [Ring], is_kept: [Bool], thinned: [List<Point>]) -> Bool {
+pub spec fn are_left(rings: [Ring], is_kept: [Bool], thinned: [List<Point>]) -> Bool {
   thinned.size == rings.size and every k in 0..rings.size {
     is_in_order(thinned[k], rings[k].points, rings[k].kept(is_kept))
   }
 }
 
-// `by_ring` gives each of the rings' points the rank of its place.
-spec fn are_spread(rings: [Ring], ranks: [u8], by_ring: [List<u8>]) -> Bool {
-  by_ring.size == rings.size and every k in 0..rings.size {
-    by_ring[k] == rings[k].places.map(place => ranks.get(place) else 0)
-  }
-}
-
-proof fn enough_keeps_the_rules(
+pub proof fn enough_keeps_the_rules(
   topology: Topology,
   tolerance: Int,
   is_kept: [Bool],
@@ -77,18 +70,4 @@ proof fn ring_keeps_the_rules(
   } by {
     fork_is_a_meeting(outlines, point)
   }
-}
-
-// Going by the ranks of a ring's points is the same as going by those of its places.
-proof fn shows_the_kept(topology: Topology, ranks: [u8], by_ring: [List<u8>], zoom: Int) {
-  require ranks.size == topology.places.count(), by_ring.size == topology.rings.size
-  require every k in 0..topology.rings.size {
-    by_ring[k] == topology.rings[k].places.map(place => ranks[place])
-  }
-
-  claim are_left(
-    topology.rings,
-    zooms.shown(zoom, ranks),
-    zooms.map_at(zoom, topology.places.outlines, by_ring),
-  )
 }
