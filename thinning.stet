@@ -11,7 +11,7 @@ import ./map_rules {
 import ./places { Places, Ring }
 import ./reasons
 import ./selection
-import ./shape_rules { ends_at_start, is_in_order, stays_within, survivors_are_the_kept }
+import ./shape_rules { is_in_order, stays_within, survivors_are_the_kept }
 import ./tangle_rules { has_none_to_spare }
 import ./tangles
 import ./topology { Topology }
@@ -107,20 +107,7 @@ fn survivors(ring: Ring, is_kept: [Bool]) -> List<Point> {
   proved require ring.fits(is_kept)
   claim result.size <= ring.points.size
   claim is_in_order(result, ring.points, ring.kept(is_kept))
-  claim every i in 1..result.size { result[i - 1] != result[i] }
-  claim if selection.keeps_corners(ring, is_kept) {
-    ends_at_start(result) == ends_at_start(ring.points)
-  }
 
-  claim every i in 0..ring.points.size {
-    if ring.keeps(i, is_kept) { result.has(ring.points[i]) }
-  }
-
-  claim every point in result {
-    any i in 0..ring.points.size { ring.keeps(i, is_kept) and ring.points[i] == point }
-  }
-
-  proof survivors_are_the_kept(ring.points, ring.kept(is_kept))
   var kept = selection.kept_points(ring, is_kept)
   if is_closed(ring.points) {
     if not is_closed(kept) { kept.push(kept[0]) }

@@ -19,6 +19,9 @@ pub proof fn enough_keeps_the_rules(
 
   spec outlines = topology.places.outlines
   claim keeps_the_rules(outlines, thinned, tolerance)
+  claim every k in 0..outlines.size {
+    reasons.are_survivors(thinned[k], topology.rings[k], is_kept)
+  }
 
   prove every k in 0..outlines.size {
     reasons.are_survivors(thinned[k], topology.rings[k], is_kept)
