@@ -3,7 +3,7 @@
 
 part proofs/reasons
 
-import ./geometry { Point, Segment, lies_inside }
+import ./geometry { Point, Segment }
 import ./junction_rules { is_junction, junctions_in }
 import ./loops
 import ./overlaps { Overlap }
@@ -12,8 +12,8 @@ import ./selection { Slack, all_waste_none, only_adds }
 import ./shape_rules { point_at }
 import ./stretches { Stretch }
 import ./tangle_rules {
-  crossings_between, falls_onto, has_no_junction, has_none_needless, has_none_to_spare, is_hindered,
-  is_needless, is_swept, spares_the_needless,
+  falls_onto, has_no_junction, has_none_needless, has_none_to_spare, is_hindered, is_needless,
+  spares_the_needless,
 }
 import ./topology { Topology }
 
@@ -81,11 +81,10 @@ pub fn Reason.applies(
   }
 
   if not stretch.is_skipped(topology.rings, is_kept) { return false }
-  ring = topology.rings[stretch.ring]
   proof topology.places.are_distinct()
   match self {
     :passes_over(point) =>
-      is_survivor(point, topology.places, is_kept) and sweeps(ring, stretch.from, stretch.to, point)
+      is_survivor(point, topology.places, is_kept) and stretch.sweeps(topology.rings, point)
     :falls_onto(_) | :is_last_loop => true
   }
 }
@@ -98,27 +97,6 @@ fn is_survivor(point: Point, all_places: Places, is_kept: [Bool]) -> Bool {
 
   place = all_places.place_of(point)
   place < is_kept.size and is_kept[place] and all_places.point_of(place) == point
-}
-
-pub fn sweeps(ring: Ring, from: Size, to: Size, point: Point) -> Bool {
-  proved require from < to < 2 * ring.points.size
-  claim result == is_swept(point, ring.points, from, to)
-
-  segment = ring.shortcut(from, to)
-  if point == segment.from or point == segment.to { return false }
-  var crossings = 0
-  for i in from..to {
-    invariant crossings == crossings_between(ring.points, from, i, point) and -i <= crossings <= i
-    invariant every done in from..i {
-      not lies_inside(point, point_at(ring.points, done), point_at(ring.points, done + 1))
-    }
-
-    edge = ring.shortcut(i, i + 1)
-    if edge.passes_through(point) { return true }
-    crossings += edge.crossings(point)
-  }
-
-  segment.passes_through(point) or crossings != segment.crossings(point)
 }
 
 // Returns the bent stretches that do fall onto the other one. A long border can have thousands of

@@ -7,17 +7,17 @@
 
 part proofs/specks
 
-import ./enclosures
+import ./enclosures { Enclosure }
 import ./geometry { Point, Segment }
 import ./junction_rules { is_junction, shares_all_or_none }
 import ./places { Places, Ring }
-import ./reasons
 import ./regions { Frame }
 import ./selection { only_adds }
 import ./shape_rules { has_three_corners }
 import ./speck_rules {
   first_visible, is_held_in_view, is_speck, spans_at_most, surrounds_a_survivor,
 }
+import ./stretches { Stretch }
 import ./topology { Topology }
 import ./zooms
 
@@ -45,8 +45,8 @@ pub fn places_to_hold(topology: Topology, first_tolerance: u32) -> List<Bool> {
   var is_held = copy topology.is_pinned
   for enclosure in enclosures.find(rings, free, staying) {
     // Confirming what the search found is what proves that no speck is held for nothing.
-    (outer, inner) = (rings[enclosure.outer], rings[enclosure.inner])
-    if not stays[enclosure.inner] or not starts_inside(inner, outer) { continue }
+    if not stays[enclosure.inner] or not starts_inside(enclosure, rings) { continue }
+    outer = rings[enclosure.outer]
     prove surrounds_a_survivor(topology.places.outlines, outer.points)
 
     for place in outer.places { is_held[place] = true }
@@ -55,9 +55,13 @@ pub fn places_to_hold(topology: Topology, first_tolerance: u32) -> List<Bool> {
   is_held
 }
 
-fn starts_inside(inner: Ring, outer: Ring) -> Bool {
-  first = inner.points.first() else return false
-  not outer.points.is_empty() and reasons.sweeps(outer, 0, outer.points.size, first)
+// Returns true if the outer ring goes around the inner one's first point.
+fn starts_inside(enclosure: Enclosure, rings: [Ring]) -> Bool {
+  proved require enclosure.outer < rings.size and enclosure.inner < rings.size
+
+  first = rings[enclosure.inner].points.first() else return false
+  size = rings[enclosure.outer].points.size
+  size > 0 and Stretch { ring: enclosure.outer, from: 0, to: size }.sweeps(rings, first)
 }
 
 pub spec fn first_shown(ring: Ring, is_held: [Bool], tolerances: [u32]) -> Int {

@@ -1,9 +1,9 @@
 // The parts of the rings that run from one kept point to the next.
 
-import ./geometry { Point, Segment }
+import ./geometry { Point, Segment, lies_inside }
 import ./places { Ring }
-import ./shape_rules { are_consecutive, survives }
-import ./tangle_rules { path_between }
+import ./shape_rules { are_consecutive, point_at, survives }
+import ./tangle_rules { crossings_between, is_swept, path_between }
 
 // These are positions in the ring with this number. `to` may be on a second lap, but `from` isn't.
 pub data Stretch { ring: Size, from: Size, to: Size }
@@ -175,4 +175,28 @@ pub fn Stretch.path(self, rings: [Ring]) -> List<Point> {
   claim result.size >= 2 and result == path_between(rings[@ring].points, @from, @to)
 
   List.filled_by(@to - @from + 1, i => rings[@ring].point(@from + i))
+}
+
+// Returns true if the point isn't one of its ends, and is on it, on its segment or between the two.
+// This tries every edge, so it's for confirming what a search has found.
+pub fn Stretch.sweeps(self, rings: [Ring], point: Point) -> Bool {
+  proved require @fits(rings)
+  claim result == is_swept(point, rings[@ring].points, @from, @to)
+
+  ring = rings[@ring]
+  segment = @segment(rings)
+  if point == segment.from or point == segment.to { return false }
+  var crossings = 0
+  for i in @from..@to {
+    invariant crossings == crossings_between(ring.points, @from, i, point) and -i <= crossings <= i
+    invariant every done in @from..i {
+      not lies_inside(point, point_at(ring.points, done), point_at(ring.points, done + 1))
+    }
+
+    edge = ring.shortcut(i, i + 1)
+    if edge.passes_through(point) { return true }
+    crossings += edge.crossings(point)
+  }
+
+  segment.passes_through(point) or crossings != segment.crossings(point)
 }
