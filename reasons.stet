@@ -1,35 +1,37 @@
-// Why a stretch is split. The searches only propose a reason, and plain code here confirms it.
-// That's what proves that no border keeps a point while nothing is in its way.
+// Why a stretch is split. There are three reasons, and the searches in tangles.stet only say where
+// to look. `passes_over`, `falling` and `last_loop` decide, with plain code, and each claims that
+// a stretch it accepts `has_reason`. That's what proves that no border keeps a point while nothing
+// is in its way.
 
 part proofs/reasons
 
 import ./geometry { Point, Segment }
 import ./junction_rules { is_junction, junctions_in }
-import ./loops
+import ./loops { doubled_size }
 import ./overlaps { Overlap }
 import ./places { Places, Ring }
 import ./selection { Slack, all_waste_none, only_adds }
 import ./shape_rules { point_at }
 import ./stretches { Stretch }
 import ./tangle_rules {
-  falls_onto, has_no_junction, has_none_needless, has_none_to_spare, is_hindered, is_needless,
-  spares_the_needless,
+  falls_onto, has_no_junction, has_none_needless, has_none_to_spare, is_hindered, is_last_loop,
+  is_needless, spares_the_needless,
 }
 import ./topology { Topology }
 
-pub type Reason = passes_over(Point) | falls_onto(Stretch) | is_last_loop
-
-// The stretch would fall onto the segment of the other, which is one border or a part of one.
-pub spec fn is_falling(
+// The stretch is hindered, whatever else comes to be kept.
+pub spec fn has_reason(
   stretch: Stretch,
-  other: Stretch,
   topology: Topology,
   tolerance: Int,
+  is_kept: [Bool],
 ) -> Bool {
-  if not stretch.fits(topology.rings) or not other.fits(topology.rings) { return false }
-  (outline, beside) = (topology.rings[stretch.ring].points, topology.rings[other.ring].points)
-  has_no_junction(topology.places.outlines, beside, other.from, other.to)
-    and falls_onto(outline, stretch.from, stretch.to, beside, other.from, other.to, tolerance)
+  stretch.fits(topology.rings) and every thinned: [List<Point>] {
+    if are_among(thinned, topology.places, is_kept) {
+      outline = topology.rings[stretch.ring].points
+      is_hindered(topology.places.outlines, thinned, outline, stretch.from, stretch.to, tolerance)
+    }
+  }
 }
 
 // Each kept point is somewhere in `thinned`.
@@ -54,39 +56,17 @@ pub spec fn is_lean(all_places: Places, tolerance: Int, is_kept: [Bool]) -> Bool
   }
 }
 
-// Returns true if the stretch is still skipped, and this is a reason to split it. An overlap has
-// been confirmed by `falling`, and the search for last loops is proved.
-pub fn Reason.applies(
-  self,
-  stretch: Stretch,
-  topology: Topology,
-  tolerance: u32,
-  is_kept: [Bool],
-) -> Bool {
+// Returns true if the stretch is skipped, and its segment would pass over this survivor.
+pub fn passes_over(stretch: Stretch, point: Point, topology: Topology, is_kept: [Bool]) -> Bool {
   proved require topology.keeps_junctions(is_kept) and stretch.fits(topology.rings)
-  proved require if self is :falls_onto(other) { is_falling(stretch, other, topology, tolerance) }
-
-  claim if result { stretch.is_skipped(topology.rings, is_kept) }
-  claim every thinned: [List<Point>] {
-    if result and self is not :is_last_loop and are_among(thinned, topology.places, is_kept) {
-      is_hindered(
-        topology.places.outlines,
-        thinned,
-        topology.rings[stretch.ring].points,
-        stretch.from,
-        stretch.to,
-        tolerance,
-      )
-    }
+  claim every tolerance: Int {
+    if result { has_reason(stretch, topology, tolerance, is_kept) }
   }
 
-  if not stretch.is_skipped(topology.rings, is_kept) { return false }
   proof topology.places.are_distinct()
-  match self {
-    :passes_over(point) =>
-      is_survivor(point, topology.places, is_kept) and stretch.sweeps(topology.rings, point)
-    :falls_onto(_) | :is_last_loop => true
-  }
+  stretch.is_skipped(topology.rings, is_kept)
+    and is_survivor(point, topology.places, is_kept)
+    and stretch.sweeps(topology.rings, point)
 }
 
 fn is_survivor(point: Point, all_places: Places, is_kept: [Bool]) -> Bool {
@@ -108,7 +88,7 @@ pub fn falling(
   is_kept: [Bool],
 ) -> List<Stretch> {
   proved require topology.keeps_junctions(is_kept) and overlap.fits(topology.rings)
-  claim every stretch in result { is_falling(stretch, overlap.other, topology, tolerance) }
+  claim every stretch in result { has_reason(stretch, topology, tolerance, is_kept) }
 
   rings = topology.rings
   other = overlap.other
@@ -122,7 +102,7 @@ pub fn falling(
 
   is_straight = selection.can_skip(rings[other.ring], other.from, other.to, 0)
   is_near = selection.can_skip(rings[other.ring], other.from, other.to, tolerance)
-  overlap.bent.filter(stretch => {
+  fallen = overlap.bent.filter(stretch => {
     Segment { from, to } = stretch.segment(rings)
     has_same_ends = segment == Segment { from, to } or segment == Segment { from: to, to: from }
     from != to
@@ -131,4 +111,32 @@ pub fn falling(
       and (if has_same_ends { is_near } else { is_straight })
       and not points.has(rings[stretch.ring].point(stretch.from + 1))
   })
+
+  prove every stretch in fallen { is_falling(stretch, other, topology, tolerance) }
+  prove every stretch in fallen { has_reason(stretch, topology, tolerance, is_kept) } by {
+    falling_has_reason(stretch, other, topology, tolerance, is_kept)
+  }
+
+  fallen
+}
+
+// Returns the ring's largest loop, if thinning has taken away all of the ring's area.
+pub fn last_loop(k: Size, topology: Topology, tolerance: u32, is_kept: [Bool]) -> Stretch? {
+  proved require topology.keeps_junctions(is_kept) and k < topology.rings.size
+  claim if result is some(stretch) { has_reason(stretch, topology, tolerance, is_kept) }
+
+  ring = topology.rings[k]
+  pieces = stretches.around(topology.rings, k, is_kept)
+  largest = try loops.largest_among(pieces, topology.rings)
+  if doubled_size(selection.kept_points(ring, is_kept)) != 0 or doubled_size(ring.points) == 0 {
+    return none
+  }
+
+  // Splitting leaves every piece within the tolerance, but it's this check that proves so.
+  for piece in pieces {
+    if not selection.can_skip(ring, piece.from, piece.to, tolerance) { return none }
+  }
+
+  proof last_loop_has_reason(largest, topology, tolerance, is_kept)
+  largest
 }

@@ -8,10 +8,9 @@
 
 import ./cells { Blockage, Index }
 import ./geometry { Point }
-import ./loops
 import ./overlaps
 import ./places { Places, Ring }
-import ./reasons { Reason, is_lean }
+import ./reasons { has_reason, is_lean }
 import ./selection { only_adds }
 import ./shortcuts { Shortcut }
 import ./stretches { Stretch, all_fit }
@@ -19,14 +18,13 @@ import ./topology { Topology }
 
 // A stretch that's bent, and how many unbalanced splits it took to make it.
 type Bend { stretch: Stretch, splits: Size = 0 }
-type Fault { bend: Bend, reason: Reason }
 
 spec fn bends_fit(rings: [Ring], bends: [Bend]) -> Bool {
   every bend in bends { bend.stretch.fits(rings) }
 }
 
-spec fn faults_fit(rings: [Ring], faults: [Fault]) -> Bool {
-  every fault in faults { fault.bend.stretch.fits(rings) }
+spec fn have_reasons(bends: [Bend], topology: Topology, tolerance: Int, is_kept: [Bool]) -> Bool {
+  every bend in bends { has_reason(bend.stretch, topology, tolerance, is_kept) }
 }
 
 // Splitting at the farthest point usually keeps the fewest. But it can peel a zigzag one tooth at a
@@ -56,22 +54,18 @@ pub fn keep_apart(topology: Topology, tolerance: u32, edit is_kept: [Bool]) -> B
     blockages = index.add(shortcuts_for(bends[indexed..], rings), newly_kept)
     indexed = bends.size
     newly_kept.clear()
-    faults = find_faults(bends, blockages, topology, tolerance, is_kept)
+    to_split = bends_to_split(bends, blockages, topology, tolerance, is_kept)
     spec before = is_kept
     is_settled = true
-    for fault in faults {
+    for bend in to_split {
       invariant only_adds(before, is_kept) and is_settled == (is_kept == before)
 
-      if not fault.reason.applies(fault.bend.stretch, topology, tolerance, is_kept) { continue }
-
+      // An earlier split in this round may have kept one of its points.
+      if not bend.stretch.is_skipped(rings, is_kept) { continue }
       spec unsplit = is_kept
-      split(fault.bend, rings, tolerance, edit is_kept, edit bends, edit newly_kept)
+      split(bend, rings, tolerance, edit is_kept, edit bends, edit newly_kept)
       prove if was_lean { is_lean(topology.places, tolerance, is_kept) } by {
-        if fault.reason is :is_last_loop {
-          reasons.last_loop_is_hindered(topology, fault.bend.stretch, tolerance, before, unsplit)
-        }
-
-        reasons.split_stays_lean(topology, fault.bend.stretch, tolerance, unsplit, is_kept)
+        reasons.split_stays_lean(topology, bend.stretch, tolerance, before, unsplit, is_kept)
       }
 
       is_settled = false
@@ -93,54 +87,72 @@ fn shortcuts_for(bends: [Bend], rings: [Ring]) -> List<Shortcut> {
   shortcuts
 }
 
-// Returns the bends that survivors block. Other faults wait until there are none, because a split
-// for a survivor may mend them anyway.
-fn find_faults(
+// Returns the bends that survivors block. The other reasons wait until there are none, because a
+// split for a survivor may remove them anyway.
+fn bends_to_split(
   bends: [Bend],
   blockages: [Blockage],
   topology: Topology,
   tolerance: u32,
   is_kept: [Bool],
-) -> List<Fault> {
+) -> List<Bend> {
   proved require bends_fit(topology.rings, bends) and cells.are_below(blockages, bends.size)
   proved require topology.keeps_junctions(is_kept)
-  claim faults_fit(topology.rings, result)
-  claim every fault in result {
-    if fault.reason is :falls_onto(other) {
-      reasons.is_falling(fault.bend.stretch, other, topology, tolerance)
-    }
-  }
+  claim have_reasons(result, topology, tolerance, is_kept)
 
-  claim every fault in result {
-    if fault.reason is :is_last_loop {
-      loops.is_last(fault.bend.stretch, topology.rings, tolerance, is_kept)
-    }
-  }
+  blocked = blocked_bends(bends, blockages, topology, is_kept)
+  if not blocked.is_empty() { return blocked }
+  falling = falling_bends(topology, tolerance, is_kept)
+  if not falling.is_empty() { return falling }
+  has_loop = bends.any(bend => bend.stretch.is_loop(topology.rings))
+  if has_loop { last_loops(topology, tolerance, is_kept) } else { [] }
+}
 
-  var faults = List<Fault>()
+fn blocked_bends(
+  bends: [Bend],
+  blockages: [Blockage],
+  topology: Topology,
+  is_kept: [Bool],
+) -> List<Bend> {
+  proved require bends_fit(topology.rings, bends) and cells.are_below(blockages, bends.size)
+  proved require topology.keeps_junctions(is_kept)
+  claim every tolerance: Int { have_reasons(result, topology, tolerance, is_kept) }
+
+  var found = List<Bend>()
   for blockage in blockages {
-    // The index isn't told when a bend is split for some other reason.
+    // The index isn't told when a bend is split for some other reason, so this may be out of date.
     bend = bends[blockage.number]
-    if bend.stretch.is_skipped(topology.rings, is_kept) {
-      faults.push(Fault { bend, reason: :passes_over(blockage.blocker) })
-    }
+    if reasons.passes_over(bend.stretch, blockage.blocker, topology, is_kept) { found.push(bend) }
   }
 
-  if not faults.is_empty() { return faults }
+  found
+}
+
+fn falling_bends(topology: Topology, tolerance: u32, is_kept: [Bool]) -> List<Bend> {
+  proved require topology.keeps_junctions(is_kept)
+  claim have_reasons(result, topology, tolerance, is_kept)
+
+  var found = List<Bend>()
   for overlap in overlaps.find(topology.rings, topology.is_pinned, is_kept) {
     for stretch in reasons.falling(overlap, topology, tolerance, is_kept) {
-      faults.push(Fault { bend: Bend { stretch }, reason: :falls_onto(overlap.other) })
+      found.push(Bend { stretch })
     }
   }
 
-  if not faults.is_empty() { return faults }
-  for bend in bends {
-    if not bend.stretch.is_loop(topology.rings) { continue }
-    return loops.find(topology.rings, tolerance, is_kept)
-      .map(stretch => Fault { bend: Bend { stretch }, reason: :is_last_loop })
+  found
+}
+
+fn last_loops(topology: Topology, tolerance: u32, is_kept: [Bool]) -> List<Bend> {
+  proved require topology.keeps_junctions(is_kept)
+  claim have_reasons(result, topology, tolerance, is_kept)
+
+  var found = List<Bend>()
+  for k in 0..topology.rings.size {
+    stretch = reasons.last_loop(k, topology, tolerance, is_kept) else continue
+    found.push(Bend { stretch })
   }
 
-  []
+  found
 }
 
 fn survivors(all_places: Places, is_kept: [Bool]) -> List<Point> {

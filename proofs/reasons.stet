@@ -1,4 +1,4 @@
-// Why no step keeps a needless point.
+// Why each reason hinders its stretch, and why no step keeps a needless point.
 
 part of reasons
 
@@ -32,27 +32,22 @@ pub proof fn shapes_stay_lean(topology: Topology, tolerance: Int, before: [Bool]
   }
 }
 
-// Nor does splitting a stretch that's hindered.
+// Nor does splitting a stretch that has a reason, even if more has been kept since that was found.
 pub proof fn split_stays_lean(
   topology: Topology,
   stretch: Stretch,
   tolerance: Int,
+  when_found: [Bool],
   before: [Bool],
   after: [Bool],
 ) {
+  require has_reason(stretch, topology, tolerance, when_found), only_adds(when_found, before)
   require topology.keeps_junctions(before), is_lean(topology.places, tolerance, before)
-  require stretch.fits(topology.rings),
-    stretch.is_skipped(topology.rings, before),
-    only_adds(before, after)
+  require stretch.is_skipped(topology.rings, before), only_adds(before, after)
 
   spec (outlines, ring) = (topology.places.outlines, topology.rings[stretch.ring])
 
   require selection.adds_between(ring, stretch.from, stretch.to, before, after)
-  require every thinned: [List<Point>] {
-    if are_among(thinned, topology.places, before) {
-      is_hindered(outlines, thinned, ring.points, stretch.from, stretch.to, tolerance)
-    }
-  }
 
   claim is_lean(topology.places, tolerance, after)
 
@@ -65,26 +60,8 @@ pub proof fn split_stays_lean(
     }
   } by {
     prove are_among(thinned, topology.places, before)
+    prove are_among(thinned, topology.places, when_found)
     has_none_needless(outlines, thinned, ring.points, stretch.from, stretch.to, tolerance)
-  }
-}
-
-// A last loop is hindered, even if more has been kept since it was found.
-pub proof fn last_loop_is_hindered(
-  topology: Topology,
-  stretch: Stretch,
-  tolerance: Int,
-  before: [Bool],
-  after: [Bool],
-) {
-  require topology.keeps_junctions(before), only_adds(before, after)
-  require stretch.fits(topology.rings), loops.is_last(stretch, topology.rings, tolerance, before)
-
-  spec (outlines, ring) = (topology.places.outlines, topology.rings[stretch.ring])
-  claim every thinned: [List<Point>] {
-    if are_among(thinned, topology.places, after) {
-      is_hindered(outlines, thinned, ring.points, stretch.from, stretch.to, tolerance)
-    }
   }
 }
 
@@ -128,4 +105,38 @@ proof fn survivors_are_among(topology: Topology, is_kept: [Bool], thinned: [List
   claim are_among(thinned, topology.places, is_kept)
 
   topology.places.are_distinct()
+}
+
+// The stretch would fall onto the segment of the other, which is one border or a part of one.
+spec fn is_falling(stretch: Stretch, other: Stretch, topology: Topology, tolerance: Int) -> Bool {
+  if not stretch.fits(topology.rings) or not other.fits(topology.rings) { return false }
+  (outline, beside) = (topology.rings[stretch.ring].points, topology.rings[other.ring].points)
+  has_no_junction(topology.places.outlines, beside, other.from, other.to)
+    and falls_onto(outline, stretch.from, stretch.to, beside, other.from, other.to, tolerance)
+}
+
+proof fn falling_has_reason(
+  stretch: Stretch,
+  other: Stretch,
+  topology: Topology,
+  tolerance: Int,
+  is_kept: [Bool],
+) {
+  require is_falling(stretch, other, topology, tolerance)
+  claim has_reason(stretch, topology, tolerance, is_kept)
+}
+
+proof fn last_loop_has_reason(
+  stretch: Stretch,
+  topology: Topology,
+  tolerance: Int,
+  is_kept: [Bool],
+) {
+  require topology.keeps_junctions(is_kept), stretch.fits(topology.rings)
+
+  spec ring = topology.rings[stretch.ring]
+
+  require is_last_loop(ring.points, ring.kept(is_kept), stretch.from, stretch.to, tolerance)
+
+  claim has_reason(stretch, topology, tolerance, is_kept)
 }
