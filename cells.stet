@@ -10,8 +10,8 @@ import ./shortcuts { Shortcut }
 // Shortcuts are numbered from 0, in the order that they were added.
 pub data Blockage { number: Size, blocker: Point }
 
-// `pending` has the dropped points that may yet be kept, and is only cut up where some of them are.
-// A shortcut is forgotten once it's blocked, and is then none.
+// `pending` has the candidates, which are the corners that may yet be kept, and is only cut up
+// where some of them are. A shortcut is forgotten once it's blocked, and is then none.
 pub type Index { shortcuts: List<Shortcut?>, settled: Cell, pending: Cell }
   claim @settled.limit <= @shortcuts.size and @pending.limit <= @shortcuts.size
 
@@ -21,14 +21,14 @@ pub spec fn are_below(found: [Blockage], count: Int) -> Bool {
   every blockage in found { blockage.number < count }
 }
 
-pub fn Index.new(take survivors: List<Point>, take dropped: List<Point>) -> Index {
+pub fn Index.new(take survivors: List<Point>, take candidates: List<Point>) -> Index {
   claim result.count() == 0
 
   level = Segment { from: Point { x: 0, y: 0 }, to: Point { x: 1, y: 0 } }.direction()
-  Index { shortcuts: [], settled: Cell(survivors, [], level), pending: Cell([], dropped, level) }
+  Index { shortcuts: [], settled: Cell(survivors, [], level), pending: Cell([], candidates, level) }
 }
 
-// Adds shortcuts, and points that were dropped and now survive. Returns each shortcut, new or old,
+// Adds shortcuts, and candidates that now survive. Returns each shortcut, new or old,
 // that this leaves blocked.
 pub fn Index.add(edit self, take shortcuts: List<Shortcut>, survivors: [Point]) -> List<Blockage> {
   claim @count() == (old self).count() + (old shortcuts).size
@@ -56,12 +56,12 @@ const deepest = 200
 const sample_size = 16
 
 // The points are in both the frame and the band. A cell that's cut hands them on to its halves.
-// Until then, `waiting` has the shortcuts that may pass over one of the dropped ones.
+// Until then, `waiting` has the shortcuts that may pass over one of the candidates.
 type Cell {
   frame: Frame,
   band: Band,
   survivors: List<Point>,
-  dropped: List<Point>,
+  candidates: List<Point>,
   waiting: List<Size> = [],
   halves: List<Cell> = [],
   limit: ProofOnly<Size> = proof_only(0),
@@ -69,17 +69,21 @@ type Cell {
   claim every number in @waiting { number < @limit }
   claim every half in @halves { half.limit <= @limit }
 
-fn Cell.new(take survivors: List<Point>, take dropped: List<Point>, direction: Direction) -> Cell {
+fn Cell.new(
+  take survivors: List<Point>,
+  take candidates: List<Point>,
+  direction: Direction,
+) -> Cell {
   var frame = Frame.around(survivors)
-  for point in dropped { frame.widen_to(point) }
+  for point in candidates { frame.widen_to(point) }
 
-  Cell { frame, band: band_around(survivors, dropped, direction), survivors, dropped }
+  Cell { frame, band: band_around(survivors, candidates, direction), survivors, candidates }
 }
 
-fn band_around(survivors: [Point], dropped: [Point], direction: Direction) -> Band {
+fn band_around(survivors: [Point], candidates: [Point], direction: Direction) -> Band {
   var band = Band.empty(direction)
   for point in survivors { band.widen_to(point) }
-  for point in dropped { band.widen_to(point) }
+  for point in candidates { band.widen_to(point) }
 
   band
 }
@@ -103,13 +107,16 @@ fn Cell.add_shortcuts(
   if near.is_empty() { return }
   @limit = proof_only(shortcuts.size)
   if depth < deepest {
-    if not @survivors.is_empty() and @survivors.size + @dropped.size > few { @cut(near, shortcuts) }
+    if not @survivors.is_empty() and @survivors.size + @candidates.size > few {
+      @cut(near, shortcuts)
+    }
+
     for edit half in @halves {
       half.add_shortcuts(near, depth + 1, edit shortcuts, edit found)
     }
   }
 
-  if not @dropped.is_empty() { @waiting.extend(near) }
+  if not @candidates.is_empty() { @waiting.extend(near) }
   for number in near {
     shortcut = shortcuts[number] else continue
     blocker = @survivors.first_where(point => shortcut.is_blocked_by(point)) else continue
@@ -150,16 +157,16 @@ fn Cell.cut(edit self, near: [Size], shortcuts: [Shortcut?]) {
   var band = @frame.across()
   if band.low >= band.high { return }
   if crosses_many(band, near, shortcuts) and shortcuts[near[near.size / 2]] is some(guide) {
-    along = band_around(@survivors, @dropped, guide.segment.direction())
+    along = band_around(@survivors, @candidates, guide.segment.direction())
     if along.low < along.high and not crosses_many(along, near, shortcuts) { band = along }
   }
 
   (_, upper) = band.halves()
   upper_survivors = take_those_in(upper, edit @survivors)
-  upper_dropped = take_those_in(upper, edit @dropped)
+  upper_candidates = take_those_in(upper, edit @candidates)
   @halves = [
-    Cell(replace(edit @survivors, []), replace(edit @dropped, []), band.direction),
-    Cell(upper_survivors, upper_dropped, band.direction),
+    Cell(replace(edit @survivors, []), replace(edit @candidates, []), band.direction),
+    Cell(upper_survivors, upper_candidates, band.direction),
   ]
 }
 

@@ -63,7 +63,7 @@ pub spec fn is_corner(outlines: [List<Point>], p: Point) -> Bool {
   }
 }
 
-pub spec fn corners_of(outlines: [List<Point>], outline: [Point]) -> [Bool] {
+pub spec fn corners_in(outlines: [List<Point>], outline: [Point]) -> [Bool] {
   outline.map(point => is_corner(outlines, point))
 }
 
@@ -73,7 +73,7 @@ pub spec fn is_run(outlines: [List<Point>], a: Point, b: Point) -> Bool {
   any outline in outlines {
     any from in 0..outline.size {
       any to in from + 1..=from + outline.size {
-        are_consecutive(corners_of(outlines, outline), from, to)
+        are_consecutive(corners_in(outlines, outline), from, to)
           and point_at(outline, from) == a
           and point_at(outline, to) == b
       }

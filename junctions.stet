@@ -7,7 +7,7 @@ part proofs/junctions
 
 import ./geometry { Point, Segment, lies_inside }
 import ./junction_rules {
-  corners_of, following, is_corner, is_junction, is_meeting, is_run, is_same_pair, is_same_turn,
+  corners_in, following, is_corner, is_junction, is_meeting, is_run, is_same_pair, is_same_turn,
   is_t_junction, passes, point_after, point_before, stays_put, takes_a_step, turns_back, wrapped,
 }
 import ./places { Place, Places, Ring }
@@ -136,8 +136,8 @@ fn role_of_turn(before: Point, point: Point, after: Point) -> Role {
   if not arrival.is_in_line(after) { return :bend }
 
   // An outline that turns right back is its own neighbor, and their border ends here.
-  shortcut = Segment { from: before, to: after }
-  if shortcut.passes_through(point) { :straight } else { :junction }
+  across = Segment { from: before, to: after }
+  if across.passes_through(point) { :straight } else { :junction }
 }
 
 // Returns the position of each visit. A point that's repeated, or closes its ring, is still one.
@@ -164,7 +164,7 @@ fn mark_t_junctions(ring: Ring, all_places: Places, edit searches: Searches, edi
   claim only_pins(old roles, roles) and covers_runs(all_places, ring, searches.for_sieve, roles)
   claim covers_no_less(all_places, old searches.for_sieve, old roles, searches.for_sieve, roles)
 
-  spec corners = corners_of(all_places.outlines, ring.points)
+  spec corners = corners_in(all_places.outlines, ring.points)
   prove every i in 0..corners.size { corners[i] == (roles[ring.places[i]] != :straight) }
   var from = ring.places.find_last_where(place => roles[place] != :straight) else return
   for to, end in ring.places {
@@ -182,7 +182,7 @@ fn mark_t_junctions(ring: Ring, all_places: Places, edit searches: Searches, edi
     start = ring.places[from]
     if searches.ends[start] != end and searches.ends[end] != start {
       prove are_consecutive(corners, from, if from < to { to } else { to + corners.size })
-      searches.take_up(Run { segment: ring.shortcut(from, to), start, end }, all_places, edit roles)
+      searches.take_up(Run { segment: ring.segment(from, to), start, end }, all_places, edit roles)
     }
 
     proof covers_either_way(all_places, start, end, searches.for_sieve, roles)

@@ -76,7 +76,7 @@ pub fn Ring.point(self, position: Size) -> Point { @points[@index(position)] }
 
 pub fn Ring.place(self, position: Size) -> Place { @places[@index(position)] }
 
-pub fn Ring.shortcut(self, from: Size, to: Size) -> Segment {
+pub fn Ring.segment(self, from: Size, to: Size) -> Segment {
   Segment { from: @point(from), to: @point(to) }
 }
 
@@ -154,6 +154,18 @@ pub fn Places.point_of(self, place: Place) -> Point {
 
   code = @codes[place]
   Point { x: gather_bits(code), y: gather_bits(code >> 1) }
+}
+
+// Returns the point of each place that's marked.
+pub fn Places.points_marked(self, is_marked: [Bool]) -> List<Point> {
+  proved require is_marked.size == @count()
+
+  var points = List<Point>()
+  for place, marked in is_marked {
+    if marked { points.push(@point_of(place)) }
+  }
+
+  points
 }
 
 // `probes` is how many boxes the search had to look in. It grows with the places near the segment.

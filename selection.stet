@@ -178,7 +178,7 @@ fn keep_within_tolerance(ring: Ring, tolerance: u32, edit is_kept: [Bool]) -> Bo
         has_no_spare(slack, ring, from, to, tolerance, is_kept)
       }
 
-      split(ring, from, to, tolerance, 0, edit is_kept)
+      douglas_peucker(ring, from, to, tolerance, 0, edit is_kept)
       has_kept_more = true
     }
 
@@ -197,7 +197,7 @@ fn anchor(ring: Ring, is_kept: [Bool]) -> Int? {
 }
 
 // Splits a stretch, even one that's within the tolerance. If `is_balanced`, it's near the middle.
-pub fn divide(
+pub fn force_split(
   ring: Ring,
   from: Size,
   to: Size,
@@ -211,11 +211,25 @@ pub fn divide(
   claim any i in from + 1..to { survives(ring.kept(is_kept), i) }
   claim adds_between(ring, from, to, old is_kept, is_kept)
 
-  split(ring, from, to, tolerance, if is_balanced { balancing_depth } else { 0 }, edit is_kept)
+  douglas_peucker(
+    ring,
+    from,
+    to,
+    tolerance,
+    if is_balanced { balancing_depth } else { 0 },
+    edit is_kept,
+  )
 }
 
-// Douglas-Peucker: keeps the farthest point, and splits each side that still strays too far.
-fn split(ring: Ring, from: Size, to: Size, tolerance: u32, depth: Size, edit is_kept: [Bool]) {
+// Keeps the farthest point, and splits each side that still strays too far.
+fn douglas_peucker(
+  ring: Ring,
+  from: Size,
+  to: Size,
+  tolerance: u32,
+  depth: Size,
+  edit is_kept: [Bool],
+) {
   require from + 1 < to
   proved require ring.fits(is_kept) and to < 2 * ring.points.size
   proved require to - from <= longest_stretch(depth)
@@ -227,7 +241,7 @@ fn split(ring: Ring, from: Size, to: Size, tolerance: u32, depth: Size, edit is_
   // So the recursion never takes much stack.
   prove depth < 220
   margin = if depth < balancing_depth { 0 } else { (to - from) / 4 }
-  at = farthest(ring, from + 1 + margin, to - margin, ring.shortcut(from, to))
+  at = farthest(ring, from + 1 + margin, to - margin, ring.segment(from, to))
   (left, right) = corners_at(ring, from, at, to)
   if left > from { is_kept[ring.place(left)] = true }
   if right < to { is_kept[ring.place(right)] = true }
@@ -237,7 +251,7 @@ fn split(ring: Ring, from: Size, to: Size, tolerance: u32, depth: Size, edit is_
     invariant adds_between(ring, from, to, old is_kept, is_kept)
 
     if not can_skip(ring, start, end, tolerance) {
-      split(ring, start, end, tolerance, depth + 1, edit is_kept)
+      douglas_peucker(ring, start, end, tolerance, depth + 1, edit is_kept)
     }
   }
 }
@@ -253,7 +267,7 @@ fn corners_at(ring: Ring, from: Size, at: Size, to: Size) -> (Size, Size) {
   var left = at, right = at
   while left > from and ring.point(left) == point { left -= 1 }
   while right < to and ring.point(right) == point { right += 1 }
-  side = ring.shortcut(left, right)
+  side = ring.segment(left, right)
   if not side.passes_through(point) { return (at, at) }
   while left > from and side.is_in_line(ring.point(left - 1)) { left -= 1 }
   while right < to and side.is_in_line(ring.point(right + 1)) { right += 1 }
@@ -267,9 +281,9 @@ pub fn can_skip(ring: Ring, from: Size, to: Size, tolerance: u32) -> Bool {
   proved require from <= to < 2 * ring.points.size
   claim result == is_skippable(ring.points, from, to, tolerance)
 
-  shortcut = ring.shortcut(from, to)
+  segment = ring.segment(from, to)
   for position in from + 1..to {
-    if not shortcut.is_near(ring.point(position), tolerance) { return false }
+    if not segment.is_near(ring.point(position), tolerance) { return false }
   }
 
   true
@@ -317,8 +331,8 @@ fn triangle(ring: Ring, is_kept: [Bool]) -> [Int; 3]? {
   }
 
   a = try anchor(ring, is_kept)
-  b = try corner_off(ring, ring.shortcut(a, a), is_kept)
-  c = try corner_off(ring, ring.shortcut(a, b), is_kept)
+  b = try corner_off(ring, ring.segment(a, a), is_kept)
+  c = try corner_off(ring, ring.segment(a, b), is_kept)
   [a, b, c]
 }
 

@@ -95,7 +95,7 @@ pub fn all_bent(rings: [Ring], is_kept: [Bool]) -> List<Stretch> {
 pub fn Stretch.segment(self, rings: [Ring]) -> Segment {
   proved require @fits(rings)
 
-  rings[@ring].shortcut(@from, @to)
+  rings[@ring].segment(@from, @to)
 }
 
 pub fn Stretch.is_loop(self, rings: [Ring]) -> Bool {
@@ -193,7 +193,7 @@ pub fn Stretch.sweeps(self, rings: [Ring], point: Point) -> Bool {
       not lies_inside(point, point_at(ring.points, done), point_at(ring.points, done + 1))
     }
 
-    edge = ring.shortcut(i, i + 1)
+    edge = ring.segment(i, i + 1)
     if edge.passes_through(point) { return true }
     crossings += edge.crossings(point)
   }

@@ -31,6 +31,6 @@ test "splitting a bent stretch keeps none of its points but corners" (seed: u32)
   expect Stretch { ring: 0, from: 0, to }.corners(rings) == corners
 
   var is_kept = List.filled(all_places.count(), false)
-  selection.divide(rings[0], 0, to, u32(rng.below(8) * scale), each(false, true), edit is_kept)
+  selection.force_split(rings[0], 0, to, u32(rng.below(8) * scale), each(false, true), edit is_kept)
   for i, p in outline { expect corners.has(p) or not is_kept[rings[0].places[i]] }
 }

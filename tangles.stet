@@ -9,7 +9,7 @@
 import ./cells { Blockage, Index }
 import ./geometry { Point }
 import ./overlaps
-import ./places { Places, Ring }
+import ./places { Ring }
 import ./reasons { has_reason, is_lean }
 import ./selection { only_adds }
 import ./shortcuts { Shortcut }
@@ -43,7 +43,7 @@ pub fn keep_apart(topology: Topology, tolerance: u32, edit is_kept: [Bool]) -> B
   var bends = stretches.all_bent(rings, is_kept).map(stretch => Bend { stretch })
   if bends.is_empty() { return false }
 
-  var index = Index(survivors(topology.places, is_kept), corners_of(bends, rings))
+  var index = Index(topology.places.points_marked(is_kept), candidates_in(bends, rings))
   var indexed: Size = 0, newly_kept = List<Point>(), has_kept_more = false, is_settled = false
   while not is_settled {
     invariant bends_fit(rings, bends) and index.count() == indexed <= bends.size
@@ -63,7 +63,7 @@ pub fn keep_apart(topology: Topology, tolerance: u32, edit is_kept: [Bool]) -> B
       // An earlier split in this round may have kept one of its points.
       if not bend.stretch.is_skipped(rings, is_kept) { continue }
       spec unsplit = is_kept
-      split(bend, rings, tolerance, edit is_kept, edit bends, edit newly_kept)
+      split_bend(bend, rings, tolerance, edit is_kept, edit bends, edit newly_kept)
       prove if was_lean { is_lean(topology.places, tolerance, is_kept) } by {
         reasons.split_stays_lean(topology, bend.stretch, tolerance, before, unsplit, is_kept)
       }
@@ -155,26 +155,15 @@ fn last_loops(topology: Topology, tolerance: u32, is_kept: [Bool]) -> List<Bend>
   found
 }
 
-fn survivors(all_places: Places, is_kept: [Bool]) -> List<Point> {
-  proved require is_kept.size == all_places.count()
-
-  var points = List<Point>()
-  for place, kept in is_kept {
-    if kept { points.push(all_places.point_of(place)) }
-  }
-
-  points
-}
-
-// Returns the points that may come to be kept.
-fn corners_of(bends: [Bend], rings: [Ring]) -> List<Point> {
+// Returns the points that splitting the bends may keep, which are their corners.
+fn candidates_in(bends: [Bend], rings: [Ring]) -> List<Point> {
   proved require bends_fit(rings, bends)
 
   bends.flat_map(bend => bend.stretch.corners(rings))
 }
 
 // Keeps at least one of the bend's points. Lists those, and the pieces that are still bent.
-fn split(
+fn split_bend(
   bend: Bend,
   rings: [Ring],
   tolerance: u32,
@@ -197,7 +186,7 @@ fn split(
   Stretch { ring, from, to } = bend.stretch
   is_balanced = bend.splits >= unbalanced_splits
   splits = if is_balanced { bend.splits } else { bend.splits + 1 }
-  selection.divide(rings[ring], from, to, tolerance, is_balanced, edit is_kept)
+  selection.force_split(rings[ring], from, to, tolerance, is_balanced, edit is_kept)
   for i, piece in bend.stretch.pieces(rings, is_kept) {
     if i > 0 { newly_kept.push(piece.segment(rings).from) }
     if piece.is_bent(rings) { bends.push(Bend { stretch: piece, splits }) }

@@ -42,7 +42,7 @@ pub fn thin_outlines(outlines: [List<Point>], tolerance: u32) -> List<List<Point
 
   topology = Topology(outlines)
   is_kept = places_to_keep(topology, tolerance)
-  thinned = topology.rings.map(ring => survivors(ring, is_kept))
+  thinned = topology.rings.map(ring => thinned_outline(ring, is_kept))
   proof enough_keeps_the_rules(topology, tolerance, is_kept, thinned)
   prove has_none_to_spare(outlines, thinned, tolerance) by {
     reasons.none_is_needless(topology, tolerance, is_kept, thinned)
@@ -103,7 +103,7 @@ fn untangle(topology: Topology, tolerance: u32, edit is_kept: [Bool]) {
 }
 
 // Returns the kept points without repeats. The first is also the last only if it was so before.
-fn survivors(ring: Ring, is_kept: [Bool]) -> List<Point> {
+fn thinned_outline(ring: Ring, is_kept: [Bool]) -> List<Point> {
   proved require ring.fits(is_kept)
   claim result.size <= ring.points.size
   claim is_in_order(result, ring.points, ring.kept(is_kept))

@@ -160,7 +160,7 @@ pub proof fn junctions_keep_contact(outlines: [List<Point>], outline: [Point], k
     pins_its_run(outlines, outline, p, edge)
 
     // The run's ends are kept, so the survivors on either side of the edge are both in that run.
-    prove every at in from + 1..to { not survives(corners_of(outlines, outline), at) }
+    prove every at in from + 1..to { not survives(corners_in(outlines, outline), at) }
     is_inside_shortcut(outlines, outline, p, from, i, to)
   }
 }
@@ -171,7 +171,7 @@ proof fn pins_its_run(outlines: [List<Point>], outline: [Point], p: Point, i: In
   require 0 <= i < outline.size, is_corner(outlines, p)
   require lies_inside(p, point_at(outline, i), point_at(outline, i + 1))
 
-  spec corners = corners_of(outlines, outline)
+  spec corners = corners_in(outlines, outline)
   spec start = marks_around(corners, i).0
   spec end = marks_around(corners, i).1
   claim corners.has(true) and is_junction(outlines, p)

@@ -213,7 +213,7 @@ spec fn pins_runs(all_places: Places, ring: Ring, roles: [Role]) -> Bool {
   size = ring.places.size
   every from in 0..size {
     every to in from + 1..=from + size {
-      if are_consecutive(corners_of(all_places.outlines, ring.points), from, to) {
+      if are_consecutive(corners_in(all_places.outlines, ring.points), from, to) {
         pins_run(all_places, ring.places[from], ring.places[wrapped(size, to)], roles)
       }
     }
@@ -249,7 +249,7 @@ spec fn covers_runs(all_places: Places, ring: Ring, waiting: [Run], roles: [Role
   size = ring.places.size
   every from in 0..size {
     every to in from + 1..=from + size {
-      if are_consecutive(corners_of(all_places.outlines, ring.points), from, to) {
+      if are_consecutive(corners_in(all_places.outlines, ring.points), from, to) {
         covers_run(all_places, ring.places[from], ring.places[wrapped(size, to)], waiting, roles)
       }
     }
