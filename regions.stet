@@ -5,6 +5,10 @@ import ./geometry { Direction, Level, Point, Segment, lies_inside }
 // The corners may be on one line, or the same point.
 pub type Triangle = [Point; 3]
 
+// Bands and frames only know how to be near a triangle. One with two corners at the same end covers
+// exactly the segment, so this lets the same test serve for both.
+pub fn as_triangle(segment: Segment) -> Triangle { [segment.from, segment.to, segment.to] }
+
 // What lies between two lines that run in this direction, at these two levels.
 pub data Band { direction: Direction, low: Level, high: Level }
 

@@ -6,7 +6,7 @@
 // one.
 
 import ./geometry { Point, Segment }
-import ./regions { Band, Frame }
+import ./regions { Band, Frame, as_triangle }
 
 // `reaches[i]` is for the part of the path that has point i in its middle. That part strays no
 // farther than this from its own segment, along either axis. It's 0 for a straight part, so a
@@ -69,7 +69,7 @@ fn crossings(path: [Point], reaches: [u32], point: Point) -> Int? {
   if path.size <= 2 {
     if segment.passes_through(point) { none } else { segment.crossings(point) }
   } else if path.size <= short_path
-      or Frame.around([point]).is_near([segment.from, segment.to, segment.to], reaches[middle]) {
+      or Frame.around([point]).is_near(as_triangle(segment), reaches[middle]) {
     earlier = try crossings(path[..=middle], reaches[..=middle], point)
     later = try crossings(path[middle..], reaches[middle..], point)
     earlier + later
@@ -80,7 +80,7 @@ fn crossings(path: [Point], reaches: [u32], point: Point) -> Int? {
 
 // Returns true if the path may reach into the band. This is quicker than `may_meet`, and rougher.
 pub fn Shortcut.is_near(self, band: Band) -> Bool {
-  band.is_near([@segment.from, @segment.to, @segment.to], @reaches[@path.size / 2])
+  band.is_near(as_triangle(@segment), @reaches[@path.size / 2])
 }
 
 // Returns false only if no point that's in both the frame and the band can block the shortcut.
@@ -97,7 +97,7 @@ fn has_triangle_in(path: [Point], reaches: [u32], frame: Frame, band: Band) -> B
   if path.size <= 2 { return false }
   middle = path.size / 2
   (from, to) = (path[0], path[path.size - 1])
-  (segment, triangle) = ([from, to, to], [from, path[middle], to])
+  (segment, triangle) = (as_triangle(Segment { from, to }), [from, path[middle], to])
   band.is_near(segment, reaches[middle])
     and frame.is_near(segment, reaches[middle])
     and (band.is_near(triangle, 0) and frame.is_near(triangle, 0)
@@ -141,10 +141,9 @@ fn has_edge_in(
   proved require 2 <= path.size == reaches.size
   decreases path.size
 
-  (from, to) = (path[0], path[path.size - 1])
-  segment = [from, to, to]
+  segment = as_triangle(across(path))
   if path.size <= 2 {
-    return band.is_near(segment, 0) and frame.is_near(segment, 0) and test(Segment { from, to })
+    return band.is_near(segment, 0) and frame.is_near(segment, 0) and test(across(path))
   }
 
   middle = path.size / 2
