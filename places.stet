@@ -53,17 +53,6 @@ pub spec fn Places.has_rings(self, rings: [Ring]) -> Bool {
     and every k in 0..rings.size { rings[k].points == @outlines[k] and @matches(rings[k]) }
 }
 
-// No two places are at the same point.
-pub proof fn Places.are_distinct(self) {
-  claim every a in 0..@count() {
-    every b in 0..@count() {
-      if @point(a) == @point(b) { a == b }
-    }
-  }
-
-  prove every code in @codes { z_order(decoded(code)) == code } by { encodes_back(code) }
-}
-
 // An outline, with the place of each point. The first point follows the last.
 pub data Ring { points: [Point], places: List<Place> } where places.size == points.size
 

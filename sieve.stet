@@ -3,6 +3,8 @@
 // It halves the map again and again, and cuts parallel to the runs where that crosses fewer of
 // them. So long runs that lie side by side are soon apart, each with only the corners beside it.
 
+part proofs/sieve
+
 import ./geometry { Direction, Point, Segment, lies_inside }
 import ./places { Place }
 import ./regions { Band }
@@ -47,19 +49,6 @@ pub spec fn is_contact(corners: [Corner], runs: [Run], place: Int) -> Bool {
 pub spec fn marks_only(corners: [Corner], runs: [Run], before: [Bool], after: [Bool]) -> Bool {
   before.size == after.size and every place in 0..after.size {
     after[place] == before[place] or after[place] and is_contact(corners, runs, place)
-  }
-}
-
-proof fn has_no_more_contacts(
-  some_corners: [Corner],
-  some_runs: [Run],
-  corners: [Corner],
-  runs: [Run],
-) {
-  require every corner in some_corners { corners.has(corner) }
-  require every run in some_runs { runs.has(run) }
-  claim every place: Int {
-    if is_contact(some_corners, some_runs, place) { is_contact(corners, runs, place) }
   }
 }
 

@@ -1,5 +1,7 @@
 // What a speck is, and what hiding one means. Only claims use these.
 
+part proofs/speck_rules
+
 import ./geometry { Point }
 import ./junction_rules { is_junction }
 import ./shape_rules { has_three_corners, survivors_are_the_kept }
@@ -77,23 +79,4 @@ pub spec fn is_put_off_or_held(
   opaque
   is_put_off(usual, ranks, first_visible(outline, tolerances))
     or ranks == usual and any point in outline { is_held_in_view(outlines, point) }
-}
-
-pub proof fn putting_off_only_hides(
-  outlines: [List<Point>],
-  outline: [Point],
-  tolerances: [u32],
-  usual: [u8],
-  ranks: [u8],
-  first: Int,
-) {
-  require usual.size == outline.size, tolerances.size >= 1, is_put_off(usual, ranks, first)
-  require first == 0
-    or first == first_visible(outline, tolerances) and not has_junction(outlines, outline)
-  claim is_usual_or_hidden(outlines, outline, tolerances, usual, ranks)
-
-  prove every zoom in 0..first { outline_at(zoom, outline, ranks).is_empty() } by {
-    survivors_are_the_kept(outline, shown(zoom, ranks))
-    prove every p in outline_at(zoom, outline, ranks) { false }
-  }
 }

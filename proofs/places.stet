@@ -16,3 +16,14 @@ proof fn codes_grow(a: Point, b: Point) {
   require a.x <= b.x, a.y <= b.y
   claim z_order(a) <= z_order(b) by bits
 }
+
+// No two places are at the same point.
+pub proof fn Places.are_distinct(self) {
+  claim every a in 0..@count() {
+    every b in 0..@count() {
+      if @point(a) == @point(b) { a == b }
+    }
+  }
+
+  prove every code in @codes { z_order(decoded(code)) == code } by { encodes_back(code) }
+}
