@@ -30,14 +30,6 @@ func ExampleRankHidingSpecks() {
 	// [0 100 100 0] [0 0]
 }
 
-func rankedHiding(t testing.TB, m sample.Map, tolerances []uint32) []uint8 {
-	ranks, err := borders.RankHidingSpecks(m.Xs, m.Ys, m.Starts, tolerances)
-	if err != nil {
-		t.Fatal(err)
-	}
-	return ranks
-}
-
 func TestHidingSpecksRefusesWhatRankDoes(t *testing.T) {
 	m := sample.Districts(2, 1)
 	for _, ys := range [][]int32{m.Ys, m.Ys[1:], m.Xs} {

@@ -56,27 +56,6 @@ func strips(random *rand.Rand, flare int32) [][]sample.Point {
 	return outlines
 }
 
-// turned rotates and enlarges the outlines so that (1, 0) goes to (dx, dy).
-func turned(outlines [][]sample.Point, dx, dy int32) [][]sample.Point {
-	var result [][]sample.Point
-	for _, outline := range outlines {
-		points := make([]sample.Point, len(outline))
-		for i, p := range outline {
-			points[i] = sample.Point{X: dx*p.X - dy*p.Y, Y: dy*p.X + dx*p.Y}
-		}
-		result = append(result, points)
-	}
-	return result
-}
-
-func mapOf(outlines [][]sample.Point) sample.Map {
-	var m sample.Map
-	for _, outline := range outlines {
-		m.Add(outline)
-	}
-	return m
-}
-
 func TestNarrowStripsAreNotSlow(t *testing.T) {
 	checkSpeed(t, mapOf(strips(rand.New(rand.NewPCG(1, 1)), 0)), 10)
 }

@@ -35,32 +35,6 @@ func ExampleExtract() {
 	// [120 100 200 200 100] [50 0 0 100 100]
 }
 
-func ranked(t testing.TB, m sample.Map, tolerances []uint32) []uint8 {
-	ranks, err := borders.Rank(m.Xs, m.Ys, m.Starts, tolerances)
-	if err != nil {
-		t.Fatal(err)
-	}
-	return ranks
-}
-
-func extracted(t testing.TB, original sample.Map, ranks []uint8, zoom int) sample.Map {
-	m := original.Clone()
-	n, err := borders.Extract(m.Xs, m.Ys, m.Starts, ranks, zoom)
-	if err != nil {
-		t.Error(err)
-	}
-	return sample.Map{Xs: m.Xs[:n], Ys: m.Ys[:n], Starts: m.Starts}
-}
-
-// twelveZooms returns tolerances that each halve the one before.
-func twelveZooms(first uint32) []uint32 {
-	var tolerances []uint32
-	for zoom := range 12 {
-		tolerances = append(tolerances, first>>zoom)
-	}
-	return tolerances
-}
-
 func TestRankAndExtractRefusals(t *testing.T) {
 	m, ranks := sample.Districts(2, 1), slices.Repeat([]uint8{255, 0}, 16)
 	rank := func(ys []int32, starts []int, tolerances ...uint32) error {
