@@ -8,28 +8,18 @@ import (
 	"testing"
 	"time"
 
-	"borders"
 	"borders/internal/sample"
 )
 
-func timePerPoint(t *testing.T, m sample.Map, tolerance uint32) time.Duration {
-	start := time.Now()
-	thinned(t, m, tolerance)
-	return time.Since(start) / time.Duration(len(m.Xs))
-}
-
-// checkSpeed compares the map with an ordinary one, so that it doesn't depend on the machine. A
-// busy machine can spoil a measurement, so it gets three tries.
+// checkSpeed allows each point 25 times as long to thin as one in an ordinary map.
 func checkSpeed(t *testing.T, m sample.Map, tolerance uint32) {
-	const limit = 25
+	t.Helper()
 	ordinary := sample.Districts(8, 9)
-	var ratio time.Duration
-	for range 3 {
-		if ratio = timePerPoint(t, m, tolerance) / timePerPoint(t, ordinary, 10); ratio <= limit {
-			return
-		}
-	}
-	t.Errorf("each point took %d times as long as in an ordinary map", ratio)
+	checkTime(t, "thinning", 3, func() (took, allowed time.Duration) {
+		took = timeToThin(t, m, tolerance)
+		perPoint := timeToThin(t, ordinary, 10) / time.Duration(len(ordinary.Xs))
+		return took, 25 * perPoint * time.Duration(len(m.Xs))
+	})
 }
 
 // strips tiles a field with long, narrow districts. Every other border is one straight edge. Each
@@ -134,42 +124,15 @@ func TestSpecksAlongACoastAreNotSlow(t *testing.T) {
 	}
 }
 
-// quickest returns the least time that the call takes, in several tries on fresh copies of the map.
-func quickest(t *testing.T, original sample.Map, tries int, call func(sample.Map) error) time.Duration {
-	var times []time.Duration
-	for range tries {
-		m := original.Clone()
-		start := time.Now()
-		if err := call(m); err != nil {
-			t.Fatal(err)
-		}
-		times = append(times, time.Since(start))
-	}
-	return slices.Min(times)
-}
-
-func timeToThin(t *testing.T, m sample.Map, tries int, tolerance uint32) time.Duration {
-	return quickest(t, m, tries, func(m sample.Map) error {
-		_, err := borders.Thin(m.Xs, m.Ys, m.Starts, tolerance)
-		return err
-	})
-}
-
 func TestRankingIsQuickerThanThinningForEachZoom(t *testing.T) {
 	m, tolerances := sample.Districts(16, 10), twelveZooms(sample.Width/4)
-	var ranking, thinning time.Duration
-	for range 3 {
-		start := time.Now()
-		ranked(t, m, tolerances)
-		ranking, thinning = time.Since(start), 0
+	checkTime(t, "ranking", 3, func() (took, allowed time.Duration) {
+		took = timeOf(func() { ranked(t, m, tolerances) })
 		for _, tolerance := range tolerances {
-			thinning += timeToThin(t, m, 1, tolerance)
+			allowed += timeToThin(t, m, tolerance)
 		}
-		if ranking < thinning {
-			return
-		}
-	}
-	t.Errorf("ranking took %v, and thinning twelve times took %v", ranking, thinning)
+		return took, allowed
+	})
 }
 
 func TestExtractingIsTenTimesAsFastAsThinning(t *testing.T) {
@@ -177,13 +140,12 @@ func TestExtractingIsTenTimesAsFastAsThinning(t *testing.T) {
 	for _, m := range []sample.Map{sample.Districts(2, 6), sample.Districts(8, 9)} {
 		ranks := ranked(t, m, tolerances)
 		for _, zoom := range []int{0, 6, 11} {
-			extracting := quickest(t, m, 20, func(m sample.Map) error {
-				_, err := borders.Extract(m.Xs, m.Ys, m.Starts, ranks, zoom)
-				return err
+			what := fmt.Sprintf("extracting %d points at zoom %d", len(m.Xs), zoom)
+			checkTime(t, what, 1, func() (took, allowed time.Duration) {
+				took = quickest(20, func() time.Duration { return timeToExtract(t, m, ranks, zoom) })
+				thinning := quickest(3, func() time.Duration { return timeToThin(t, m, tolerances[zoom]) })
+				return took, thinning / 10
 			})
-			if thinning := timeToThin(t, m, 3, tolerances[zoom]); thinning < 10*extracting {
-				t.Errorf("%d points at zoom %d took %v, and %v to thin", len(m.Xs), zoom, extracting, thinning)
-			}
 		}
 	}
 }
@@ -203,19 +165,14 @@ func coastalCountry() sample.Map {
 	return m
 }
 
-// checkHidingSpeed times hiding against ranking. A busy machine can spoil that, so it gets five tries.
+// checkHidingSpeed allows ranking with hiding to take limit times as long as ranking without.
 func checkHidingSpeed(t *testing.T, m sample.Map, tolerances []uint32, limit float64) {
-	var ratio float64
-	for range 5 {
-		start := time.Now()
-		ranked(t, m, tolerances)
-		middle := time.Now()
-		rankedHiding(t, m, tolerances)
-		if ratio = float64(time.Since(middle)) / float64(middle.Sub(start)); ratio <= limit {
-			return
-		}
-	}
-	t.Errorf("hiding made ranking for %d zooms take %.2f times as long", len(tolerances), ratio)
+	t.Helper()
+	checkTime(t, fmt.Sprintf("hiding for %d zooms", len(tolerances)), 5, func() (took, allowed time.Duration) {
+		ranking := timeOf(func() { ranked(t, m, tolerances) })
+		took = timeOf(func() { rankedHiding(t, m, tolerances) })
+		return took, time.Duration(limit * float64(ranking))
+	})
 }
 
 // Ranking is quickest for a single zoom, so that's where hiding shows the most.

@@ -2,7 +2,6 @@ package borders_test
 
 import (
 	"fmt"
-	"math"
 	"math/rand/v2"
 	"reflect"
 	"slices"
@@ -32,11 +31,7 @@ func cornersOf(north []sample.Point) []sample.Point {
 
 func checkTakesUnder5s(t *testing.T, call func()) {
 	t.Helper()
-	start := time.Now()
-	call()
-	if took := time.Since(start); took >= 5*time.Second {
-		t.Errorf("the call took %v", took)
-	}
+	checkTime(t, "the call", 1, func() (took, allowed time.Duration) { return timeOf(call), 5 * time.Second })
 }
 
 func TestParallelIsThinnedQuickly(t *testing.T) {
@@ -208,21 +203,14 @@ func checkPointsAreCheap(t *testing.T, s scene, random *rand.Rand) {
 		"ranking":  func(m sample.Map) sample.Map { return extracted(t, m, ranked(t, m, tolerances), 1) },
 		"hiding":   func(m sample.Map) sample.Map { return extracted(t, m, rankedHiding(t, m, tolerances), 1) },
 	} {
-		// A busy machine can spoil a measurement, so it gets three tries.
-		const limit = 8
-		ratio := math.Inf(1)
-		for try := 0; try < 3 && ratio > limit; try++ {
-			start := time.Now()
-			call(ordinary)
-			want, middle := call(plain), time.Now()
-			got := call(listed)
-			ratio = float64(time.Since(middle)) / float64(middle.Sub(start))
+		checkTime(t, name, 3, func() (took, allowed time.Duration) {
+			var want, got sample.Map
+			apart := timeOf(func() { call(ordinary) }) + timeOf(func() { want = call(plain) })
+			took = timeOf(func() { got = call(listed) })
 			if !reflect.DeepEqual(got, want) {
 				t.Fatalf("the border's points changed what %s gives", name)
 			}
-		}
-		if ratio > limit {
-			t.Errorf("%s took %.0f times as long as the plain map and an ordinary one together", name, ratio)
-		}
+			return took, 8 * apart
+		})
 	}
 }
