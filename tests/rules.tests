@@ -1,97 +1,13 @@
 // Checks the rules in NOTES.md on generated maps, with slow code that shares nothing with the
 // library's.
 
-import big
 import random
-import ../borders
-import ./tangles
-
-pub data Point { x: Int, y: Int }
-
-pub data Arrays { xs: List<i32> = [], ys: List<i32> = [], starts: List<Int> = [] }
-
-pub fn Arrays.new(outlines: [List<Point>]) -> Arrays {
-  var arrays = Arrays {}
-  for outline in outlines {
-    arrays.starts.push(arrays.xs.size)
-    arrays.xs.append(outline.map(point => i32(point.x)))
-    arrays.ys.append(outline.map(point => i32(point.y)))
-  }
-
-  arrays
+import ./support/calls { thinned }
+import ./support/plane {
+  Point, adjacent_points, doubled_area, edges, has_area, is_within, lies_on, squared_distance,
+  touches, without_repeats,
 }
-
-pub fn Arrays.outlines(self, size: Int) -> List<List<Point>> {
-  points = List.filled_by(size, i => Point { x: @xs[i], y: @ys[i] })
-  List.filled_by(@starts.size, k => copy points[@starts[k]..(@starts.get(k + 1) else size)])
-}
-
-pub fn Arrays.by_outline(self, ranks: [u8]) -> List<List<u8>> {
-  expect ranks.size == @xs.size
-  List.filled_by(@starts.size, k => copy ranks[@starts[k]..(@starts.get(k + 1) else ranks.size)])
-}
-
-pub fn thinned(outlines: [List<Point>], tolerance: u32) -> List<List<Point>> {
-  var arrays = Arrays(outlines)
-  size = borders.thin(edit arrays.xs, edit arrays.ys, edit arrays.starts, tolerance)
-  arrays.outlines(size)
-}
-
-fn squared_length(a: Point, b: Point) -> i128 {
-  (dx, dy) = (i128(a.x - b.x), i128(a.y - b.y))
-  dx * dx + dy * dy
-}
-
-pub fn doubled_area(a: Point, b: Point, c: Point) -> i128 {
-  i128(a.x) * (b.y - c.y) + i128(b.x) * (c.y - a.y) + i128(c.x) * (a.y - b.y)
-}
-
-fn product(a: i128, b: i128) -> big.Integer {
-  big.Integer.from_i128(a).mul(big.Integer.from_i128(b))
-}
-
-// Returns the squared distance from p to the segment ab, as a numerator and a denominator.
-fn squared_distance(p: Point, a: Point, b: Point) -> (big.Integer, i128) {
-  (pa, pb, ab) = (squared_length(p, a), squared_length(p, b), squared_length(a, b))
-  if ab == 0 { return (product(pa, 1), 1) }
-  if max(pa - pb, pb - pa) >= ab { return (product(min(pa, pb), ab), ab) }
-  (product(doubled_area(p, a, b), doubled_area(p, a, b)), ab)
-}
-
-pub fn is_within(p: Point, a: Point, b: Point, tolerance: u32) -> Bool {
-  (numerator, denominator) = squared_distance(p, a, b)
-  numerator.compare(product(denominator, i128(tolerance) * tolerance)) <= 0
-}
-
-pub fn lies_on(p: Point, a: Point, b: Point) -> Bool {
-  min(a.x, b.x) <= p.x <= max(a.x, b.x)
-    and min(a.y, b.y) <= p.y <= max(a.y, b.y)
-    and doubled_area(p, a, b) == 0
-}
-
-pub fn has_area(outline: [Point]) -> Bool {
-  outline.any(b => outline.any(c => doubled_area(outline[0], b, c) != 0))
-}
-
-pub fn adjacent_points(outlines: [List<Point>], point: Point) -> Set<Point> {
-  var adjacent = Set<Point>()
-  for outline in outlines {
-    for i, from in outline {
-      to = outline[(i + 1) % outline.size]
-      if from == point and to != point { adjacent.add(to) }
-      if to == point and from != point { adjacent.add(from) }
-    }
-  }
-
-  adjacent
-}
-
-pub fn without_repeats(outline: [Point]) -> List<Point> {
-  var points = copy outline
-  points.dedup()
-  if points.size > 1 and points.first() == points.last() { _ = points.pop() }
-  points
-}
+import ./tangles { is_in_its_own_way }
 
 fn expect_rules(before: [List<Point>], tolerance: u32) {
   expect_rules_between(before, thinned(before, tolerance), tolerance)
@@ -123,14 +39,6 @@ test "the rules hold for any scribbles" (
 ) {
   outlines = scribbles.map(cells => cells.map(((x, y)) => Point { x: 10 * x, y: 10 * y }))
   expect_rules(outlines, tolerance)
-}
-
-pub fn edges(outline: [Point]) -> List<(Point, Point)> {
-  List.filled_by(outline.size, i => (outline[i], outline[(i + 1) % outline.size]))
-}
-
-fn touches(outline: [Point], point: Point) -> Bool {
-  edges(outline).any(((a, b)) => lies_on(point, a, b))
 }
 
 fn expect_contacts(before: [List<Point>], tolerance: u32) {
@@ -348,7 +256,7 @@ test "every outline of a country keeps just what simplifying each border does" (
 
     // Very rarely, the two sides of a sharp corner get in each other's way.
     expect Set.of(outline) == alone
-      or Set.of(outline).has_all(alone) and tangles.is_in_its_own_way(before[k], alone)
+      or Set.of(outline).has_all(alone) and is_in_its_own_way(before[k], alone)
   }
 }
 

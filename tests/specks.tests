@@ -2,10 +2,13 @@
 // slow code that shares nothing with the library's.
 
 import random
-import ../borders
-import ./rules { Arrays, Cell, Point, doubled_area, edges, has_area, lies_on }
-import ./tangles { winding }
-import ./zooms { extracted, ranked, tolerances_below }
+import ./rules { Cell, joined }
+import ./support/calls { extracted, ranked, ranked_hiding }
+import ./support/plane {
+  Point, adjacent_points, doubled_area, edges, has_area, lies_on, winding, without_repeats,
+}
+import ./tangles { crowded_map, vast_crowded_map }
+import ./zooms { tolerances_below }
 
 fn is_speck(outline: [Point], tolerance: u32) -> Bool {
   has_area(outline) and outline.all(a => outline.all(b => max(a.x - b.x, a.y - b.y) <= tolerance))
@@ -13,7 +16,7 @@ fn is_speck(outline: [Point], tolerance: u32) -> Bool {
 
 // Returns each point of the outline between the ones before and after it.
 fn turns(outline: [Point]) -> List<(Point, Point, Point)> {
-  points = rules.without_repeats(outline)
+  points = without_repeats(outline)
   size = points.size
   List.filled_by(size, i => (points[i], points[(i + 1) % size], points[(i + 2) % size]))
 }
@@ -27,7 +30,7 @@ fn have_junctions(map: [List<Point>]) -> List<Bool> {
   var meetings = Set<Point>(), corners = Set<Point>()
   for (a, point, b) in map.flat_map(outline => turns(outline)) {
     turns_back = doubled_area(a, point, b) == 0 and not lies_on(point, a, b)
-    if turns_back or rules.adjacent_points(map, point).size != 2 { meetings.add(point) }
+    if turns_back or adjacent_points(map, point).size != 2 { meetings.add(point) }
     if meetings.has(point) or not lies_on(point, a, b) { corners.add(point) }
   }
 
@@ -53,9 +56,7 @@ fn expect_no_harm(map: [List<Point>], after: [List<Point>]) {
 }
 
 fn expect_sound_hiding(map: [List<Point>], tolerances: [u32]) {
-  arrays = Arrays(map)
-  ranks =
-    arrays.by_outline(borders.rank_hiding_specks(arrays.xs, arrays.ys, arrays.starts, tolerances))
+  ranks = ranked_hiding(map, tolerances)
   usual = ranked(map, tolerances)
   for zoom, tolerance in tolerances {
     after = extracted(map, ranks, zoom)
@@ -96,7 +97,7 @@ fn archipelago(edit rng: random.Rng) -> List<List<Point>> {
   }
 
   rng.shuffle(edit map)
-  map.map(outline => rules.joined([outline + outline[..1]], edit rng))
+  map.map(outline => joined([outline + outline[..1]], edit rng))
 }
 
 test "an archipelago's specks are hidden soundly" (seed: u32) {
@@ -107,13 +108,13 @@ test "an archipelago's specks are hidden soundly" (seed: u32) {
 
 test "a crowded map's specks are hidden soundly" (seed: u32) {
   var rng = random.new(seed)
-  map = tangles.crowded_map(edit rng)
+  map = crowded_map(edit rng)
   expect_sound_hiding(map, tolerances_below(40, edit rng))
 }
 
 test "specks are hidden soundly in a map that spans the whole range" (seed: u32) {
   var rng = random.new(seed)
-  map = tangles.vast_crowded_map(edit rng)
+  map = vast_crowded_map(edit rng)
   expect_sound_hiding(map, tolerances_below(1 << 32, edit rng))
 }
 

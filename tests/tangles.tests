@@ -2,88 +2,11 @@
 // compares the map before and after, with slow code that shares nothing with the library's.
 
 import random
-import ../geometry
-import ../junctions
-import ../places { Places }
-import ../selection
-import ./rules {
-  Cell, Point, Tolerance, country, districts, doubled_area, edges, high, joined, lies_on, low,
-  thinned, without_repeats,
-}
-
-type Edge = (Point, Point)
-
-fn separates(line: Edge, ends: Edge) -> Bool {
-  (first, second) = (doubled_area(line.0, line.1, ends.0), doubled_area(line.0, line.1, ends.1))
-  min(first, second) < 0 < max(first, second)
-}
-
-// Returns the one point where the edges meet, or no point, or none if they cross or overlap.
-fn contact(one: Edge, other: Edge) -> Set<Point>? {
-  if separates(one, other) and separates(other, one) { return none }
-  ends = [one.0, one.1, other.0, other.1]
-  common = Set.of(ends.filter(p => lies_on(p, one.0, one.1) and lies_on(p, other.0, other.1)))
-  if common.size > 1 { none } else { common }
-}
-
-fn steps(path: [Point]) -> List<Edge> { List.filled_by(path.size - 1, i => (path[i], path[i + 1])) }
-
-pub fn shortcut(path: [Point]) -> Edge { (path[0], path[path.size - 1]) }
-
-// Returns the points where two paths meet, or none if two of their edges cross or overlap.
-fn contacts(one: [Point], other: [Point]) -> Set<Point>? {
-  var found = Set<Point>()
-  for a in steps(one) {
-    for b in steps(other) { found.add_all(try contact(a, b)) }
-  }
-
-  found
-}
-
-// Returns how many times the outline goes around the point, or none if the point is on it.
-pub fn winding(outline: [Point], p: Point) -> Int? {
-  var turns = 0
-  for (a, b) in edges(outline) {
-    if lies_on(p, a, b) { return none }
-    if a.x <= p.x < b.x and doubled_area(a, b, p) > 0 { turns += 1 }
-    if b.x <= p.x < a.x and doubled_area(a, b, p) < 0 { turns -= 1 }
-  }
-
-  turns
-}
-
-pub fn direction(outline: [Point]) -> Int {
-  area = edges(outline).sum(((a, b)) => doubled_area(outline[0], a, b))
-  Int(area > 0) - Int(area < 0)
-}
-
-fn is_simple(outline: [Point]) -> Bool {
-  sides = edges(without_repeats(outline))
-  for i, side in sides {
-    for j in 0..i {
-      are_adjacent = j == i - 1 or j == 0 and i == sides.size - 1
-      if contact(side, sides[j])?.size != Int(are_adjacent) { return false }
-    }
-  }
-
-  true
-}
-
-// Returns the paths from each survivor to the next. One that outlines share is listed once.
-pub fn stretches(outlines: [List<Point>], kept: Set<Point>) -> List<List<Point>> {
-  var found = Set<List<Point>>()
-  for outline in outlines.map(outline => without_repeats(outline)) {
-    first = outline.find_where(point => kept.has(point)) else continue
-    var path: List<Point> = [outline[first]]
-    for point in outline[first + 1..] + outline[..=first] {
-      path.push(point)
-      if not kept.has(point) { continue }
-      if not found.has(path.reversed()) { found.add(path) }
-      path = [point]
-    }
-  }
-
-  found.keys()
+import ./rules { Cell, Tolerance, country, districts, high, joined, low }
+import ./support/calls { needed_for_shapes, thinned }
+import ./support/plane {
+  Edge, Point, contact, contacts, direction, edges, is_simple, lies_on, passes_over, segment_of,
+  stretches, winding,
 }
 
 pub fn expect_no_tangle(before: [List<Point>], after: [List<Point>]) {
@@ -97,24 +20,11 @@ pub fn expect_no_tangle(before: [List<Point>], after: [List<Point>]) {
   for i, one in paths {
     for other in paths[..i] {
       met = contacts(one, other) else continue
-      if met.all(point => kept.has(point)) { expect contact(shortcut(one), shortcut(other)) == met }
+      if met.all(point => kept.has(point)) {
+        expect contact(segment_of(one), segment_of(other)) == met
+      }
     }
   }
-}
-
-// Returns the points that the outlines need for their own shapes. This part is the library's.
-fn needed_for_shapes(outlines: [List<Point>], tolerance: u32) -> Set<Point> {
-  narrowed = outlines.map(outline => outline.map(p => geometry.Point { x: i32(p.x), y: i32(p.y) }))
-  all_places = Places(narrowed)
-  rings = narrowed.map(outline => all_places.ring(outline))
-  var is_kept = junctions.find(all_places, rings)
-  selection.keep_shapes(rings, tolerance, edit is_kept)
-  needed = narrowed.flatten().filter(point => is_kept[all_places.place_of(point)])
-  Set.of(needed.map(p => Point { x: p.x, y: p.y }))
-}
-
-pub fn passes_over(path: [Point], kept: Set<Point>) -> Bool {
-  kept.any(point => not path.has(point) and winding(path, point) != 0)
 }
 
 pub fn is_in_its_own_way(outline: [Point], kept: Set<Point>) -> Bool {
@@ -129,9 +39,9 @@ fn expect_no_waste(before: [List<Point>], after: [List<Point>], tolerance: u32) 
   for path in paths {
     inner = path[1..path.size - 1]
     if not inner.any(point => kept.has(point)) { continue }
-    (from, to) = shortcut(path)
+    (from, to) = segment_of(path)
     falls_onto = from != to and paths.any(other => {
-      (a, b) = shortcut(other)
+      (a, b) = segment_of(other)
       other != path and lies_on(from, a, b) and lies_on(to, a, b)
     })
 

@@ -1,46 +1,42 @@
 // Ranks generated maps, and holds every zoom to the same slow checks as a thinned map.
 
 import random
-import ../borders
-import ./rules { Arrays, Cell, Point }
-import ./tangles
-
-// Returns each outline's ranks.
-pub fn ranked(outlines: [List<Point>], tolerances: [u32]) -> List<List<u8>> {
-  arrays = Arrays(outlines)
-  arrays.by_outline(borders.rank(arrays.xs, arrays.ys, arrays.starts, tolerances))
+import ./rules { Cell, districts, expect_contacts_between, expect_rules_between, joined }
+import ./support/calls { extracted, ranked, thinned }
+import ./support/plane {
+  Point, direction, is_within, passes_over, segment_of, stretches, without_repeats,
 }
-
-pub fn extracted(outlines: [List<Point>], ranks: [List<u8>], zoom: Int) -> List<List<Point>> {
-  var arrays = Arrays(outlines)
-  size = borders.extract(edit arrays.xs, edit arrays.ys, edit arrays.starts, ranks.flatten(), zoom)
-  arrays.outlines(size)
-}
+import ./tangles { crowded_map, expect_no_tangle, flower_outline, vast_crowded_map }
 
 // A stretch of the zoom before only gains a point if it strays, or a survivor is now in its way.
-fn expect_no_waste(map: [List<Point>], earlier: Set<Point>, shown: Set<Point>, tolerance: u32) {
-  for path in tangles.stretches(map, earlier) {
+fn expect_no_waste_since(
+  map: [List<Point>],
+  earlier: Set<Point>,
+  shown: Set<Point>,
+  tolerance: u32,
+) {
+  for path in stretches(map, earlier) {
     if not path[1..path.size - 1].any(point => shown.has(point)) { continue }
-    (from, to) = tangles.shortcut(path)
-    strays = path.any(point => not rules.is_within(point, from, to, tolerance))
-    expect strays or tangles.passes_over(path, shown)
+    (from, to) = segment_of(path)
+    strays = path.any(point => not is_within(point, from, to, tolerance))
+    expect strays or passes_over(path, shown)
   }
 }
 
 fn expect_sound_zooms(map: [List<Point>], tolerances: [u32], edit rng: random.Rng) {
   ranks = ranked(map, tolerances)
-  expect extracted(map, ranks, 0) == rules.thinned(map, tolerances[0])
+  expect extracted(map, ranks, 0) == thinned(map, tolerances[0])
   expect extracted(map, ranks, 31) == extracted(map, ranks, tolerances.size - 1)
   var first_zooms = Map<Point, u8>()
   for zoom, tolerance in tolerances {
     after = extracted(map, ranks, zoom)
-    rules.expect_rules_between(map, after, tolerance)
-    rules.expect_contacts_between(map, after)
-    tangles.expect_no_tangle(map, after)
+    expect_rules_between(map, after, tolerance)
+    expect_contacts_between(map, after)
+    expect_no_tangle(map, after)
 
     (earlier, shown) = (Set.of(first_zooms.keys()), Set.of(after.flatten()))
     expect shown.has_all(earlier)
-    if zoom > 0 { expect_no_waste(map, earlier, shown, tolerance) }
+    if zoom > 0 { expect_no_waste_since(map, earlier, shown, tolerance) }
     for point in shown.difference(earlier) { first_zooms[point] = u8(zoom) }
 
     request = List.filled_by(rng.below(map.size + 1), _ => rng.below(map.size))
@@ -59,14 +55,14 @@ pub fn tolerances_below(limit: Int, edit rng: random.Rng) -> List<u32> {
 
 test "every zoom of a crowded map keeps the rules" (seed: u32) {
   var rng = random.new(seed)
-  map = tangles.crowded_map(edit rng)
+  map = crowded_map(edit rng)
   tolerances = tolerances_below(30, edit rng)
   expect_sound_zooms(map, tolerances, edit rng)
 }
 
 test "every zoom of a crowded map that spans the whole range keeps the rules" (seed: u32) {
   var rng = random.new(seed)
-  map = tangles.vast_crowded_map(edit rng)
+  map = vast_crowded_map(edit rng)
   tolerances = tolerances_below(1 << 32, edit rng)
   expect_sound_zooms(map, tolerances, edit rng)
 }
@@ -74,7 +70,7 @@ test "every zoom of a crowded map that spans the whole range keeps the rules" (s
 test "every zoom of a grid whose borders may cross keeps the rules" (seed: u32) {
   set_time_limit(120s)
   var rng = random.new(seed)
-  map = rules.districts(30, 9, edit rng).map(sides => rules.joined(sides, edit rng))
+  map = districts(30, 9, edit rng).map(sides => joined(sides, edit rng))
   tolerances = tolerances_below(60, edit rng)
   expect_sound_zooms(map, tolerances, edit rng)
 }
@@ -92,12 +88,12 @@ test "every zoom of any scribbles keeps the rules" (
 
 test "an outline that only touches itself keeps its direction at every zoom" (seed: u32) {
   var rng = random.new(seed)
-  flower = tangles.flower_outline(edit rng)
+  flower = flower_outline(edit rng)
   tolerances = tolerances_below(60, edit rng)
   expect_sound_zooms([flower], tolerances, edit rng)
   ranks = ranked([flower], tolerances)
   for zoom in 0..tolerances.size {
-    expect tangles.direction(extracted([flower], ranks, zoom)[0]) == tangles.direction(flower)
+    expect direction(extracted([flower], ranks, zoom)[0]) == direction(flower)
   }
 }
 
@@ -116,7 +112,7 @@ test "any bytes will do for ranks" (seed: u32) {
       if ranks[k][i] <= zoom { expected.push(point) }
     }
 
-    expected = rules.without_repeats(expected)
+    expected = without_repeats(expected)
     if expected.size > 1 and map[k].first() == map[k].last() { expected.push(expected[0]) }
     expect outline == expected
   }
