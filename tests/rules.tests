@@ -3,6 +3,9 @@
 
 import random
 import ./support/calls { thinned }
+import ./support/maps {
+  Axis, Cell, Tolerance, coordinate, country, districts, in_units, joined, low,
+}
 import ./support/plane {
   Point, adjacent_points, doubled_area, edges, has_area, is_within, lies_on, squared_distance,
   touches, without_repeats,
@@ -28,10 +31,6 @@ pub fn expect_rules_between(before: [List<Point>], after: [List<Point>], toleran
     }
   }
 }
-
-// The grid is small, so these outlines often touch, cross, repeat points and double back.
-pub type Cell = Int where -4 <= it <= 4
-pub type Tolerance = u32 where it <= 60
 
 test "the rules hold for any scribbles" (
   scribbles: List<List<(Cell, Cell)>>,
@@ -68,19 +67,6 @@ test "outlines stay in touch where one has a point on the other's edge" (
   expect_contacts(scribbles.map(cells => cells.map(((x, y)) => Point { x, y })), tolerance)
 }
 
-pub const low = -(1 << 31)
-pub const high = (1 << 31) - 1
-
-// Ways to lay the grid's nine rows or columns along an axis, so that they reach the range's ends.
-type Axis = at_bottom | at_top | evenly_spread | in_three_clumps
-
-table coordinate(axis: Axis, cell: Cell) -> Int {
-  :at_bottom       | _ => low + 4 + cell
-  :at_top          | _ => high - 4 + cell
-  :evenly_spread   | _ => low + (high - low) / 5 * ((cell + 4) % 6)
-  :in_three_clumps | _ => [low, -1, high - 2][(cell + 4) / 3] + (cell + 4) % 3
-}
-
 test "the rules hold for scribbles at the ends of the range" (
   scribbles: List<List<(Cell, Cell)>>,
   across: Axis,
@@ -102,44 +88,6 @@ test "the rules hold for points anywhere, at a tolerance of any size" (seed: u32
     List.filled_by(12, _ => Point { x: low + rng.below(1 << 32), y: low + rng.below(1 << 32) })
   outlines = [copy points[..8], copy points[4..]]
   expect_rules(outlines, u32(rng.below(1 << 32) >> rng.below(6)))
-}
-
-// Returns a crooked path that includes both ends.
-fn crooked_border(from: Point, to: Point, sway: Int, edit rng: random.Rng) -> List<Point> {
-  steps = 2 + rng.below(12)
-  var border: List<Point> = [from]
-  for step in 1..steps {
-    x = from.x + (to.x - from.x) * step / steps + rng.below(2 * sway + 1) - sway
-    y = from.y + (to.y - from.y) * step / steps + rng.below(2 * sway + 1) - sway
-    border.push(Point { x, y })
-  }
-
-  border + [to]
-}
-
-// Returns the four borders of each district in a grid of 3 by 3.
-pub fn districts(width: Int, sway: Int, edit rng: random.Rng) -> List<List<List<Point>>> {
-  var drawn = Map<(Point, Point), List<Point>>()
-  List.filled_by(9, cell => {
-    corners = [(0, 0), (1, 0), (1, 1), (0, 1)].map(((right, up)) => {
-      Point { x: (cell % 3 + right) * width, y: (cell / 3 + up) * width }
-    })
-
-    List.filled_by(4, side => {
-      (from, to) = (corners[side], corners[(side + 1) % 4])
-      if drawn.get((to, from)) is some(shared_border) { return shared_border.reversed() }
-      drawn[(from, to)] = crooked_border(from, to, sway, edit rng)
-      copy drawn[(from, to)]
-    })
-  })
-}
-
-// Joins the borders into an outline that starts anywhere and runs either way.
-pub fn joined(sides: [List<Point>], edit rng: random.Rng) -> List<Point> {
-  points = sides.flat_map(side => copy side[1..])
-  start = rng.below(points.size)
-  outline = points[start..] + points[..start]
-  if rng.below(2) == 0 { outline } else { outline.reversed() }
 }
 
 test "the rules hold for a crowded grid of districts" (seed: u32, tolerance: Tolerance) {
@@ -172,46 +120,6 @@ test "a district keeps just what simplifying each border once does" (seed: u32, 
   grid = districts(10_000_019, 100_000, edit rng)
   middle = thinned(grid.map(sides => joined(sides, edit rng)), tolerance)[4]
   expect Set.of(middle) == Set.of(grid[4].flat_map(side => douglas_peucker(side, tolerance)))
-}
-
-const unit = 1_000_003
-
-fn in_units(pairs: [(Int, Int)]) -> List<Point> {
-  pairs.map(((x, y)) => Point { x: x * unit, y: y * unit })
-}
-
-fn crooked_outline(corners: [(Int, Int)], edit rng: random.Rng) -> List<Point> {
-  sides = edges(in_units(corners)).map(((from, to)) => crooked_border(from, to, 100_000, edit rng))
-  joined(sides, edit rng)
-}
-
-fn redrawn(outline: [Point], edit rng: random.Rng) -> List<Point> {
-  joined([outline + outline[..1]], edit rng)
-}
-
-// Returns a roomy grid of districts, and one of each other way in which outlines can meet or not.
-pub fn country(edit rng: random.Rng) -> List<List<Point>> {
-  var outlines = districts(10 * unit, 100_000, edit rng).map(sides => joined(sides, edit rng))
-
-  // An enclave is also a hole in what's around it, and a lake is only a hole.
-  enclave = crooked_outline([(12, 12), (18, 13), (17, 18), (13, 17)], edit rng)
-  inner_enclave = crooked_outline([(14, 14), (16, 14), (15, 16)], edit rng)
-  lake = crooked_outline([(3, 3), (7, 4), (5, 7)], edit rng)
-  holes = [redrawn(enclave, edit rng), redrawn(inner_enclave, edit rng), lake]
-
-  // These two islands touch at one point.
-  island = crooked_outline([(-20, 0), (-12, 1), (-11, 9), (-17, 12)], edit rng)
-  islet = crooked_outline([(-17, 12), (-13, 20), (-22, 19)], edit rng)
-
-  // The cape's tip is partway along the pier's second edge, whose ends are hardly corners.
-  cape = crooked_outline([(44, 2), (49, -6), (41, -7)], edit rng)
-  var pier = in_units([(40, 0), (42, 1), (48, 4), (52, 6), (43, 15)])
-  for end in [0, 3] { pier[end].y += 999 }
-
-  outlines.append([enclave, inner_enclave, island, islet, cape, redrawn(pier, edit rng)])
-  outlines.extend(holes)
-  rng.shuffle(edit outlines)
-  outlines
 }
 
 // This is only right for a map with no repeated points, spikes or straight runs of several edges.

@@ -2,13 +2,11 @@
 // slow code that shares nothing with the library's.
 
 import random
-import ./rules { Cell, joined }
 import ./support/calls { extracted, ranked, ranked_hiding }
+import ./support/maps { Cell, archipelago, crowded_map, tolerances_below, vast_crowded_map }
 import ./support/plane {
   Point, adjacent_points, doubled_area, edges, has_area, lies_on, winding, without_repeats,
 }
-import ./tangles { crowded_map, vast_crowded_map }
-import ./zooms { tolerances_below }
 
 fn is_speck(outline: [Point], tolerance: u32) -> Bool {
   has_area(outline) and outline.all(a => outline.all(b => max(a.x - b.x, a.y - b.y) <= tolerance))
@@ -76,28 +74,6 @@ fn expect_sound_hiding(map: [List<Point>], tolerances: [u32]) {
     first = tolerances.find_where(tolerance => is_held or not is_speck(outline, tolerance)) else 255
     expect ranks[k] == usual[k].map(rank => max(rank, u8(first)))
   }
-}
-
-// Returns ponds, enclaves, split islets, fences and posts, which may nest, touch and cross.
-fn archipelago(edit rng: random.Rng) -> List<List<Point>> {
-  var map = List<List<Point>>()
-  for _ in 0..12 {
-    (x, y) = (100 * rng.below(3) + rng.below(20), 100 * rng.below(2) + rng.below(20))
-    reach = 1 + (rng.below(40) >> rng.below(3))
-    shape = [(1, 1), (-1, 1), (-1, -1), (1, -1)].map(((right, up)) => {
-      Point { x: x + right * (reach + rng.below(4)), y: y + up * (reach + rng.below(4)) }
-    })
-
-    match rng.below(6) {
-      0 => map.append([shape, shape])
-      1 => map.append([copy shape[..3], shape[2..] + shape[..1]])
-      2 => map.push(shape[..1 + rng.below(2)])
-      else => map.push(shape)
-    }
-  }
-
-  rng.shuffle(edit map)
-  map.map(outline => joined([outline + outline[..1]], edit rng))
 }
 
 test "an archipelago's specks are hidden soundly" (seed: u32) {

@@ -2,10 +2,13 @@
 // compares the map before and after, with slow code that shares nothing with the library's.
 
 import random
-import ./rules { Cell, Tolerance, country, districts, high, joined, low }
 import ./support/calls { needed_for_shapes, thinned }
+import ./support/maps {
+  Cell, Tolerance, country, crowded_map, crowded_width, districts, flower_outline, joined,
+  vast_crowded_map,
+}
 import ./support/plane {
-  Edge, Point, contact, contacts, direction, edges, is_simple, lies_on, passes_over, segment_of,
+  Point, contact, contacts, direction, edges, is_simple, lies_on, passes_over, segment_of,
   stretches, winding,
 }
 
@@ -60,55 +63,9 @@ fn expect_untangled(before: [List<Point>], tolerance: u32) {
   expect_no_waste(before, after, tolerance)
 }
 
-const width = 30
-
-// Returns four districts, and triangles that may touch them and each other but cross nothing. Then
-// their edges grow bays and capes, which soon wind around each other.
-pub fn crowded_map(edit rng: random.Rng) -> List<List<Point>> {
-  var outlines = [(0, 0), (1, 0), (0, 1), (1, 1)].filter(_ => rng.below(4) > 0).map(((x, y)) => {
-    [(x, y), (x + 1, y), (x + 1, y + 1), (x, y + 1)].map(((right, up)) => {
-      Point { x: right * width / 2, y: up * width / 2 }
-    })
-  })
-
-  for _ in 0..8 {
-    center = Point { x: rng.below(width), y: rng.below(width) }
-    triangle = List.filled_by(3, _ => near(center, 4, edit rng))
-    if is_simple(triangle) and crosses_nothing(edges(triangle), outlines) {
-      outlines.push(triangle)
-    }
-  }
-
-  if outlines.is_empty() { return outlines }
-  for _ in 0..rng.below(120) {
-    sides = outlines.flat_map(outline => edges(outline))
-    (a, b) = sides[rng.below(sides.size)]
-    tip = near(Point { x: (a.x + b.x) / 2, y: (a.y + b.y) / 2 }, 6, edit rng)
-    if not crosses_nothing([(a, tip), (tip, b)], outlines) { continue }
-    for edit outline in outlines {
-      i = edges(outline).find_where(edge => edge == (a, b) or edge == (b, a)) else continue
-      outline.insert(i + 1, tip)
-    }
-  }
-
-  rng.shuffle(edit outlines)
-  outlines.map(outline => joined([outline + outline[..1]], edit rng))
-}
-
-fn near(center: Point, reach: Int, edit rng: random.Rng) -> Point {
-  (dx, dy) = (rng.below(2 * reach + 1) - reach, rng.below(2 * reach + 1) - reach)
-  Point { x: center.x + dx, y: center.y + dy }
-}
-
-fn crosses_nothing(added: [Edge], outlines: [List<Point>]) -> Bool {
-  outlines.all(outline => {
-    edges(outline).all(edge => added.all(other => contact(edge, other) is not none))
-  })
-}
-
 test "a crowded map isn't tangled" (seed: u32) {
   var rng = random.new(seed)
-  expect_untangled(crowded_map(edit rng), u32(rng.below(width)))
+  expect_untangled(crowded_map(edit rng), u32(rng.below(crowded_width)))
 }
 
 test "a crowded map that lists points along its straight sides isn't tangled" (seed: u32) {
@@ -119,22 +76,7 @@ test "a crowded map that lists points along its straight sides isn't tangled" (s
     })
   })
 
-  expect_untangled(padded, u32(rng.below(2 * width)))
-}
-
-// Points that were on one line are off it by one unit or not at all, which floats can't tell.
-pub fn vast_crowded_map(edit rng: random.Rng) -> List<List<Point>> {
-  small = crowded_map(edit rng)
-  points = small.flatten()
-  least = points.map(p => min(p.x, p.y)).min() else return []
-  most = points.map(p => max(p.x, p.y)).max() else return []
-  scale = (high - low - 1) / (most - least)
-  large = Map.of(points, p => {
-    (x, y) = (low + (p.x - least) * scale, low + (p.y - least) * scale)
-    (p, Point { x: x + rng.below(2), y: y + rng.below(2) })
-  })
-
-  small.map(outline => outline.map(p => large.get(p) else panic("it's in the map")))
+  expect_untangled(padded, u32(rng.below(2 * crowded_width)))
 }
 
 test "a crowded map that spans the whole range isn't tangled" (seed: u32) {
@@ -146,23 +88,6 @@ test "a crowded map that spans the whole range isn't tangled" (seed: u32) {
 test "a country isn't tangled at a huge tolerance" (seed: u32) {
   var rng = random.new(seed)
   expect_untangled(country(edit rng), u32.max_value())
-}
-
-// Each petal is a loop or a whisker, in its own quarter around the center.
-pub fn flower_outline(edit rng: random.Rng) -> List<Point> {
-  var flower = List<Point>()
-  for _ in 0..4 {
-    (a, b) = (1 + rng.below(40), 1 + rng.below(40))
-    petal = if rng.below(2) == 0 {
-      [(0, 0), (a, 1), (a + 1, b + 1)]
-    } else {
-      [(0, 0), (a, b), (a, b)]
-    }
-
-    flower = flower.map(p => Point { x: p.y, y: -p.x }) + petal.map(((x, y)) => Point { x, y })
-  }
-
-  joined([flower + flower[..1]], edit rng)
 }
 
 test "an outline that only touches itself keeps its direction" (seed: u32, tolerance: Tolerance) {

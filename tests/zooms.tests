@@ -1,12 +1,15 @@
 // Ranks generated maps, and holds every zoom to the same slow checks as a thinned map.
 
 import random
-import ./rules { Cell, districts, expect_contacts_between, expect_rules_between, joined }
+import ./rules { expect_contacts_between, expect_rules_between }
 import ./support/calls { extracted, ranked, thinned }
+import ./support/maps {
+  Cell, crowded_map, districts, flower_outline, joined, tolerances_below, vast_crowded_map,
+}
 import ./support/plane {
   Point, direction, is_within, passes_over, segment_of, stretches, without_repeats,
 }
-import ./tangles { crowded_map, expect_no_tangle, flower_outline, vast_crowded_map }
+import ./tangles { expect_no_tangle }
 
 // A stretch of the zoom before only gains a point if it strays, or a survivor is now in its way.
 fn expect_no_waste_since(
@@ -45,12 +48,6 @@ fn expect_sound_zooms(map: [List<Point>], tolerances: [u32], edit rng: random.Rn
   }
 
   expect ranks == map.map(outline => outline.map(point => first_zooms.get(point) else 255))
-}
-
-// Returns up to five falling tolerances that are below the limit.
-pub fn tolerances_below(limit: Int, edit rng: random.Rng) -> List<u32> {
-  drawn = List.filled_by(5, _ => u32(rng.below(limit) >> rng.below(3)))
-  Set.of(drawn).keys().sorted().reversed()
 }
 
 test "every zoom of a crowded map keeps the rules" (seed: u32) {
