@@ -1,35 +1,16 @@
-// Checks the rules in NOTES.md on generated maps, with slow code that shares nothing with the
-// library's.
+// Thins generated maps, and checks the rules on shapes and junctions, and which points are kept.
 
 import random
 import ./support/calls { thinned }
+import ./support/checks { expect_contacts_between, expect_rules_between }
 import ./support/maps {
   Axis, Cell, Tolerance, coordinate, country, districts, in_units, joined, low,
 }
-import ./support/plane {
-  Point, adjacent_points, doubled_area, edges, has_area, is_within, lies_on, squared_distance,
-  touches, without_repeats,
-}
-import ./tangles { is_in_its_own_way }
+import ./support/models { douglas_peucker, is_in_its_own_way, junctions_by_scan, simplified_alone }
+import ./support/plane { Point, edges }
 
 fn expect_rules(before: [List<Point>], tolerance: u32) {
   expect_rules_between(before, thinned(before, tolerance), tolerance)
-}
-
-pub fn expect_rules_between(before: [List<Point>], after: [List<Point>], tolerance: u32) {
-  kept = Set.of(after.flat_map(outline => copy outline))
-  for k, outline in before {
-    // What any outline keeps, they all keep, and in their own order.
-    expect without_repeats(after[k]) == without_repeats(outline.filter(point => kept.has(point)))
-    expect (after[k].first() == after[k].last()) == (outline.first() == outline.last())
-    expect if has_area(outline) { has_area(after[k]) } else { outline.all(p => kept.has(p)) }
-    for i, point in outline {
-      if kept.has(point) { continue }
-      expect adjacent_points(before, point).size == 2
-      onward = (outline[i..] + outline[..i]).filter(other => kept.has(other))
-      expect is_within(point, onward[onward.size - 1], onward[0], tolerance)
-    }
-  }
 }
 
 test "the rules hold for any scribbles" (
@@ -42,22 +23,6 @@ test "the rules hold for any scribbles" (
 
 fn expect_contacts(before: [List<Point>], tolerance: u32) {
   expect_contacts_between(before, thinned(before, tolerance))
-}
-
-pub fn expect_contacts_between(before: [List<Point>], after: [List<Point>]) {
-  for j, outline in before {
-    for point in outline {
-      adjacent = adjacent_points(before, point).keys()
-      is_straight = adjacent is [a, b] and lies_on(point, a, b)
-      for k, neighbor in before {
-        for (a, b) in edges(neighbor) {
-          only_crosses = is_straight and doubled_area(a, b, adjacent[0]) != 0
-          if point == a or point == b or only_crosses or not lies_on(point, a, b) { continue }
-          expect touches(after[j], point) and touches(after[k], point)
-        }
-      }
-    }
-  }
 }
 
 test "outlines stay in touch where one has a point on the other's edge" (
@@ -96,23 +61,6 @@ test "the rules hold for a crowded grid of districts" (seed: u32, tolerance: Tol
   expect_rules(grid.map(sides => joined(sides, edit rng)), tolerance)
 }
 
-fn farthest(points: [Point], from: Point, to: Point) -> Int {
-  distances = points.map(point => squared_distance(point, from, to).0)
-  var best = 0
-  for i, distance in distances {
-    if distance.compare(distances[best]) > 0 { best = i }
-  }
-
-  best
-}
-
-fn douglas_peucker(border: [Point], tolerance: u32) -> List<Point> {
-  (from, to) = (border[0], border[border.size - 1])
-  at = farthest(border, from, to)
-  if is_within(border[at], from, to, tolerance) { return [from, to] }
-  douglas_peucker(border[..=at], tolerance) + douglas_peucker(border[at..], tolerance)[1..]
-}
-
 test "a district keeps just what simplifying each border once does" (seed: u32, tolerance: u16) {
   var rng = random.new(seed)
 
@@ -120,35 +68,6 @@ test "a district keeps just what simplifying each border once does" (seed: u32, 
   grid = districts(10_000_019, 100_000, edit rng)
   middle = thinned(grid.map(sides => joined(sides, edit rng)), tolerance)[4]
   expect Set.of(middle) == Set.of(grid[4].flat_map(side => douglas_peucker(side, tolerance)))
-}
-
-// This is only right for a map with no repeated points, spikes or straight runs of several edges.
-fn junctions_by_scan(outlines: [List<Point>]) -> Set<Point> {
-  all_edges = outlines.flat_map(outline => edges(outline))
-  var junctions = Set<Point>()
-  for (point, _) in all_edges {
-    if adjacent_points(outlines, point).size > 2 { junctions.add(point) }
-    for (a, b) in all_edges {
-      if point != a and point != b and lies_on(point, a, b) { junctions.extend([a, point, b]) }
-    }
-  }
-
-  junctions
-}
-
-// Cuts the outline at its junctions, or else at its leftmost point, and simplifies each border.
-fn simplified_alone(outline: [Point], junctions: Set<Point>, tolerance: u32) -> Set<Point> {
-  leftmost = outline.find_min_by(point => (point.x, point.y)) else panic("it has points")
-  start = outline.find_where(point => junctions.has(point)) else leftmost
-  walk = outline[start..] + outline[..=start]
-  var kept = Set<Point>(), from = 0
-  for to in 1..walk.size {
-    if to < walk.size - 1 and not junctions.has(walk[to]) { continue }
-    kept.extend(douglas_peucker(walk[from..=to], tolerance))
-    from = to
-  }
-
-  kept
 }
 
 test "every outline of a country keeps just what simplifying each border does" (seed: u32) {

@@ -1,57 +1,11 @@
-// Hides the specks of generated maps, and checks which they are, and that it does no harm, with
-// slow code that shares nothing with the library's.
+// Hides the specks of generated maps, and checks which they are, and that it does no harm.
 
 import random
 import ./support/calls { extracted, ranked, ranked_hiding }
+import ./support/checks { expect_no_harm }
 import ./support/maps { Cell, archipelago, crowded_map, tolerances_below, vast_crowded_map }
-import ./support/plane {
-  Point, adjacent_points, doubled_area, edges, has_area, lies_on, winding, without_repeats,
-}
-
-fn is_speck(outline: [Point], tolerance: u32) -> Bool {
-  has_area(outline) and outline.all(a => outline.all(b => max(a.x - b.x, a.y - b.y) <= tolerance))
-}
-
-// Returns each point of the outline between the ones before and after it.
-fn turns(outline: [Point]) -> List<(Point, Point, Point)> {
-  points = without_repeats(outline)
-  size = points.size
-  List.filled_by(size, i => (points[i], points[(i + 1) % size], points[(i + 2) % size]))
-}
-
-fn is_partway_along(outline: [Point], point: Point) -> Bool {
-  edges(outline).any(((a, b)) => point != a and point != b and lies_on(point, a, b))
-}
-
-// Returns whether each outline has a junction.
-fn have_junctions(map: [List<Point>]) -> List<Bool> {
-  var meetings = Set<Point>(), corners = Set<Point>()
-  for (a, point, b) in map.flat_map(outline => turns(outline)) {
-    turns_back = doubled_area(a, point, b) == 0 and not lies_on(point, a, b)
-    if turns_back or adjacent_points(map, point).size != 2 { meetings.add(point) }
-    if meetings.has(point) or not lies_on(point, a, b) { corners.add(point) }
-  }
-
-  map.map(outline => corners.any(corner => {
-    is_partway_along(outline, corner)
-      or outline.has(corner)
-        and (meetings.has(corner) or map.any(other => is_partway_along(other, corner)))
-  }))
-}
-
-fn goes_around(outline: [Point], other: [Point]) -> Bool {
-  not other.is_empty() and other.all(point => winding(outline, point) != 0)
-}
-
-// No outline that's shown had a point in common with one that's hidden, or was inside it.
-fn expect_no_harm(map: [List<Point>], after: [List<Point>]) {
-  for j, hidden in map {
-    for k, shown in map {
-      if not after[j].is_empty() or after[k].is_empty() { continue }
-      expect not shown.any(point => hidden.has(point)) and not goes_around(hidden, shown)
-    }
-  }
-}
+import ./support/models { goes_around, have_junctions, is_speck }
+import ./support/plane { Point, has_area }
 
 fn expect_sound_hiding(map: [List<Point>], tolerances: [u32]) {
   ranks = ranked_hiding(map, tolerances)

@@ -1,66 +1,19 @@
-// Checks on generated maps that thinning tangles nothing, and keeps no more than that takes. It
-// compares the map before and after, with slow code that shares nothing with the library's.
+// Checks on generated maps that thinning tangles nothing, and keeps no more than that takes. The
+// second of those starts from the library's own answer to which points the shapes need.
 
 import random
 import ./support/calls { needed_for_shapes, thinned }
+import ./support/checks { expect_no_tangle, expect_no_waste }
 import ./support/maps {
   Cell, Tolerance, country, crowded_map, crowded_width, districts, flower_outline, joined,
   vast_crowded_map,
 }
-import ./support/plane {
-  Point, contact, contacts, direction, edges, is_simple, lies_on, passes_over, segment_of,
-  stretches, winding,
-}
-
-pub fn expect_no_tangle(before: [List<Point>], after: [List<Point>]) {
-  kept = Set.of(after.flatten())
-  for k, outline in before {
-    for point in kept { expect winding(after[k], point) == winding(outline, point) }
-    if is_simple(outline) { expect direction(after[k]) == direction(outline) }
-  }
-
-  paths = stretches(before, kept)
-  for i, one in paths {
-    for other in paths[..i] {
-      met = contacts(one, other) else continue
-      if met.all(point => kept.has(point)) {
-        expect contact(segment_of(one), segment_of(other)) == met
-      }
-    }
-  }
-}
-
-pub fn is_in_its_own_way(outline: [Point], kept: Set<Point>) -> Bool {
-  stretches([copy outline], kept).any(path => passes_over(path, kept))
-}
-
-fn expect_no_waste(before: [List<Point>], after: [List<Point>], tolerance: u32) {
-  kept = Set.of(after.flatten())
-  needed = needed_for_shapes(before, tolerance)
-  expect kept.has_all(needed)
-  paths = stretches(before, needed)
-  for path in paths {
-    inner = path[1..path.size - 1]
-    if not inner.any(point => kept.has(point)) { continue }
-    (from, to) = segment_of(path)
-    falls_onto = from != to and paths.any(other => {
-      (a, b) = segment_of(other)
-      other != path and lies_on(from, a, b) and lies_on(to, a, b)
-    })
-
-    turns_round = from == to and before.any(outline => {
-      without = outline.filter(point => kept.has(point) and not inner.has(point))
-      outline.has(inner[0]) and direction(without) != direction(outline)
-    })
-
-    expect passes_over(path, kept) or falls_onto or turns_round
-  }
-}
+import ./support/plane { Point, direction, edges }
 
 fn expect_untangled(before: [List<Point>], tolerance: u32) {
   after = thinned(before, tolerance)
   expect_no_tangle(before, after)
-  expect_no_waste(before, after, tolerance)
+  expect_no_waste(before, after, needed_for_shapes(before, tolerance))
 }
 
 test "a crowded map isn't tangled" (seed: u32) {

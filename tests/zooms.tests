@@ -1,30 +1,14 @@
 // Ranks generated maps, and holds every zoom to the same slow checks as a thinned map.
 
 import random
-import ./rules { expect_contacts_between, expect_rules_between }
 import ./support/calls { extracted, ranked, thinned }
+import ./support/checks {
+  expect_contacts_between, expect_no_tangle, expect_no_waste_since, expect_rules_between,
+}
 import ./support/maps {
   Cell, crowded_map, districts, flower_outline, joined, tolerances_below, vast_crowded_map,
 }
-import ./support/plane {
-  Point, direction, is_within, passes_over, segment_of, stretches, without_repeats,
-}
-import ./tangles { expect_no_tangle }
-
-// A stretch of the zoom before only gains a point if it strays, or a survivor is now in its way.
-fn expect_no_waste_since(
-  map: [List<Point>],
-  earlier: Set<Point>,
-  shown: Set<Point>,
-  tolerance: u32,
-) {
-  for path in stretches(map, earlier) {
-    if not path[1..path.size - 1].any(point => shown.has(point)) { continue }
-    (from, to) = segment_of(path)
-    strays = path.any(point => not is_within(point, from, to, tolerance))
-    expect strays or passes_over(path, shown)
-  }
-}
+import ./support/plane { Point, direction, without_repeats }
 
 fn expect_sound_zooms(map: [List<Point>], tolerances: [u32], edit rng: random.Rng) {
   ranks = ranked(map, tolerances)
