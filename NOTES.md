@@ -19,12 +19,11 @@ Rules 1 to 8 hold for a thinned map, and for every zoom of a ranked one, at its 
 Rules 7 and 8 promise nothing between borders or outlines that already cross or overlap each other. They hold for the rest of such a map.
 
 ## Other rules
-- A border runs from one junction to the next, or is a whole outline that has none.
 - Junctions include each point where an outline touches itself or turns right back. Where a corner lies on a neighbor's edge, several edges in a straight line, with no junction between them, count as one run.
 - A point at exactly the tolerance may be dropped. So may an outline's first point, and the outline then starts at its first survivor. An outline with no junction keeps its leftmost point.
 - An outline that has just one distinct point left, after thinning or extracting, comes back as that point once, even if it ended by repeating its first.
 - A stretch that would break rule 7 or 8 is split at its farthest point, or near its middle if that's been done eight times, and each piece is then judged alone. A point that's dropped is in nobody's way. Of several borders that would fall onto one segment, the flattest does, and the others keep a point.
 - A small loop may vanish. Where an outline touches itself, a border can run from a junction back to the same one, and if it's within the tolerance of that junction, it shrinks to it. That doesn't count as touching itself. It's only prevented if the loop goes around a survivor, or if it's the largest loop of an outline that would be left with no area.
 - The same input always gives the same output, but not always the fewest points possible. Where points tie, or a small outline needs a third corner, the choice can depend on the outlines' order.
-- A speck is measured over all its original points. When it's no longer hidden, a point whose rank is later than that zoom still waits for its own.
+- An outline's width and height, which decide whether it's a speck, are measured over all its original points.
 - If a call is wrong in several ways, the layout is reported first, then the tolerances or the zoom, and then the number of ranks.
