@@ -22,7 +22,6 @@ pub proof fn shapes_stay_lean(topology: Topology, tolerance: Int, before: [Bool]
     spec spare = range_list(0, before.size)
       .map(place => is_needless(outlines, thinned, topology.places.point(place), tolerance))
     spec slack = Slack { pinned, spare }
-    prove are_among(thinned, topology.places, before)
     prove every k in 0..topology.rings.size { slack.suits(topology.rings[k], tolerance) } by {
       spares_the_needless(outlines, thinned, outlines[k], tolerance)
       prove topology.rings[k].kept(pinned) == junctions_in(outlines, outlines[k])
@@ -60,7 +59,6 @@ pub proof fn split_stays_lean(
     }
   } by {
     prove are_among(thinned, topology.places, before)
-    prove are_among(thinned, topology.places, when_found)
     has_none_needless(outlines, thinned, ring.points, stretch.from, stretch.to, tolerance)
   }
 }
