@@ -2,7 +2,6 @@
 
 part proofs/places
 
-import hint
 import ./geometry { Lattice, Point, Segment, lies_inside, point_count }
 
 pub type Place = Size
@@ -128,8 +127,6 @@ pub fn Places.ring(self, outline: [Point]) -> Ring {
 pub fn Places.rings(self, outlines: [List<Point>]) -> List<Ring> {
   from outlines
 
-  // Inlined in `Topology.new`, the search for each point's place takes a tenth more instructions.
-  hint.no_inline()
   outlines.map(outline => @ring(outline))
 }
 

@@ -17,7 +17,9 @@ pub type Topology {
     @is_pinned[place] == is_junction(@places.outlines, @places.point(place))
   }
 
-pub fn Topology.new(outlines: [List<Point>]) -> Topology {
+// Without `inline` here, the compiler inlines `Places.rings` instead, and that loop then takes more
+// instructions for each point.
+pub inline fn Topology.new(outlines: [List<Point>]) -> Topology {
   proved require point_count(outlines) <= 1 << 56
   claim result.places.outlines == outlines
 
