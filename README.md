@@ -85,7 +85,7 @@ Every call refuses a wrong layout with `ErrSizesDiffer` or a `StartError`. Ranki
 
 ## Hiding specks
 
-An outline is a *speck* at a zoom if its width and height are both at most that zoom's tolerance, unless it's all on one line. A speck still costs three points, so to hide them, call `RankHidingSpecks` in place of `Rank`:
+An outline is a *speck* at a zoom if its width and height are both at most that zoom's tolerance, unless it's all on one line. With `Rank`, it costs three points however small it is. To hide specks, call `RankHidingSpecks` instead:
 
 ```go
 // An islet that's 8 wide and 6 high, and then a district.
@@ -156,7 +156,7 @@ The claims are in [borders.stet](borders.stet), [thinning.stet](thinning.stet), 
 - A speck stays if a whole outline inside it does, and is hidden if that outline also has a point outside it.
 - The Go wrapper, which error a refusal gives, concurrent calls, maps of millions of points and vendoring are tested too. So is speed, on ordinary maps and awkward ones. slow/memory.sh measures the memory that a process holds, and is run by hand.
 
-Two things are checked on each call instead. If the slices overlap, `Thin` and `Extract` return an error, though ranking allows it. If memory or stack runs out, the call stops with an error, and you shouldn't rely on what the slices hold. The recursion is shallow, but nothing proves that it fits your thread's stack, and `stet release` asks for about 1 MB.
+Two things are checked on each call instead. If the slices overlap, `Thin` and `Extract` return an error, though ranking allows it. If memory or stack runs out, the call stops with an error, and you shouldn't rely on what the slices hold. Splitting a border is proved to recurse fewer than 220 levels deep, and the searches halve an edge, a path or the map at each level, but nothing proves that they fit on your thread's stack. `stet release` asks for about 1 MB.
 
 ## Running it in a server
 

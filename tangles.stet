@@ -87,8 +87,8 @@ fn shortcuts_for(bends: [Bend], rings: [Ring]) -> List<Shortcut> {
   shortcuts
 }
 
-// Returns the bends that survivors block. The other reasons wait until there are none, because a
-// split for a survivor may remove them anyway.
+// Returns the bends that have the first of the three reasons that any bend has. The later reasons
+// wait, because a split for an earlier one may remove them anyway.
 fn bends_to_split(
   bends: [Bend],
   blockages: [Blockage],
