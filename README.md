@@ -192,7 +192,7 @@ A call frees all its scratch memory, but **with glibc, as on most of Linux, the 
 MALLOC_ARENA_MAX=1 ./server
 ```
 
-It then holds about as much as the most calls that have run at once, so limit those too. Thirty rankings of a million points, one at a time from six to eight threads, left 500 to 830 MB without that setting, and 90 to 120 MB with it.
+It then holds about as much as the most calls that have run at once, so limit those too. Thirty rankings of a million points, one at a time from six to eight threads, left 500 to 830 MB without that setting, and 90 to 125 MB with it.
 
 The setting makes threads share one lock in the allocator. With four calls at once, that hardly slowed maps of a million points, but those of ten thousand took a third longer, and tiny ones twice as long. `Extract` isn't affected. Other C libraries ignore the setting, and haven't been measured.
 
